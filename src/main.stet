@@ -1,0 +1,29 @@
+// escape-room --listen HOST:PORT
+//
+// Plays the props of an escape room over a text console. README.md describes the commands.
+import cli
+import net
+import tasks
+import server/listener
+import ./state { Shared }
+import ./talk
+
+data Options is cli.Cli {
+  listen: net.Address,  // where players and hosts connect
+}
+
+// The exit code is 2 for a bad option, and 1 for any other failure.
+fn main() {
+  Options { listen: address } = cli.read<Options>("escape-room")
+  with Shared = state.new() {
+    has_listened = listener.serve(
+      address.host,
+      address.port,
+      talk.options,
+      port => Console.line("listening on {address.line_with_port(port)}"),
+      connection => talk.handle_connection(edit connection),
+      talk.send_goodbye,
+    )
+    if not has_listened { tasks.quit(1) }
+  }
+}
