@@ -1,21 +1,29 @@
-// escape-room --listen HOST:PORT
+// escape-room --room FILE --listen HOST:PORT
 //
 // Plays the props of an escape room over a text console. README.md describes the commands.
 import cli
 import net
+import settings
 import tasks
+import server/config
 import server/listener
+import ./description { Description }
 import ./state { Shared }
 import ./talk
 
 data Options is cli.Cli {
+  room: cli.File,       // the designer's description of the room, in JSON
   listen: net.Address,  // where players and hosts connect
 }
 
-// The exit code is 2 for a bad option, and 1 for any other failure.
+// The exit code is 2 for a bad option or room, and 1 for any other failure.
 fn main() {
-  Options { listen: address } = cli.read<Options>("escape-room")
-  with Shared = state.new() {
+  Options { room: file, listen: address } = cli.read<Options>("escape-room")
+  design = settings.json_file<Description>(file.path()).to_room() catch description.Flaw(flaw) {
+    fail config.exit_error(2, "the room has a flaw in {flaw.name}: {flaw.problem}")
+  }
+
+  with Shared = state.new(design) {
     has_listened = listener.serve(
       address.host,
       address.port,

@@ -1,11 +1,19 @@
 // These tests run the real main on a simulated network and clock.
 import tasks
-import server/scenarios { checkpoint, close, send_sigterm, wait, write_bytes }
+import server/scenarios {
+  checkpoint, close, run_command, send_sigterm, wait, write_bytes, write_file,
+}
+import ./samples { lighthouse_json }
 
 with scenarios
 
 fn with_server(scenario: fn()) {
-  scenarios.run(main, settings: ["--listen", "127.0.0.1:8090"], scenario)
+  scenarios.run(
+    main,
+    settings: ["--room", "room.json", "--listen", "127.0.0.1:8090"],
+    files: [("room.json", lighthouse_json)],
+    scenario,
+  )
 }
 
 // Sends a line on the named connection, which stays open, and returns all that has arrived.
@@ -21,6 +29,23 @@ fn receive(connection: Str) -> Text {
 fn outcome(connection: Str, line: Str) -> Text { send(connection, line).lines().last() else "" }
 
 fn join(name: Str) { expect outcome(name, "join {name}") == "ok" }
+
+// ## Starting
+
+// Starts a second server on the sample room after one edit, and returns its complaint.
+fn complaint_after(original: Str, edited: Str) -> Text {
+  write_file("bad.json", lighthouse_json.replace(original, edited))
+  result = run_command("--room bad.json --listen 127.0.0.1:8091")
+  expect result.exit_code == 2
+  result.stderr
+}
+
+test "a room with a mistake is refused at startup" {
+  with_server(() => {
+    expect complaint_after(`["desk"]`, "[]").contains("no puzzle opens it")
+    expect complaint_after(`"after"`, `"afer"`).contains("afer")
+  })
+}
 
 // ## The console
 

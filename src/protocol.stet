@@ -1,16 +1,23 @@
 // Turns a line from the console into a command.
+
+// The longest rhythm that can be knocked.
+pub const max_beats = 256
+
 pub type Command = join(name: Text) | say(message: Text) | quit
 
 pub fn is_name(word: Str) -> Bool {
   1 <= word.size <= 32 and word.bytes.all(byte => byte is 'a'..='z' | '0'..='9' | '-')
 }
 
+// With a control character, such as CR, a text could pass for a line of the server's.
+pub fn is_printable(text: Str) -> Bool {
+  not text.char_list().any(char => char.is_unsafe_to_print())
+}
+
 // Returns none if the line isn't a command. Upper and lower case count the same.
 pub fn parse(line: [u8]) -> Command? {
   text = (try line.utf8()).trim()
-
-  // With a control character, such as CR, a message could pass for a line of the server's.
-  if text.char_list().any(char => char.is_unsafe_to_print()) { return none }
+  if not is_printable(text) { return none }
 
   rest = (text.cut(' ').1 else "").trim()
   match text.lower_ascii().words().list() {

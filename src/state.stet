@@ -4,19 +4,23 @@ import shared_state { SharedState, Visitor }
 import ./journal { Journal }
 import ./protocol
 import ./refusal { Refusal }
+import ./room { Room }
 
 pub const max_players = 100
 
 pub shared port Shared = SharedState<State>
 
 pub type State {
+  pub readonly room: Frozen<Room>,
   pub readonly players: List<Text> = [],
   pub readonly notices: Journal<Text> = Journal(),
 }
 
 fn State.visit_tables(edit self, edit visitor: Visitor) { @notices.visit(edit visitor) }
 
-pub fn new() -> SharedState<State> { shared_state.new(State {}, State.visit_tables) }
+pub fn new(take design: Room) -> SharedState<State> {
+  shared_state.new(State { room: Frozen.of(design) }, State.visit_tables)
+}
 
 pub fn State.join(edit self, name: Str) {
   if not protocol.is_name(name) or name == "host" { fail Refusal.bad_name }

@@ -25,7 +25,8 @@ type Session { role: Role = :visitor, next_notice: Int = 0 }
 
 pub fn handle_connection(edit connection: listener.Connection) {
   var session = Session {}
-  connection.send("ok welcome. Type: join NAME\n")
+  title = shared_state.read(Shared, state => copy state.room.title)
+  connection.send("ok welcome to {title}. Type: join NAME\n")
   loop {
     session.send_notices(edit connection)
     connection.mark_idle()

@@ -1,0 +1,183 @@
+// The designer's file, and the checks that make a Room of it.
+import json { Json }
+import ./protocol
+import ./rhythm
+import ./room { Kind, Place, Puzzle, Rhythm, Room, Solution, Spot, Thing, Tolerance, Turn }
+
+type Name = Text where protocol.is_name(it), "must be 1 to 32 of a-z, 0-9 and hyphens"
+type Line = Text where protocol.is_printable(it), "must be one line, with no control characters"
+
+pub data Description is Json {
+  title: Line,
+  intro: Line,
+  things: List<ThingEntry>,
+  puzzles: List<PuzzleEntry>,
+}
+
+pub data ThingEntry {
+  name: Name,
+  kind: Kind,
+  text: Line,
+  at: Name? = none,
+  positions: List<Name> = [],
+}
+
+pub data PuzzleEntry {
+  name: Name,
+  rhythm: RhythmEntry? = none,
+  sequence: List<(Name, Name)>? = none,  // Each is a dial and a position.
+  placement: Map<Text, Name>? = none,    // The object for each pedestal.
+  after: List<Name> = [],
+  opens: List<Name> = [],
+  says: Line? = none,
+}
+
+pub data RhythmEntry { sensor: Name, pattern: Text, tolerance: Tolerance = 20 }
+
+// A mistake in the description, and the thing or puzzle that has it.
+pub data Flaw { name: Text, problem: Text }
+
+pub fn Description.to_room(self) -> Room fails Flaw {
+  var design = Room { title: @title, intro: @intro, things: Map(), puzzles: Map() }
+  design.things[room.exit] = Thing { kind: :exit, text: "The way out. Type exit, and it opens." }
+  for entry in @things { add_thing(edit design, entry) }
+  for entry in @puzzles { add_puzzle(edit design, entry) }
+
+  for name, puzzle in design.puzzles {
+    if puzzle.after.first_where(other => not design.puzzles.has(other)) is some(missing) {
+      fail Flaw { name, problem: "there's no puzzle called {missing}" }
+    }
+  }
+
+  for name, thing in design.things {
+    if thing.kind.has_latch() and thing.opener is none {
+      fail Flaw { name, problem: "no puzzle opens it" }
+    }
+  }
+
+  design
+}
+
+fn check_name_is_free(design: Room, name: Str) {
+  if name == "floor" or design.things.has(name) or design.puzzles.has(name) {
+    fail Flaw { name, problem: "that name is already in use" }
+  }
+}
+
+// ## Things
+
+fn add_thing(edit design: Room, entry: ThingEntry) {
+  ThingEntry { name, kind, text, positions, .. } = entry
+  check_name_is_free(design, name)
+  if kind is :exit { fail Flaw { name, problem: "the room already has its exit" } }
+  if kind is :dial and (positions.size < 2 or has_repeats(positions)) {
+    fail Flaw { name, problem: "a dial needs two or more positions, all different" }
+  }
+
+  if kind is not :dial and not positions.is_empty() {
+    fail Flaw { name, problem: "only a dial has positions" }
+  }
+
+  home = read_home(design, entry)
+  var barriers = design.barriers(home)
+  if kind is :compartment { barriers.push(name) }
+  design.things[name] = Thing { kind, text, home, positions, barriers }
+}
+
+// A holder has to be listed before what it holds, so nothing can be inside itself.
+fn read_home(design: Room, entry: ThingEntry) -> Place {
+  name = entry.name
+  holder = entry.at else return :floor
+  match design.things.get(holder)?.kind {
+    some(:compartment) => {}
+    some(:pedestal) => {
+      if entry.kind is not :object or design.things.any((_, other) => other.home == :at(holder)) {
+        fail Flaw { name, problem: "{holder} holds one loose object, and nothing else" }
+      }
+    }
+    else => fail Flaw {
+      name,
+      problem: "{holder} isn't a compartment or a pedestal listed above it",
+    }
+  }
+
+  :at(holder)
+}
+
+// ## Puzzles
+
+fn add_puzzle(edit design: Room, entry: PuzzleEntry) {
+  PuzzleEntry { name, after, says, .. } = entry
+  check_name_is_free(design, name)
+  solution: Solution = match (entry.rhythm, entry.sequence, entry.placement) {
+    (some(knocks), none, none) => :rhythm(read_rhythm(design, name, knocks))
+    (none, some(turns), none) => :sequence(read_sequence(design, name, turns))
+    (none, none, some(spots)) => :placement(read_placement(design, name, spots))
+    else => fail Flaw { name, problem: "it needs exactly one of rhythm, sequence and placement" }
+  }
+
+  for latch in entry.opens {
+    if latch != room.exit { check_kind(design, name, latch, :compartment) }
+    if design.things[latch].opener is some(other) {
+      fail Flaw { name, problem: "{other} already opens {latch}" }
+    }
+
+    design.things[latch].opener = name
+  }
+
+  design.puzzles[name] = Puzzle { solution, after, says }
+}
+
+fn read_rhythm(design: Room, name: Str, entry: RhythmEntry) -> Rhythm {
+  check_kind(design, name, entry.sensor, :sensor)
+
+  // Tempo doesn't count, so any two knocks would match any other two.
+  gaps = rhythm.parse_gaps(entry.pattern) else []
+  if gaps.size < 2 {
+    fail Flaw { name, problem: "a pattern has three or more knocks, as in x.xx" }
+  }
+
+  if entry.pattern.size > protocol.max_beats {
+    fail Flaw { name, problem: "a pattern has at most {protocol.max_beats} beats" }
+  }
+
+  Rhythm { sensor: entry.sensor, gaps, tolerance: entry.tolerance }
+}
+
+fn read_sequence(design: Room, name: Str, turns: [(Name, Name)]) -> List<Turn> {
+  if turns.is_empty() { fail Flaw { name, problem: "its sequence is empty" } }
+  turns.map(((dial, position)) => {
+    check_kind(design, name, dial, :dial)
+    if not design.things[dial].positions.has(position) {
+      fail Flaw { name, problem: "{dial} has no position {position}" }
+    }
+
+    Turn { dial, position }
+  })
+}
+
+fn read_placement(design: Room, name: Str, objects: Map<Text, Name>) -> List<Spot> {
+  spots = objects.map((pedestal, object) => {
+    check_kind(design, name, pedestal, :pedestal)
+    check_kind(design, name, object, :object)
+    Spot { pedestal, object }
+  })
+
+  if has_repeats(objects.values()) {
+    fail Flaw { name, problem: "an object can't be on two pedestals at once" }
+  }
+
+  if spots.all(spot => design.things[spot.object].home == :at(spot.pedestal)) {
+    fail Flaw { name, problem: "it's solved before the game starts" }
+  }
+
+  spots
+}
+
+fn check_kind(design: Room, puzzle: Str, thing: Str, kind: Kind) {
+  if design.things.get(thing)?.kind != kind {
+    fail Flaw { name: puzzle, problem: "there's no {kind.name} called {thing}" }
+  }
+}
+
+fn has_repeats(names: [Name]) -> Bool { Set.of(names).size < names.size }

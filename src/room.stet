@@ -1,0 +1,56 @@
+// The room as it was designed. Nothing here changes during a game.
+
+// Every room has a thing of this name, which is latched as a compartment is.
+pub const exit = "exit"
+
+pub type Kind = object | scenery | sensor | dial | pedestal | compartment | exit
+
+// `at` is in a compartment or on a pedestal, and `held` names a player.
+pub type Place = floor | at(Text) | held(Text)
+
+pub data Thing {
+  kind: Kind,
+  text: Text,
+  home: Place = :floor,
+  positions: List<Text> = [],  // A dial starts at the first of these.
+  opener: Text? = none,        // The puzzle that releases its latch.
+  // The compartments that have to be open to reach what's in or on it, outermost first. A
+  // compartment's own name comes last.
+  barriers: List<Text> = [],
+}
+
+// How far a gap between knocks may be off, in percent.
+pub type Tolerance = Int where 1 <= it <= 50
+
+// `gaps` has the number of beats from each knock to the next.
+pub data Rhythm { sensor: Text, gaps: List<Size>, tolerance: Tolerance }
+pub data Turn { dial: Text, position: Text }
+pub data Spot { pedestal: Text, object: Text }
+
+pub type Solution = rhythm(Rhythm) | sequence(List<Turn>) | placement(List<Spot>)
+
+pub data Puzzle {
+  solution: Solution,
+  after: List<Text>,  // The puzzles that have to fire first.
+  says: Text?,
+}
+
+// `things` has each thing after whatever it's in or on.
+pub data Room { title: Text, intro: Text, things: Map<Text, Thing>, puzzles: Map<Text, Puzzle> }
+
+pub fn Kind.has_latch(self) -> Bool { self is :compartment | :exit }
+
+// The props and objects that players have to reach to solve it.
+pub fn Solution.needs(self) -> List<Text> {
+  match self {
+    :rhythm(rhythm) => [rhythm.sensor]
+    :sequence(turns) => turns.map(turn => turn.dial)
+    :placement(spots) => spots.map(spot => spot.pedestal) + spots.map(spot => spot.object)
+  }
+}
+
+// The compartments that have to be open to reach a place, outermost first.
+pub fn Room.barriers(self, place: Place) -> List<Text> {
+  :at(holder) = place else return []
+  @things[holder].barriers
+}
