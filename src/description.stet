@@ -2,7 +2,7 @@
 import json { Json }
 import ./protocol
 import ./rhythm
-import ./room { Kind, Place, Puzzle, Rhythm, Room, Solution, Spot, Thing, Tolerance, Turn }
+import ./room { Flaw, Kind, Place, Puzzle, Rhythm, Room, Solution, Spot, Thing, Tolerance, Turn }
 
 type Name = Text where protocol.is_name(it), "must be 1 to 32 of a-z, 0-9 and hyphens"
 type Line = Text where protocol.is_printable(it), "must be one line, with no control characters"
@@ -33,9 +33,6 @@ pub data PuzzleEntry {
 }
 
 pub data RhythmEntry { sensor: Name, pattern: Text, tolerance: Tolerance = 20 }
-
-// A mistake in the description, and the thing or puzzle that has it.
-pub data Flaw { name: Text, problem: Text }
 
 pub fn Description.to_room(self) -> Room fails Flaw {
   var design = Room { title: @title, intro: @intro, things: Map(), puzzles: Map() }
@@ -175,7 +172,7 @@ fn read_placement(design: Room, name: Str, objects: Map<Text, Name>) -> List<Spo
 }
 
 fn check_kind(design: Room, puzzle: Str, thing: Str, kind: Kind) {
-  if design.things.get(thing)?.kind != kind {
+  if not design.has(kind, thing) {
     fail Flaw { name: puzzle, problem: "there's no {kind.name} called {thing}" }
   }
 }

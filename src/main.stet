@@ -8,6 +8,8 @@ import tasks
 import server/config
 import server/listener
 import ./description { Description }
+import ./game { Game }
+import ./room { Flaw }
 import ./state { Shared }
 import ./talk
 
@@ -19,11 +21,11 @@ data Options is cli.Cli {
 // The exit code is 2 for a bad option or room, and 1 for any other failure.
 fn main() {
   Options { room: file, listen: address } = cli.read<Options>("escape-room")
-  design = settings.json_file<Description>(file.path()).to_room() catch description.Flaw(flaw) {
+  new_game = Game(settings.json_file<Description>(file.path()).to_room()) catch Flaw(flaw) {
     fail config.exit_error(2, "the room has a flaw in {flaw.name}: {flaw.problem}")
   }
 
-  with Shared = state.new(design) {
+  with Shared = state.new(new_game) {
     has_listened = listener.serve(
       address.host,
       address.port,

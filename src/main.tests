@@ -44,6 +44,7 @@ test "a room with a mistake is refused at startup" {
   with_server(() => {
     expect complaint_after(`["desk"]`, "[]").contains("no puzzle opens it")
     expect complaint_after(`"after"`, `"afer"`).contains("afer")
+    expect complaint_after(`["gull"]`, `["course"]`).contains("can never be solved")
   })
 }
 

@@ -1,5 +1,20 @@
 // Why a command wasn't carried out. A refused command changes nothing.
-pub type Refusal = bad_name | name_taken(Text) | room_full | not_joined | already_joined
+pub type Refusal =
+  | bad_name
+  | name_taken(Text)
+  | room_full
+  | not_joined
+  | already_joined
+  | no_such(kind: Text, name: Text)
+  | not_running
+  | already_running
+  | no_power
+  | locked(latch: Text)
+  | occupied(pedestal: Text, object: Text)
+  | already_fired(puzzle: Text)
+  | needed_to_open(latch: Text, things: List<Text>)
+  | still_needed(latch: Text, thing: Text, puzzle: Text)
+  | already_won
 
 pub fn Refusal.explanation(self) -> Text {
   match self {
@@ -8,5 +23,18 @@ pub fn Refusal.explanation(self) -> Text {
     :room_full => "the room is full"
     :not_joined => "join first, with: join NAME"
     :already_joined => "you're already in"
+    :no_such(kind, name) => "there's no {kind} called {name}"
+    :not_running => "no game is running"
+    :already_running => "a game is already running"
+    :no_power => "the power is off"
+    :locked(latch) => "the {latch} is locked"
+    :occupied(pedestal, object) => "the {object} is already on the {pedestal}"
+    :already_fired(puzzle) => "{puzzle} has already fired in this game"
+    :needed_to_open(latch, things) =>
+      "the {latch} holds what's needed to open it: {things.join(", ")}"
+    :still_needed(latch, thing, puzzle) => {
+      "the {latch} won't open again in this game, and {puzzle} still needs the {thing}"
+    }
+    :already_won => "the players have won, so the exit stays open"
   }
 }

@@ -38,6 +38,9 @@ pub data Puzzle {
 // `things` has each thing after whatever it's in or on.
 pub data Room { title: Text, intro: Text, things: Map<Text, Thing>, puzzles: Map<Text, Puzzle> }
 
+// A mistake in the description, and the thing or puzzle that has it.
+pub data Flaw { name: Text, problem: Text }
+
 pub fn Kind.has_latch(self) -> Bool { self is :compartment | :exit }
 
 // The props and objects that players have to reach to solve it.
@@ -53,4 +56,10 @@ pub fn Solution.needs(self) -> List<Text> {
 pub fn Room.barriers(self, place: Place) -> List<Text> {
   :at(holder) = place else return []
   @things[holder].barriers
+}
+
+pub fn Room.has(self, kind: Kind, name: Str) -> Bool { @things.get(name)?.kind == kind }
+
+pub fn Room.opener(self, latch: Str) -> Text {
+  @things[latch].opener else panic("a description gives each latch a puzzle")
 }

@@ -1,25 +1,25 @@
 // The state that all connections share. A change runs on a draft, so if it's refused or it panics,
 // the state stays as it was.
 import shared_state { SharedState, Visitor }
+import ./game { Game }
 import ./journal { Journal }
 import ./protocol
 import ./refusal { Refusal }
-import ./room { Room }
 
 pub const max_players = 100
 
 pub shared port Shared = SharedState<State>
 
 pub type State {
-  pub readonly room: Frozen<Room>,
+  pub readonly game: Game,
   pub readonly players: List<Text> = [],
   pub readonly notices: Journal<Text> = Journal(),
 }
 
 fn State.visit_tables(edit self, edit visitor: Visitor) { @notices.visit(edit visitor) }
 
-pub fn new(take design: Room) -> SharedState<State> {
-  shared_state.new(State { room: Frozen.of(design) }, State.visit_tables)
+pub fn new(take game: Game) -> SharedState<State> {
+  shared_state.new(State { game }, State.visit_tables)
 }
 
 pub fn State.join(edit self, name: Str) {

@@ -25,7 +25,7 @@ type Session { role: Role = :visitor, next_notice: Int = 0 }
 
 pub fn handle_connection(edit connection: listener.Connection) {
   var session = Session {}
-  title = shared_state.read(Shared, state => copy state.room.title)
+  title = shared_state.read(Shared, state => copy state.game.design.title)
   connection.send("ok welcome to {title}. Type: join NAME\n")
   loop {
     session.send_notices(edit connection)

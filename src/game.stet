@@ -1,0 +1,146 @@
+// The latches, the loose objects and the puzzles that have fired. Other modules can change them
+// only through these methods, which keep the players from being stranded.
+import ./refusal { Refusal }
+import ./room { Flaw, Place, Room, exit }
+import ./route { Layout, Route }
+
+pub type Cause = solved | bypassed
+
+pub type Game {
+  pub readonly design: Frozen<Room>,
+  pub readonly layout: Layout,
+  pub readonly route: Route,
+  pub readonly fired: Map<Text, Cause> = Map(),
+  pub readonly is_running: Bool = false,  // Between games, the host sets the room up.
+  pub readonly has_power: Bool = true,
+}
+
+// Returns the room as it was designed, with the exit open and no game running.
+pub fn Game.new(take design: Room) -> Game fails Flaw {
+  var layout = Layout { places: Map(), locked: Set() }
+  for name, thing in design.things {
+    layout.places[name] = thing.home
+    if thing.kind is :compartment { layout.locked.add(name) }
+  }
+
+  found = route.find(design, layout)
+  if found.unsolvable(design).first() is some(name) {
+    fail Flaw { name, problem: "it can never be solved, as puzzles and locks wait for each other" }
+  }
+
+  Game { design: Frozen.of(design), layout, route: found }
+}
+
+// ## Games
+
+pub fn Game.start(edit self) {
+  if @is_running { fail Refusal.already_running }
+  @check_power()
+  @is_running = true
+  @lock(exit)
+}
+
+// Ends the game, and arms every puzzle for the next one.
+pub fn Game.reset(edit self) {
+  @open_exit()
+  @is_running = false
+  @fired.clear()
+}
+
+// Releases the puzzle's latches.
+pub fn Game.fire(edit self, puzzle: Str, cause: Cause) {
+  @check_running()
+  if not @design.puzzles.has(puzzle) { fail Refusal.no_such("puzzle", puzzle) }
+  if @fired.has(puzzle) { fail Refusal.already_fired(puzzle) }
+  @fired[puzzle] = cause
+  @layout.locked.retain(latch => @design.opener(latch) != puzzle)
+}
+
+pub fn Game.check_running(self) {
+  if not @is_running { fail Refusal.not_running }
+}
+
+// ## Latches
+
+pub fn Game.is_locked(self, latch: Str) -> Bool { @layout.locked.has(latch) }
+
+pub fn Game.open_exit(edit self) { @layout.locked.swap_remove(exit) }
+
+// A magnet holds only while it has power. When that returns, the doors have already swung open.
+pub fn Game.set_power(edit self, is_on: Bool) {
+  if not is_on { @layout.locked.clear() }
+  @has_power = is_on
+}
+
+pub fn Game.unlock(edit self, latch: Str) {
+  @check_latch(latch)
+  @layout.locked.swap_remove(latch)
+}
+
+pub fn Game.lock(edit self, latch: Str) {
+  @check_latch(latch)
+  @check_power()
+  if latch == exit { @check_running() }
+  @check_reach(@layout.places[latch])  // Someone has to push it shut.
+
+  var layout = @layout
+  layout.locked.add(latch)
+  found = route.find(@design, layout)
+  if not found.unsolvable(@design).is_empty() {
+    fail Refusal.needed_to_open(latch, route.needed_to_open(@design, layout, latch))
+  }
+
+  if @fired.has(@design.opener(latch)) { @check_can_stay_shut(layout, latch) }
+  @layout = layout
+  @route = found
+}
+
+// A puzzle fires only once, so the players have no way to open this latch again.
+fn Game.check_can_stay_shut(self, layout: Layout, latch: Str) {
+  if latch == exit { fail Refusal.already_won }
+  for name, _ in @design.puzzles {
+    if @fired.has(name) { continue }
+    if route.needs_behind(@design, layout, name, latch).first() is some(thing) {
+      fail Refusal.still_needed(latch, thing, name)
+    }
+  }
+}
+
+fn Game.check_latch(self, name: Str) {
+  if not (@design.things.get(name)?.kind.has_latch() else false) {
+    fail Refusal.no_such("latch", name)
+  }
+}
+
+fn Game.check_power(self) {
+  if not @has_power { fail Refusal.no_power }
+}
+
+// ## Objects
+
+pub fn Game.things_at(self, place: Place) -> List<Text> {
+  @layout.places.filter_map((name, other) => if other == place { copy name } else { none })
+}
+
+pub fn Game.move(edit self, object: Str, to: Place) {
+  if not @design.has(:object, object) { fail Refusal.no_such("loose object", object) }
+  if to is :at(holder) and not @design.has(:compartment, holder) {
+    if not @design.has(:pedestal, holder) {
+      fail Refusal.no_such("compartment or pedestal", holder)
+    }
+
+    if @things_at(to).first_where(other => other != object) is some(other) {
+      fail Refusal.occupied(holder, other)
+    }
+  }
+
+  @check_reach(@layout.places[object])
+  @check_reach(to)
+  @layout.places[object] = to
+}
+
+pub fn Game.check_reach(self, place: Place) {
+  if @design.barriers(place).first_where(latch => @is_locked(latch)) is some(latch) {
+    fail Refusal.locked(latch)
+  }
+}
