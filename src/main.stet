@@ -1,4 +1,4 @@
-// escape-room --room FILE --listen HOST:PORT
+// HOST_TOKENS=NAME:TOKEN escape-room --room FILE --listen HOST:PORT
 //
 // Plays the props of an escape room over a text console. README.md describes the commands.
 import cli
@@ -25,13 +25,14 @@ fn main() {
     fail config.exit_error(2, "the room has a flaw in {flaw.name}: {flaw.problem}")
   }
 
+  host_tokens = config.tokens_from_env("HOST_TOKENS")
   with Shared = state.new(new_game) {
     has_listened = listener.serve(
       address.host,
       address.port,
       talk.options,
       port => Console.line("listening on {address.line_with_port(port)}"),
-      connection => talk.handle_connection(edit connection),
+      connection => talk.handle_connection(edit connection, host_tokens),
       talk.send_goodbye,
     )
     if not has_listened { tasks.quit(1) }

@@ -7,10 +7,12 @@ import ./samples { lighthouse_json }
 
 with scenarios
 
+const token = "0123456789abcdefXYZ"
+
 fn with_server(scenario: fn()) {
   scenarios.run(
     main,
-    settings: ["--room", "room.json", "--listen", "127.0.0.1:8090"],
+    settings: ["--room", "room.json", "--listen", "127.0.0.1:8090", "HOST_TOKENS=gm:{token}"],
     files: [("room.json", lighthouse_json)],
     scenario,
   )
@@ -26,9 +28,26 @@ fn receive(connection: Str) -> Text {
 }
 
 // Returns just the line that ends the reply.
-fn outcome(connection: Str, line: Str) -> Text { send(connection, line).lines().last() else "" }
+fn outcome(connection: Str, line: Str) -> Text {
+  send(connection, line).lines().last_where(text => not text.starts_with("* ")) else ""
+}
 
 fn join(name: Str) { expect outcome(name, "join {name}") == "ok" }
+
+// Sends commands that all have to succeed.
+fn perform(connection: Str, lines: [Str]) {
+  for line in lines { expect "{line}: {outcome(connection, line)}" == "{line}: ok" }
+}
+
+// Runs a scenario in a game that has just begun, on the connections "host" and "ann".
+fn with_game(scenario: fn()) {
+  with_server(() => {
+    join("ann")
+    perform("host", ["host {token}", "start"])
+    expect receive("ann").starts_with("* The game begins. The keeper is gone")
+    scenario()
+  })
+}
 
 // ## Starting
 
@@ -83,12 +102,84 @@ test "a typo disconnects a stranger, but not a player" {
   })
 }
 
-test "a shutdown doesn't wait for an idle player" {
+test "a shutdown tells the players that the exit is open, and doesn't wait for them" {
   with_server(() => {
     join("ann")
     since = checkpoint()
     send_sigterm()
     expect since.exit_codes() == [0]
     expect checkpoint().at - since.at < 1000
+    expect receive("ann") == "* The controller is shutting down. The exit is open."
+  })
+}
+
+// ## The exit
+
+test "the exit opens for anyone who asks, even with the room full" {
+  with_game(() => {
+    expect send("ann", "exit") == "* The exit opens, as ann asked.\n  The exit is open.\nok"
+    perform("host", ["lock exit"])
+
+    _ = tasks.map_index(state.max_players - 1, i => outcome("guest-{i}", "join guest-{i}"))
+    expect outcome("late", "join late") == "no the room is full"
+    expect send("late", "exit") == "  The exit is open.\nok"
+    expect receive("host").ends_with("The exit opens, as someone asked.")
+  })
+}
+
+test "a power cut opens every latch" {
+  with_game(() => {
+    perform("host", ["power off"])
+    expect receive("ann").lines() == [
+      "* The power is off.",
+      "* The exit clicks open.",
+      "* The desk clicks open.",
+      "* The chest clicks open.",
+      "* The casket clicks open.",
+    ]
+    expect outcome("host", "lock exit") == "no the power is off"
+    perform("host", ["power on", "lock exit"])
+  })
+}
+
+// ## The host
+
+test "only a host may override" {
+  with_game(() => {
+    for connection in ["ann", "stranger"] {
+      expect outcome(connection, "unlock desk") == "no only a host can do that"
+    }
+
+    expect outcome("ann", "host {token}") == "no you're already in"
+    reply = write_bytes("stranger", "host {token.lower_ascii()}\nunlock desk\n", 1s)
+    expect reply.bytes() == "no that isn't a host's token\n" and reply.is_closed()
+    expect receive("ann") == ""
+  })
+}
+
+test "of two hosts, one can't lock the casket while the other puts its key inside" {
+  with_game(() => {
+    perform("host", ["unlock chest", "unlock casket"])
+    perform("helper", ["host {token}"])
+    outcomes = simulate(
+      only: [],
+      () => tasks.all(
+        () => outcome("host", "lock casket"),
+        () => outcome("helper", "move shell to casket"),
+      ),
+    )
+    expect outcomes == ("ok", "no the casket is locked")
+      or outcomes == ("no the casket holds what's needed to open it: shell", "ok")
+  })
+}
+
+test "players aren't told what's out of sight, or what's done between games" {
+  with_game(() => {
+    expect send("host", "unlock casket").contains("The casket clicks open.")
+    expect receive("ann") == "* Something clicks, out of sight."
+
+    perform("host", ["reset", "unlock chest", "move lens to floor", "lock chest"])
+    expect receive("ann")
+      == "* The game is over, and the host is resetting the room.\n* The exit clicks open."
   })
 }

@@ -1,9 +1,19 @@
 // Turns a line from the console into a command.
+import ./controller { Override }
+import ./room { Place }
 
 // The longest rhythm that can be knocked.
 pub const max_beats = 256
 
-pub type Command = join(name: Text) | say(message: Text) | quit
+pub type Command =
+  | join(name: Text)
+  | sign_in(token: Text)
+  | open_exit
+  | quit
+  | say(message: Text)
+  | for_host(HostCommand)
+
+pub type HostCommand = override(Override)
 
 pub fn is_name(word: Str) -> Bool {
   1 <= word.size <= 32 and word.bytes.all(byte => byte is 'a'..='z' | '0'..='9' | '-')
@@ -14,22 +24,45 @@ pub fn is_printable(text: Str) -> Bool {
   not text.char_list().any(char => char.is_unsafe_to_print())
 }
 
-// Returns none if the line isn't a command. Upper and lower case count the same.
+// Returns none if the line isn't a command. Case counts only in a token or a message.
 pub fn parse(line: [u8]) -> Command? {
   text = (try line.utf8()).trim()
   if not is_printable(text) { return none }
 
   rest = (text.cut(' ').1 else "").trim()
-  match text.lower_ascii().words().list() {
+  lowered = text.lower_ascii()
+  words = lowered.words().list()
+  match words {
     ["join", name] => :join(name)
-    ["say", _, ..] => :say(rest)
+    ["host", _] => :sign_in(rest)
+    ["exit", ..] | ["open", "exit"] => :open_exit
     ["quit"] => :quit
+    ["say", _, ..] => :say(rest)
+    else => :for_host(:override(try parse_override(words)))
+  }
+}
+
+fn parse_override(words: [Str]) -> Override? {
+  match words {
+    ["start"] => :start
+    ["reset"] => :reset
+    ["power", "on"] => :power(true)
+    ["power", "off"] => :power(false)
+    ["unlock", latch] => :unlock(latch)
+    ["lock", latch] => :lock(latch)
+    ["move", object, "to", place] => :move(object, parse_place(place))
     else => none
   }
 }
 
+fn parse_place(word: Str) -> Place {
+  if word == "floor" { :floor } else { :at(word) }
+}
+
 expect parse("  JOIN  Ann ") == :join("ann")
 expect parse("say Try  the Desk") == :say("Try  the Desk")
+expect parse("HOST Sesame") == :sign_in("Sesame")
+expect parse("Exit now, please!") == :open_exit
 expect parse("say") is none
 expect parse("say hi\r* The exit opens.") is none
 expect parse([0xff]) is none

@@ -5,6 +5,9 @@ pub type Refusal =
   | room_full
   | not_joined
   | already_joined
+  | wrong_token
+  | too_many_tries
+  | not_host
   | no_such(kind: Text, name: Text)
   | not_running
   | already_running
@@ -23,6 +26,9 @@ pub fn Refusal.explanation(self) -> Text {
     :room_full => "the room is full"
     :not_joined => "join first, with: join NAME"
     :already_joined => "you're already in"
+    :wrong_token => "that isn't a host's token"
+    :too_many_tries => "there have been too many wrong tokens, so try later"
+    :not_host => "only a host can do that"
     :no_such(kind, name) => "there's no {kind} called {name}"
     :not_running => "no game is running"
     :already_running => "a game is already running"

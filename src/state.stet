@@ -1,25 +1,31 @@
 // The state that all connections share. A change runs on a draft, so if it's refused or it panics,
 // the state stays as it was.
 import shared_state { SharedState, Visitor }
+import ./controller { Controller, Override }
 import ./game { Game }
 import ./journal { Journal }
+import ./narration { Line, public }
 import ./protocol
 import ./refusal { Refusal }
+import ./room { exit }
 
 pub const max_players = 100
 
 pub shared port Shared = SharedState<State>
 
+// All that's said about one command, ready to send.
+pub data Notice { for_hosts: Text = "", for_players: Text = "" }
+
 pub type State {
-  pub readonly game: Game,
+  pub readonly controller: Controller,
   pub readonly players: List<Text> = [],
-  pub readonly notices: Journal<Text> = Journal(),
+  pub readonly notices: Journal<Notice> = Journal(),
 }
 
 fn State.visit_tables(edit self, edit visitor: Visitor) { @notices.visit(edit visitor) }
 
 pub fn new(take game: Game) -> SharedState<State> {
-  shared_state.new(State { game }, State.visit_tables)
+  shared_state.new(State { controller: Controller(game) }, State.visit_tables)
 }
 
 pub fn State.join(edit self, name: Str) {
@@ -27,14 +33,37 @@ pub fn State.join(edit self, name: Str) {
   if @players.has(name) { fail Refusal.name_taken(name) }
   if @players.size >= max_players { fail Refusal.room_full }
   @players.push(name)
-  @announce("{name} comes in.")
+  @announce([public("{name} comes in.")])
 }
 
 pub fn State.leave(edit self, name: Str) {
   @players.retain(player => player != name)
-  @announce("{name} leaves.")
+  @announce([public("{name} leaves.")])
 }
 
-pub fn State.say(edit self, speaker: Str, message: Str) { @announce("{speaker} says: {message}") }
+pub fn State.say(edit self, speaker: Str, message: Str) {
+  @announce([public("{speaker} says: {message}")])
+}
 
-fn State.announce(edit self, line: Str) { @notices.add("* {line}\n") }
+pub fn State.open_exit(edit self, asker: Str) {
+  was_locked = @controller.game.is_locked(exit)
+  @controller.open_exit()
+  if was_locked { @announce([public("The exit opens, as {asker} asked.")]) }
+}
+
+pub fn State.override(edit self, action: Override) {
+  before = @controller.game
+  @controller.override(action)
+  after = @controller.game
+  @announce(narration.override(after, action) + narration.consequences(before, after))
+}
+
+fn State.announce(edit self, lines: List<Line>) {
+  var notice = Notice {}
+  for line in lines {
+    notice.for_hosts.add("* {line.for_hosts}\n")
+    if line.for_players is some(text) { notice.for_players.add("* {text}\n") }
+  }
+
+  @notices.add(notice)
+}

@@ -2,8 +2,10 @@
 import net
 import shared_state
 import tasks
+import server/auth_throttle
+import server/config
 import server/listener
-import ./protocol { Command }
+import ./protocol { Command, HostCommand }
 import ./refusal { Refusal }
 import ./state { Shared, State }
 
@@ -19,13 +21,13 @@ pub const options: listener.Options = listener.Options {
 // However a player's connection ends, its Seat is dropped, and they leave the room.
 unique type Seat { name: Text } cleanup leave(name)
 
-type Role = visitor | player(Seat)
+type Role = visitor | player(Seat) | host
 
 type Session { role: Role = :visitor, next_notice: Int = 0 }
 
-pub fn handle_connection(edit connection: listener.Connection) {
+pub fn handle_connection(edit connection: listener.Connection, host_tokens: config.Tokens) {
   var session = Session {}
-  title = shared_state.read(Shared, state => copy state.game.design.title)
+  title = shared_state.read(Shared, state => copy state.controller.game.design.title)
   connection.send("ok welcome to {title}. Type: join NAME\n")
   loop {
     session.send_notices(edit connection)
@@ -42,9 +44,16 @@ pub fn handle_connection(edit connection: listener.Connection) {
       continue
     }
 
-    reply = session.respond(command) catch refusal { "no {refusal.explanation()}\n" }
+    details = session.respond(command, connection.socket, host_tokens) catch refusal {
+      session.send_notices(edit connection)
+      connection.send("no {refusal.explanation()}\n")
+      if refusal is :wrong_token | :too_many_tries { return }
+      continue
+    }
+
     session.send_notices(edit connection)
-    connection.send(reply)
+    for detail in details { connection.send("  {detail}\n") }
+    connection.send("ok\n")
     if command is :quit { return }
 
     // Solvers stop to think. TCP keepalive drops a connection that's dead.
@@ -56,26 +65,77 @@ pub fn send_goodbye(socket: net.Conn, reason: listener.EndReason) {
   match reason {
     :full => _ = Net.write(socket, "no the server is full\n")
     :too_long => _ = Net.write(socket, "no that line is too long\n")
-    :draining | :idle | :stopped(_) | :closed | :aborted => {}
+    :draining => _ = Net.write(socket, "* The controller is shutting down. The exit is open.\n")
+    :idle | :stopped(_) | :closed | :aborted => {}
   }
 }
 
-fn Session.respond(edit self, command: Command) -> Text {
+// ## Commands
+
+// Returns the lines of the reply that come before its "ok".
+fn Session.respond(
+  edit self,
+  command: Command,
+  socket: net.Conn,
+  host_tokens: config.Tokens,
+) -> List<Text> {
   match command {
     :join(name) => {
-      if @role is not :visitor { fail Refusal.already_joined }
-      @next_notice = shared_state.read(Shared, state => state.notices.end())
+      @prepare_to_enter()
       change(state => state.join(name))
       @role = :player(Seat { name })
     }
-    :say(message) => {
-      :player(seat) = @role else fail Refusal.not_joined
-      change(state => state.say(seat.name, message))
+    :sign_in(token) => {
+      @prepare_to_enter()
+      check_token(socket, token, host_tokens)
+      @role = :host
+    }
+    :open_exit => {
+      asker = @name() else "someone"
+      change(state => state.open_exit(asker))
+      return ["The exit is open."]
     }
     :quit => {}
+    :say(message) => {
+      speaker = @name() else fail Refusal.not_joined
+      change(state => state.say(speaker, message))
+    }
+    :for_host(request) => {
+      if @role is not :host { fail Refusal.not_host }
+      return @respond_to_host(request)
+    }
   }
 
-  "ok\n"
+  []
+}
+
+fn Session.respond_to_host(edit self, request: HostCommand) -> List<Text> {
+  match request {
+    :override(action) => change(state => state.override(action))
+  }
+
+  []
+}
+
+fn Session.name(self) -> Text? {
+  match @role {
+    :visitor => none
+    :player(seat) => seat.name
+    :host => "the host"
+  }
+}
+
+fn Session.prepare_to_enter(edit self) {
+  if @role is not :visitor { fail Refusal.already_joined }
+  @next_notice = shared_state.read(Shared, state => state.notices.end())
+}
+
+fn check_token(socket: net.Conn, token: Str, host_tokens: config.Tokens) {
+  match auth_throttle.verify_token_text(socket, token, host_tokens) {
+    :valid(_) => {}
+    :invalid => fail Refusal.wrong_token
+    :try_later => fail Refusal.too_many_tries
+  }
 }
 
 fn leave(name: Str) { change(state => state.leave(name)) }
@@ -89,6 +149,8 @@ fn change<E>(apply: pure fn(edit State) fails E uses nothing) {
 
 // ## Notices
 
+const fell_behind: Text = "* You fell behind, and missed some of what happened.\n"
+
 fn Session.has_notices(self) -> Bool {
   @role is not :visitor and shared_state.read(Shared, state => state.notices.end()) > @next_notice
 }
@@ -97,10 +159,11 @@ fn Session.has_notices(self) -> Bool {
 fn Session.send_notices(edit self, edit connection: listener.Connection) {
   if @role is :visitor { return }
   end = shared_state.read(Shared, state => state.notices.end())
+  is_host = @role is :host
   while @next_notice < end {
     (text, next) = shared_state.read(Shared, state => {
-      if state.notices.get(@next_notice) is some(notice) { return (copy notice, @next_notice + 1) }
-      ("* You fell behind, and missed some of what happened.\n", state.notices.first)
+      notice = state.notices.get(@next_notice) else return (fell_behind, state.notices.first)
+      (if is_host { notice.for_hosts } else { notice.for_players }, @next_notice + 1)
     })
 
     @next_notice = next

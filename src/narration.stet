@@ -1,0 +1,56 @@
+// Puts what happens in the room into words.
+import ./controller { Override }
+import ./game { Game }
+import ./room { Place, Room }
+
+// One thing that happened, as the host is told it, and as the players are if they can tell.
+pub data Line { for_hosts: Text, for_players: Text? = none }
+
+pub fn public(text: Str) -> Line { Line { for_hosts: text, for_players: text } }
+
+// Between games the players wait outside, so they don't see where the host hides things.
+fn in_room(game: Game, text: Str) -> Line {
+  if game.is_running { public(text) } else { Line { for_hosts: text } }
+}
+
+pub fn place(design: Room, place: Place) -> Text {
+  match place {
+    :floor => "on the floor"
+    :held(player) => "with {player}"
+    :at(holder) => if design.has(:pedestal, holder) { "on the {holder}" } else { "in the {holder}" }
+  }
+}
+
+pub fn override(game: Game, action: Override) -> List<Line> {
+  match action {
+    :start => [public("The game begins. {game.design.intro}")]
+    :reset => [public("The game is over, and the host is resetting the room.")]
+    :power(is_on) => [in_room(game, if is_on { "The power is on." } else { "The power is off." })]
+    :unlock(_) | :lock(_) => []
+    :move(object, to) => [in_room(game, "The host puts the {object} {place(game.design, to)}.")]
+  }
+}
+
+// Tells what came of an action, by comparing the game before and after it.
+pub fn consequences(before: Game, after: Game) -> List<Line> {
+  var lines = List<Line>()
+  for name, _ in after.design.things {
+    match (before.is_locked(name), after.is_locked(name)) {
+      (false, true) => lines.push(in_room(after, "The {name} locks."))
+      (true, false) => lines.push(release(after, name))
+      else => {}
+    }
+  }
+
+  lines
+}
+
+fn release(game: Game, latch: Str) -> Line {
+  text = "The {latch} clicks open."
+  if latch == room.exit { return public(text) }
+  if game.is_running and not game.is_in_reach(latch) {
+    return Line { for_hosts: text, for_players: "Something clicks, out of sight." }
+  }
+
+  in_room(game, text)
+}
