@@ -84,20 +84,20 @@ test "players hear each other, however long they stop to think" {
 test "of the players who ask for a name at once, one gets it" {
   with_server(() => {
     replies = simulate(only: [], () => tasks.map_index(3, i => outcome("client-{i}", "join ann")))
-    expect replies.sorted() == ["no ann is already here", "no ann is already here", "ok"]
+    expect replies.sorted() == ["no: ann is already here", "no: ann is already here", "ok"]
   })
 }
 
 test "a typo disconnects a stranger, but not a player" {
   with_server(() => {
     reply = write_bytes("stranger", "EHLO\njoin eve\n", 1s)
-    expect reply.bytes().ends_with("no that isn't a command\n") and reply.is_closed()
+    expect reply.bytes().ends_with("no: that isn't a command\n") and reply.is_closed()
 
-    expect outcome("ann", "say hi") == "no join first, with: join NAME"
-    expect outcome("ann", "join host").starts_with("no a name has")
+    expect outcome("ann", "say hi") == "no: join first, with: join NAME"
+    expect outcome("ann", "join host").starts_with("no: a name has")
     join("ann")
-    expect send("ann", "lok") == "no that isn't a command"
-    expect send("ann", "join bo") == "no you're already in"
+    expect send("ann", "lok") == "no: that isn't a command"
+    expect send("ann", "join bo") == "no: you're already in"
     expect write_bytes("ann", "quit\n", 1s).is_closed()
   })
 }
@@ -121,7 +121,7 @@ test "the exit opens for anyone who asks, even with the room full" {
     perform("host", ["lock exit"])
 
     _ = tasks.map_index(state.max_players - 1, i => outcome("guest-{i}", "join guest-{i}"))
-    expect outcome("late", "join late") == "no the room is full"
+    expect outcome("late", "join late") == "no: the room is full"
     expect send("late", "exit") == "  The exit is open.\nok"
     expect receive("host").ends_with("The exit opens, as someone asked.")
   })
@@ -137,7 +137,7 @@ test "a power cut opens every latch" {
       "* The chest clicks open.",
       "* The casket clicks open.",
     ]
-    expect outcome("host", "lock exit") == "no the power is off"
+    expect outcome("host", "lock exit") == "no: the power is off"
     perform("host", ["power on", "lock exit"])
   })
 }
@@ -147,12 +147,12 @@ test "a power cut opens every latch" {
 test "only a host may override" {
   with_game(() => {
     for connection in ["ann", "stranger"] {
-      expect outcome(connection, "unlock desk") == "no only a host can do that"
+      expect outcome(connection, "unlock desk") == "no: only a host can do that"
     }
 
-    expect outcome("ann", "host {token}") == "no you're already in"
+    expect outcome("ann", "host {token}") == "no: you're already in"
     reply = write_bytes("stranger", "host {token.lower_ascii()}\nunlock desk\n", 1s)
-    expect reply.bytes() == "no that isn't a host's token\n" and reply.is_closed()
+    expect reply.bytes() == "no: that isn't a host's token\n" and reply.is_closed()
     expect receive("ann") == ""
   })
 }
@@ -168,8 +168,8 @@ test "of two hosts, one can't lock the casket while the other puts its key insid
         () => outcome("helper", "move shell to casket"),
       ),
     )
-    expect outcomes == ("ok", "no the casket is locked")
-      or outcomes == ("no the casket holds what's needed to open it: shell", "ok")
+    expect outcomes == ("ok", "no: the casket is locked")
+      or outcomes == ("no: the casket holds what's needed to open it: shell", "ok")
   })
 }
 
@@ -181,5 +181,65 @@ test "players aren't told what's out of sight, or what's done between games" {
     perform("host", ["reset", "unlock chest", "move lens to floor", "lock chest"])
     expect receive("ann")
       == "* The game is over, and the host is resetting the room.\n* The exit clicks open."
+  })
+}
+
+// ## Exploring
+
+test "players see what's in the open, and nothing that's locked away" {
+  with_game(() => {
+    perform("host", ["unlock chest"])
+    perform("ann", ["take hourglass"])
+    expect send("ann", "look").lines()[1..] == [
+      "  - exit (locked)",
+      "  - logbook (fixed)",
+      "  - shutter (to knock on)",
+      "  - compass (a dial)",
+      "  - sill (a pedestal)",
+      "  - mantel (a pedestal)",
+      "    - shell (loose)",
+      "  - desk (locked)",
+      "  - chest (open)",
+      "    - casket (locked)",
+      "  - lamp (a pedestal)",
+      "  ann is here, with: hourglass",
+      "ok",
+    ]
+    expect send("ann", "look in desk") == "  desk (locked)\n  A roll-top desk with no keyhole.\nok"
+    for thing in ["lens", "unicorn"] {
+      for line in ["look {thing}", "take {thing}", "drop {thing}", "put shell on {thing}"] {
+        expect send("ann", line) == "no: you can't see any {thing}"
+      }
+    }
+
+    expect send("ann", "put shell in desk") == "no: the desk is locked"
+    expect send("ann", "status") == "no: only a host can do that"
+    expect outcome("stranger", "look") == "no: join first, with: join NAME"
+    expect send("host", "status").contains("\n  lens (loose) in the casket\n")
+
+    perform("host", ["reset"])
+    for line in ["look", "look chest", "take shell"] {
+      expect outcome("ann", line) == "no: the game hasn't started"
+    }
+  })
+}
+
+test "of the players who grab an object at once, one gets it" {
+  with_game(() => {
+    players = ["ann", "bo", "cy"]
+    for player in players[1..] { join(player) }
+    outcomes = simulate(only: [], () => tasks.map(players, player => outcome(player, "take shell")))
+    winner = players[outcomes.find("ok") else panic("nobody got it")]
+    expect outcomes.count(text => text == "no: {winner} has the shell") == 2
+  })
+}
+
+test "a player who disconnects leaves their objects behind" {
+  with_game(() => {
+    join("bo")
+    perform("bo", ["take shell"])
+    close("bo")
+    expect receive("ann").ends_with("* bo drops the shell.\n* bo leaves.")
+    perform("ann", ["take shell"])
   })
 }

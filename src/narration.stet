@@ -1,5 +1,5 @@
 // Puts what happens in the room into words.
-import ./controller { Override }
+import ./controller { Override, Play }
 import ./game { Game }
 import ./room { Place, Room }
 
@@ -19,6 +19,18 @@ pub fn place(design: Room, place: Place) -> Text {
     :held(player) => "with {player}"
     :at(holder) => if design.has(:pedestal, holder) { "on the {holder}" } else { "in the {holder}" }
   }
+}
+
+pub fn play(game: Game, player: Str, action: Play) -> Line {
+  public(match action {
+    :pick_up(object) => "{player} takes the {object}."
+    :put(object, to) => "{player} puts the {object} {place(game.design, to)}."
+  })
+}
+
+pub fn departure(game: Game, player: Str, dropped: [Text]) -> List<Line> {
+  dropped.map(object => in_room(game, "{player} drops the {object}."))
+    + [public("{player} leaves.")]
 }
 
 pub fn override(game: Game, action: Override) -> List<Line> {

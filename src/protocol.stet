@@ -1,5 +1,5 @@
 // Turns a line from the console into a command.
-import ./controller { Override }
+import ./controller { Override, Play }
 import ./room { Place }
 
 // The longest rhythm that can be knocked.
@@ -11,9 +11,12 @@ pub type Command =
   | open_exit
   | quit
   | say(message: Text)
+  | look
+  | examine(thing: Text)
+  | play(Play)
   | for_host(HostCommand)
 
-pub type HostCommand = override(Override)
+pub type HostCommand = override(Override) | status
 
 pub fn is_name(word: Str) -> Bool {
   1 <= word.size <= 32 and word.bytes.all(byte => byte is 'a'..='z' | '0'..='9' | '-')
@@ -38,6 +41,12 @@ pub fn parse(line: [u8]) -> Command? {
     ["exit", ..] | ["open", "exit"] => :open_exit
     ["quit"] => :quit
     ["say", _, ..] => :say(rest)
+    ["look"] => :look
+    ["look" | "examine" | "read", thing] | ["look", "at" | "in", thing] => :examine(thing)
+    ["take", object] => :play(:pick_up(object))
+    ["drop", object] => :play(:put(object, :floor))
+    ["put", object, "on" | "in", place] => :play(:put(object, parse_place(place)))
+    ["status"] => :for_host(:status)
     else => :for_host(:override(try parse_override(words)))
   }
 }

@@ -9,6 +9,9 @@ pub type Refusal =
   | too_many_tries
   | not_host
   | no_such(kind: Text, name: Text)
+  | not_player
+  | not_in_sight(thing: Text)
+  | held_by(player: Text, object: Text)
   | not_running
   | already_running
   | no_power
@@ -30,7 +33,10 @@ pub fn Refusal.explanation(self) -> Text {
     :too_many_tries => "there have been too many wrong tokens, so try later"
     :not_host => "only a host can do that"
     :no_such(kind, name) => "there's no {kind} called {name}"
-    :not_running => "no game is running"
+    :not_player => "only a player who has joined can do that"
+    :not_in_sight(thing) => "you can't see any {thing}"
+    :held_by(player, object) => "{player} has the {object}"
+    :not_running => "the game hasn't started"
     :already_running => "a game is already running"
     :no_power => "the power is off"
     :locked(latch) => "the {latch} is locked"

@@ -1,7 +1,7 @@
 // The state that all connections share. A change runs on a draft, so if it's refused or it panics,
 // the state stays as it was.
 import shared_state { SharedState, Visitor }
-import ./controller { Controller, Override }
+import ./controller { Controller, Override, Play }
 import ./game { Game }
 import ./journal { Journal }
 import ./narration { Line, public }
@@ -38,7 +38,8 @@ pub fn State.join(edit self, name: Str) {
 
 pub fn State.leave(edit self, name: Str) {
   @players.retain(player => player != name)
-  @announce([public("{name} leaves.")])
+  dropped = @controller.drop_all(name)
+  @announce(narration.departure(@controller.game, name, dropped))
 }
 
 pub fn State.say(edit self, speaker: Str, message: Str) {
@@ -49,6 +50,13 @@ pub fn State.open_exit(edit self, asker: Str) {
   was_locked = @controller.game.is_locked(exit)
   @controller.open_exit()
   if was_locked { @announce([public("The exit opens, as {asker} asked.")]) }
+}
+
+pub fn State.play(edit self, player: Str, action: Play) {
+  before = @controller.game
+  @controller.play(player, action)
+  after = @controller.game
+  @announce([narration.play(after, player, action)] + narration.consequences(before, after))
 }
 
 pub fn State.override(edit self, action: Override) {

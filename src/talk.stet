@@ -8,6 +8,7 @@ import server/listener
 import ./protocol { Command, HostCommand }
 import ./refusal { Refusal }
 import ./state { Shared, State }
+import ./views
 
 const max_line_size = 1_024
 const notice_added = tasks.Notify.new()
@@ -37,7 +38,7 @@ pub fn handle_connection(edit connection: listener.Connection, host_tokens: conf
     if line.trim().is_empty() { continue }
 
     command = protocol.parse(line) else {
-      connection.send("no that isn't a command\n")
+      connection.send("no: that isn't a command\n")
 
       // A visitor may be speaking another protocol, so its later lines mustn't run as commands.
       if session.role is :visitor { return }
@@ -46,7 +47,7 @@ pub fn handle_connection(edit connection: listener.Connection, host_tokens: conf
 
     details = session.respond(command, connection.socket, host_tokens) catch refusal {
       session.send_notices(edit connection)
-      connection.send("no {refusal.explanation()}\n")
+      connection.send("no: {refusal.explanation()}\n")
       if refusal is :wrong_token | :too_many_tries { return }
       continue
     }
@@ -63,8 +64,8 @@ pub fn handle_connection(edit connection: listener.Connection, host_tokens: conf
 
 pub fn send_goodbye(socket: net.Conn, reason: listener.EndReason) {
   match reason {
-    :full => _ = Net.write(socket, "no the server is full\n")
-    :too_long => _ = Net.write(socket, "no that line is too long\n")
+    :full => _ = Net.write(socket, "no: the server is full\n")
+    :too_long => _ = Net.write(socket, "no: that line is too long\n")
     :draining => _ = Net.write(socket, "* The controller is shutting down. The exit is open.\n")
     :idle | :stopped(_) | :closed | :aborted => {}
   }
@@ -100,6 +101,12 @@ fn Session.respond(
       speaker = @name() else fail Refusal.not_joined
       change(state => state.say(speaker, message))
     }
+    :look => return @view(state => views.look(state.controller, state.players))
+    :examine(thing) => return @view(state => views.examine(state.controller, thing))
+    :play(action) => {
+      :player(seat) = @role else fail Refusal.not_player
+      change(state => state.play(seat.name, action))
+    }
     :for_host(request) => {
       if @role is not :host { fail Refusal.not_host }
       return @respond_to_host(request)
@@ -112,9 +119,18 @@ fn Session.respond(
 fn Session.respond_to_host(edit self, request: HostCommand) -> List<Text> {
   match request {
     :override(action) => change(state => state.override(action))
+    :status => return @view(state => views.status(state.controller, state.players))
   }
 
   []
+}
+
+fn Session.view(
+  self,
+  describe: pure fn(State) -> List<Text> fails Refusal uses nothing,
+) -> List<Text> {
+  if @role is :visitor { fail Refusal.not_joined }
+  shared_state.read(Shared, state => describe(state))
 }
 
 fn Session.name(self) -> Text? {
