@@ -1,10 +1,15 @@
 // Carries out what the players and the host do to the props.
 import ./game { Game }
+import ./recognition { Verdict }
 import ./refusal { Refusal }
-import ./room { Place }
+import ./room { Kind, Place, Turn }
 
 // What a player can do.
-pub type Play = pick_up(object: Text) | put(object: Text, to: Place)
+pub type Play =
+  | pick_up(object: Text)
+  | put(object: Text, to: Place)
+  | turn(Turn)
+  | knock(sensor: Text, gaps: List<Size>)
 
 // What a host can do.
 pub type Override =
@@ -14,10 +19,23 @@ pub type Override =
   | unlock(latch: Text)
   | lock(latch: Text)
   | move(object: Text, to: Place)
+  | set_dial(Turn)
+  | bypass(puzzle_or_prop: Text)
 
-pub type Controller { pub readonly game: Game }
+pub type Controller {
+  pub readonly game: Game,
+  pub readonly dials: Map<Text, Text>,
+  latest_turns: Map<Text, List<Turn>> = Map(),  // For each sequence puzzle, as many as it has.
+}
 
-pub fn Controller.new(take game: Game) -> Controller { Controller { game } }
+pub fn Controller.new(take game: Game) -> Controller {
+  var dials = Map<Text, Text>()
+  for name, thing in game.design.things {
+    if thing.kind is :dial { dials[name] = thing.positions[0] }
+  }
+
+  Controller { game, dials }
+}
 
 pub fn Controller.open_exit(edit self) { @game.open_exit() }
 
@@ -28,7 +46,17 @@ pub fn Controller.play(edit self, player: Str, action: Play) {
   match action {
     :pick_up(object) => @handle(player, object, :held(player))
     :put(object, to) => @handle(player, object, to)
+    :turn(turn) => {
+      @check_in_sight(turn.dial)
+      @set_dial(turn)
+    }
+    :knock(sensor, _) => {
+      @check_in_sight(sensor)
+      @check_kind(:sensor, sensor)
+    }
   }
+
+  if @game.has_power { @sense(action) }
 }
 
 // Something that's locked away gets the same answer as something that doesn't exist.
@@ -61,10 +89,106 @@ pub fn Controller.drop_all(edit self, player: Str) -> List<Text> {
 pub fn Controller.override(edit self, action: Override) {
   match action {
     :start => @game.start()
-    :reset => @game.reset()
-    :power(is_on) => @game.set_power(is_on)
+    :reset => {
+      @game.reset()
+      @latest_turns.clear()
+    }
+    :power(is_on) => {
+      @game.set_power(is_on)
+      if not is_on { @latest_turns.clear() }
+    }
     :unlock(latch) => @game.unlock(latch)
     :lock(latch) => @game.lock(latch)
     :move(object, to) => @game.move(object, to)
+    :set_dial(turn) => @set_dial(turn)
+    :bypass(name) => @game.fire(@puzzle_to_bypass(name), :bypassed)
   }
+
+  @fire_placements()
+}
+
+// A prop stands for its puzzle only if it has no other, even one that has fired. Otherwise sending
+// the same bypass twice could give away two puzzles.
+fn Controller.puzzle_to_bypass(self, name: Str) -> Text {
+  match @game.design.puzzles_using(name) {
+    [] => name
+    [puzzle] => puzzle
+    puzzles => fail Refusal.shared_prop(name, puzzles)
+  }
+}
+
+// ## Props
+
+fn Controller.check_kind(self, kind: Kind, name: Str) {
+  if not @game.design.has(kind, name) { fail Refusal.no_such(kind.name, name) }
+}
+
+fn Controller.set_dial(edit self, turn: Turn) {
+  @check_kind(:dial, turn.dial)
+  @game.check_reach(@game.layout.places[turn.dial])
+  positions = @game.design.things[turn.dial].positions
+  if not positions.has(turn.position) { fail Refusal.no_position(turn.dial, positions) }
+  @dials[turn.dial] = turn.position
+}
+
+// ## Puzzles
+
+fn Controller.sense(edit self, action: Play) {
+  if action is :turn(turn) { @remember(turn) }
+
+  // All are judged before any fires, so that one knock can't also solve the puzzle that it arms.
+  solved =
+    @game.design.puzzles.keys().filter(name => @is_armed(name) and @judge(name, action) is :right)
+  for name in solved { @fire_solved(name) }
+  @fire_placements()
+}
+
+fn Controller.remember(edit self, turn: Turn) {
+  for name, puzzle in @game.design.puzzles {
+    :sequence(sequence) = puzzle.solution else continue
+    if not sequence.any(step => step.dial == turn.dial) { continue }
+    edit turns = @latest_turns.get_or_insert(name, [])
+    turns.push(turn)
+    if turns.size > sequence.size { _ = turns.remove(0) }
+  }
+}
+
+// An action that doesn't touch the puzzle's props is wrong.
+fn Controller.judge(self, name: Str, action: Play) -> Verdict {
+  match (@game.design.puzzles[name].solution, action) {
+    (:rhythm(rhythm), :knock(sensor, gaps)) if sensor == rhythm.sensor => {
+      recognition.judge_knocks(rhythm, gaps)
+    }
+    (:sequence(sequence), :turn(turn)) if sequence.any(step => step.dial == turn.dial) => {
+      recognition.judge_turns(sequence, @latest_turns[name])
+    }
+    (:placement(spots), :put(_, :at(holder))) if spots.any(spot => spot.pedestal == holder) => {
+      recognition.judge_placement(spots, @game.layout.places)
+    }
+    else => :wrong
+  }
+}
+
+// Objects stay where they're put, so a placement that's already right fires as soon as it's armed.
+fn Controller.fire_placements(edit self) {
+  while @game.design.puzzles.keys().first_where(name => @is_armed(name) and @is_placed(name))
+      is some(name) {
+    @fire_solved(name)
+  }
+}
+
+fn Controller.is_placed(self, name: Str) -> Bool {
+  @game.design.puzzles[name].solution is :placement(spots)
+    and recognition.judge_placement(spots, @game.layout.places) is :right
+}
+
+fn Controller.is_armed(self, name: Str) -> Bool {
+  @game.is_running
+    and @game.has_power
+    and not @game.fired.has(name)
+    and @game.design.puzzles[name].after.all(earlier => @game.fired.has(earlier))
+}
+
+fn Controller.fire_solved(edit self, name: Str) {
+  @game.fire(name, :solved) catch _ { panic("an armed puzzle can fire") }
 }

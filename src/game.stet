@@ -143,7 +143,7 @@ pub fn Game.is_in_reach(self, thing: Str) -> Bool {
   @design.things.has(thing) and @layout.locks_around(@design, thing).is_empty()
 }
 
-fn Game.check_reach(self, place: Place) {
+pub fn Game.check_reach(self, place: Place) {
   if @design.barriers(place).first_where(latch => @is_locked(latch)) is some(latch) {
     fail Refusal.locked(latch)
   }

@@ -194,7 +194,7 @@ test "players see what's in the open, and nothing that's locked away" {
       "  - exit (locked)",
       "  - logbook (fixed)",
       "  - shutter (to knock on)",
-      "  - compass (a dial)",
+      "  - compass (a dial, at north)",
       "  - sill (a pedestal)",
       "  - mantel (a pedestal)",
       "    - shell (loose)",
@@ -241,5 +241,49 @@ test "a player who disconnects leaves their objects behind" {
     close("bo")
     expect receive("ann").ends_with("* bo drops the shell.\n* bo leaves.")
     perform("ann", ["take shell"])
+  })
+}
+
+// ## Puzzles
+
+const course = ["turn compass east", "turn compass north", "turn compass to west"]
+
+fn play_to_the_end() {
+  expect send("ann", "knock on shutter x.xxx.x").ends_with(
+    "* ann knocks 5 times on the shutter.\n* A gull cries outside.\n* The desk clicks open.\nok"
+  )
+  perform("ann", course)
+  perform("ann", ["put shell on sill", "take hourglass", "put hourglass on mantel", "take lens"])
+  expect send("ann", "put lens on lamp").ends_with("You've done it!\n* The exit clicks open.\nok")
+}
+
+test "the sample room can be played to the end" {
+  with_game(() => {
+    expect send("host", "status").lines()[3..7] == [
+      "  puzzle gull: can be solved now",
+      "  puzzle course: comes after gull",
+      "  puzzle time-and-tide: needs the hourglass, which is locked away",
+      "  puzzle light: needs the lens, which is locked away",
+    ]
+    play_to_the_end()
+    expect send("host", "status").count(": solved\n") == 4
+    expect outcome("host", "lock exit") == "no: the players have won, so the exit stays open"
+  })
+}
+
+test "a puzzle that's solved and bypassed at the same time fires once" {
+  with_game(() => {
+    join("watcher")
+    perform("helper", ["host {token}"])
+    _ = simulate(
+      only: [],
+      () => tasks.all(
+        () => send("ann", "knock shutter x.xxx.x\nknock shutter x.xxx.x"),
+        () => send("host", "bypass gull"),
+        () => send("helper", "bypass shutter"),
+      ),
+    )
+    heard = receive("watcher")
+    expect heard.count("A gull cries") == 1 and heard.count("The desk clicks open") == 1
   })
 }

@@ -25,6 +25,9 @@ pub fn play(game: Game, player: Str, action: Play) -> Line {
   public(match action {
     :pick_up(object) => "{player} takes the {object}."
     :put(object, to) => "{player} puts the {object} {place(game.design, to)}."
+    :turn(turn) => "{player} turns the {turn.dial} to {turn.position}."
+    :knock(sensor, gaps) =>
+      "{player} knocks {(gaps.size + 1).with_noun("time", "times")} on the {sensor}."
   })
 }
 
@@ -38,7 +41,8 @@ pub fn override(game: Game, action: Override) -> List<Line> {
     :start => [public("The game begins. {game.design.intro}")]
     :reset => [public("The game is over, and the host is resetting the room.")]
     :power(is_on) => [in_room(game, if is_on { "The power is on." } else { "The power is off." })]
-    :unlock(_) | :lock(_) => []
+    :unlock(_) | :lock(_) | :bypass(_) => []
+    :set_dial(turn) => [in_room(game, "The host sets the {turn.dial} to {turn.position}.")]
     :move(object, to) => [in_room(game, "The host puts the {object} {place(game.design, to)}.")]
   }
 }
@@ -46,6 +50,12 @@ pub fn override(game: Game, action: Override) -> List<Line> {
 // Tells what came of an action, by comparing the game before and after it.
 pub fn consequences(before: Game, after: Game) -> List<Line> {
   var lines = List<Line>()
+  for name, cause in after.fired {
+    if before.fired.has(name) { continue }
+    lines.push(Line { for_hosts: "Puzzle {name} is {cause.name}." })
+    if after.design.puzzles[name].says is some(text) { lines.push(public(text)) }
+  }
+
   for name, _ in after.design.things {
     match (before.is_locked(name), after.is_locked(name)) {
       (false, true) => lines.push(in_room(after, "The {name} locks."))

@@ -1,6 +1,7 @@
 // Turns a line from the console into a command.
 import ./controller { Override, Play }
-import ./room { Place }
+import ./rhythm
+import ./room { Place, Turn }
 
 // The longest rhythm that can be knocked.
 pub const max_beats = 256
@@ -46,6 +47,11 @@ pub fn parse(line: [u8]) -> Command? {
     ["take", object] => :play(:pick_up(object))
     ["drop", object] => :play(:put(object, :floor))
     ["put", object, "on" | "in", place] => :play(:put(object, parse_place(place)))
+    ["turn", dial, "to", position] | ["turn", dial, position] =>
+      :play(:turn(Turn { dial, position }))
+    ["knock", sensor, pattern] | ["knock", "on", sensor, pattern] if pattern.size <= max_beats => {
+      :play(:knock(sensor, try rhythm.parse_gaps(pattern)))
+    }
     ["status"] => :for_host(:status)
     else => :for_host(:override(try parse_override(words)))
   }
@@ -60,6 +66,8 @@ fn parse_override(words: [Str]) -> Override? {
     ["unlock", latch] => :unlock(latch)
     ["lock", latch] => :lock(latch)
     ["move", object, "to", place] => :move(object, parse_place(place))
+    ["set", dial, "to", position] => :set_dial(Turn { dial, position })
+    ["bypass", name] => :bypass(name)
     else => none
   }
 }

@@ -17,6 +17,8 @@ pub type Refusal =
   | no_power
   | locked(latch: Text)
   | occupied(pedestal: Text, object: Text)
+  | no_position(dial: Text, positions: List<Text>)
+  | shared_prop(prop: Text, puzzles: List<Text>)
   | already_fired(puzzle: Text)
   | needed_to_open(latch: Text, things: List<Text>)
   | still_needed(latch: Text, thing: Text, puzzle: Text)
@@ -41,6 +43,9 @@ pub fn Refusal.explanation(self) -> Text {
     :no_power => "the power is off"
     :locked(latch) => "the {latch} is locked"
     :occupied(pedestal, object) => "the {object} is already on the {pedestal}"
+    :no_position(dial, positions) => "the {dial} turns only to: {positions.join(", ")}"
+    :shared_prop(prop, puzzles) =>
+      "the {prop} has several puzzles, so name one of: {puzzles.join(", ")}"
     :already_fired(puzzle) => "{puzzle} has already fired in this game"
     :needed_to_open(latch, things) =>
       "the {latch} holds what's needed to open it: {things.join(", ")}"

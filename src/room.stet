@@ -63,3 +63,7 @@ pub fn Room.has(self, kind: Kind, name: Str) -> Bool { @things.get(name)?.kind =
 pub fn Room.opener(self, latch: Str) -> Text {
   @things[latch].opener else panic("a description gives each latch a puzzle")
 }
+
+pub fn Room.puzzles_using(self, thing: Str) -> List<Text> {
+  @puzzles.keys().filter(name => @puzzles[name].solution.needs().has(thing))
+}

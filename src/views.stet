@@ -49,7 +49,7 @@ fn summary(props: Controller, name: Str) -> Text {
     :object => "loose"
     :scenery => "fixed"
     :sensor => "to knock on"
-    :dial => "a dial"
+    :dial => "a dial, at {props.dials[name]}"
     :pedestal => "a pedestal"
   }
 
@@ -64,6 +64,7 @@ pub fn status(props: Controller, players: [Text]) -> List<Text> {
     "power: {if game.has_power { "on" } else { "off" }}",
     "players: {if players.is_empty() { "none" } else { players.join(", ") }}",
   ]
+  for name, _ in game.design.puzzles { lines.push("puzzle {name}: {progress(props, name)}") }
   for name, thing in game.design.things {
     place = game.layout.places[name]
     is_placed = thing.kind is :object or place is not :floor
@@ -73,4 +74,19 @@ pub fn status(props: Controller, players: [Text]) -> List<Text> {
   }
 
   lines
+}
+
+fn progress(props: Controller, name: Str) -> Text {
+  game = props.game
+  if game.fired.get(name) is some(cause) { return cause.name }
+  puzzle = game.design.puzzles[name]
+  if puzzle.after.first_where(other => not game.fired.has(other)) is some(earlier) {
+    return "comes after {earlier}"
+  }
+
+  if puzzle.solution.needs().first_where(thing => not game.is_in_reach(thing)) is some(thing) {
+    return "needs the {thing}, which is locked away"
+  }
+
+  "can be solved now"
 }
