@@ -20,11 +20,17 @@ pub type Override =
   | lock(latch: Text)
   | move(object: Text, to: Place)
   | set_dial(Turn)
+  | break_prop(prop: Text)
+  | repair(prop: Text)
   | bypass(puzzle_or_prop: Text)
+
+// An attempt that came close, or was right and still didn't fire its puzzle.
+pub data NearMiss { puzzle: Text, detail: Text }
 
 pub type Controller {
   pub readonly game: Game,
   pub readonly dials: Map<Text, Text>,
+  pub readonly broken: Set<Text> = Set(),
   latest_turns: Map<Text, List<Turn>> = Map(),  // For each sequence puzzle, as many as it has.
 }
 
@@ -41,7 +47,7 @@ pub fn Controller.open_exit(edit self) { @game.open_exit() }
 
 // ## Players
 
-pub fn Controller.play(edit self, player: Str, action: Play) {
+pub fn Controller.play(edit self, player: Str, action: Play) -> List<NearMiss> {
   @game.check_running()
   match action {
     :pick_up(object) => @handle(player, object, :held(player))
@@ -56,7 +62,7 @@ pub fn Controller.play(edit self, player: Str, action: Play) {
     }
   }
 
-  if @game.has_power { @sense(action) }
+  if @game.has_power { @sense(action) } else { [] }
 }
 
 // Something that's locked away gets the same answer as something that doesn't exist.
@@ -101,6 +107,14 @@ pub fn Controller.override(edit self, action: Override) {
     :lock(latch) => @game.lock(latch)
     :move(object, to) => @game.move(object, to)
     :set_dial(turn) => @set_dial(turn)
+    :break_prop(prop) => {
+      @check_breakable(prop)
+      @broken.add(prop)
+    }
+    :repair(prop) => {
+      @check_breakable(prop)
+      @broken.swap_remove(prop)
+    }
     :bypass(name) => @game.fire(@puzzle_to_bypass(name), :bypassed)
   }
 
@@ -123,6 +137,12 @@ fn Controller.check_kind(self, kind: Kind, name: Str) {
   if not @game.design.has(kind, name) { fail Refusal.no_such(kind.name, name) }
 }
 
+fn Controller.check_breakable(self, name: Str) {
+  if @game.design.things.get(name)?.kind is not some(:sensor | :dial | :pedestal) {
+    fail Refusal.no_such("sensor, dial or pedestal", name)
+  }
+}
+
 fn Controller.set_dial(edit self, turn: Turn) {
   @check_kind(:dial, turn.dial)
   @game.check_reach(@game.layout.places[turn.dial])
@@ -133,14 +153,25 @@ fn Controller.set_dial(edit self, turn: Turn) {
 
 // ## Puzzles
 
-fn Controller.sense(edit self, action: Play) {
+fn Controller.sense(edit self, action: Play) -> List<NearMiss> {
   if action is :turn(turn) { @remember(turn) }
 
   // All are judged before any fires, so that one knock can't also solve the puzzle that it arms.
-  solved =
-    @game.design.puzzles.keys().filter(name => @is_armed(name) and @judge(name, action) is :right)
+  var solved = List<Text>(), misses = List<NearMiss>()
+  for name, _ in @game.design.puzzles {
+    if @game.fired.has(name) { continue }
+    match (@judge(name, action), @obstacle(name)) {
+      (:right, none) => solved.push(name)
+      (:right, some(obstacle)) =>
+        misses.push(NearMiss { puzzle: name, detail: "right, but {obstacle}" })
+      (:near(detail), _) => misses.push(NearMiss { puzzle: name, detail })
+      (:wrong, _) => {}
+    }
+  }
+
   for name in solved { @fire_solved(name) }
   @fire_placements()
+  misses.filter(miss => not @game.fired.has(miss.puzzle))
 }
 
 fn Controller.remember(edit self, turn: Turn) {
@@ -183,10 +214,17 @@ fn Controller.is_placed(self, name: Str) -> Bool {
 }
 
 fn Controller.is_armed(self, name: Str) -> Bool {
-  @game.is_running
-    and @game.has_power
-    and not @game.fired.has(name)
-    and @game.design.puzzles[name].after.all(earlier => @game.fired.has(earlier))
+  @game.is_running and @game.has_power and not @game.fired.has(name) and @obstacle(name) is none
+}
+
+// Says what would keep a puzzle from firing even if the players got it right.
+pub fn Controller.obstacle(self, name: Str) -> Text? {
+  puzzle = @game.design.puzzles[name]
+  if puzzle.solution.needs().first_where(thing => @broken.has(thing)) is some(prop) {
+    return "the {prop} is broken"
+  }
+
+  "{try puzzle.after.first_where(other => not @game.fired.has(other))} comes first"
 }
 
 fn Controller.fire_solved(edit self, name: Str) {

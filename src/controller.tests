@@ -5,7 +5,7 @@ import ./samples { lighthouse_json, read_room }
 fn Controller.run(edit self, lines: [Str]) {
   for line in lines {
     match protocol.parse(line) {
-      some(:play(action)) => @play("ann", action)
+      some(:play(action)) => _ = @play("ann", action)
       some(:for_host(:override(action))) => @override(action)
       else => panic("not an action")
     }
@@ -67,4 +67,15 @@ test "two puzzles with the same rhythm need a knock each, and are bypassed by na
   expect props.run(["bypass logbook"]) fails :no_such("puzzle", "logbook")
   props.run(["knock shutter x...x.x.x...x"])
   expect props.game.fired.keys() == ["gull", "echo"]
+}
+
+test "a placement on a broken pedestal fires when that's repaired" {
+  var props = started()
+  props.run(["unlock chest", "unlock casket", "break lamp"])
+  expect props.play("ann", :put("lens", :at("lamp")))
+    == [NearMiss { puzzle: "light", detail: "right, but the lamp is broken" }]
+  expect props.game.is_locked("exit")
+  props.run(["repair lamp"])
+  expect not props.game.is_locked("exit")
+  expect props.run(["break lens"]) fails :no_such(_, "lens")
 }

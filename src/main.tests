@@ -261,7 +261,7 @@ test "the sample room can be played to the end" {
   with_game(() => {
     expect send("host", "status").lines()[3..7] == [
       "  puzzle gull: can be solved now",
-      "  puzzle course: comes after gull",
+      "  puzzle course: gull comes first",
       "  puzzle time-and-tide: needs the hourglass, which is locked away",
       "  puzzle light: needs the lens, which is locked away",
     ]
@@ -285,5 +285,44 @@ test "a puzzle that's solved and bypassed at the same time fires once" {
     )
     heard = receive("watcher")
     expect heard.count("A gull cries") == 1 and heard.count("The desk clicks open") == 1
+  })
+}
+
+// ## Near misses and broken props
+
+test "each host polls the near misses that are new to them, and players aren't told" {
+  with_game(() => {
+    wait(65s)
+    expect send("ann", "knock shutter x.xxx") == "* ann knocks 4 times on the shutter.\nok"
+    perform("ann", ["knock shutter xx"])
+    perform("ann", course)
+    _ = receive("host")
+    expect send("host", "misses").lines() == [
+      "  1:05 ann on gull: knock 5 was missing",
+      "  1:05 ann on course: right, but gull comes first",
+      "ok",
+    ]
+    expect send("host", "misses") == "ok"
+    expect send("host", "misses all").lines().size == 3
+    expect send("ann", "misses") == "no: only a host can do that"
+
+    perform("helper", ["host {token}"])
+    expect send("helper", "misses").lines().size == 3
+  })
+}
+
+test "a broken prop shows up as a near miss, and the host bypasses it" {
+  with_game(() => {
+    perform("host", ["break shutter"])
+    expect send("ann", "knock shutter x.xxx.x") == "* ann knocks 5 times on the shutter.\nok"
+    expect send("host", "misses").contains("on gull: right, but the shutter is broken")
+    expect send("host", "status").contains("broken: shutter\n  puzzle gull: the shutter is broken")
+    expect send("host", "bypass shutter")
+      == "* Puzzle gull is bypassed.\n* A gull cries outside.\n* The desk clicks open.\nok"
+    expect receive("ann") == "* A gull cries outside.\n* The desk clicks open."
+
+    perform("host", ["repair shutter"])
+    expect send("ann", "knock shutter x.xxx.x") == "* ann knocks 5 times on the shutter.\nok"
+    expect outcome("host", "bypass gull") == "no: gull has already fired in this game"
   })
 }

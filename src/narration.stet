@@ -1,5 +1,5 @@
 // Puts what happens in the room into words.
-import ./controller { Override, Play }
+import ./controller { NearMiss, Override, Play }
 import ./game { Game }
 import ./room { Place, Room }
 
@@ -31,6 +31,11 @@ pub fn play(game: Game, player: Str, action: Play) -> Line {
   })
 }
 
+pub fn near_miss(miss: NearMiss, player: Str, since_start: Duration) -> Text {
+  seconds = since_start.seconds()
+  "{seconds / 60}:{(seconds % 60).zero_pad(2)} {player} on {miss.puzzle}: {miss.detail}"
+}
+
 pub fn departure(game: Game, player: Str, dropped: [Text]) -> List<Line> {
   dropped.map(object => in_room(game, "{player} drops the {object}."))
     + [public("{player} leaves.")]
@@ -42,6 +47,8 @@ pub fn override(game: Game, action: Override) -> List<Line> {
     :reset => [public("The game is over, and the host is resetting the room.")]
     :power(is_on) => [in_room(game, if is_on { "The power is on." } else { "The power is off." })]
     :unlock(_) | :lock(_) | :bypass(_) => []
+    :break_prop(prop) => [Line { for_hosts: "The {prop} is broken." }]
+    :repair(prop) => [Line { for_hosts: "The {prop} works." }]
     :set_dial(turn) => [in_room(game, "The host sets the {turn.dial} to {turn.position}.")]
     :move(object, to) => [in_room(game, "The host puts the {object} {place(game.design, to)}.")]
   }

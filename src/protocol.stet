@@ -17,7 +17,7 @@ pub type Command =
   | play(Play)
   | for_host(HostCommand)
 
-pub type HostCommand = override(Override) | status
+pub type HostCommand = override(Override) | status | misses(from_start: Bool)
 
 pub fn is_name(word: Str) -> Bool {
   1 <= word.size <= 32 and word.bytes.all(byte => byte is 'a'..='z' | '0'..='9' | '-')
@@ -52,6 +52,8 @@ pub fn parse(line: [u8]) -> Command? {
     ["knock", sensor, pattern] | ["knock", "on", sensor, pattern] if pattern.size <= max_beats => {
       :play(:knock(sensor, try rhythm.parse_gaps(pattern)))
     }
+    ["misses"] => :for_host(:misses(from_start: false))
+    ["misses", "all"] => :for_host(:misses(from_start: true))
     ["status"] => :for_host(:status)
     else => :for_host(:override(try parse_override(words)))
   }
@@ -67,6 +69,8 @@ fn parse_override(words: [Str]) -> Override? {
     ["lock", latch] => :lock(latch)
     ["move", object, "to", place] => :move(object, parse_place(place))
     ["set", dial, "to", position] => :set_dial(Turn { dial, position })
+    ["break", prop] => :break_prop(prop)
+    ["repair", prop] => :repair(prop)
     ["bypass", name] => :bypass(name)
     else => none
   }

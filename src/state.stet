@@ -20,9 +20,15 @@ pub type State {
   pub readonly controller: Controller,
   pub readonly players: List<Text> = [],
   pub readonly notices: Journal<Notice> = Journal(),
+  near_misses: Journal<Text> = Journal(),
+  first_miss: Int = 0,  // The number of the latest game's first near miss.
+  started_at: MonotonicTime = MonotonicTime.distant_past(),
 }
 
-fn State.visit_tables(edit self, edit visitor: Visitor) { @notices.visit(edit visitor) }
+fn State.visit_tables(edit self, edit visitor: Visitor) {
+  @notices.visit(edit visitor)
+  @near_misses.visit(edit visitor)
+}
 
 pub fn new(take game: Game) -> SharedState<State> {
   shared_state.new(State { controller: Controller(game) }, State.visit_tables)
@@ -52,18 +58,42 @@ pub fn State.open_exit(edit self, asker: Str) {
   if was_locked { @announce([public("The exit opens, as {asker} asked.")]) }
 }
 
-pub fn State.play(edit self, player: Str, action: Play) {
+pub fn State.play(edit self, player: Str, action: Play, now: MonotonicTime) {
   before = @controller.game
-  @controller.play(player, action)
+  for miss in @controller.play(player, action) {
+    @near_misses.add(narration.near_miss(miss, player, now - @started_at))
+  }
+
   after = @controller.game
   @announce([narration.play(after, player, action)] + narration.consequences(before, after))
 }
 
-pub fn State.override(edit self, action: Override) {
+pub fn State.override(edit self, action: Override, now: MonotonicTime) {
   before = @controller.game
   @controller.override(action)
+  if action is :start {
+    @started_at = now
+    @first_miss = @near_misses.end()
+  }
+
   after = @controller.game
   @announce(narration.override(after, action) + narration.consequences(before, after))
+}
+
+// Returns the latest game's near misses from a number on, and the number to ask for next time.
+pub fn State.misses_from(self, number: Int) -> (List<Text>, Int) {
+  wanted = max(number, @first_miss)
+  first_kept = max(wanted, @near_misses.first)
+  var lines = List<Text>()
+  if first_kept > wanted {
+    lines.push("({first_kept - wanted} earlier ones weren't kept)")
+  }
+
+  for each in first_kept..@near_misses.end() {
+    lines.push(@near_misses.get(each) else panic("a journal has no gaps"))
+  }
+
+  (lines, @near_misses.end())
 }
 
 fn State.announce(edit self, lines: List<Line>) {

@@ -24,7 +24,7 @@ unique type Seat { name: Text } cleanup leave(name)
 
 type Role = visitor | player(Seat) | host
 
-type Session { role: Role = :visitor, next_notice: Int = 0 }
+type Session { role: Role = :visitor, next_notice: Int = 0, next_miss: Int = 0 }
 
 pub fn handle_connection(edit connection: listener.Connection, host_tokens: config.Tokens) {
   var session = Session {}
@@ -105,7 +105,8 @@ fn Session.respond(
     :examine(thing) => return @view(state => views.examine(state.controller, thing))
     :play(action) => {
       :player(seat) = @role else fail Refusal.not_player
-      change(state => state.play(seat.name, action))
+      now = Clock.monotonic()
+      change(state => state.play(seat.name, action, now))
     }
     :for_host(request) => {
       if @role is not :host { fail Refusal.not_host }
@@ -118,7 +119,16 @@ fn Session.respond(
 
 fn Session.respond_to_host(edit self, request: HostCommand) -> List<Text> {
   match request {
-    :override(action) => change(state => state.override(action))
+    :override(action) => {
+      now = Clock.monotonic()
+      change(state => state.override(action, now))
+    }
+    :misses(from_start) => {
+      first = if from_start { 0 } else { @next_miss }
+      (lines, next) = shared_state.read(Shared, state => state.misses_from(first))
+      @next_miss = next
+      return lines
+    }
     :status => return @view(state => views.status(state.controller, state.players))
   }
 

@@ -64,6 +64,7 @@ pub fn status(props: Controller, players: [Text]) -> List<Text> {
     "power: {if game.has_power { "on" } else { "off" }}",
     "players: {if players.is_empty() { "none" } else { players.join(", ") }}",
   ]
+  if not props.broken.is_empty() { lines.push("broken: {props.broken.keys().join(", ")}") }
   for name, _ in game.design.puzzles { lines.push("puzzle {name}: {progress(props, name)}") }
   for name, thing in game.design.things {
     place = game.layout.places[name]
@@ -80,10 +81,7 @@ fn progress(props: Controller, name: Str) -> Text {
   game = props.game
   if game.fired.get(name) is some(cause) { return cause.name }
   puzzle = game.design.puzzles[name]
-  if puzzle.after.first_where(other => not game.fired.has(other)) is some(earlier) {
-    return "comes after {earlier}"
-  }
-
+  if props.obstacle(name) is some(obstacle) { return obstacle }
   if puzzle.solution.needs().first_where(thing => not game.is_in_reach(thing)) is some(thing) {
     return "needs the {thing}, which is locked away"
   }
