@@ -1,4 +1,5 @@
 // Carries out what the players and the host do to the props.
+import ./checklist
 import ./game { Game }
 import ./recognition { Verdict }
 import ./refusal { Refusal }
@@ -94,8 +95,12 @@ pub fn Controller.drop_all(edit self, player: Str) -> List<Text> {
 
 pub fn Controller.override(edit self, action: Override) {
   match action {
-    :start => @game.start()
+    :start => {
+      if not @game.is_running and not checklist.steps(self).is_empty() { fail Refusal.not_reset }
+      @game.start()
+    }
     :reset => {
+      @game.check_running()
       @game.reset()
       @latest_turns.clear()
     }

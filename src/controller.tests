@@ -79,3 +79,12 @@ test "a placement on a broken pedestal fires when that's repaired" {
   expect not props.game.is_locked("exit")
   expect props.run(["break lens"]) fails :no_such(_, "lens")
 }
+
+test "the checklist untangles objects that have swapped pedestals" {
+  var props = started(lighthouse_json.replace(`"at": "desk"`, `"at": "sill"`))
+  props.run(["take shell", "put chart on mantel", "put shell on sill", "reset"])
+  lines = checklist.steps(props).map(protocol.format)
+  expect lines == ["move chart to floor", "move shell to mantel", "move chart to sill"]
+  props.run(lines.map(line => line[..]))
+  props.run(["start"])
+}

@@ -326,3 +326,34 @@ test "a broken prop shows up as a near miss, and the host bypasses it" {
     expect outcome("host", "bypass gull") == "no: gull has already fired in this game"
   })
 }
+
+// ## Resetting
+
+test "the checklist can be pasted in, and the next game plays as the first did" {
+  with_game(() => {
+    play_to_the_end()
+    perform("ann", ["take chart"])
+    perform("host", ["lock chest", "break sill"])
+    checklist = send("host", "checklist").trim_suffix("\nok")
+    expect checklist.lines().map(line => copy line.trim()) == [
+      "reset",
+      "repair sill",
+      "unlock chest",
+      "move chart to desk",
+      "move hourglass to chest",
+      "move lens to casket",
+      "move shell to mantel",
+      "set compass to north",
+      "lock casket",
+      "lock chest",
+      "lock desk",
+    ]
+
+    perform("host", ["reset"])
+    expect outcome("host", "start") == "no: the room isn't ready. Type: checklist"
+    perform("host", checklist.lines()[1..])
+    expect send("host", "checklist") == "ok"
+    perform("host", ["start"])
+    play_to_the_end()
+  })
+}

@@ -17,7 +17,7 @@ pub type Command =
   | play(Play)
   | for_host(HostCommand)
 
-pub type HostCommand = override(Override) | status | misses(from_start: Bool)
+pub type HostCommand = override(Override) | status | checklist | misses(from_start: Bool)
 
 pub fn is_name(word: Str) -> Bool {
   1 <= word.size <= 32 and word.bytes.all(byte => byte is 'a'..='z' | '0'..='9' | '-')
@@ -54,6 +54,7 @@ pub fn parse(line: [u8]) -> Command? {
     }
     ["misses"] => :for_host(:misses(from_start: false))
     ["misses", "all"] => :for_host(:misses(from_start: true))
+    ["checklist"] => :for_host(:checklist)
     ["status"] => :for_host(:status)
     else => :for_host(:override(try parse_override(words)))
   }
@@ -73,6 +74,24 @@ fn parse_override(words: [Str]) -> Override? {
     ["repair", prop] => :repair(prop)
     ["bypass", name] => :bypass(name)
     else => none
+  }
+}
+
+// Writes an override as the host would type it.
+pub fn format(action: Override) -> Text {
+  match action {
+    :start => "start"
+    :reset => "reset"
+    :power(is_on) => if is_on { "power on" } else { "power off" }
+    :unlock(latch) => "unlock {latch}"
+    :lock(latch) => "lock {latch}"
+    :move(object, :floor) => "move {object} to floor"
+    :move(object, :at(holder)) => "move {object} to {holder}"
+    :move(_, :held(_)) => panic("a host can't put an object in a player's hands")
+    :set_dial(turn) => "set {turn.dial} to {turn.position}"
+    :break_prop(prop) => "break {prop}"
+    :repair(prop) => "repair {prop}"
+    :bypass(name) => "bypass {name}"
   }
 }
 

@@ -14,6 +14,7 @@ pub type Refusal =
   | held_by(player: Text, object: Text)
   | not_running
   | already_running
+  | not_reset
   | no_power
   | locked(latch: Text)
   | occupied(pedestal: Text, object: Text)
@@ -40,6 +41,7 @@ pub fn Refusal.explanation(self) -> Text {
     :held_by(player, object) => "{player} has the {object}"
     :not_running => "the game hasn't started"
     :already_running => "a game is already running"
+    :not_reset => "the room isn't ready. Type: checklist"
     :no_power => "the power is off"
     :locked(latch) => "the {latch} is locked"
     :occupied(pedestal, object) => "the {object} is already on the {pedestal}"

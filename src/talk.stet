@@ -5,6 +5,7 @@ import tasks
 import server/auth_throttle
 import server/config
 import server/listener
+import ./checklist
 import ./protocol { Command, HostCommand }
 import ./refusal { Refusal }
 import ./state { Shared, State }
@@ -129,6 +130,7 @@ fn Session.respond_to_host(edit self, request: HostCommand) -> List<Text> {
       @next_miss = next
       return lines
     }
+    :checklist => return @view(state => checklist.steps(state.controller).map(protocol.format))
     :status => return @view(state => views.status(state.controller, state.players))
   }
 
