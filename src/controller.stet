@@ -57,10 +57,7 @@ pub fn Controller.play(edit self, player: Str, action: Play) -> List<NearMiss> {
       @check_in_sight(turn.dial)
       @set_dial(turn)
     }
-    :knock(sensor, _) => {
-      @check_in_sight(sensor)
-      @check_kind(:sensor, sensor)
-    }
+    :knock(sensor, _) => @check_can_knock(sensor)
   }
 
   if @game.has_power { @sense(action) } else { [] }
@@ -69,6 +66,12 @@ pub fn Controller.play(edit self, player: Str, action: Play) -> List<NearMiss> {
 // Something that's locked away gets the same answer as something that doesn't exist.
 pub fn Controller.check_in_sight(self, thing: Str) {
   if not @game.is_in_reach(thing) { fail Refusal.not_in_sight(thing) }
+}
+
+pub fn Controller.check_can_knock(self, sensor: Str) {
+  @game.check_running()
+  @check_in_sight(sensor)
+  @check_kind(:sensor, sensor)
 }
 
 fn Controller.handle(edit self, player: Str, object: Str, to: Place) {

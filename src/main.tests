@@ -91,14 +91,23 @@ test "of the players who ask for a name at once, one gets it" {
 test "a typo disconnects a stranger, but not a player" {
   with_server(() => {
     reply = write_bytes("stranger", "EHLO\njoin eve\n", 1s)
-    expect reply.bytes().ends_with("no: that isn't a command\n") and reply.is_closed()
+    expect reply.bytes().ends_with("no: that isn't a command. Type: help\n") and reply.is_closed()
 
     expect outcome("ann", "say hi") == "no: join first, with: join NAME"
     expect outcome("ann", "join host").starts_with("no: a name has")
     join("ann")
-    expect send("ann", "lok") == "no: that isn't a command"
+    expect send("ann", "lok") == "no: that isn't a command. Type: help"
     expect send("ann", "join bo") == "no: you're already in"
     expect write_bytes("ann", "quit\n", 1s).is_closed()
+  })
+}
+
+test "help lists the commands that the asker may use" {
+  with_game(() => {
+    expect send("stranger", "help").contains("join NAME")
+    expect send("host", "help").contains("bypass")
+    help = send("ann", "help")
+    expect help.contains("knock") and help.contains("open the exit") and not help.contains("bypass")
   })
 }
 
@@ -355,5 +364,51 @@ test "the checklist can be pasted in, and the next game plays as the first did" 
     expect send("host", "checklist") == "ok"
     perform("host", ["start"])
     play_to_the_end()
+  })
+}
+
+// ## Tapping
+
+// Presses Enter once, and again after each gap.
+fn tap(connection: Str, gaps: [Duration]) {
+  for gap in gaps { expect write_bytes(connection, "\n", gap).bytes().is_empty() }
+  _ = write_bytes(connection, "\n", 1ms)
+}
+
+test "a rhythm can be tapped in real time, and tried again" {
+  with_game(() => {
+    perform("ann", ["knock shutter"])
+    wait(1m)
+    tap("ann", [400ms, 400ms, 400ms, 400ms])
+    expect receive("ann") == ""
+    wait(1s)
+    expect receive("ann") == "* ann knocks 5 times on the shutter."
+
+    tap("ann", [830ms, 380ms, 420ms, 790ms])
+    wait(2s)
+    expect receive("ann").ends_with("* The desk clicks open.")
+  })
+}
+
+test "a command ends the tapping, and isn't held up by it" {
+  with_game(() => {
+    perform("ann", ["knock on shutter"])
+    tap("ann", [400ms])
+    expect send("ann", "exit").starts_with("* ann knocks 2 times on the shutter.\n* The exit opens")
+    tap("ann", [400ms])
+    wait(3s)
+    expect receive("ann") == ""
+  })
+}
+
+test "tapping needs a sensor, has a longest rhythm, and can be cut short by the host" {
+  with_game(() => {
+    expect outcome("ann", "knock desk") == "no: there's no sensor called desk"
+    expect outcome("host", "knock shutter") == "no: only a player who has joined can do that"
+    perform("ann", ["knock shutter"])
+    expect send("ann", "\n".repeat(256)) == "* ann knocks 256 times on the shutter."
+    perform("host", ["reset"])
+    wait(2s)
+    expect receive("ann").ends_with("* Your knocks are lost: the game hasn't started.")
   })
 }

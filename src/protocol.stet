@@ -10,14 +10,49 @@ pub type Command =
   | join(name: Text)
   | sign_in(token: Text)
   | open_exit
+  | help
   | quit
   | say(message: Text)
   | look
   | examine(thing: Text)
   | play(Play)
+  | start_tapping(sensor: Text)
   | for_host(HostCommand)
 
 pub type HostCommand = override(Override) | status | checklist | misses(from_start: Bool)
+
+pub const visitor_help: List<Text> = [
+  "join NAME              come in as a player",
+  "host TOKEN             come in as a host",
+]
+
+pub const player_help: List<Text> = [
+  "look, look THING       see the room, or one thing closely",
+  "take THING, drop THING",
+  "put THING on PLACE     or in it",
+  "turn DIAL to POSITION",
+  "knock THING x..xx      x is a knock, and a dot is a beat's rest",
+  "knock THING            then tap out a rhythm on the Enter key",
+  "say MESSAGE",
+]
+
+pub const host_help: List<Text> = [
+  "start, reset           begin or end a game",
+  "checklist              the commands that would reset the room, in order",
+  "status                 every puzzle and every thing",
+  "misses, misses all     near misses since you last asked, or in the whole game",
+  "bypass NAME            fire a puzzle, by its name or its prop's",
+  "lock LATCH, unlock LATCH",
+  "move OBJECT to PLACE   a compartment, a pedestal or floor",
+  "set DIAL to POSITION",
+  "break PROP, repair PROP, power off, power on",
+  "look, look THING, say MESSAGE",
+]
+
+pub const general_help: List<Text> = [
+  "exit                   open the exit, at any time",
+  "quit                   disconnect",
+]
 
 pub fn is_name(word: Str) -> Bool {
   1 <= word.size <= 32 and word.bytes.all(byte => byte is 'a'..='z' | '0'..='9' | '-')
@@ -40,6 +75,7 @@ pub fn parse(line: [u8]) -> Command? {
     ["join", name] => :join(name)
     ["host", _] => :sign_in(rest)
     ["exit", ..] | ["open", "exit"] => :open_exit
+    ["help" | "?"] => :help
     ["quit"] => :quit
     ["say", _, ..] => :say(rest)
     ["look"] => :look
@@ -49,6 +85,7 @@ pub fn parse(line: [u8]) -> Command? {
     ["put", object, "on" | "in", place] => :play(:put(object, parse_place(place)))
     ["turn", dial, "to", position] | ["turn", dial, position] =>
       :play(:turn(Turn { dial, position }))
+    ["knock", sensor] | ["knock", "on", sensor] => :start_tapping(sensor)
     ["knock", sensor, pattern] | ["knock", "on", sensor, pattern] if pattern.size <= max_beats => {
       :play(:knock(sensor, try rhythm.parse_gaps(pattern)))
     }

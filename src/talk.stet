@@ -6,9 +6,11 @@ import server/auth_throttle
 import server/config
 import server/listener
 import ./checklist
+import ./controller { Play }
 import ./protocol { Command, HostCommand }
 import ./refusal { Refusal }
 import ./state { Shared, State }
+import ./tapping { Tapper }
 import ./views
 
 const max_line_size = 1_024
@@ -25,42 +27,79 @@ unique type Seat { name: Text } cleanup leave(name)
 
 type Role = visitor | player(Seat) | host
 
-type Session { role: Role = :visitor, next_notice: Int = 0, next_miss: Int = 0 }
+type Session {
+  role: Role = :visitor,
+  next_notice: Int = 0,
+  next_miss: Int = 0,
+  tapper: Tapper? = none,  // While this is set, an empty line is a knock.
+}
 
 pub fn handle_connection(edit connection: listener.Connection, host_tokens: config.Tokens) {
   var session = Session {}
   title = shared_state.read(Shared, state => copy state.controller.game.design.title)
-  connection.send("ok welcome to {title}. Type: join NAME\n")
+  connection.send("ok: welcome to {title}. Type: join NAME\n")
   loop {
     session.send_notices(edit connection)
-    connection.mark_idle()
-    line = connection.read_line_or(max_line_size, notice_added, () => session.has_notices())
-      else continue
-    if line.trim().is_empty() { continue }
+    input = session.wait_for_line(edit connection)
+    now = Clock.monotonic()
+    if session.rhythm_deadline() is some(deadline) and deadline <= now {
+      session.finish_rhythm(edit connection)
+    }
 
-    command = protocol.parse(line) else {
-      connection.send("no: that isn't a command\n")
-
-      // A visitor may be speaking another protocol, so its later lines mustn't run as commands.
-      if session.role is :visitor { return }
+    line = input else continue
+    if line.trim().is_empty() {
+      if edit session.tapper is some(tapper) { tapper.tap(now) }
       continue
     }
 
-    details = session.respond(command, connection.socket, host_tokens) catch refusal {
-      session.send_notices(edit connection)
-      connection.send("no: {refusal.explanation()}\n")
-      if refusal is :wrong_token | :too_many_tries { return }
-      continue
-    }
-
-    session.send_notices(edit connection)
-    for detail in details { connection.send("  {detail}\n") }
-    connection.send("ok\n")
-    if command is :quit { return }
+    session.finish_rhythm(edit connection)
+    session.tapper = none
+    if session.answer(edit connection, line, host_tokens) is :hang_up { return }
 
     // Solvers stop to think. TCP keepalive drops a connection that's dead.
     if session.role is not :visitor { connection.idle_timeout = forever }
   }
+}
+
+// Returns none if there's a notice to send first, or a rhythm has ended.
+fn Session.wait_for_line(self, edit connection: listener.Connection) -> List<u8>? {
+  connection.mark_idle()
+  if @rhythm_deadline() is some(deadline) {
+    timeout = deadline - Clock.monotonic()
+    if connection.wait_for_input_or(notice_added, timeout, () => @has_notices()) is not :input {
+      return none
+    }
+  }
+
+  connection.read_line_or(max_line_size, notice_added, () => @has_notices())
+}
+
+type Next = carry_on | hang_up
+
+// The notices go before the reply, since they may be what explains it.
+fn Session.answer(
+  edit self,
+  edit connection: listener.Connection,
+  line: [u8],
+  host_tokens: config.Tokens,
+) -> Next {
+  command = protocol.parse(line) else {
+    connection.send("no: that isn't a command. Type: help\n")
+
+    // A visitor may be speaking another protocol, so its later lines mustn't run as commands.
+    return if @role is :visitor { :hang_up } else { :carry_on }
+  }
+
+  details = @respond(command, connection.socket, host_tokens) catch refusal {
+    @send_notices(edit connection)
+    connection.send("no: {refusal.explanation()}\n")
+    return if refusal is :wrong_token | :too_many_tries { :hang_up } else { :carry_on }
+  }
+
+  @send_notices(edit connection)
+  for detail in details { connection.send("  {detail}\n") }
+  connection.send("ok\n")
+  if command is :quit { :hang_up } else { :carry_on }
 }
 
 pub fn send_goodbye(socket: net.Conn, reason: listener.EndReason) {
@@ -97,6 +136,15 @@ fn Session.respond(
       change(state => state.open_exit(asker))
       return ["The exit is open."]
     }
+    :help => {
+      own_commands = match @role {
+        :visitor => protocol.visitor_help
+        :player(_) => protocol.player_help
+        :host => protocol.host_help
+      }
+
+      return own_commands + protocol.general_help
+    }
     :quit => {}
     :say(message) => {
       speaker = @name() else fail Refusal.not_joined
@@ -104,10 +152,12 @@ fn Session.respond(
     }
     :look => return @view(state => views.look(state.controller, state.players))
     :examine(thing) => return @view(state => views.examine(state.controller, thing))
-    :play(action) => {
-      :player(seat) = @role else fail Refusal.not_player
-      now = Clock.monotonic()
-      change(state => state.play(seat.name, action, now))
+    :play(action) => @play(action)
+    :start_tapping(sensor) => {
+      if @role is not :player(_) { fail Refusal.not_player }
+      shared_state.read(Shared, state => state.controller.check_can_knock(sensor))
+      @tapper = Tapper(sensor)
+      return ["Press Enter for each knock, and then pause for {tapping.pause}."]
     }
     :for_host(request) => {
       if @role is not :host { fail Refusal.not_host }
@@ -135,6 +185,12 @@ fn Session.respond_to_host(edit self, request: HostCommand) -> List<Text> {
   }
 
   []
+}
+
+fn Session.play(self, action: Play) {
+  :player(seat) = @role else fail Refusal.not_player
+  now = Clock.monotonic()
+  change(state => state.play(seat.name, action, now))
 }
 
 fn Session.view(
@@ -173,6 +229,19 @@ fn change<E>(apply: pure fn(edit State) fails E uses nothing) {
     apply(edit state)
     tx.wake_all(notice_added)
   })
+}
+
+// ## Tapping
+
+fn Session.rhythm_deadline(self) -> MonotonicTime? { (try @tapper).deadline() }
+
+// No command is waiting for a reply, so a refusal is sent as a notice.
+fn Session.finish_rhythm(edit self, edit connection: listener.Connection) {
+  edit tapper = @tapper else return
+  knock = tapper.finish() else return
+  @play(knock) catch refusal {
+    connection.send("* Your knocks are lost: {refusal.explanation()}.\n")
+  }
 }
 
 // ## Notices
