@@ -7,6 +7,8 @@
   stay open when the power returns, until the host relocks them.
 - **May the host relock a compartment whose puzzle has fired?** That puzzle can't fire again, so
   the players could never reopen it. It's allowed only if no remaining puzzle needs what's inside.
+- **Is a clue "needed to open" a compartment?** Yes, if the designer lists it in the puzzle's
+  `clues`, even when the players have already read it.
 
 ## Rules that must always hold
 1. The exit opens whenever anyone asks, and it's open whenever the power is off.

@@ -22,9 +22,9 @@
   ],
   "puzzles": [
     {"name": "gull", "rhythm": {"sensor": "shutter", "pattern": "x.xxx.x"},
-     "opens": ["desk"], "says": "A gull cries outside."},
+     "clues": ["logbook"], "opens": ["desk"], "says": "A gull cries outside."},
     {"name": "course", "sequence": [["compass", "east"], ["compass", "north"], ["compass", "west"]],
-     "after": ["gull"], "opens": ["chest"], "says": "A ship's bell rings twice."},
+     "after": ["gull"], "clues": ["chart"], "opens": ["chest"], "says": "A ship's bell rings twice."},
     {"name": "time-and-tide", "placement": {"sill": "shell", "mantel": "hourglass"},
      "opens": ["casket"], "says": "Waves crash, and a clock strikes."},
     {"name": "light", "placement": {"lamp": "lens"},

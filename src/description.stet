@@ -28,6 +28,7 @@ pub data PuzzleEntry {
   sequence: List<(Name, Name)>? = none,  // Each is a dial and a position.
   placement: Map<Text, Name>? = none,    // The object for each pedestal.
   after: List<Name> = [],
+  clues: List<Name> = [],
   opens: List<Name> = [],
   says: Line? = none,
 }
@@ -104,13 +105,17 @@ fn read_home(design: Room, entry: ThingEntry) -> Place {
 // ## Puzzles
 
 fn add_puzzle(edit design: Room, entry: PuzzleEntry) {
-  PuzzleEntry { name, after, says, .. } = entry
+  PuzzleEntry { name, after, clues, says, .. } = entry
   check_name_is_free(design, name)
   solution: Solution = match (entry.rhythm, entry.sequence, entry.placement) {
     (some(knocks), none, none) => :rhythm(read_rhythm(design, name, knocks))
     (none, some(turns), none) => :sequence(read_sequence(design, name, turns))
     (none, none, some(spots)) => :placement(read_placement(design, name, spots))
     else => fail Flaw { name, problem: "it needs exactly one of rhythm, sequence and placement" }
+  }
+
+  if clues.first_where(clue => not design.things.has(clue)) is some(missing) {
+    fail Flaw { name, problem: "there's no thing called {missing}" }
   }
 
   for latch in entry.opens {
@@ -122,7 +127,7 @@ fn add_puzzle(edit design: Room, entry: PuzzleEntry) {
     design.things[latch].opener = name
   }
 
-  design.puzzles[name] = Puzzle { solution, after, says }
+  design.puzzles[name] = Puzzle { solution, after, clues, says }
 }
 
 fn read_rhythm(design: Room, name: Str, entry: RhythmEntry) -> Rhythm {

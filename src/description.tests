@@ -23,9 +23,9 @@ test "the sample room is read" {
 }
 
 test "a mistake in a thing is named" {
-  expect flaw_after(`"logbook"`, `"lamp"`) == "lamp: that name is already in use"
-  expect flaw_after(`"logbook"`, `"floor"`) == "floor: that name is already in use"
-  expect flaw_after(`"logbook"`, `"Log book"`).contains("must be 1 to 32")
+  expect flaw_after(`"name": "logbook"`, `"name": "lamp"`) == "lamp: that name is already in use"
+  expect flaw_after(`"name": "logbook"`, `"name": "floor"`) == "floor: that name is already in use"
+  expect flaw_after(`"name": "logbook"`, `"name": "Log book"`).contains("must be 1 to 32")
   expect flaw_after("A conch.", `A conch.\nok`).contains("must be one line")
   expect flaw_after(`"scenery"`, `"exit"`) == "logbook: the room already has its exit"
   expect flaw_after(`"south"`, `"east"`).starts_with("compass: a dial needs two or more")
@@ -40,6 +40,7 @@ test "a mistake in a puzzle is named" {
   expect flaw_after(`["chest"]`, `["desk"]`) == "course: gull already opens desk"
   expect flaw_after(`["chest"]`, `["lamp"]`) == "course: there's no compartment called lamp"
   expect flaw_after(`["gull"]`, `["tern"]`) == "course: there's no puzzle called tern"
+  expect flaw_after(`["chart"]`, `["map"]`) == "course: there's no thing called map"
   expect flaw_after("x.xxx.x", "x.x").starts_with("gull: a pattern has three or more")
   expect flaw_after("x.xxx.x", "x".repeat(257)) == "gull: a pattern has at most 256 beats"
   expect flaw_after(`"compass", "west"`, `"compass", "up"`) == "course: compass has no position up"

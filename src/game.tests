@@ -30,6 +30,7 @@ test "a puzzle fires once in each game" {
   var game = running()
   game.fire("gull", :bypassed)
   expect not game.is_locked("desk") and game.is_locked("chest")
+  game.move("chart", :floor)
   game.lock("desk")
   expect game.fire("gull", :solved) fails :already_fired("gull")
   expect game.is_locked("desk")
@@ -92,6 +93,15 @@ test "a latch whose puzzle has fired is relocked only on what the players are do
   game.fire("light", :bypassed)
   game.lock("chest")
   expect game.lock(exit) fails :already_won
+}
+
+test "a clue is kept within reach, as a key is" {
+  var game = running()
+  game.fire("gull", :solved)
+  expect game.lock("desk") fails :still_needed("desk", "chart", "course")
+  game.unlock("chest")
+  game.move("chart", :at("chest"))
+  expect game.lock("chest") fails :needed_to_open("chest", ["chart"])
 }
 
 test "nothing passes through a locked door, and a pedestal holds one object" {

@@ -34,7 +34,11 @@ fn can_finish(
         })
       }
 
-      if has_props and puzzle.after.all(earlier => done.has(earlier)) and done.add(name) {
+      has_clues = puzzle.clues.all(clue => can_get_at(places, locked, clue))
+      if has_props
+          and has_clues
+          and puzzle.after.all(earlier => done.has(earlier))
+          and done.add(name) {
         locked.retain(latch => design.things[latch].opener != name)
       }
     }
@@ -95,6 +99,7 @@ fn random_description(edit rng: Rng) -> Description {
 fn random_puzzle(edit rng: Rng, name: Str) -> PuzzleEntry {
   var entry = PuzzleEntry { name, says: "{name} fires" }
   if rng.below(4) == 0 { entry.after.push(pick(edit rng, puzzles)) }
+  if rng.below(4) == 0 { entry.clues.push(pick(edit rng, objects)) }
   match rng.below(5) {
     0 => entry.rhythm = RhythmEntry { sensor: "wall", pattern: pick(edit rng, ["x.xx", "xx.x"]) }
     1 => entry.sequence = [("knob", pick(edit rng, positions)), ("knob", "high")]

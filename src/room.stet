@@ -32,6 +32,7 @@ pub type Solution = rhythm(Rhythm) | sequence(List<Turn>) | placement(List<Spot>
 pub data Puzzle {
   solution: Solution,
   after: List<Text>,  // The puzzles that have to fire first.
+  clues: List<Text>,  // The things that tell players how to solve it.
   says: Text?,
 }
 
@@ -51,6 +52,9 @@ pub fn Solution.needs(self) -> List<Text> {
     :placement(spots) => spots.map(spot => spot.pedestal) + spots.map(spot => spot.object)
   }
 }
+
+// Players who can't reach a clue are as stuck as those who can't reach a key.
+pub fn Puzzle.needs(self) -> List<Text> { @solution.needs() + @clues }
 
 // The compartments that have to be open to reach a place, outermost first.
 pub fn Room.barriers(self, place: Place) -> List<Text> {

@@ -50,13 +50,13 @@ pub fn needed_to_open(design: Room, layout: Layout, latch: Str) -> List<Text> {
 
 // Returns the things that a puzzle needs and a latch shuts away.
 pub fn needs_behind(design: Room, layout: Layout, puzzle: Str, latch: Str) -> List<Text> {
-  needs = design.puzzles[puzzle].solution.needs()
+  needs = design.puzzles[puzzle].needs()
   needs.filter(thing => layout.locks_around(design, thing).has(latch))
 }
 
 // Returns the puzzles that have to fire before this one can be solved.
 fn waits_for(design: Room, layout: Layout, name: Str) -> List<Text> {
   puzzle = design.puzzles[name]
-  latches = puzzle.solution.needs().flat_map(thing => layout.locks_around(design, thing))
+  latches = puzzle.needs().flat_map(thing => layout.locks_around(design, thing))
   puzzle.after + latches.map(latch => design.opener(latch))
 }
