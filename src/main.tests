@@ -102,6 +102,27 @@ test "a typo disconnects a stranger, but not a player" {
   })
 }
 
+test "a line that's too long disconnects a stranger, but not a player" {
+  with_game(() => {
+    longest = "say " + "a".repeat(1_020)
+    expect outcome("ann", longest) == "ok"
+    expect send("ann", "{longest}a\nsay hi") == "no: that line is too long\n* ann says: hi\nok"
+    expect write_bytes("stranger", "{longest}a\n", 1s).is_closed()
+  })
+}
+
+test "a player who stops reading holds nobody up, and is told what they missed" {
+  with_game(() => {
+    join("bo")
+    flood = "say {"a".repeat(200)}\n".repeat(100)
+    for _ in 0..20 { expect send("bo", flood).count("\nok") == 100 }
+    expect outcome("bo", "exit") == "ok"
+
+    heard = receive("ann")
+    expect heard.contains("* You fell behind") and heard.ends_with("* The exit opens, as bo asked.")
+  })
+}
+
 test "help lists the commands that the asker may use" {
   with_game(() => {
     expect send("stranger", "help").contains("join NAME")

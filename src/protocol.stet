@@ -74,7 +74,7 @@ pub fn parse(line: [u8]) -> Command? {
   match words {
     ["join", name] => :join(name)
     ["host", _] => :sign_in(rest)
-    ["exit", ..] | ["open", "exit"] => :open_exit
+    ["exit", ..] | ["open", "exit"] | ["open", "the", "exit"] => :open_exit
     ["help" | "?"] => :help
     ["quit"] => :quit
     ["say", _, ..] => :say(rest)

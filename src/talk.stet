@@ -14,6 +14,7 @@ import ./tapping { Tapper }
 import ./views
 
 const max_line_size = 1_024
+const line_too_long = "no: that line is too long\n"
 const notice_added = tasks.Notify.new()
 
 pub const options: listener.Options = listener.Options {
@@ -61,7 +62,7 @@ pub fn handle_connection(edit connection: listener.Connection, host_tokens: conf
   }
 }
 
-// Returns none if there's a notice to send first, or a rhythm has ended.
+// Returns none if there's a notice to send first, a rhythm has ended or the line was too long.
 fn Session.wait_for_line(self, edit connection: listener.Connection) -> List<u8>? {
   connection.mark_idle()
   if @rhythm_deadline() is some(deadline) {
@@ -71,7 +72,12 @@ fn Session.wait_for_line(self, edit connection: listener.Connection) -> List<u8>
     }
   }
 
-  connection.read_line_or(max_line_size, notice_added, () => @has_notices())
+  connection.read_line_or(max_line_size, notice_added, () => @has_notices()) catch :too_long {
+    if @role is :visitor { fail listener.EndReason.too_long }
+    connection.skip_line()
+    connection.send(line_too_long)
+    none
+  }
 }
 
 type Next = carry_on | hang_up
@@ -105,7 +111,7 @@ fn Session.answer(
 pub fn send_goodbye(socket: net.Conn, reason: listener.EndReason) {
   match reason {
     :full => _ = Net.write(socket, "no: the server is full\n")
-    :too_long => _ = Net.write(socket, "no: that line is too long\n")
+    :too_long => _ = Net.write(socket, line_too_long)
     :draining => _ = Net.write(socket, "* The controller is shutting down. The exit is open.\n")
     :idle | :stopped(_) | :closed | :aborted => {}
   }
