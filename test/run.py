@@ -1,0 +1,128 @@
+#!/usr/bin/env python3
+# Runs the built server on real sockets: the sample room, and then a huge room that's full of
+# players. The test runner sets PROGRAM and PORT.
+import contextlib
+import json
+import os
+import pathlib
+import socket
+import subprocess
+import time
+from concurrent.futures import ThreadPoolExecutor
+
+PORT = int(os.environ["PORT"])
+TOKEN = "a-token-for-this-test"
+SAMPLE = pathlib.Path(__file__).resolve().parent.parent / "rooms" / "lighthouse.json"
+LINKS = 250
+PLAYERS = 100
+
+
+class Console:
+    def __init__(self, first_command):
+        self.socket = socket.create_connection(("127.0.0.1", PORT), timeout=60)
+        self.socket.setsockopt(socket.IPPROTO_TCP, socket.TCP_NODELAY, 1)
+        self.lines = self.socket.makefile(encoding="utf-8")
+        self.notices = []
+        assert self.lines.readline().startswith("ok: welcome")
+        self.do(first_command)
+
+    def ask(self, command):
+        """Returns the reply's last line, and its details."""
+        self.socket.sendall(f"{command}\r\n".encode())
+        details = []
+        for line in self.lines:
+            if line.startswith("* "):
+                self.notices.append(line[2:].strip())
+            elif line.startswith("  "):
+                details.append(line.strip())
+            else:
+                return line.strip(), details
+        raise AssertionError(f"no reply to {command}")
+
+    def do(self, command):
+        outcome, details = self.ask(command)
+        assert outcome == "ok", f"{command}: {outcome}"
+        return details
+
+
+@contextlib.contextmanager
+def serving(room):
+    server = subprocess.Popen(
+        [os.environ["PROGRAM"], "--room", room, "--listen", f"127.0.0.1:{PORT}"],
+        env={**os.environ, "HOST_TOKENS": f"gm:{TOKEN}"},
+        stdout=subprocess.PIPE,
+    )
+    try:
+        assert server.stdout.readline().startswith(b"listening")
+        yield Console(f"host {TOKEN}")
+        server.terminate()
+        assert server.wait(20) == 0
+    finally:
+        server.kill()
+
+
+@contextlib.contextmanager
+def timed(job):
+    start = time.monotonic()
+    yield
+    print(f"{job}: {time.monotonic() - start:.2f} s")
+
+
+def reset(host):
+    for step in host.do("checklist"):
+        host.do(step)
+    host.do("start")
+
+
+def play_the_sample():
+    with serving(SAMPLE) as host:
+        ann = Console("join ann")
+        host.do("start")
+        for command in [
+            "knock shutter x.xxx.x", "read chart", "turn compass to east", "turn compass to north",
+            "turn compass to west", "put shell on sill", "put hourglass on mantel", "put lens on lamp",
+        ]:
+            ann.do(command)
+        assert ann.notices[-1] == "The exit clicks open."
+        reset(host)
+
+
+def chain_room():
+    """Each box holds the key to the next. The puzzles are listed last first, the slowest order."""
+    things, puzzles = [], []
+    for i in range(LINKS):
+        things += [
+            {"name": f"box-{i}", "kind": "compartment", "text": ""},
+            {"name": f"stand-{i}", "kind": "pedestal", "text": ""},
+            {"name": f"knob-{i}", "kind": "dial", "text": "", "positions": ["a", "b"]},
+            {"name": f"key-{i}", "kind": "object", "text": "", "at": f"box-{i - 1}" if i else None},
+        ]
+        puzzles.append({"name": f"link-{i}", "placement": {f"stand-{i}": f"key-{i}"},
+                        "opens": [f"box-{i}"], "says": f"Link {i} gives way."})
+    puzzles[-1]["opens"].append("exit")
+    return {"title": "Chain", "intro": "", "things": things, "puzzles": puzzles[::-1]}
+
+
+def crowd_a_huge_room():
+    pathlib.Path("chain.json").write_text(json.dumps(chain_room()))
+    with serving("chain.json") as host:
+        players = [Console(f"join player-{i}") for i in range(PLAYERS)]
+        host.do("start")
+        with timed(f"{PLAYERS} players race for each of 10 keys"), ThreadPoolExecutor(PLAYERS) as pool:
+            for i in range(10):
+                list(pool.map(lambda player: player.do(f"put key-{i} on stand-{i}"), players))
+        with timed("one player finishes"):
+            for i in range(10, LINKS):
+                players[0].do(f"put key-{i} on stand-{i}")
+        for command in ["look", "status", "checklist"]:
+            with timed(command):
+                host.do(command)
+        effects = [notice for notice in players[0].notices if notice.startswith("Link")]
+        assert effects == [f"Link {i} gives way." for i in range(LINKS)]
+        with timed("reset"):
+            reset(host)
+        assert host.do("exit") == ["The exit is open."]
+
+
+play_the_sample()
+crowd_a_huge_room()
