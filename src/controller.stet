@@ -44,7 +44,12 @@ pub fn Controller.new(take game: Game) -> Controller {
   Controller { game, dials }
 }
 
-pub fn Controller.open_exit(edit self) { @game.open_exit() }
+pub fn Controller.open_exit(edit self) {
+  claim never panics
+  claim not @game.layout.locked.has(room.exit)
+
+  @game.open_exit()
+}
 
 // ## Players
 

@@ -36,8 +36,9 @@ pub data PuzzleEntry {
 pub data RhythmEntry { sensor: Name, pattern: Text, tolerance: Tolerance = 20 }
 
 pub fn Description.to_room(self) -> Room fails Flaw {
-  var design = Room { title: @title, intro: @intro, things: Map(), puzzles: Map() }
-  design.things[room.exit] = Thing { kind: :exit, text: "The way out. Type exit, and it opens." }
+  var things = Map<Text, Thing>()
+  things[room.exit] = Thing { kind: :exit, text: "The way out. Type exit, and it opens." }
+  var design = Room { title: @title, intro: @intro, things, puzzles: Map() }
   for entry in @things { add_thing(edit design, entry) }
   for entry in @puzzles { add_puzzle(edit design, entry) }
 

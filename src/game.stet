@@ -14,6 +14,16 @@ pub type Game {
   pub readonly is_running: Bool = false,  // Between games, the host sets the room up.
   pub readonly has_power: Bool = true,
 }
+  // **The exit.** Nothing is locked without power, and nobody is shut in between games.
+  claim @has_power or @layout.locked.is_empty()
+  claim @is_running or not @layout.locked.has(exit)
+  // **Once per game.** Until the game is reset, a puzzle that has fired stays fired.
+  claim every method except [reset] {
+    every name, cause in old @fired { @fired.get(name) == cause }
+  }
+  claim every method except [fire] {
+    every name, _ in @fired { (old @fired).has(name) }
+  }
 
 // Returns the room as it was designed, with the exit open and no game running.
 pub fn Game.new(take design: Room) -> Game fails Flaw {
@@ -42,6 +52,8 @@ pub fn Game.start(edit self) {
 
 // Ends the game, and arms every puzzle for the next one.
 pub fn Game.reset(edit self) {
+  claim not @is_running and @fired.is_empty()
+
   @open_exit()
   @is_running = false
   @fired.clear()
@@ -49,6 +61,18 @@ pub fn Game.reset(edit self) {
 
 // Releases the puzzle's latches.
 pub fn Game.fire(edit self, puzzle: Str, cause: Cause) {
+  // The cause makes no difference. A second firing is refused, and does nothing.
+  claim succeeds
+    == (old @is_running and @design.puzzles.has(puzzle) and not (old @fired).has(puzzle))
+  claim if fails { identical(self, old self) }
+  claim if succeeds { @fired.get(puzzle) == cause }
+  claim if succeeds {
+    every latch: Text {
+      @layout.locked.has(latch)
+        == ((old @layout.locked).has(latch) and not @design.is_opened_by(latch, puzzle))
+    }
+  }
+
   @check_running()
   if not @design.puzzles.has(puzzle) { fail Refusal.no_such("puzzle", puzzle) }
   if @fired.has(puzzle) { fail Refusal.already_fired(puzzle) }
@@ -64,10 +88,18 @@ pub fn Game.check_running(self) {
 
 pub fn Game.is_locked(self, latch: Str) -> Bool { @layout.locked.has(latch) }
 
-pub fn Game.open_exit(edit self) { @layout.locked.swap_remove(exit) }
+pub fn Game.open_exit(edit self) {
+  claim never panics
+  claim not @layout.locked.has(exit)
+
+  @layout.locked.swap_remove(exit)
+}
 
 // A magnet holds only while it has power. When that returns, the doors have already swung open.
 pub fn Game.set_power(edit self, is_on: Bool) {
+  claim never panics
+  claim @has_power == is_on
+
   if not is_on { @layout.locked.clear() }
   @has_power = is_on
 }
@@ -123,6 +155,19 @@ pub fn Game.things_at(self, place: Place) -> List<Text> {
 }
 
 pub fn Game.move(edit self, object: Str, to: Place) {
+  // Only this object moves, and never through a locked door.
+  claim if fails { identical(self, old self) }
+  claim if succeeds { @layout.places.get(object) == to }
+  claim every other: Text {
+    other == object or @layout.places.get(other) == (old @layout.places).get(other)
+  }
+
+  claim if succeeds {
+    every latch in @layout.locked {
+      not @design.is_behind(to, latch) and not (old @layout).shuts_away(@design, latch, object)
+    }
+  }
+
   if not @design.has(:object, object) { fail Refusal.no_such("loose object", object) }
   if to is :at(holder) and not @design.has(:compartment, holder) {
     if not @design.has(:pedestal, holder) {

@@ -38,6 +38,7 @@ pub data Puzzle {
 
 // `things` has each thing after whatever it's in or on.
 pub data Room { title: Text, intro: Text, things: Map<Text, Thing>, puzzles: Map<Text, Puzzle> }
+  where things.get(exit)?.kind == :exit
 
 // A mistake in the description, and the thing or puzzle that has it.
 pub data Flaw { name: Text, problem: Text }
@@ -70,4 +71,14 @@ pub fn Room.opener(self, latch: Str) -> Text {
 
 pub fn Room.puzzles_using(self, thing: Str) -> List<Text> {
   @puzzles.keys().filter(name => @puzzles[name].solution.needs().has(thing))
+}
+
+// ## Terms for claims
+
+pub spec fn Room.is_opened_by(self, latch: Str, puzzle: Str) -> Bool {
+  @things.get(latch)?.opener == puzzle
+}
+
+pub spec fn Room.is_behind(self, place: Place, latch: Str) -> Bool {
+  place is :at(holder) and @things.get(holder) is some(thing) and thing.barriers.has(latch)
 }

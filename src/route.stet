@@ -60,3 +60,9 @@ fn waits_for(design: Room, layout: Layout, name: Str) -> List<Text> {
   latches = puzzle.needs().flat_map(thing => layout.locks_around(design, thing))
   puzzle.after + latches.map(latch => design.opener(latch))
 }
+
+// ## Terms for claims
+
+pub spec fn Layout.shuts_away(self, design: Room, latch: Str, thing: Str) -> Bool {
+  @locked.has(latch) and @places.get(thing) is some(place) and design.is_behind(place, latch)
+}

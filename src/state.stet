@@ -53,6 +53,8 @@ pub fn State.say(edit self, speaker: Str, message: Str) {
 }
 
 pub fn State.open_exit(edit self, asker: Str) {
+  claim not @controller.game.layout.locked.has(exit)
+
   was_locked = @controller.game.is_locked(exit)
   @controller.open_exit()
   if was_locked { @announce([public("The exit opens, as {asker} asked.")]) }
