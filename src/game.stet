@@ -9,7 +9,7 @@ pub type Cause = solved | bypassed
 pub type Game {
   pub readonly design: Frozen<Room>,
   pub readonly layout: Layout,
-  pub readonly route: Route,
+  route: Route,  // The evidence for the claims below that the room can be finished.
   pub readonly fired: Map<Text, Cause> = Map(),
   pub readonly is_running: Bool = false,  // Between games, the host sets the room up.
   pub readonly has_power: Bool = true,
@@ -17,6 +17,14 @@ pub type Game {
   // **The exit.** Nothing is locked without power, and nobody is shut in between games.
   claim @has_power or @layout.locked.is_empty()
   claim @is_running or not @layout.locked.has(exit)
+  // **Relocking.** There's an order in which every puzzle could be solved, so no latch shuts away
+  // what's needed to open it. A latch whose puzzle is spent shuts away nothing that's still needed.
+  claim @route.is_complete(@design) and @route.is_walkable(@design, @layout)
+  claim every latch in @layout.locked {
+    if @design.things.get(latch)?.opener is some(opener) and @fired.has(opener) {
+      can_stay_shut(@design, @layout, @fired, latch)
+    }
+  }
   // **Once per game.** Until the game is reset, a puzzle that has fired stays fired.
   claim every method except [reset] {
     every name, cause in old @fired { @fired.get(name) == cause }
@@ -129,6 +137,8 @@ pub fn Game.lock(edit self, latch: Str) {
 
 // A puzzle fires only once, so the players have no way to open this latch again.
 fn Game.check_can_stay_shut(self, layout: Layout, latch: Str) {
+  claim if succeeds { can_stay_shut(@design, layout, @fired, latch) }
+
   if latch == exit { fail Refusal.already_won }
   for name, _ in @design.puzzles {
     if @fired.has(name) { continue }
@@ -192,4 +202,49 @@ pub fn Game.check_reach(self, place: Place) {
   if @design.barriers(place).first_where(latch => @is_locked(latch)) is some(latch) {
     fail Refusal.locked(latch)
   }
+}
+
+// ## Nobody is stranded
+
+spec fn can_stay_shut(design: Room, layout: Layout, fired: Map<Text, Cause>, latch: Str) -> Bool {
+  latch != exit and every name, puzzle in design.puzzles {
+    fired.has(name) or not layout.holds_up(design, latch, puzzle)
+  }
+}
+
+spec fn Game.can_solve_now(self, name: Str) -> Bool {
+  @design.puzzles.get(name) is some(puzzle)
+    and not @fired.has(name)
+    and every earlier in puzzle.after { @fired.has(earlier) }
+    and every latch in @layout.locked { not @layout.holds_up(@design, latch, puzzle) }
+}
+
+pub proof fn nothing_is_locked_in_with_its_key(game: Game, latch: Text, name: Text, thing: Text) {
+  require game.design.is_opened_by(latch, name)
+  require game.design.puzzles.get(name) is some(puzzle) and puzzle.relies_on(thing)
+  claim not game.layout.shuts_away(game.design, latch, thing)
+}
+
+// As long as any puzzle is left, the players have all that they need for one of them.
+pub proof fn there_is_always_a_next_puzzle(game: Game, left: Text) {
+  require game.design.puzzles.has(left) and not game.fired.has(left)
+  claim any name, _ in game.design.puzzles { game.can_solve_now(name) }
+
+  // The first one on the route that hasn't fired has nothing left to wait for.
+  unfired = game.design.puzzles.keys().filter(name => not game.fired.has(name))
+  first = unfired.min_by(name => game.route.ranks.get(name) else 0) else left
+  prove every name, _ in game.design.puzzles {
+    if game.route.precedes(name, first) { game.fired.has(name) }
+  }
+
+  is_next(game, first)
+}
+
+proof fn is_next(game: Game, first: Text) {
+  require game.design.puzzles.has(first) and not game.fired.has(first)
+  require every name, _ in game.design.puzzles {
+    if game.route.precedes(name, first) { game.fired.has(name) }
+  }
+
+  claim game.can_solve_now(first)
 }

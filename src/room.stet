@@ -55,7 +55,11 @@ pub fn Solution.needs(self) -> List<Text> {
 }
 
 // Players who can't reach a clue are as stuck as those who can't reach a key.
-pub fn Puzzle.needs(self) -> List<Text> { @solution.needs() + @clues }
+pub fn Puzzle.needs(self) -> List<Text> {
+  claim every thing: Text { result.has(thing) == @relies_on(thing) }
+
+  @solution.needs() + @clues
+}
 
 // The compartments that have to be open to reach a place, outermost first.
 pub fn Room.barriers(self, place: Place) -> List<Text> {
@@ -66,6 +70,8 @@ pub fn Room.barriers(self, place: Place) -> List<Text> {
 pub fn Room.has(self, kind: Kind, name: Str) -> Bool { @things.get(name)?.kind == kind }
 
 pub fn Room.opener(self, latch: Str) -> Text {
+  claim @is_opened_by(latch, result)
+
   @things[latch].opener else panic("a description gives each latch a puzzle")
 }
 
@@ -81,4 +87,12 @@ pub spec fn Room.is_opened_by(self, latch: Str, puzzle: Str) -> Bool {
 
 pub spec fn Room.is_behind(self, place: Place, latch: Str) -> Bool {
   place is :at(holder) and @things.get(holder) is some(thing) and thing.barriers.has(latch)
+}
+
+pub spec fn Puzzle.relies_on(self, thing: Str) -> Bool {
+  @clues.has(thing) or match @solution {
+    :rhythm(rhythm) => rhythm.sensor == thing
+    :sequence(turns) => any turn in turns { turn.dial == thing }
+    :placement(spots) => any spot in spots { spot.pedestal == thing or spot.object == thing }
+  }
 }
