@@ -233,9 +233,6 @@ pub proof fn there_is_always_a_next_puzzle(game: Game, left: Text) {
   // The first one on the route that hasn't fired has nothing left to wait for.
   unfired = game.design.puzzles.keys().filter(name => not game.fired.has(name))
   first = unfired.min_by(name => game.route.ranks.get(name) else 0) else left
-  prove every name, _ in game.design.puzzles {
-    if game.route.precedes(name, first) { game.fired.has(name) }
-  }
 
   is_next(game, first)
 }

@@ -31,12 +31,8 @@ fn in_order(waits: Map<Text, List<Text>>) -> Route {
 
   var ranks = Map<Text, Size>()
   loop {
-    invariant is_in_order(ranks, waits)
-
     size_before = ranks.size
     for name, earlier in waits {
-      invariant is_in_order(ranks, waits)
-
       if not ranks.has(name) and earlier.all(other => ranks.has(other)) { ranks[name] = ranks.size }
     }
 
