@@ -19,3 +19,25 @@
 5. Each loose object is in exactly one place, and nobody reaches into a locked compartment.
 6. Following the checklist from top to bottom always works, and leaves the room as it was designed.
 7. Players can't use the host's controls, or see what's locked away.
+
+## Other rules
+- `break` and `power off` simulate faults, so rule 3 doesn't refuse them. They hold the players up
+  until the host repairs, bypasses or restores the power. The exit still opens.
+- A puzzle can't be solved while one of its props is broken, or before its `after` puzzles have
+  fired. A rhythm or a sequence then has to be entered again, but a placement fires by itself.
+- Without power nothing is sensed or locked, and half-entered sequences are forgotten.
+- A bypass ignores `after`, the power and broken props, and moves no objects.
+- An object that the host moves can complete a placement. A dial that the host sets isn't a turn.
+- Turning a dial to where it already is counts as a turn.
+- The host can unlock any latch, but has to be able to reach a compartment to lock it or to move
+  something in or out. The exit can be relocked after a request, until its puzzle fires.
+- A near miss is the right number of knocks out of time, one knock too many or too few, the right
+  turns in the wrong order, one wrong turn of three or more, the right objects on the wrong
+  pedestals, one wrong object, or a right answer that's too early or on a broken prop.
+- The latest 1,000 near misses are kept, until the next game starts. A client that falls 1,000
+  commands behind skips ahead, and is told so.
+- Between games the players can't see or touch the room. They can still talk.
+- A player can't take what another is holding, and drops everything on disconnecting.
+- There's room for 100 players. A line has up to 1,024 bytes, and a rhythm up to 256 beats.
+- Until it has joined or signed in, a connection is closed by a line that isn't a command, a wrong
+  token or a minute's silence.
