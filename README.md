@@ -69,9 +69,9 @@ These are about the game's state in src/game.stet, which no other module can wri
 - No compartment is ever locked on a prop, an object or a clue that its puzzle needs, directly or by
   way of other puzzles.
 - As long as a puzzle is left, there's one that's next in order and has all it needs within reach.
-  Once the exit's puzzle has fired, the exit stays open.
-- Solving or bypassing a puzzle fires it exactly when a game is running and it hasn't fired in that
-  game. That releases its latches and no others, and a second try changes nothing.
+  That leaves out broken props and power cuts. Once the exit's puzzle has fired, the exit stays open.
+- In a running game, the first time that a puzzle is reported as solved or bypassed, it releases its
+  latches and no others. Any later report in that game changes nothing.
 - A move changes the place of one object, and never takes it through a locked door.
 
 ## What's only tested
