@@ -21,6 +21,8 @@
 7. Players can't use the host's controls, or see what's locked away.
 
 ## Other rules
+- A line asks for the exit if it begins with `exit`, `open exit` or `open the exit`, with or without
+  `please` in front. Case, punctuation, stray bytes and whatever follows don't matter.
 - `break` and `power off` simulate faults, so rule 3 doesn't refuse them. They hold the players up
   until the host repairs, bypasses or restores the power. The exit still opens.
 - A puzzle can't be solved while one of its props is broken, or before its `after` puzzles have

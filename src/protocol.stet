@@ -63,8 +63,39 @@ pub fn is_printable(text: Str) -> Bool {
   not text.char_list().any(char => char.is_unsafe_to_print())
 }
 
+// Whether a line begins with "exit" or "open the exit". Someone who wants out may not type with
+// care, so only its letters count, and it needn't even be valid text.
+pub fn asks_for_exit(line: [u8]) -> Bool {
+  claim if begins_with_exit(line) { result }
+  claim if result {
+    any at in 0..line.size { begins_with_exit(line[at..]) }
+  }
+
+  if after_word(line, "exit") is not none { return true }
+  var rest = after_word(line, "please") else line
+  if after_word(rest, "open") is some(object) { rest = after_word(object, "the") else object }
+  after_word(rest, "exit") is not none
+}
+
+// Returns what follows the line's first run of letters, if that's this word.
+fn after_word(line: [u8], word: Str) -> [u8]? {
+  from line
+
+  rest = line[(try line.find_where(byte => byte.is_letter()))..]
+  end = rest.find_where(byte => not byte.is_letter()) else rest.size
+  if rest[..end].equals_no_case_ascii(word) { rest[end..] } else { none }
+}
+
+pub spec fn begins_with_exit(line: [u8]) -> Bool {
+  line is ['e' | 'E', 'x' | 'X', 'i' | 'I', 't' | 'T', ..]
+    and (line.size == 4 or not line[4].is_letter())
+}
+
 // Returns none if the line isn't a command. Case counts only in a token or a message.
 pub fn parse(line: [u8]) -> Command? {
+  claim (result is some(:open_exit)) == asks_for_exit(line)
+
+  if asks_for_exit(line) { return :open_exit }
   text = (try line.utf8()).trim()
   if not is_printable(text) { return none }
 
@@ -74,7 +105,6 @@ pub fn parse(line: [u8]) -> Command? {
   match words {
     ["join", name] => :join(name)
     ["host", _] => :sign_in(rest)
-    ["exit", ..] | ["open", "exit"] | ["open", "the", "exit"] => :open_exit
     ["help" | "?"] => :help
     ["quit"] => :quit
     ["say", _, ..] => :say(rest)
@@ -143,3 +173,19 @@ expect parse("Exit now, please!") == :open_exit
 expect parse("say") is none
 expect parse("say hi\r* The exit opens.") is none
 expect parse([0xff]) is none
+
+test "a request for the exit is understood, whatever is around it" {
+  before = each("", " ", "\t", "\"", "/", "¡", "Please, ")
+  request = each("exit", "EXIT", "open exit", "Open  the\tExit")
+  after = each("", "!", ".", "?!", ", please", "\tnow", "\u{1b}[A", "…")
+  expect parse("{before}{request}{after}") == :open_exit
+  expect parse(concat([before, request, after]) + [0xff]) == :open_exit
+}
+
+test "a line that only mentions the exit doesn't open it" {
+  expect parse("say exit!") == :say("exit!")
+  expect parse("look exit") == :examine("exit")
+  expect parse("lock exit") == :for_host(:override(:lock("exit")))
+  expect parse(each("exits", "ex it", "the exit", "look at the exit", "open desk", "please"))
+    is none
+}
