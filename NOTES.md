@@ -22,7 +22,8 @@
 
 ## Other rules
 - A line asks for the exit if it begins with `exit`, `open exit` or `open the exit`, with or without
-  `please` in front. Case, punctuation, stray bytes and whatever follows don't matter.
+  `please` in front. Case, punctuation, stray bytes and whatever follows don't matter. It counts
+  even if the line is too long, or the connection ends before the line does.
 - `break` and `power off` simulate faults, so rule 3 doesn't refuse them. They hold the players up
   until the host repairs, bypasses or restores the power. The exit still opens.
 - A puzzle can't be solved while one of its props is broken, or before its `after` puzzles have
@@ -38,6 +39,9 @@
   pedestals, one wrong object, or a right answer that's too early or on a broken prop.
 - The latest 1,000 near misses are kept, until the next game starts. A client that falls 1,000
   commands behind skips ahead, and is told so.
+- A client's commands are carried out even if it has stopped reading, and a player or a host isn't
+  disconnected for that. Once about 1 MiB of its replies are waiting, it misses the later ones, and
+  is told so.
 - Between games the players can't see or touch the room. They can still talk.
 - A player can't take what another is holding, and drops everything on disconnecting.
 - There's room for 100 players. A line has up to 1,024 bytes, and a rhythm up to 256 beats.

@@ -27,6 +27,14 @@ fn receive(connection: Str) -> Text {
   write_bytes(connection, "", 1s).bytes().utf8_lossy().trim_end()
 }
 
+// Sends text, and stops reading as soon as a scenario can. Returns the little that was read.
+fn send_and_look_away(connection: Str, text: Str) -> Text {
+  reply = write_bytes(connection, text, 0s)
+  expect reply.bytes().size <= 64 << 10
+  wait(1s)
+  reply.bytes().utf8_lossy()
+}
+
 // Returns just the line that ends the reply.
 fn outcome(connection: Str, line: Str) -> Text {
   send(connection, line).lines().last_where(text => not text.starts_with("* ")) else ""
@@ -154,6 +162,82 @@ test "the exit opens for anyone who asks, even with the room full" {
     expect outcome("late", "join late") == "no: the room is full"
     expect send("late", "exit") == "  The exit is open.\nok"
     expect receive("host").ends_with("The exit opens, as someone asked.")
+  })
+}
+
+fn is_exit_open() -> Bool { send("host", "look exit").contains("exit (open)") }
+
+// The host says more than fits in the connection of a player who isn't reading.
+fn flood_the_players() {
+  speech = "say {"a".repeat(1_000)}\n".repeat(40)
+  for _ in 0..5 { expect send("host", speech).count("\nok") == 40 }
+}
+
+test "the exit opens for a player who stopped reading, however long ago" {
+  pause = each(0s, 90s)
+  with_game(() => {
+    flood_the_players()
+    wait(pause)
+    glimpse = send_and_look_away("ann", "say Let me out.\nexit!\n")
+    expect is_exit_open()
+
+    heard = glimpse + receive("ann")
+    expect heard.count("* the host says") == 200
+    expect heard.ends_with("me out.\nok\n* The exit opens, as ann asked.\n  The exit is open.\nok")
+  })
+}
+
+test "the exit opens for someone who asked for more replies than are kept" {
+  connection = each("ann", "stranger")
+  with_game(() => {
+    var heard = ""
+    for _ in 0..6 {
+      heard += send_and_look_away(connection, "help\n".repeat(1_500))
+    }
+
+    heard += send_and_look_away(connection, "exit\n")
+    expect is_exit_open()
+    expect (heard + receive(connection)).contains("\nok\n* You fell behind")
+    expect send(connection, "exit") == "  The exit is open.\nok"
+  })
+}
+
+test "a stranger who stops reading is still disconnected after a minute's silence" {
+  with_game(() => {
+    _ = send_and_look_away("stranger", "help\n".repeat(1_500))
+    wait(65s)
+    expect write_bytes("stranger", "", 1s).is_closed()
+  })
+}
+
+test "the exit opens for a request that arrives in pieces, from a player who's behind" {
+  with_game(() => {
+    for piece in ["ex", "it", "\n"] {
+      expect not is_exit_open()
+      flood_the_players()
+      _ = send_and_look_away("ann", piece)
+    }
+
+    expect is_exit_open()
+  })
+}
+
+test "the exit opens for a request that's untidy or too long" {
+  connection = each("ann", "stranger", "host")
+  request = each("exit!", "EXIT.", "OPEN THE EXIT", "exit" + "!".repeat(2_000))
+  with_game(() => {
+    expect send(connection, request).ends_with("  The exit is open.\nok")
+    expect is_exit_open()
+  })
+}
+
+test "the exit opens for someone who asks and hangs up, even without ending the line" {
+  connection = each("ann", "stranger")
+  with_game(() => {
+    _ = send_and_look_away(connection, "exit")
+    close(connection)
+    wait(1s)
+    expect is_exit_open()
   })
 }
 

@@ -7,6 +7,7 @@ import server/config
 import server/listener
 import ./checklist
 import ./controller { Play }
+import ./outbox { Outbox }
 import ./protocol { Command, HostCommand }
 import ./refusal { Refusal }
 import ./state { Shared, State }
@@ -15,12 +16,14 @@ import ./views
 
 const max_line_size = 1_024
 const line_too_long = "no: that line is too long\n"
+const resend_interval = 20ms  // How often a client that has fallen behind is offered more.
 const notice_added = tasks.Notify.new()
 
 pub const options: listener.Options = listener.Options {
   shutdown_timeout: 4s,
   request_read_timeout: 5m,
   files_per_connection: 0,
+  memory_per_connection: outbox.max_reply_memory,
 }
 
 // However a player's connection ends, its Seat is dropped, and they leave the room.
@@ -30,7 +33,7 @@ type Role = visitor | player(Seat) | host
 
 type Session {
   role: Role = :visitor,
-  next_notice: Int = 0,
+  outbox: Outbox = Outbox(),
   next_miss: Int = 0,
   tapper: Tapper? = none,  // While this is set, an empty line is a knock.
 }
@@ -38,73 +41,96 @@ type Session {
 pub fn handle_connection(edit connection: listener.Connection, host_tokens: config.Tokens) {
   var session = Session {}
   title = shared_state.read(Shared, state => copy state.controller.game.design.title)
-  connection.send("ok: welcome to {title}. Type: join NAME\n")
+  session.outbox.add("ok: welcome to {title}. Type: join NAME\n")
+  session.converse(edit connection, host_tokens) catch reason {
+    if reason is :closed | :draining | :too_long { session.outbox.send_rest(edit connection) }
+    fail reason
+  }
+
+  session.outbox.send_rest(edit connection)
+}
+
+fn Session.converse(edit self, edit connection: listener.Connection, host_tokens: config.Tokens) {
+  // These wait for a client that isn't reading, whose next line may ask for the exit.
+  claim never uses listener.Connection.send
+  claim never uses listener.Connection.send_while_reading
+
   loop {
-    session.send_notices(edit connection)
-    input = session.wait_for_line(edit connection)
+    @outbox.send_some(connection.socket, is_command_waiting: connection.buffered().has('\n'))
+    input = @wait_for_line(edit connection)
     now = Clock.monotonic()
-    if session.rhythm_deadline() is some(deadline) and deadline <= now {
-      session.finish_rhythm(edit connection)
-    }
+    if @rhythm_deadline() is some(deadline) and deadline <= now { @finish_rhythm() }
 
     line = input else continue
     if line.trim().is_empty() {
-      if edit session.tapper is some(tapper) { tapper.tap(now) }
+      if edit @tapper is some(tapper) { tapper.tap(now) }
       continue
     }
 
-    session.finish_rhythm(edit connection)
-    session.tapper = none
-    if session.answer(edit connection, line, host_tokens) is :hang_up { return }
+    @finish_rhythm()
+    @tapper = none
+    if @answer(line, connection.socket, host_tokens) is :hang_up { return }
 
     // Solvers stop to think. TCP keepalive drops a connection that's dead.
-    if session.role is not :visitor { connection.idle_timeout = forever }
+    if @role is not :visitor { connection.idle_timeout = forever }
   }
 }
 
-// Returns none if there's a notice to send first, a rhythm has ended or the line was too long.
-fn Session.wait_for_line(self, edit connection: listener.Connection) -> List<u8>? {
+// Returns none if there's something to send first, a rhythm has ended or the line was too long.
+fn Session.wait_for_line(edit self, edit connection: listener.Connection) -> List<u8>? {
   connection.mark_idle()
-  if @rhythm_deadline() is some(deadline) {
-    timeout = deadline - Clock.monotonic()
-    if connection.wait_for_input_or(notice_added, timeout, () => @has_notices()) is not :input {
-      return none
+  @read_line(edit connection) catch reason {
+    // A request for the exit counts even if its line is too long, or will never be finished.
+    start = copy connection.buffered().cut('\n').0
+    if protocol.asks_for_exit(start) {
+      if reason is :too_long { connection.skip_line() } else { connection.skip(start.size) }
+      return start
     }
-  }
 
-  connection.read_line_or(max_line_size, notice_added, () => @has_notices()) catch :too_long {
-    if @role is :visitor { fail listener.EndReason.too_long }
+    if reason is not :too_long or @role is :visitor { fail reason }
     connection.skip_line()
-    connection.send(line_too_long)
+    @outbox.add(line_too_long)
     none
   }
 }
 
+fn Session.read_line(self, edit connection: listener.Connection) -> List<u8>? {
+  timeout = @time_to_wait()
+  if timeout is some(time) {
+    _ = connection.wait_for_more_input_or(notice_added, time, () => @can_send_notices())
+  }
+
+  connection.read_line_or(
+    max_line_size,
+    notice_added,
+    () => timeout is not none or @can_send_notices(),
+  )
+}
+
+// How long until there's work to do, even if no line or notice arrives.
+fn Session.time_to_wait(self) -> Duration? {
+  if @outbox.is_behind { return resend_interval }
+  (try @rhythm_deadline()) - Clock.monotonic()
+}
+
+fn Session.can_send_notices(self) -> Bool { not @outbox.is_behind and @outbox.has_notices() }
+
 type Next = carry_on | hang_up
 
-// The notices go before the reply, since they may be what explains it.
-fn Session.answer(
-  edit self,
-  edit connection: listener.Connection,
-  line: [u8],
-  host_tokens: config.Tokens,
-) -> Next {
+fn Session.answer(edit self, line: [u8], socket: net.Conn, host_tokens: config.Tokens) -> Next {
   command = protocol.parse(line) else {
-    connection.send("no: that isn't a command. Type: help\n")
+    @outbox.add("no: that isn't a command. Type: help\n")
 
     // A visitor may be speaking another protocol, so its later lines mustn't run as commands.
     return if @role is :visitor { :hang_up } else { :carry_on }
   }
 
-  details = @respond(command, connection.socket, host_tokens) catch refusal {
-    @send_notices(edit connection)
-    connection.send("no: {refusal.explanation()}\n")
+  details = @respond(command, socket, host_tokens) catch refusal {
+    @outbox.add("no: {refusal.explanation()}\n")
     return if refusal is :wrong_token | :too_many_tries { :hang_up } else { :carry_on }
   }
 
-  @send_notices(edit connection)
-  for detail in details { connection.send("  {detail}\n") }
-  connection.send("ok\n")
+  @outbox.add(details.map(detail => "  {detail}\n").join("") + "ok\n")
   if command is :quit { :hang_up } else { :carry_on }
 }
 
@@ -128,14 +154,17 @@ fn Session.respond(
 ) -> List<Text> {
   match command {
     :join(name) => {
-      @prepare_to_enter()
+      @check_is_visitor()
+      first_notice = next_notice()
       change(state => state.join(name))
       @role = :player(Seat { name })
+      @outbox.subscribe(:players, first_notice)
     }
     :sign_in(token) => {
-      @prepare_to_enter()
+      @check_is_visitor()
       check_token(socket, token, host_tokens)
       @role = :host
+      @outbox.subscribe(:hosts, next_notice())
     }
     :open_exit => {
       asker = @name() else "someone"
@@ -215,9 +244,8 @@ fn Session.name(self) -> Text? {
   }
 }
 
-fn Session.prepare_to_enter(edit self) {
+fn Session.check_is_visitor(self) {
   if @role is not :visitor { fail Refusal.already_joined }
-  @next_notice = shared_state.read(Shared, state => state.notices.end())
 }
 
 fn check_token(socket: net.Conn, token: Str, host_tokens: config.Tokens) {
@@ -227,6 +255,8 @@ fn check_token(socket: net.Conn, token: Str, host_tokens: config.Tokens) {
     :try_later => fail Refusal.too_many_tries
   }
 }
+
+fn next_notice() -> Int { shared_state.read(Shared, state => state.notices.end()) }
 
 fn leave(name: Str) { change(state => state.leave(name)) }
 
@@ -242,34 +272,10 @@ fn change<E>(apply: pure fn(edit State) fails E uses nothing) {
 fn Session.rhythm_deadline(self) -> MonotonicTime? { (try @tapper).deadline() }
 
 // No command is waiting for a reply, so a refusal is sent as a notice.
-fn Session.finish_rhythm(edit self, edit connection: listener.Connection) {
+fn Session.finish_rhythm(edit self) {
   edit tapper = @tapper else return
   knock = tapper.finish() else return
   @play(knock) catch refusal {
-    connection.send("* Your knocks are lost: {refusal.explanation()}.\n")
-  }
-}
-
-// ## Notices
-
-const fell_behind: Text = "* You fell behind, and missed some of what happened.\n"
-
-fn Session.has_notices(self) -> Bool {
-  @role is not :visitor and shared_state.read(Shared, state => state.notices.end()) > @next_notice
-}
-
-// Stops at the notices that exist now, so that a busy room can't keep a command from being read.
-fn Session.send_notices(edit self, edit connection: listener.Connection) {
-  if @role is :visitor { return }
-  end = shared_state.read(Shared, state => state.notices.end())
-  is_host = @role is :host
-  while @next_notice < end {
-    (text, next) = shared_state.read(Shared, state => {
-      notice = state.notices.get(@next_notice) else return (fell_behind, state.notices.first)
-      (if is_host { notice.for_hosts } else { notice.for_players }, @next_notice + 1)
-    })
-
-    @next_notice = next
-    connection.send(text)
+    @outbox.add("* Your knocks are lost: {refusal.explanation()}.\n")
   }
 }

@@ -1,6 +1,6 @@
 #!/usr/bin/env python3
-# Runs the built server on real sockets: the sample room, and then a huge room that's full of
-# players. The test runner sets PROGRAM and PORT.
+# Runs the built server on real sockets: the sample room, clients that ask for the exit in awkward
+# ways, and then a huge room that's full of players. The test runner sets PROGRAM and PORT.
 import contextlib
 import json
 import os
@@ -87,6 +87,38 @@ def play_the_sample():
         reset(host)
 
 
+def expect_the_exit_to_open(host):
+    deadline = time.monotonic() + 3
+    while host.do("look exit")[0] != "exit (open)":
+        assert time.monotonic() < deadline, "the exit is still locked"
+        time.sleep(0.01)
+
+
+def ask_for_the_exit_without_reading():
+    with serving(SAMPLE) as host:
+        ann = Console("join ann")
+        host.do("start")
+        with timed("the host says 12 MB"):
+            for _ in range(12_000):
+                host.do("say " + "a" * 1_000)
+        ann.socket.sendall(b"exit\n")
+        expect_the_exit_to_open(host)
+
+        host.do("lock exit")
+        ann.socket.sendall(b"help\n" * 20_000 + b"exit\n")
+        expect_the_exit_to_open(host)
+        ann.lines.close()
+        ann.socket.close()
+
+        # These hang up with the welcome unread, so the server's next write fails.
+        for request in [b"exit", b"join bo\nlook\nlook\nexit\n"]:
+            host.do("lock exit")
+            with socket.create_connection(("127.0.0.1", PORT), timeout=60) as hasty:
+                hasty.recv(1)
+                hasty.sendall(request)
+            expect_the_exit_to_open(host)
+
+
 def chain_room():
     """Each box holds the key to the next. The puzzles are listed last first, the slowest order."""
     things, puzzles = [], []
@@ -125,4 +157,5 @@ def crowd_a_huge_room():
 
 
 play_the_sample()
+ask_for_the_exit_without_reading()
 crowd_a_huge_room()
