@@ -7,11 +7,19 @@ import settings
 import tasks
 import server/config
 import server/listener
+import ./checklist
 import ./description { Description }
 import ./game { Game }
 import ./room { Flaw }
 import ./state { Shared }
 import ./talk
+import ./views
+
+// The host's controls and reports have one way in, which only a host is proved to reach.
+claim never uses state.State.override except [talk.Session.respond_to_host]
+claim never uses state.State.misses_from except [talk.Session.respond_to_host]
+claim never uses views.status except [talk.Session.respond_to_host]
+claim never uses checklist.steps except [talk.Session.respond_to_host]
 
 data Options is cli.Cli {
   room: cli.File,       // the designer's description of the room, in JSON

@@ -37,6 +37,7 @@ type Session {
   next_miss: Int = 0,
   tapper: Tapper? = none,  // While this is set, an empty line is a knock.
 }
+  claim @outbox.audience != :hosts or @role is :host
 
 pub fn handle_connection(edit connection: listener.Connection, host_tokens: config.Tokens) {
   var session = Session {}
@@ -51,6 +52,11 @@ pub fn handle_connection(edit connection: listener.Connection, host_tokens: conf
 }
 
 fn Session.converse(edit self, edit connection: listener.Connection, host_tokens: config.Tokens) {
+  // Every request for the exit that's read is carried out.
+  claim after Session.wait_for_line returned some(line) {
+    not protocol.asks_for_exit(line) or State.open_exit returned _
+  }
+
   // These wait for a client that isn't reading, whose next line may ask for the exit.
   claim never uses listener.Connection.send
   claim never uses listener.Connection.send_while_reading
@@ -118,6 +124,8 @@ fn Session.can_send_notices(self) -> Bool { not @outbox.is_behind and @outbox.ha
 type Next = carry_on | hang_up
 
 fn Session.answer(edit self, line: [u8], socket: net.Conn, host_tokens: config.Tokens) -> Next {
+  claim if protocol.asks_for_exit(line) { State.open_exit returned _ }
+
   command = protocol.parse(line) else {
     @outbox.add("no: that isn't a command. Type: help\n")
 
@@ -152,6 +160,26 @@ fn Session.respond(
   socket: net.Conn,
   host_tokens: config.Tokens,
 ) -> List<Text> {
+  claim if command is :open_exit { succeeds and State.open_exit returned _ }
+
+  // Only a host gets to the host's controls and reports, and only a valid token makes a host.
+  claim before Session.respond_to_host { old @role is :host }
+  claim if @role is :host and old @role is not :host {
+    auth_throttle.verify_token_text returned :valid(_)
+  }
+
+  // An action goes to the room as it was given.
+  claim if command is :play(action) and old @role is :player(seat) {
+    State.play(player: seat.name, action: action) called
+  }
+
+  claim if command is :for_host(:override(action)) and old @role is :host {
+    State.override(action: action) called
+  }
+
+  claim before State.play(action: action) { command == :play(action) }
+  claim before State.override(action: action) { command == :for_host(:override(action)) }
+
   match command {
     :join(name) => {
       @check_is_visitor()
