@@ -36,11 +36,35 @@ pub data PuzzleEntry {
 pub data RhythmEntry { sensor: Name, pattern: Text, tolerance: Tolerance = 20 }
 
 pub fn Description.to_room(self) -> Room fails Flaw {
+  // Everything stands where the file says, and its barriers follow from that.
+  claim if succeeds { result.is_well_nested() }
+  claim if succeeds {
+    every entry in @things { stands_as_described(result, entry) }
+  }
+
+  claim if succeeds {
+    every entry in @puzzles {
+      every latch in entry.opens { result.is_opened_by(latch, entry.name) }
+    }
+  }
+
   var things = Map<Text, Thing>()
   things[room.exit] = Thing { kind: :exit, text: "The way out. Type exit, and it opens." }
   var design = Room { title: @title, intro: @intro, things, puzzles: Map() }
-  for entry in @things { add_thing(edit design, entry) }
-  for entry in @puzzles { add_puzzle(edit design, entry) }
+  for at, entry in @things {
+    invariant every done in @things[..at] { stands_as_described(design, done) }
+
+    add_thing(edit design, entry)
+  }
+
+  for at, entry in @puzzles {
+    invariant every thing in @things { stands_as_described(design, thing) }
+    invariant every done in @puzzles[..at] {
+      every latch in done.opens { design.is_opened_by(latch, done.name) }
+    }
+
+    add_puzzle(edit design, entry)
+  }
 
   for name, puzzle in design.puzzles {
     if puzzle.after.first_where(other => not design.puzzles.has(other)) is some(missing) {
@@ -57,6 +81,23 @@ pub fn Description.to_room(self) -> Room fails Flaw {
   design
 }
 
+spec fn stands_as_described(design: Room, entry: ThingEntry) -> Bool {
+  design.things.get(entry.name) is some(thing) and thing.kind == entry.kind and match thing.home {
+    :at(holder) => entry.at == holder
+    :floor => entry.at is none
+    :held(_) => false
+  }
+}
+
+spec fn keeps_things(before: Room, after: Room) -> Bool {
+  every name, was in before.things {
+    after.things.get(name) is some(now)
+      and now.kind == was.kind
+      and now.home == was.home
+      and (was.opener is none or now.opener == was.opener)
+  }
+}
+
 fn check_name_is_free(design: Room, name: Str) {
   if name == "floor" or design.things.has(name) or design.puzzles.has(name) {
     fail Flaw { name, problem: "that name is already in use" }
@@ -66,6 +107,9 @@ fn check_name_is_free(design: Room, name: Str) {
 // ## Things
 
 fn add_thing(edit design: Room, entry: ThingEntry) {
+  claim if succeeds { stands_as_described(design, entry) }
+  claim keeps_things(old design, design)
+
   ThingEntry { name, kind, text, positions, .. } = entry
   check_name_is_free(design, name)
   if kind is :exit { fail Flaw { name, problem: "the room already has its exit" } }
@@ -106,6 +150,11 @@ fn read_home(design: Room, entry: ThingEntry) -> Place {
 // ## Puzzles
 
 fn add_puzzle(edit design: Room, entry: PuzzleEntry) {
+  claim keeps_things(old design, design)
+  claim if succeeds {
+    every latch in entry.opens { design.is_opened_by(latch, entry.name) }
+  }
+
   PuzzleEntry { name, after, clues, says, .. } = entry
   check_name_is_free(design, name)
   solution: Solution = match (entry.rhythm, entry.sequence, entry.placement) {

@@ -1,5 +1,7 @@
 // The latches, the loose objects and the puzzles that have fired. Other modules can change them
 // only through these methods, which keep the players from being stranded.
+part nesting
+
 import ./refusal { Refusal }
 import ./room { Flaw, Place, Room, exit }
 import ./route { Layout, Route }
@@ -17,6 +19,18 @@ pub type Game {
   // **The exit.** Nothing is locked without power, and nobody is shut in between games.
   claim @has_power or @layout.locked.is_empty()
   claim @is_running or not @layout.locked.has(exit)
+  // **Places.** Each thing has one place, and only loose objects leave their homes. So the barriers
+  // that were worked out from the design stay true.
+  claim @design.is_well_nested()
+  claim every name, _ in @layout.places { @design.things.has(name) }
+  claim every name, thing in @design.things {
+    @layout.places.get(name) is some(place)
+      and @design.is_place(place)
+      and (thing.kind is :object or place == thing.home)
+  }
+  claim every latch in @layout.locked {
+    @design.things.get(latch)?.kind is some(:compartment | :exit)
+  }
   // **Relocking.** There's an order in which every puzzle could be solved, so no latch shuts away
   // what's needed to open it. A latch whose puzzle is spent shuts away nothing that's still needed.
   claim @route.is_complete(@design) and @route.is_walkable(@design, @layout)
@@ -35,6 +49,8 @@ pub type Game {
 
 // Returns the room as it was designed, with the exit open and no game running.
 pub fn Game.new(take design: Room) -> Game fails Flaw {
+  proved require design.is_well_nested()
+
   var layout = Layout { places: Map(), locked: Set() }
   for name, thing in design.things {
     layout.places[name] = thing.home
@@ -178,6 +194,11 @@ pub fn Game.move(edit self, object: Str, to: Place) {
     }
   }
 
+  claim if succeeds { is_free(old @layout, object) and is_free(@layout, object) } by {
+    reach_is_true(old self, object)
+    reach_is_true(self, object)
+  }
+
   if not @design.has(:object, object) { fail Refusal.no_such("loose object", object) }
   if to is :at(holder) and not @design.has(:compartment, holder) {
     if not @design.has(:pedestal, holder) {
@@ -195,7 +216,14 @@ pub fn Game.move(edit self, object: Str, to: Place) {
 }
 
 pub fn Game.is_in_reach(self, thing: Str) -> Bool {
+  claim result == @can_reach(thing)
+
   @design.things.has(thing) and @layout.locks_around(@design, thing).is_empty()
+}
+
+pub spec fn Game.can_reach(self, thing: Str) -> Bool {
+  @design.things.has(thing)
+    and every latch in @layout.locked { not @layout.shuts_away(@design, latch, thing) }
 }
 
 pub fn Game.check_reach(self, place: Place) {
@@ -217,12 +245,18 @@ spec fn Game.can_solve_now(self, name: Str) -> Bool {
     and not @fired.has(name)
     and every earlier in puzzle.after { @fired.has(earlier) }
     and every latch in @layout.locked { not @layout.holds_up(@design, latch, puzzle) }
+    and every thing: Text {
+      if puzzle.relies_on(thing) { is_free(@layout, thing) }
+    }
 }
 
 pub proof fn nothing_is_locked_in_with_its_key(game: Game, latch: Text, name: Text, thing: Text) {
   require game.design.is_opened_by(latch, name)
   require game.design.puzzles.get(name) is some(puzzle) and puzzle.relies_on(thing)
   claim not game.layout.shuts_away(game.design, latch, thing)
+  claim not is_locked_in(game.layout, thing, latch)
+
+  barriers_are_true(game, thing, latch)
 }
 
 // As long as any puzzle is left, the players have all that they need for one of them.
@@ -244,4 +278,10 @@ proof fn is_next(game: Game, first: Text) {
   }
 
   claim game.can_solve_now(first)
+
+  prove every thing: Text {
+    game.can_reach(thing) == (game.design.things.has(thing) and is_free(game.layout, thing))
+  } by {
+    reach_is_true(game, thing)
+  }
 }

@@ -89,6 +89,28 @@ pub spec fn Room.is_behind(self, place: Place, latch: Str) -> Bool {
   place is :at(holder) and @things.get(holder) is some(thing) and thing.barriers.has(latch)
 }
 
+pub spec fn Room.is_place(self, place: Place) -> Bool {
+  if place is :at(holder) {
+    @things.get(holder)?.kind is some(:compartment | :pedestal)
+  } else {
+    true
+  }
+}
+
+// A thing's barriers are those of its home, and then its own name if it's a compartment. Only a
+// loose object stands on a pedestal.
+pub spec fn Room.has_true_barriers(self, name: Text, thing: Thing) -> Bool {
+  own: List<Text> = if thing.kind is :compartment { [name] } else { [] }
+  :at(holder) = thing.home else return thing.barriers == own
+  @things.get(holder) is some(outer)
+    and (outer.kind is :compartment or (outer.kind is :pedestal and thing.kind is :object))
+    and thing.barriers == outer.barriers + own
+}
+
+pub spec fn Room.is_well_nested(self) -> Bool {
+  every name, thing in @things { @has_true_barriers(name, thing) }
+}
+
 pub spec fn Puzzle.relies_on(self, thing: Str) -> Bool {
   @clues.has(thing) or match @solution {
     :rhythm(rhythm) => rhythm.sensor == thing
