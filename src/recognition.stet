@@ -8,6 +8,11 @@ pub type Verdict = right | near(Text) | wrong
 
 // `gaps` has the time from each knock to the next, in any unit, since tempo doesn't count.
 pub fn judge_knocks(rhythm: Rhythm, gaps: [Size]) -> Verdict {
+  claim (result is :right) == is_in_time(gaps, rhythm.gaps, rhythm.tolerance)
+
+  // Whoever knocks just what the designer wrote is never turned away.
+  claim if gaps == rhythm.gaps and gaps.sum() > 0 { result is :right }
+
   if keeps_time(gaps, rhythm.gaps, rhythm.tolerance) { return :right }
   if gaps.size == rhythm.gaps.size { return :near("the right number of knocks, but out of time") }
 
@@ -32,6 +37,8 @@ pub fn judge_knocks(rhythm: Rhythm, gaps: [Size]) -> Verdict {
 
 // Whether each gap's share of the whole is close enough to its share in the pattern.
 fn keeps_time(gaps: [Size], pattern: [Size], tolerance: room.Tolerance) -> Bool {
+  claim result == is_in_time(gaps, pattern, tolerance)
+
   duration = gaps.sum()
   beats = pattern.sum()
   if gaps.size != pattern.size or duration == 0 { return false }
@@ -53,6 +60,8 @@ fn without_knock(gaps: [Size], knock: Size) -> List<Size> {
 
 // Only the latest turns count, so players needn't do anything to start again after a slip.
 pub fn judge_turns(sequence: [Turn], turns: [Turn]) -> Verdict {
+  claim (result is :right) == ends_in(turns, sequence)
+
   if turns.size < sequence.size { return :wrong }
   latest = turns.last_items(sequence.size)
   if latest == sequence { return :right }
@@ -79,6 +88,8 @@ fn is_rearranged(a: [Turn], b: [Turn]) -> Bool {
 // ## Placements
 
 pub fn judge_placement(spots: [Spot], places: Map<Text, Place>) -> Verdict {
+  claim (result is :right) == is_laid_out(spots, places)
+
   unmet = spots.filter(spot => places[spot.object] != :at(spot.pedestal))
   if unmet.is_empty() { return :right }
 
@@ -94,4 +105,27 @@ pub fn judge_placement(spots: [Spot], places: Map<Text, Place>) -> Verdict {
   }
 
   :wrong
+}
+
+// ## Terms for claims
+
+// Once the two are scaled to the same length, each gap is within the tolerance of the pattern's.
+pub spec fn is_in_time(gaps: [Size], pattern: [Size], tolerance: Int) -> Bool {
+  gaps.size == pattern.size and gaps.sum() > 0 and every i in 0..gaps.size {
+    is_close(gaps[i] * pattern.sum(), pattern[i] * gaps.sum(), tolerance)
+  }
+}
+
+spec fn is_close(played: Int, wanted: Int, percent: Int) -> Bool {
+  (100 - percent) * wanted <= 100 * played <= (100 + percent) * wanted
+}
+
+pub spec fn ends_in(turns: [Turn], sequence: [Turn]) -> Bool {
+  turns.size >= sequence.size and turns[turns.size - sequence.size..] == sequence
+}
+
+pub spec fn is_laid_out(spots: [Spot], places: Map<Text, Place>) -> Bool {
+  every spot in spots {
+    places.get(spot.object) is some(:at(holder)) and holder == spot.pedestal
+  }
 }
