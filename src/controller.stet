@@ -1,9 +1,11 @@
 // Carries out what the players and the host do to the props.
+part firing
+
 import ./checklist
 import ./game { Game }
 import ./recognition { Verdict }
 import ./refusal { Refusal }
-import ./room { Kind, Place, Turn }
+import ./room { Kind, Place, Puzzle, Room, Turn }
 
 // What a player can do.
 pub type Play =
@@ -54,6 +56,14 @@ pub fn Controller.open_exit(edit self) {
 // ## Players
 
 pub fn Controller.play(edit self, player: Str, action: Play) -> List<NearMiss> {
+  // A right answer fires its puzzle, and nothing else that a player does fires any.
+  claim if succeeds { @has_fired_for(action, old self) }
+  claim if succeeds { @has_released_since(old self) }
+  claim if succeeds { @has_remembered(action, old self) }
+  claim @keeps_fired(old self)
+  claim succeeds == (old self).is_possible(player, action)
+  claim if fails { identical(self, old self) }
+
   @game.check_running()
   match action {
     :pick_up(object) => @handle(player, object, :held(player))
@@ -102,6 +112,27 @@ pub fn Controller.drop_all(edit self, player: Str) -> List<Text> {
 // ## The host
 
 pub fn Controller.override(edit self, action: Override) {
+  // A bypass fires its puzzle. Any other fires only if it's a placement that has become due.
+  claim if succeeds { @has_fired_for_host(action, old self) }
+  claim if succeeds and action is :bypass(_) { @has_released_since(old self) }
+  claim action is :reset or @keeps_fired(old self)
+  claim if fails { identical(@game.fired, old @game.fired) }
+
+  // The host enters no turns, and those that the players entered don't outlast the game or the
+  // power.
+  claim if succeeds and action is :reset | :power(false) {
+    @latest_turns.is_empty()
+  } else {
+    identical(@latest_turns, old @latest_turns)
+  }
+
+  // In a game, no broken prop, power cut or earlier puzzle gets a bypass refused.
+  claim if action is :bypass(word) and old @game.is_running {
+    every name, _ in @game.design.puzzles {
+      if stands_for(@game.design, word, name) and not (old @game.fired).has(name) { succeeds }
+    }
+  }
+
   match action {
     :start => {
       if not @game.is_running and not checklist.steps(self).is_empty() { fail Refusal.not_reset }
@@ -137,6 +168,11 @@ pub fn Controller.override(edit self, action: Override) {
 // A prop stands for its puzzle only if it has no other, even one that has fired. Otherwise sending
 // the same bypass twice could give away two puzzles.
 fn Controller.puzzle_to_bypass(self, name: Str) -> Text {
+  claim every puzzle, _ in @game.design.puzzles {
+    stands_for(@game.design, name, puzzle) == (succeeds and result == puzzle)
+  }
+
+  if @game.design.puzzles.has(name) { return name }
   match @game.design.puzzles_using(name) {
     [] => name
     [puzzle] => puzzle
@@ -167,11 +203,28 @@ fn Controller.set_dial(edit self, turn: Turn) {
 // ## Puzzles
 
 fn Controller.sense(edit self, action: Play) -> List<NearMiss> {
+  proved require @game.is_running and @game.has_power
+  claim @only_fired_since(old self)
+  claim @has_fired_for(action, old self)
+  claim @has_remembered(action, old self)
+
   if action is :turn(turn) { @remember(turn) }
 
   // All are judged before any fires, so that one knock can't also solve the puzzle that it arms.
   var solved = List<Text>(), misses = List<NearMiss>()
   for name, _ in @game.design.puzzles {
+    invariant every other, puzzle in @game.design.puzzles {
+      if solved.has(other) {
+        @is_due(puzzle) or (old self).is_solved_by(other, puzzle, action)
+      }
+    }
+
+    invariant every other, puzzle in @game.design.puzzles {
+      if (old self).is_solved_by(other, puzzle, action) {
+        _rest.has(other) or @game.fired.has(other) or solved.has(other)
+      }
+    }
+
     if @game.fired.has(name) { continue }
     match (@judge(name, action), @obstacle(name)) {
       (:right, none) => solved.push(name)
@@ -182,13 +235,36 @@ fn Controller.sense(edit self, action: Play) -> List<NearMiss> {
     }
   }
 
-  for name in solved { @fire_solved(name) }
+  spec judged = self
+  for at, name in solved {
+    invariant @only_fired_since(judged)
+    invariant every other in solved[..at] { @game.fired.get(other) == :solved }
+    invariant every other, _ in @game.fired { judged.game.fired.has(other) or solved.has(other) }
+
+    @fire_solved(name)
+  }
+
   @fire_placements()
+  prove every _, puzzle in @game.design.puzzles {
+    if judged.is_due(puzzle) { @is_due(puzzle) }
+  }
+
   misses.filter(miss => not @game.fired.has(miss.puzzle))
 }
 
 fn Controller.remember(edit self, turn: Turn) {
+  claim if @game.has_power { @has_remembered(:turn(turn), old self) }
+
   for name, puzzle in @game.design.puzzles {
+    invariant every other, each in @game.design.puzzles {
+      @turns_so_far(other)
+        == if _rest.has(other) {
+          (old self).turns_so_far(other)
+        } else {
+          with_turn((old self).turns_so_far(other), each, turn)
+        }
+    }
+
     :sequence(sequence) = puzzle.solution else continue
     if not sequence.any(step => step.dial == turn.dial) { continue }
     edit turns = @latest_turns.get_or_insert(name, [])
@@ -199,6 +275,15 @@ fn Controller.remember(edit self, turn: Turn) {
 
 // An action that doesn't touch the puzzle's props is wrong.
 fn Controller.judge(self, name: Str, action: Play) -> Verdict {
+  claim match @game.design.puzzles[name].solution {
+    :rhythm(rhythm) => (result is :right) == is_knocked(rhythm, action)
+    :sequence(sequence) => (result is :right)
+      == (action is :turn(turn)
+        and @game.design.puzzles[name].solution.involves(turn.dial)
+        and recognition.ends_in(@turns_so_far(name), sequence))
+    :placement(spots) => result is not :right or recognition.is_laid_out(spots, @game.layout.places)
+  }
+
   match (@game.design.puzzles[name].solution, action) {
     (:rhythm(rhythm), :knock(sensor, gaps)) if sensor == rhythm.sensor => {
       recognition.judge_knocks(rhythm, gaps)
@@ -215,8 +300,20 @@ fn Controller.judge(self, name: Str, action: Play) -> Verdict {
 
 // Objects stay where they're put, so a placement that's already right fires as soon as it's armed.
 fn Controller.fire_placements(edit self) {
+  claim @only_fired_since(old self)
+  claim every name, puzzle in @game.design.puzzles {
+    (old @game.fired).has(name) or @is_solved_if(name, @is_due(puzzle))
+  }
+
   while @game.design.puzzles.keys().first_where(name => @is_armed(name) and @is_placed(name))
       is some(name) {
+    invariant @only_fired_since(old self)
+    invariant every other, puzzle in @game.design.puzzles {
+      if @game.fired.has(other) and not (old @game.fired).has(other) {
+        @game.fired.get(other) == :solved and @is_due(puzzle)
+      }
+    }
+
     @fire_solved(name)
   }
 }
@@ -232,6 +329,10 @@ fn Controller.is_armed(self, name: Str) -> Bool {
 
 // Says what would keep a puzzle from firing even if the players got it right.
 pub fn Controller.obstacle(self, name: Str) -> Text? {
+  claim if @game.is_running and @game.has_power {
+    (result is none) == @is_ready(@game.design.puzzles[name])
+  }
+
   puzzle = @game.design.puzzles[name]
   if puzzle.solution.needs().first_where(thing => @broken.has(thing)) is some(prop) {
     return "the {prop} is broken"
@@ -241,5 +342,8 @@ pub fn Controller.obstacle(self, name: Str) -> Text? {
 }
 
 fn Controller.fire_solved(edit self, name: Str) {
+  claim @only_fired_since(old self) and @game.fired.get(name) == :solved
+  claim every other, _ in @game.fired { other == name or (old @game.fired).has(other) }
+
   @game.fire(name, :solved) catch _ { panic("an armed puzzle can fire") }
 }

@@ -90,6 +90,7 @@ pub fn Game.fire(edit self, puzzle: Str, cause: Cause) {
     == (old @is_running and @design.puzzles.has(puzzle) and not (old @fired).has(puzzle))
   claim if fails { identical(self, old self) }
   claim if succeeds { @fired.get(puzzle) == cause }
+  claim every other, _ in @fired { other == puzzle or (old @fired).has(other) }
   claim if succeeds {
     every latch: Text {
       @layout.locked.has(latch)

@@ -8,6 +8,7 @@ import tasks
 import server/config
 import server/listener
 import ./checklist
+import ./controller { Controller }
 import ./description { Description }
 import ./game { Game }
 import ./room { Flaw }
@@ -20,6 +21,12 @@ claim never uses state.State.override except [talk.Session.respond_to_host]
 claim never uses state.State.misses_from except [talk.Session.respond_to_host]
 claim never uses views.status except [talk.Session.respond_to_host]
 claim never uses checklist.steps except [talk.Session.respond_to_host]
+
+// Puzzles are fired and rearmed only where a claim says exactly when.
+claim never uses Game.fire except [Controller.play, Controller.override]
+claim never uses Game.reset except [Controller.override]
+claim never uses Controller.play except [state.State.play]
+claim never uses Controller.override except [state.State.override]
 
 data Options is cli.Cli {
   room: cli.File,       // the designer's description of the room, in JSON

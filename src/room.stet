@@ -47,6 +47,8 @@ pub fn Kind.has_latch(self) -> Bool { self is :compartment | :exit }
 
 // The props and objects that players have to reach to solve it.
 pub fn Solution.needs(self) -> List<Text> {
+  claim every thing: Text { result.has(thing) == @involves(thing) }
+
   match self {
     :rhythm(rhythm) => [rhythm.sensor]
     :sequence(turns) => turns.map(turn => turn.dial)
@@ -112,7 +114,11 @@ pub spec fn Room.is_well_nested(self) -> Bool {
 }
 
 pub spec fn Puzzle.relies_on(self, thing: Str) -> Bool {
-  @clues.has(thing) or match @solution {
+  @clues.has(thing) or @solution.involves(thing)
+}
+
+pub spec fn Solution.involves(self, thing: Str) -> Bool {
+  match self {
     :rhythm(rhythm) => rhythm.sensor == thing
     :sequence(turns) => any turn in turns { turn.dial == thing }
     :placement(spots) => any spot in spots { spot.pedestal == thing or spot.object == thing }

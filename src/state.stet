@@ -61,6 +61,9 @@ pub fn State.open_exit(edit self, asker: Str) {
 }
 
 pub fn State.play(edit self, player: Str, action: Play, now: MonotonicTime) {
+  claim succeeds == (old @controller).is_possible(player, action)
+  claim if succeeds { @controller.has_fired_for(action, old @controller) }
+
   before = @controller.game
   for miss in @controller.play(player, action) {
     @near_misses.add(narration.near_miss(miss, player, now - @started_at))
@@ -71,6 +74,9 @@ pub fn State.play(edit self, player: Str, action: Play, now: MonotonicTime) {
 }
 
 pub fn State.override(edit self, action: Override, now: MonotonicTime) {
+  claim if fails { Controller.override(action: action) failed }
+  claim if succeeds { @controller.has_fired_for_host(action, old @controller) }
+
   before = @controller.game
   @controller.override(action)
   if action is :start {

@@ -1,0 +1,140 @@
+// The terms in which the controller's claims say when a puzzle fires. They call none of the code
+// that decides it.
+part of controller
+
+// Nothing would keep a right answer from counting.
+pub spec fn Controller.is_ready(self, puzzle: Puzzle) -> Bool {
+  @game.is_running
+    and @game.has_power
+    and every earlier in puzzle.after { @game.fired.has(earlier) }
+    and every prop in @broken { not puzzle.solution.involves(prop) }
+}
+
+spec fn Controller.turns_so_far(self, puzzle: Str) -> [Turn] { @latest_turns.get(puzzle) else [] }
+
+// A sequence keeps the latest turns of its own dials, up to as many as it has.
+spec fn with_turn(turns: [Turn], puzzle: Puzzle, turn: Turn) -> [Turn] {
+  :sequence(sequence) = puzzle.solution else return turns
+  if not puzzle.solution.involves(turn.dial) { return turns }
+  if turns.size < sequence.size { turns + [turn] } else { (turns + [turn])[1..] }
+}
+
+pub spec fn Controller.has_remembered(self, action: Play, before: Controller) -> Bool {
+  every name, puzzle in @game.design.puzzles {
+    turns = before.turns_so_far(name)
+    @turns_so_far(name)
+      == if @game.has_power and action is :turn(turn) {
+        with_turn(turns, puzzle, turn)
+      } else {
+        turns
+      }
+  }
+}
+
+spec fn is_knocked(rhythm: room.Rhythm, action: Play) -> Bool {
+  action is :knock(sensor, gaps)
+    and sensor == rhythm.sensor
+    and recognition.is_in_time(gaps, rhythm.gaps, rhythm.tolerance)
+}
+
+// The puzzle is ready, and the action is its rhythm, or the turn that completes its sequence.
+spec fn Controller.is_solved_by(self, name: Str, puzzle: Puzzle, action: Play) -> Bool {
+  @is_ready(puzzle) and match puzzle.solution {
+    :rhythm(rhythm) => is_knocked(rhythm, action)
+    :sequence(sequence) => action is :turn(turn)
+      and puzzle.solution.involves(turn.dial)
+      and recognition.ends_in(@turns_so_far(name) + [turn], sequence)
+    :placement(_) => false
+  }
+}
+
+// It's a placement that's ready, with each object on its pedestal.
+pub spec fn Controller.is_due(self, puzzle: Puzzle) -> Bool {
+  puzzle.solution is :placement(spots)
+    and recognition.is_laid_out(spots, @game.layout.places)
+    and @is_ready(puzzle)
+}
+
+// If the condition is false, it hasn't fired at all.
+pub spec fn Controller.is_solved_if(self, name: Str, condition: Bool) -> Bool {
+  if condition { @game.fired.get(name) == :solved } else { not @game.fired.has(name) }
+}
+
+// The puzzles that have just fired are exactly those that the action solved or made due.
+pub spec fn Controller.has_fired_for(self, action: Play, before: Controller) -> Bool {
+  every name, puzzle in @game.design.puzzles {
+    before.game.fired.has(name)
+      or @is_solved_if(name, before.is_solved_by(name, puzzle, action) or @is_due(puzzle))
+  }
+}
+
+// A player could really do this in the room.
+pub spec fn Controller.is_possible(self, player: Str, action: Play) -> Bool {
+  @game.is_running and match action {
+    :knock(sensor, _) => @can_use(:sensor, sensor)
+    :turn(turn) => @can_use(:dial, turn.dial)
+      and @game.design.things.get(turn.dial) is some(dial)
+      and dial.positions.has(turn.position)
+    :put(object, :at(holder)) => @can_lift(player, object) and @has_space(holder, object)
+    :pick_up(object) | :put(object, _) => @can_lift(player, object)
+  }
+}
+
+spec fn Controller.can_use(self, kind: Kind, thing: Str) -> Bool {
+  @game.design.things.get(thing)?.kind == kind and @game.can_reach(thing)
+}
+
+spec fn Controller.can_lift(self, player: Str, object: Str) -> Bool {
+  @can_use(:object, object)
+    and not (@game.layout.places.get(object) is some(:held(other)) and other != player)
+}
+
+spec fn Controller.has_space(self, holder: Str, object: Str) -> Bool {
+  if @can_use(:compartment, holder) { return not @game.layout.locked.has(holder) }
+  @can_use(:pedestal, holder) and every other, place in @game.layout.places {
+    if place is :at(under) and under == holder { other == object }
+  }
+}
+
+// The host gave the puzzle's name, or the name of a prop that belongs to no other puzzle.
+pub spec fn stands_for(design: Room, word: Str, puzzle: Str) -> Bool {
+  if design.puzzles.has(word) { return word == puzzle }
+  design.puzzles.has(puzzle)
+    and every name, other in design.puzzles { other.solution.involves(word) == (name == puzzle) }
+}
+
+pub spec fn Controller.has_fired_for_host(self, action: Override, before: Controller) -> Bool {
+  every name, puzzle in @game.design.puzzles {
+    before.game.fired.has(name)
+      or if action is :bypass(word) and stands_for(@game.design, word, name) {
+        @game.fired.get(name) == :bypassed
+      } else {
+        @is_solved_if(name, @is_due(puzzle))
+      }
+  }
+}
+
+pub spec fn Controller.keeps_fired(self, before: Controller) -> Bool {
+  every name, cause in before.game.fired { @game.fired.get(name) == cause }
+}
+
+// The latches that have changed are exactly those of the puzzles that have just fired.
+pub spec fn Controller.has_released_since(self, before: Controller) -> Bool {
+  every latch: Text {
+    is_released = @game.design.things.get(latch)?.opener is some(opener)
+      and @game.fired.has(opener)
+      and not before.game.fired.has(opener)
+    @game.layout.locked.has(latch) == (before.game.layout.locked.has(latch) and not is_released)
+  }
+}
+
+// Puzzles may have fired, and nothing else has happened.
+spec fn Controller.only_fired_since(self, before: Controller) -> Bool {
+  identical(@game.design, before.game.design)
+    and identical(@game.layout.places, before.game.layout.places)
+    and @game.is_running == before.game.is_running
+    and @game.has_power == before.game.has_power
+    and identical(@broken, before.broken)
+    and @keeps_fired(before)
+    and @has_released_since(before)
+}
