@@ -227,6 +227,18 @@ pub spec fn Game.can_reach(self, thing: Str) -> Bool {
     and every latch in @layout.locked { not @layout.shuts_away(@design, latch, thing) }
 }
 
+pub fn Game.things_in_reach(self) -> List<Text> {
+  claim result == @reachable()
+
+  @layout.places.keys().filter(thing => @is_in_reach(thing))
+}
+
+pub spec fn Game.reachable(self) -> [Text] {
+  claim every thing: Text { result.has(thing) == @can_reach(thing) }
+
+  @layout.places.keys().filter(thing => @can_reach(thing))
+}
+
 pub fn Game.check_reach(self, place: Place) {
   if @design.barriers(place).first_where(latch => @is_locked(latch)) is some(latch) {
     fail Refusal.locked(latch)

@@ -12,6 +12,7 @@ import ./controller { Controller }
 import ./description { Description }
 import ./game { Game }
 import ./room { Flaw }
+import ./secrecy
 import ./state { Shared }
 import ./talk
 import ./views

@@ -1,7 +1,9 @@
 // The replies that describe the room.
 import ./controller { Controller }
 import ./narration
-import ./room { Place }
+import ./room { Kind, Place }
+
+pub data Seen { name: Text, kind: Kind, place: Place, is_locked: Bool, position: Text? }
 
 // What can be seen without opening anything, with contents indented below their holder.
 pub fn look(props: Controller, players: [Text]) -> List<Text> {
@@ -9,51 +11,77 @@ pub fn look(props: Controller, players: [Text]) -> List<Text> {
   game.check_running()
   var lines: List<Text> = ["{game.design.title}. {game.design.intro}"]
   if not game.has_power { lines.push("The power is off.") }
-  lines.extend(listing(props, :floor))
-  for player in players {
-    held = game.things_at(:held(player))
-    lines.push("{player} is here" + if held.is_empty() { "" } else { ", with: {held.join(", ")}" })
-  }
-
-  lines
+  seen = sight(props)
+  lines + listing(seen, :floor) + company(seen, players)
 }
 
 pub fn examine(props: Controller, name: Str) -> List<Text> {
   props.game.check_running()
   props.check_in_sight(name)
   thing = props.game.design.things[name]
-  var lines: List<Text> = [summary(props, name), thing.text]
+  var lines: List<Text> = [see(props, name).summary(), thing.text]
   if thing.kind is :dial {
     lines.push("Its positions are: {thing.positions.join(", ")}")
   }
 
-  if not props.game.is_locked(name) { lines.extend(listing(props, :at(name))) }
+  if thing.kind is :compartment | :pedestal { lines.extend(listing(sight(props), :at(name))) }
   lines
 }
 
-fn listing(props: Controller, place: Place) -> List<Text> {
-  var lines = List<Text>()
-  var pending = props.game.things_at(place).reversed().map(name => (copy name, 0))
-  while pending.pop() is some((name, depth)) {
-    lines.push("  ".repeat(depth) + "- " + summary(props, name))
-    if props.game.is_locked(name) { continue }
-    for inner in reverse props.game.things_at(:at(name)) { pending.push((inner, depth + 1)) }
+// Listings are made from this alone, so they can't show what's locked away.
+pub fn sight(props: Controller) -> List<Seen> {
+  claim result.size == props.game.reachable().size
+  claim every i, name in props.game.reachable() { result[i] == see(props, name) }
+
+  props.game.things_in_reach().map(name => see(props, name))
+}
+
+pub fn see(props: Controller, name: Str) -> Seen {
+  Seen {
+    name,
+    kind: props.game.design.things[name].kind,
+    place: props.game.layout.places[name],
+    is_locked: props.game.is_locked(name),
+    position: props.dials.get(name),
+  }
+}
+
+fn listing(seen: [Seen], place: Place) -> List<Text> {
+  var lines = List<Text>(), pending = List<(Int, Int)>()
+  for i, thing in reverse seen {
+    if thing.place == place { pending.push((i, 0)) }
+  }
+
+  while pending.pop() is some((next, depth)) {
+    outer = seen[next]
+    lines.push("  ".repeat(depth) + "- " + outer.summary())
+    for i, thing in reverse seen {
+      if thing.place is :at(holder) and holder == outer.name { pending.push((i, depth + 1)) }
+    }
   }
 
   lines
 }
 
-fn summary(props: Controller, name: Str) -> Text {
-  condition: Text = match props.game.design.things[name].kind {
-    :exit | :compartment => if props.game.is_locked(name) { "locked" } else { "open" }
+fn company(seen: [Seen], players: [Text]) -> List<Text> {
+  players.map(player => {
+    hands = Place.held(player)
+    held = seen.filter_map(thing => if thing.place == hands { copy thing.name } else { none })
+    "{player} is here" + if held.is_empty() { "" } else { ", with: {held.join(", ")}" }
+  })
+}
+
+fn Seen.summary(self) -> Text {
+  condition: Text = match @kind {
+    :exit | :compartment => if @is_locked { "locked" } else { "open" }
     :object => "loose"
     :scenery => "fixed"
     :sensor => "to knock on"
-    :dial => "a dial, at {props.dials[name]}"
+    :dial => "a dial, at {@position else panic("a dial has a position")}"
     :pedestal => "a pedestal"
   }
 
-  "{name} ({condition})"
+  "{@name} ({condition})"
 }
 
 // For the host: the state of every puzzle and of every thing.
@@ -70,7 +98,8 @@ pub fn status(props: Controller, players: [Text]) -> List<Text> {
     place = game.layout.places[name]
     is_placed = thing.kind is :object or place is not :floor
     lines.push(
-      summary(props, name) + if is_placed { " " + narration.place(game.design, place) } else { "" }
+      see(props, name).summary()
+        + if is_placed { " " + narration.place(game.design, place) } else { "" }
     )
   }
 
