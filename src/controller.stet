@@ -101,8 +101,14 @@ fn Controller.handle(edit self, player: Str, object: Str, to: Place) {
 
 // Nobody carries an object out of the room. Returns those that the player had.
 pub fn Controller.drop_all(edit self, player: Str) -> List<Text> {
+  claim every _, place in @game.layout.places { place != :held(player) }
+
   objects = @game.things_at(:held(player))
-  for object in objects {
+  for at, object in objects {
+    invariant every thing, place in @game.layout.places {
+      place != :held(player) or objects[at..].has(thing)
+    }
+
     @game.move(object, :floor) catch _ { panic("hands and the floor are always in reach") }
   }
 

@@ -37,7 +37,7 @@ pub data RhythmEntry { sensor: Name, pattern: Text, tolerance: Tolerance = 20 }
 
 pub fn Description.to_room(self) -> Room fails Flaw {
   // Everything stands where the file says, and its barriers follow from that.
-  claim if succeeds { result.is_well_nested() }
+  claim if succeeds { result.is_well_nested() and result.has_no_shared_pedestal() }
   claim if succeeds {
     every entry in @things { stands_as_described(result, entry) }
   }

@@ -20,7 +20,7 @@ pub type Game {
   claim @has_power or @layout.locked.is_empty()
   claim @is_running or not @layout.locked.has(exit)
   // **Places.** Each thing has one place, and only loose objects leave their homes. So the barriers
-  // that were worked out from the design stay true.
+  // that were worked out from the design stay true. No two things share a pedestal.
   claim @design.is_well_nested()
   claim every name, _ in @layout.places { @design.things.has(name) }
   claim every name, thing in @design.things {
@@ -31,6 +31,13 @@ pub type Game {
   claim every latch in @layout.locked {
     @design.things.get(latch)?.kind is some(:compartment | :exit)
   }
+  claim every name, place in @layout.places {
+    every other, other_place in @layout.places {
+      if @design.is_pedestal(place) and other_place == place { other == name }
+    }
+  }
+  claim every method except [move] { identical(@layout.places, old @layout.places) }
+  claim every method { identical(@design, old @design) }
   // **Relocking.** There's an order in which every puzzle could be solved, so no latch shuts away
   // what's needed to open it. A latch whose puzzle is spent shuts away nothing that's still needed.
   claim @route.is_complete(@design) and @route.is_walkable(@design, @layout)
@@ -49,10 +56,12 @@ pub type Game {
 
 // Returns the room as it was designed, with the exit open and no game running.
 pub fn Game.new(take design: Room) -> Game fails Flaw {
-  proved require design.is_well_nested()
+  proved require design.is_well_nested() and design.has_no_shared_pedestal()
 
   var layout = Layout { places: Map(), locked: Set() }
   for name, thing in design.things {
+    invariant every done, place in layout.places { design.things.get(done)?.home == place }
+
     layout.places[name] = thing.home
     if thing.kind is :compartment { layout.locked.add(name) }
   }
@@ -178,6 +187,8 @@ fn Game.check_power(self) {
 // ## Objects
 
 pub fn Game.things_at(self, place: Place) -> List<Text> {
+  claim every thing: Text { result.has(thing) == (@layout.places.get(thing) == place) }
+
   @layout.places.filter_map((name, other) => if other == place { copy name } else { none })
 }
 

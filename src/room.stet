@@ -113,6 +113,18 @@ pub spec fn Room.is_well_nested(self) -> Bool {
   every name, thing in @things { @has_true_barriers(name, thing) }
 }
 
+pub spec fn Room.is_pedestal(self, place: Place) -> Bool {
+  place is :at(holder) and @things.get(holder)?.kind == :pedestal
+}
+
+pub spec fn Room.has_no_shared_pedestal(self) -> Bool {
+  every name, thing in @things {
+    every other_name, other in @things {
+      if @is_pedestal(thing.home) and other.home == thing.home { other_name == name }
+    }
+  }
+}
+
 pub spec fn Puzzle.relies_on(self, thing: Str) -> Bool {
   @clues.has(thing) or @solution.involves(thing)
 }

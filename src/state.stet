@@ -43,6 +43,9 @@ pub fn State.join(edit self, name: Str) {
 }
 
 pub fn State.leave(edit self, name: Str) {
+  // Nothing leaves the room in their hands.
+  claim every _, place in @controller.game.layout.places { place != :held(name) }
+
   @players.retain(player => player != name)
   dropped = @controller.drop_all(name)
   @announce(narration.departure(@controller.game, name, dropped))
