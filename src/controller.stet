@@ -61,7 +61,12 @@ pub fn Controller.play(edit self, player: Str, action: Play) -> List<NearMiss> {
   claim if succeeds { @has_released_since(old self) }
   claim if succeeds { @has_remembered(action, old self) }
   claim @keeps_fired(old self)
-  claim succeeds == (old self).is_possible(player, action)
+  claim if (old self).refusal(player, action) is some(reason) {
+    fails given and given == reason
+  } else {
+    succeeds
+  }
+
   claim if fails { identical(self, old self) }
 
   @game.check_running()

@@ -68,31 +68,43 @@ pub spec fn Controller.has_fired_for(self, action: Play, before: Controller) -> 
   }
 }
 
-// A player could really do this in the room.
-pub spec fn Controller.is_possible(self, player: Str, action: Play) -> Bool {
-  @game.is_running and match action {
-    :knock(sensor, _) => @can_use(:sensor, sensor)
-    :turn(turn) => @can_use(:dial, turn.dial)
-      and @game.design.things.get(turn.dial) is some(dial)
-      and dial.positions.has(turn.position)
-    :put(object, :at(holder)) => @can_lift(player, object) and @has_space(holder, object)
-    :pick_up(object) | :put(object, _) => @can_lift(player, object)
+// Why a player couldn't really do this in the room, or none if they could.
+pub spec fn Controller.refusal(self, player: Str, action: Play) -> Refusal? {
+  if not @game.is_running { return :not_running }
+  match action {
+    :knock(sensor, _) => @refusal_to_use(:sensor, sensor)
+    :turn(turn) => @refusal_to_use(:dial, turn.dial) else @refusal_to_turn(turn)
+    :put(object, :at(holder)) => @refusal_to_move(player, object, holder)
+    :pick_up(object) | :put(object, _) => @refusal_to_move(player, object, none)
   }
 }
 
-spec fn Controller.can_use(self, kind: Kind, thing: Str) -> Bool {
-  @game.design.things.get(thing)?.kind == kind and @game.can_reach(thing)
+spec fn Controller.refusal_to_use(self, kind: Kind, thing: Text) -> Refusal? {
+  if not @game.can_reach(thing) { return :not_in_sight(thing) }
+  if @game.design.things.get(thing)?.kind == kind { none } else { :no_such(kind.name, thing) }
 }
 
-spec fn Controller.can_lift(self, player: Str, object: Str) -> Bool {
-  @can_use(:object, object)
-    and not (@game.layout.places.get(object) is some(:held(other)) and other != player)
+spec fn Controller.refusal_to_turn(self, turn: Turn) -> Refusal? {
+  positions = (try @game.design.things.get(turn.dial)).positions
+  if positions.has(turn.position) { none } else { :no_position(turn.dial, positions) }
 }
 
-spec fn Controller.has_space(self, holder: Str, object: Str) -> Bool {
-  if @can_use(:compartment, holder) { return not @game.layout.locked.has(holder) }
-  @can_use(:pedestal, holder) and every other, place in @game.layout.places {
-    if place is :at(under) and under == holder { other == object }
+spec fn Controller.refusal_to_move(self, player: Str, object: Text, to: Text?) -> Refusal? {
+  things = @game.design.things
+  places = @game.layout.places
+  if not @game.can_reach(object) { return :not_in_sight(object) }
+  if to is some(holder) and not @game.can_reach(holder) { return :not_in_sight(holder) }
+  if places.get(object) is some(:held(other)) and other != player { return :held_by(other, object) }
+  if things.get(object)?.kind != :object { return :no_such("loose object", object) }
+
+  holder = try to
+  match things.get(holder)?.kind {
+    some(:compartment) => if @game.layout.locked.has(holder) { :locked(holder) } else { none }
+    some(:pedestal) => {
+      other = try @game.occupant(holder)
+      if other == object { none } else { :occupied(holder, other) }
+    }
+    else => :no_such("compartment or pedestal", holder)
   }
 }
 

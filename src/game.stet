@@ -192,6 +192,17 @@ pub fn Game.things_at(self, place: Place) -> List<Text> {
   @layout.places.filter_map((name, other) => if other == place { copy name } else { none })
 }
 
+pub spec fn Game.occupant(self, pedestal: Text) -> Text? {
+  claim if result is some(thing) { @layout.places.get(thing) == :at(pedestal) }
+  claim if @design.is_pedestal(:at(pedestal)) {
+    every thing, place in @layout.places {
+      if place == :at(pedestal) { result == thing }
+    }
+  }
+
+  @layout.places.keys().first_where(thing => @layout.places.get(thing) == :at(pedestal))
+}
+
 pub fn Game.move(edit self, object: Str, to: Place) {
   // Only this object moves, and never through a locked door.
   claim if fails { identical(self, old self) }

@@ -62,10 +62,70 @@ pub fn starting_to_tap_tells_nothing(a: Controller, b: Controller, sensor: Str) 
   refusal_of(() => a.check_can_knock(sensor)) == refusal_of(() => b.check_can_knock(sensor))
 }
 
+pub fn a_refusal_tells_nothing(
+  edit a: Controller,
+  edit b: Controller,
+  player: Str,
+  action: Play,
+) -> Bool fails nothing {
+  proved require look_alike(a, b)
+  claim result
+
+  proof same_refusal(a, b, player, action)
+  refusal_of(() => { _ = a.play(player, action) })
+    == refusal_of(() => { _ = b.play(player, action) })
+}
+
+proof fn same_refusal(a: Controller, b: Controller, player: Str, action: Play) {
+  require look_alike(a, b)
+  claim a.refusal(player, action) == b.refusal(player, action)
+
+  match action {
+    :knock(sensor, _) => {
+      same_reach(a, b, sensor)
+      prove a.refusal(player, action) == b.refusal(player, action)
+    }
+    :turn(turn) => {
+      same_reach(a, b, turn.dial)
+      prove a.refusal(player, action) == b.refusal(player, action)
+    }
+    :put(object, :at(holder)) => {
+      same_reach(a, b, object)
+      same_reach(a, b, holder)
+      if a.game.can_reach(holder) and a.game.design.is_pedestal(:at(holder)) {
+        same_occupant(a, b, holder)
+      }
+
+      prove a.refusal(player, action) == b.refusal(player, action)
+    }
+    :pick_up(object) | :put(object, _) => {
+      same_reach(a, b, object)
+      prove a.refusal(player, action) == b.refusal(player, action)
+    }
+  }
+}
+
 proof fn same_reach(a: Controller, b: Controller, name: Str) {
   require look_alike(a, b)
   claim a.game.can_reach(name) == b.game.can_reach(name)
   claim if a.game.can_reach(name) { is_alike(a, b, name) }
+}
+
+proof fn same_occupant(a: Controller, b: Controller, pedestal: Text) {
+  require look_alike(a, b)
+  require a.game.can_reach(pedestal) and a.game.design.is_pedestal(:at(pedestal))
+  claim a.game.occupant(pedestal) == b.game.occupant(pedestal)
+
+  same_reach(a, b, pedestal)
+  if a.game.occupant(pedestal) is some(thing) {
+    prove a.game.can_reach(thing)
+    same_reach(a, b, thing)
+  }
+
+  if b.game.occupant(pedestal) is some(thing) {
+    prove b.game.can_reach(thing)
+    same_reach(a, b, thing)
+  }
 }
 
 proof fn same_sight(a: Controller, b: Controller) {

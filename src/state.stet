@@ -64,7 +64,7 @@ pub fn State.open_exit(edit self, asker: Str) {
 }
 
 pub fn State.play(edit self, player: Str, action: Play, now: MonotonicTime) {
-  claim succeeds == (old @controller).is_possible(player, action)
+  claim succeeds == ((old @controller).refusal(player, action) is none)
   claim if succeeds { @controller.has_fired_for(action, old @controller) }
 
   before = @controller.game
