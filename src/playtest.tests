@@ -1,117 +1,15 @@
 // Random players and a careless host are let loose in random rooms. After each action, the room is
 // compared with a plain model, and the game is both played to the end and reset.
 import random { Rng }
+import ./chance {
+  boxes, objects, puzzles, random_description, random_override, random_play, stands,
+}
 import ./checklist
-import ./controller { Controller, Override, Play }
-import ./description { Description, PuzzleEntry, RhythmEntry, ThingEntry }
+import ./controller { Controller }
 import ./game { Game }
+import ./model { can_finish, can_get_at, may_lock }
 import ./narration
 import ./protocol
-import ./room { Kind, Place, Room, Turn }
-
-// ## The model
-
-// Follows a thing outward to the floor, and is false if it meets a locked door.
-fn can_get_at(places: Map<Text, Place>, locked: Set<Text>, thing: Str) -> Bool {
-  :at(holder) = places[thing] else return true
-  not locked.has(holder) and can_get_at(places, locked, holder)
-}
-
-// Solves whatever can be solved until nothing can, and says whether that ends the game.
-fn can_finish(
-  design: Room,
-  places: Map<Text, Place>,
-  take locked: Set<Text>,
-  take done: Set<Text>,
-) -> Bool {
-  for _ in 0..design.puzzles.size {
-    for name, puzzle in design.puzzles {
-      has_props = match puzzle.solution {
-        :rhythm(rhythm) => can_get_at(places, locked, rhythm.sensor)
-        :sequence(turns) => turns.all(turn => can_get_at(places, locked, turn.dial))
-        :placement(spots) => spots.all(spot => {
-          can_get_at(places, locked, spot.pedestal) and can_get_at(places, locked, spot.object)
-        })
-      }
-
-      has_clues = puzzle.clues.all(clue => can_get_at(places, locked, clue))
-      if has_props
-          and has_clues
-          and puzzle.after.all(earlier => done.has(earlier))
-          and done.add(name) {
-        locked.retain(latch => design.things[latch].opener != name)
-      }
-    }
-  }
-
-  done.size == design.puzzles.size and not locked.has("exit")
-}
-
-// A lock has to be safe both in this game and for players who'd have to solve everything again.
-fn may_lock(game: Game, latch: Str) -> Bool {
-  places = game.layout.places
-  locked = game.layout.locked.union(Set.of([copy latch]))
-  game.has_power
-    and (game.is_running or latch != "exit")
-    and can_get_at(places, game.layout.locked, latch)
-    and can_finish(game.design, places, locked, Set())
-    and can_finish(game.design, places, locked, Set.of(game.fired.keys()))
-}
-
-// ## Random rooms and actions
-
-const boxes: List<Text> = ["box", "tin", "safe", "crate"]
-const stands: List<Text> = ["stand", "altar", "shelf"]
-const objects: List<Text> = ["key", "coin", "gem", "cup"]
-const puzzles: List<Text> = ["first", "second", "third", "fourth", "fifth"]
-const positions: List<Text> = ["low", "high"]
-
-fn pick(edit rng: Rng, names: [Text]) -> Text { names[rng.below(names.size)] }
-
-fn random_description(edit rng: Rng) -> Description {
-  var things = List<ThingEntry>(), holders = List<Text>()
-  groups: List<(Kind, List<Text>)> = [
-    (:compartment, boxes),
-    (:sensor, ["wall"]),
-    (:dial, ["knob"]),
-    (:pedestal, stands),
-    (:object, objects),
-  ]
-  for (kind, names) in groups {
-    if kind is :object { holders.extend(stands) }
-    for name in names {
-      var thing = ThingEntry { name, kind, text: "" }
-      if not holders.is_empty() and rng.below(3) < if kind is :object { 2 } else { 1 } {
-        thing.at = pick(edit rng, holders)
-      }
-
-      if kind is :dial { thing.positions = ["low", "high"] }
-      if kind is :compartment { holders.push(name) }
-      things.push(thing)
-    }
-  }
-
-  var entries = puzzles.map(name => random_puzzle(edit rng, name))
-  for latch in boxes + ["exit"] { entries[rng.below(entries.size)].opens.push(latch) }
-  Description { title: "", intro: "", things, puzzles: entries }
-}
-
-fn random_puzzle(edit rng: Rng, name: Str) -> PuzzleEntry {
-  var entry = PuzzleEntry { name, says: "{name} fires" }
-  if rng.below(4) == 0 { entry.after.push(pick(edit rng, puzzles)) }
-  if rng.below(4) == 0 { entry.clues.push(pick(edit rng, objects)) }
-  match rng.below(5) {
-    0 => entry.rhythm = RhythmEntry { sensor: "wall", pattern: pick(edit rng, ["x.xx", "xx.x"]) }
-    1 => entry.sequence = [("knob", pick(edit rng, positions)), ("knob", "high")]
-    else => {
-      spots =
-        List.filled_by(1 + rng.below(2), _ => (pick(edit rng, stands), pick(edit rng, objects)))
-      entry.placement = Map.of(spots, ((stand, object)) => (stand, object))
-    }
-  }
-
-  entry
-}
 
 // A room is accepted exactly when the model can finish it.
 fn random_game(edit rng: Rng) -> Game {
@@ -126,32 +24,6 @@ fn random_game(edit rng: Rng) -> Game {
 
     expect is_sound
     return game
-  }
-}
-
-fn random_place(edit rng: Rng) -> Place {
-  if rng.below(8) == 0 { :floor } else { :at(pick(edit rng, boxes + stands)) }
-}
-
-fn random_override(edit rng: Rng) -> Override {
-  match rng.below(40) {
-    0 => :reset
-    1..=3 => :power(rng.below(4) > 0)
-    4 => :break_prop(pick(edit rng, stands + ["wall", "knob"]))
-    5 => :repair(pick(edit rng, stands + ["wall", "knob"]))
-    6..=7 => :bypass(pick(edit rng, puzzles))
-    8..=19 => :unlock(pick(edit rng, boxes + ["exit"]))
-    20..=29 => :lock(pick(edit rng, boxes + ["exit"]))
-    else => :move(pick(edit rng, objects), random_place(edit rng))
-  }
-}
-
-fn random_play(edit rng: Rng) -> Play {
-  match rng.below(8) {
-    0 => :knock("wall", [Size(1 + rng.below(2)), Size(1 + rng.below(2))])
-    1 => :turn(Turn { dial: "knob", position: pick(edit rng, positions) })
-    2 => :pick_up(pick(edit rng, objects))
-    else => :put(pick(edit rng, objects), random_place(edit rng))
   }
 }
 
