@@ -2,7 +2,8 @@
 import random { Rng }
 import ./controller { Override, Play }
 import ./description { Description, PuzzleEntry, RhythmEntry, ThingEntry }
-import ./room { Kind, Place, Turn }
+import ./model { Step }
+import ./room { Kind, Place, Room, Solution, Turn }
 
 pub const boxes: List<Text> = ["box", "tin", "safe", "crate"]
 pub const stands: List<Text> = ["stand", "altar", "shelf"]
@@ -10,9 +11,10 @@ pub const objects: List<Text> = ["key", "coin", "gem", "cup"]
 pub const puzzles: List<Text> = ["first", "second", "third", "fourth", "fifth"]
 pub const sensors: List<Text> = ["wall", "hatch"]
 pub const dials: List<Text> = ["knob", "wheel", "lever"]
+pub const players: List<Text> = ["ann", "bo", "cy"]
 const positions: List<Text> = ["low", "high"]
 
-fn pick(edit rng: Rng, names: [Text]) -> Text { names[rng.below(names.size)] }
+pub fn pick(edit rng: Rng, names: [Text]) -> Text { names[rng.below(names.size)] }
 
 pub fn random_description(edit rng: Rng) -> Description {
   var things = List<ThingEntry>(), holders = List<Text>()
@@ -71,7 +73,7 @@ fn random_turn(edit rng: Rng) -> Turn {
   Turn { dial: pick(edit rng, dials), position: pick(edit rng, positions) }
 }
 
-pub fn random_override(edit rng: Rng) -> Override {
+fn random_override(edit rng: Rng) -> Override {
   match rng.below(44) {
     0 => :reset
     1..=3 => :power(rng.below(4) > 0)
@@ -86,11 +88,34 @@ pub fn random_override(edit rng: Rng) -> Override {
   }
 }
 
-pub fn random_play(edit rng: Rng) -> Play {
+fn random_play(edit rng: Rng) -> Play {
   match rng.below(8) {
     0 => :knock(pick(edit rng, sensors), [Size(1 + rng.below(2)), Size(1 + rng.below(2))])
     1 => :turn(random_turn(edit rng))
-    2 => :pick_up(pick(edit rng, objects))
+    2..=3 => :pick_up(pick(edit rng, objects))
     else => :put(pick(edit rng, objects), random_place(edit rng))
+  }
+}
+
+fn answer_to(solution: Solution) -> List<Play> {
+  match solution {
+    :rhythm(rhythm) => [:knock(rhythm.sensor, rhythm.gaps)]
+    :sequence(turns) => turns.map(turn => Play.turn(turn))
+    :placement(spots) => spots.map(spot => Play.put(spot.object, :at(spot.pedestal)))
+  }
+}
+
+pub fn random_step(edit rng: Rng, design: Room) -> Step {
+  player = pick(edit rng, players)
+  match rng.below(24) {
+    0 => :ask_for_exit(player)
+    1 => :reconnect(player)
+    2..=8 => :play(player, random_play(edit rng))
+    9..=12 => {
+      // Part of a right answer, or few puzzles would ever be solved.
+      actions = answer_to(design.puzzles[pick(edit rng, puzzles)].solution)
+      :play(player, actions[rng.below(actions.size)])
+    }
+    else => :override(random_override(edit rng))
   }
 }

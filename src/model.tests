@@ -1,6 +1,166 @@
 // A plain model of the rules, for tests. It shares no logic with the code that it checks.
-import ./game { Game }
-import ./room { Place, Room }
+import ./controller { Override, Play }
+import ./room { Place, Puzzle, Room, Turn }
+
+pub type Step =
+  | play(player: Text, action: Play)
+  | override(Override)
+  | ask_for_exit(player: Text)
+  | reconnect(player: Text)
+
+pub data Model {
+  design: Frozen<Room>,
+  places: Map<Text, Place> = Map(),
+  locked: Set<Text> = Set(),
+  dials: Map<Text, Text> = Map(),
+  broken: Set<Text> = Set(),
+  fired: Set<Text> = Set(),
+  turns: List<Turn> = [],  // All that were sensed since the game began or the power returned.
+  is_running: Bool = false,
+  has_power: Bool = true,
+}
+
+// The room as it was designed, ready for a game.
+pub fn Model.new(design: Frozen<Room>) -> Model {
+  var model = Model { design }
+  for name, thing in design.things {
+    model.places[name] = thing.home
+    if thing.kind is :compartment { model.locked.add(name) }
+    if thing.kind is :dial { model.dials[name] = thing.positions[0] }
+  }
+
+  model
+}
+
+// Returns whether the step is allowed. Its names have to be of the right kinds.
+pub fn Model.take_step(edit self, step: Step) -> Bool {
+  match step {
+    :play(player, action) => if not (@is_running and @play(player, action)) { return false }
+    :override(action) => if not @override(action) { return false }
+    :ask_for_exit(_) => @locked.swap_remove("exit")
+    :reconnect(player) => for thing in @places.keys() {
+      if @places[thing] == :held(player) { @places[thing] = :floor }
+    }
+  }
+
+  for _ in 0..@design.puzzles.size { @fire_answered(none) }
+  true
+}
+
+fn Model.play(edit self, player: Str, action: Play) -> Bool {
+  match action {
+    :pick_up(object) => return @may_lift(player, object) and @move(object, :held(player))
+    :put(object, to) => return @may_lift(player, object) and @move(object, to)
+    :knock(sensor, _) => if not @can_see(sensor) { return false }
+    :turn(turn) => {
+      if not @set_dial(turn) { return false }
+      if @has_power { @turns.push(turn) }
+    }
+  }
+
+  @fire_answered(action)
+  true
+}
+
+fn Model.override(edit self, action: Override) -> Bool {
+  match action {
+    :start => {
+      if self != Model(@design) { return false }
+      @is_running = true
+      @locked.add("exit")
+    }
+    :reset => {
+      if not @is_running { return false }
+      self = Model { ..self, is_running: false, fired: Set(), turns: [] }
+      @locked.swap_remove("exit")
+    }
+    :power(true) => @has_power = true
+    :power(false) => self = Model { ..self, has_power: false, locked: Set(), turns: [] }
+    :unlock(latch) => @locked.swap_remove(latch)
+    :lock(latch) => if @may_lock(latch) { @locked.add(latch) } else { return false }
+    :move(object, to) => return @move(object, to)
+    :set_dial(turn) => return @set_dial(turn)
+    :break_prop(prop) => @broken.add(prop)
+    :repair(prop) => @broken.swap_remove(prop)
+    :bypass(name) => if @is_running and not @fired.has(name) { @fire(name) } else { return false }
+  }
+
+  true
+}
+
+// ## Things
+
+pub fn Model.can_see(self, thing: Str) -> Bool { can_get_at(@places, @locked, thing) }
+
+fn Model.may_lift(self, player: Str, object: Str) -> Bool {
+  if @places[object] is :held(holder) { holder == player } else { true }
+}
+
+fn Model.move(edit self, object: Str, to: Place) -> Bool {
+  var places = @places
+  places[object] = to
+  is_crowded = to is :at(holder)
+    and @design.things[holder].kind is :pedestal
+    and places.count((_, place) => place == to) > 1
+  if is_crowded or not @can_see(object) or not can_get_at(places, @locked, object) { return false }
+  @places = places
+  true
+}
+
+fn Model.set_dial(edit self, turn: Turn) -> Bool {
+  if not @can_see(turn.dial) { return false }
+  @dials[turn.dial] = turn.position
+  true
+}
+
+// ## Puzzles
+
+fn Model.fire_answered(edit self, action: Play?) {
+  if not (@is_running and @has_power) { return }
+  answered = @design.puzzles.keys().filter(name => {
+    puzzle = @design.puzzles[name]
+    not @fired.has(name)
+      and puzzle.after.all(other => @fired.has(other))
+      and @is_answered(puzzle, action)
+  })
+
+  for name in answered { @fire(name) }
+}
+
+// Random rhythms have gaps of one beat or two, so only an exact match is within the tolerance.
+fn Model.is_answered(self, puzzle: Puzzle, action: Play?) -> Bool {
+  match puzzle.solution {
+    :rhythm(rhythm) =>
+      action == :knock(rhythm.sensor, rhythm.gaps) and not @broken.has(rhythm.sensor)
+    :sequence(sequence) => {
+      dials = sequence.map(turn => turn.dial)
+      action is some(:turn(latest))
+        and dials.has(latest.dial)
+        and not dials.any(dial => @broken.has(dial))
+        and @turns.filter(turn => dials.has(turn.dial)).last_items(sequence.size) == sequence
+    }
+    :placement(spots) => spots.all(
+      spot => @places[spot.object] == :at(spot.pedestal) and not @broken.has(spot.pedestal)
+    )
+  }
+}
+
+fn Model.fire(edit self, name: Str) {
+  @fired.add(name)
+  @locked.retain(latch => @design.things[latch].opener != name)
+}
+
+// ## Locks
+
+// A lock has to be safe both in this game and for players who'd have to solve everything again.
+fn Model.may_lock(self, latch: Str) -> Bool {
+  locked = @locked.union(Set.of([copy latch]))
+  @has_power
+    and (@is_running or latch != "exit")
+    and @can_see(latch)
+    and can_finish(@design, @places, locked, Set())
+    and can_finish(@design, @places, locked, @fired)
+}
 
 // Follows a thing outward to the floor, and is false if it meets a locked door.
 pub fn can_get_at(places: Map<Text, Place>, locked: Set<Text>, thing: Str) -> Bool {
@@ -36,15 +196,4 @@ pub fn can_finish(
   }
 
   done.size == design.puzzles.size and not locked.has("exit")
-}
-
-// A lock has to be safe both in this game and for players who'd have to solve everything again.
-pub fn may_lock(game: Game, latch: Str) -> Bool {
-  places = game.layout.places
-  locked = game.layout.locked.union(Set.of([copy latch]))
-  game.has_power
-    and (game.is_running or latch != "exit")
-    and can_get_at(places, game.layout.locked, latch)
-    and can_finish(game.design, places, locked, Set())
-    and can_finish(game.design, places, locked, Set.of(game.fired.keys()))
 }

@@ -1,15 +1,13 @@
 // Random players and a careless host are let loose in random rooms. After each action, the room is
 // compared with a plain model, and the game is both played to the end and reset.
 import random { Rng }
-import ./chance {
-  boxes, objects, puzzles, random_description, random_override, random_play, stands,
-}
+import ./chance { boxes, objects, players, puzzles, random_description, random_step, stands }
 import ./checklist
 import ./controller { Controller }
 import ./game { Game }
-import ./model { can_finish, can_get_at, may_lock }
-import ./narration
+import ./model { Model, Step, can_finish, can_get_at }
 import ./protocol
+import ./state { State }
 
 // A room is accepted exactly when the model can finish it.
 fn random_game(edit rng: Rng) -> Game {
@@ -29,10 +27,16 @@ fn random_game(edit rng: Rng) -> Game {
 
 // ## What has to work from any state
 
-// With power and working props, a player finishes by playing alone.
+// With power and working props, a player finishes alone once the others have put things down.
 fn expect_playable(take props: Controller) {
   props.override(:power(true))
   for prop in props.broken.keys() { props.override(:repair(prop)) }
+  for object in objects {
+    if props.game.layout.places[object] is :held(player) and player != "ann" {
+      _ = props.play(copy player, :put(object, :floor))
+    }
+  }
+
   for _ in puzzles {
     for name in puzzles {
       if not props.game.fired.has(name) {
@@ -73,52 +77,108 @@ fn expect_resettable(take props: Controller, fresh: Controller) {
 
 // ## The test
 
-fn act_at_random(edit rng: Rng, edit props: Controller) {
-  if rng.below(20) == 0 { return props.open_exit() }
-  if rng.below(3) == 0 {
-    _ = props.play("ann", random_play(edit rng)) catch _ { return }
-    return
-  }
+type Playtest {
+  state: State,
+  model: Model,
+  fresh: Controller,       // As the first game began.
+  heard: List<Text> = [],  // What the players have been told in this game.
+}
 
-  action = random_override(edit rng)
-  before = props.game
-  props.override(action) catch refusal {
-    if action is :lock(latch) { expect not may_lock(before, latch) }
-    if refusal is :needed_to_open(_, things) { expect not things.is_empty() }
-    return
-  }
+fn Playtest.new(game: Game) -> Playtest {
+  var shared = State(game), fresh = Controller(game)
+  for player in players { shared.join(player) }
+  fresh.override(:start)
+  Playtest { state: shared, model: Model(game.design), fresh }
+}
 
-  if action is :lock(latch) {
-    expect may_lock(before, latch) and props.game.is_locked(latch)
+// The server drops the draft of a refused change. This doesn't, so it also shows that there's
+// nothing to drop.
+fn carry_out(edit shared: State, step: Step) {
+  match step {
+    :play(player, action) => shared.play(player, action, Clock.monotonic())
+    :override(action) => shared.override(action, Clock.monotonic())
+    :ask_for_exit(player) => shared.open_exit(player)
+    :reconnect(player) => {
+      shared.leave(player)
+      shared.join(player)
+    }
   }
 }
 
-test "whatever anyone does, the game can be finished and the room can be reset" (seed: u32) {
+fn Playtest.take_step(edit self, step: Step) {
+  before = @model
+  first_notice = @state.notices.end()
+  var is_accepted = true
+  carry_out(edit @state, step) catch refusal {
+    if refusal is :needed_to_open(_, things) { expect not things.is_empty() }
+    is_accepted = false
+  }
+
+  is_allowed = @model.take_step(step)
+  expect (step, is_accepted) == (step, is_allowed)
+  @expect_model_to_agree()
+  @expect_no_harm(before)
+
+  var lines = List<Text>()
+  for number in first_notice..@state.notices.end() {
+    notice = @state.notices.get(number) else panic("it has just been added")
+    for line in notice.for_players.lines() { lines.push(line) }
+  }
+
+  @expect_fair_telling(lines, before)
+}
+
+fn Playtest.expect_model_to_agree(self) {
+  props = @state.controller
+  expect props.game.layout.places == @model.places and props.game.layout.locked == @model.locked
+  expect props.dials == @model.dials and props.broken == @model.broken
+  expect Set.of(props.game.fired.keys()) == @model.fired
+  expect props.game.is_running == @model.is_running and props.game.has_power == @model.has_power
+}
+
+fn Playtest.expect_no_harm(self, before: Model) {
+  after = @state.controller.game
+  for object in objects {
+    if after.layout.places[object] == before.places[object] { continue }
+    expect can_get_at(before.places, before.locked, object)
+    expect can_get_at(after.layout.places, before.locked, object)
+  }
+
+  expect stands.all(stand => after.things_at(:at(stand)).size <= 1)
+  expect after.has_power or after.layout.locked.is_empty()
+}
+
+// Each puzzle's message is said once in a game, and nothing that's out of sight is named.
+fn Playtest.expect_fair_telling(edit self, lines: [Text], before: Model) {
+  for thing, _ in @model.places {
+    if thing == "exit" or (@model.is_running and @model.can_see(thing)) { continue }
+    expect lines.filter(line => line.trim_suffix(".").words().has(thing)) == []
+  }
+
+  if before.is_running and not @model.is_running { @heard.clear() }
+  @heard.extend(lines)
+  for name in puzzles {
+    expect @heard.count(line => line == "* {name} fires")
+      == if @model.fired.has(name) { 1 } else { 0 }
+  }
+}
+
+fn Playtest.start_a_game(edit self) {
+  for action in checklist.steps(@state.controller) { @take_step(:override(action)) }
+  @take_step(:override(:start))
+  expect @state.controller.game.is_running and @heard.all(line => not line.ends_with("fires"))
+}
+
+test "whatever anyone does, game after game can be finished and the room can be reset" (seed: u32) {
   set_time_limit(120s)
-  var rng = random.new(seed), props = Controller(random_game(edit rng)), heard = List<Text>()
-  props.override(:start)
-  fresh = props
-  for _ in 0..60 {
-    before = props.game
-    act_at_random(edit rng, edit props)
-    after = props.game
-
-    heard.extend(narration.consequences(before, after).filter_map(line => line.for_players))
-    if not after.is_running { heard.clear() }
-    for name in puzzles {
-      expect heard.count(text => text == "{name} fires")
-        == if after.fired.has(name) { 1 } else { 0 }
+  var rng = random.new(seed), playtest = Playtest(random_game(edit rng))
+  for step_count in [60, 20, 20] {
+    playtest.start_a_game()
+    for _ in 0..step_count {
+      playtest.take_step(random_step(edit rng, playtest.model.design))
+      props = playtest.state.controller
+      if props.game.is_running { expect_playable(props) }
+      expect_resettable(props, playtest.fresh)
     }
-
-    for object in objects {
-      if after.layout.places[object] == before.layout.places[object] { continue }
-      expect can_get_at(before.layout.places, before.layout.locked, object)
-      expect can_get_at(after.layout.places, before.layout.locked, object)
-    }
-
-    expect stands.all(stand => after.things_at(:at(stand)).size <= 1)
-    expect after.has_power or after.layout.locked.is_empty()
-    if after.is_running { expect_playable(props) }
-    expect_resettable(props, fresh)
   }
 }

@@ -31,8 +31,10 @@ fn State.visit_tables(edit self, edit visitor: Visitor) {
 }
 
 pub fn new(take game: Game) -> SharedState<State> {
-  shared_state.new(State { controller: Controller(game) }, State.visit_tables)
+  shared_state.new(State(game), State.visit_tables)
 }
+
+pub fn State.new(take game: Game) -> State { State { controller: Controller(game) } }
 
 pub fn State.join(edit self, name: Str) {
   if not protocol.is_name(name) or name == "host" { fail Refusal.bad_name }
