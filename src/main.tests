@@ -1,19 +1,25 @@
 // These tests run the real main on a simulated network and clock.
+import json
+import random { Rng }
 import tasks
 import server/scenarios {
   checkpoint, close, run_command, send_sigterm, wait, write_bytes, write_file,
 }
+import ./chance
 import ./samples { lighthouse_json }
+import ./vault
 
 with scenarios
 
 const token = "0123456789abcdefXYZ"
 
-fn with_server(scenario: fn()) {
+fn with_server(scenario: fn()) { with_room(lighthouse_json, scenario) }
+
+fn with_room(room_json: Str, scenario: fn()) {
   scenarios.run(
     main,
     settings: ["--room", "room.json", "--listen", "127.0.0.1:8090", "HOST_TOKENS=gm:{token}"],
-    files: [("room.json", lighthouse_json)],
+    files: [("room.json", room_json)],
     scenario,
   )
 }
@@ -356,6 +362,60 @@ test "a player who disconnects leaves their objects behind" {
     expect receive("ann").ends_with("* bo drops the shell.\n* bo leaves.")
     perform("ann", ["take shell"])
   })
+}
+
+// ## Secrets
+
+fn sound_description(edit rng: Rng) -> Description {
+  loop {
+    plan = chance.random_description(edit rng)
+    _ = Game(plan.to_room()) catch _ { continue }
+    return plan
+  }
+}
+
+// The players pry while the host meddles. Returns all that the players are told.
+fn pry(edit rng: Rng, rounds: Int) -> List<Text> {
+  var told = List<Text>()
+  for _ in 0..rounds {
+    _ = send("host", List.filled_by(4, _ => vault.host_line(edit rng)).join("\n"))
+    for player in ["ann", "bo"] {
+      reply = send(player, List.filled_by(6, _ => vault.prying_line(edit rng)).join("\n"))
+      for line in reply.lines() { told.push(line) }
+    }
+  }
+
+  told
+}
+
+// Two games are played. Between them, the host works in the open vault.
+fn all_that_players_are_told(plan: Description, take rng: Rng) -> List<Text> {
+  var told = List<Text>()
+  with_room(json.encode(plan), () => {
+    for player in ["ann", "bo"] { join(player) }
+    perform("host", ["host {token}", "start"])
+    told.append(pry(edit rng, 4))
+
+    perform("host", ["reset", "unlock vault"])
+    told.append(pry(edit rng, 2))
+
+    _ = receive("host")
+    _ = send("host", send("host", "checklist").trim_suffix("\nok"))
+    perform("host", ["start"])
+    told.append(pry(edit rng, 1))
+  })
+
+  // A latch that's released behind a locked door is meant to be heard.
+  told.filter(line => line != "* Something clicks, out of sight.")
+}
+
+test "what the players are told doesn't depend on what's locked away" (seed: u32) {
+  set_time_limit(120s)
+  var rng = random.new(seed)
+  plan = sound_description(edit rng)
+  one = vault.with_vault(edit rng, plan)
+  other = vault.with_vault(edit rng, plan)
+  expect all_that_players_are_told(one, rng) == all_that_players_are_told(other, rng)
 }
 
 // ## Puzzles
