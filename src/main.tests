@@ -137,6 +137,16 @@ test "a player who stops reading holds nobody up, and is told what they missed" 
   })
 }
 
+test "a player who quits while behind is sent the rest first" {
+  with_game(() => {
+    flood_the_players()
+    glimpse = send_and_look_away("ann", "quit\n")
+    rest = write_bytes("ann", "", 1s)
+    expect (glimpse + rest.bytes().utf8_lossy()).count("* the host says") == 200
+    expect rest.bytes().ends_with("\nok\n") and rest.is_closed()
+  })
+}
+
 test "help lists the commands that the asker may use" {
   with_game(() => {
     expect send("stranger", "help").contains("join NAME")
@@ -239,8 +249,9 @@ test "the exit opens for a request that's untidy or too long" {
 
 test "the exit opens for someone who asks and hangs up, even without ending the line" {
   connection = each("ann", "stranger")
+  request = each("exit", "exit" + "!".repeat(2_000))
   with_game(() => {
-    _ = send_and_look_away(connection, "exit")
+    _ = send_and_look_away(connection, request)
     close(connection)
     wait(1s)
     expect is_exit_open()

@@ -89,7 +89,11 @@ fn Session.wait_for_line(edit self, edit connection: listener.Connection) -> Lis
     // A request for the exit counts even if its line is too long, or will never be finished.
     start = copy connection.buffered().cut('\n').0
     if protocol.asks_for_exit(start) {
-      if reason is :too_long { connection.skip_line() } else { connection.skip(start.size) }
+      connection.skip(start.size)
+      if reason is :too_long {
+        connection.skip_line() catch _ {}  // If the client has gone, the next read will say so.
+      }
+
       return start
     }
 
