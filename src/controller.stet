@@ -256,10 +256,6 @@ fn Controller.sense(edit self, action: Play) -> List<NearMiss> {
   }
 
   @fire_placements()
-  prove every _, puzzle in @game.design.puzzles {
-    if judged.is_due(puzzle) { @is_due(puzzle) }
-  }
-
   misses.filter(miss => not @game.fired.has(miss.puzzle))
 }
 

@@ -81,27 +81,16 @@ proof fn same_refusal(a: Controller, b: Controller, player: Str, action: Play) {
   claim a.refusal(player, action) == b.refusal(player, action)
 
   match action {
-    :knock(sensor, _) => {
-      same_reach(a, b, sensor)
-      prove a.refusal(player, action) == b.refusal(player, action)
-    }
-    :turn(turn) => {
-      same_reach(a, b, turn.dial)
-      prove a.refusal(player, action) == b.refusal(player, action)
-    }
+    :knock(sensor, _) => same_reach(a, b, sensor)
+    :turn(turn) => same_reach(a, b, turn.dial)
     :put(object, :at(holder)) => {
       same_reach(a, b, object)
       same_reach(a, b, holder)
       if a.game.can_reach(holder) and a.game.design.is_pedestal(:at(holder)) {
         same_occupant(a, b, holder)
       }
-
-      prove a.refusal(player, action) == b.refusal(player, action)
     }
-    :pick_up(object) | :put(object, _) => {
-      same_reach(a, b, object)
-      prove a.refusal(player, action) == b.refusal(player, action)
-    }
+    :pick_up(object) | :put(object, _) => same_reach(a, b, object)
   }
 }
 
