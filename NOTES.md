@@ -9,6 +9,9 @@
   the players could never reopen it. It's allowed only if no remaining puzzle needs what's inside.
 - **Is a clue "needed to open" a compartment?** Yes, if the designer lists it in the puzzle's
   `clues`, even when the players have already read it.
+- **May players hear what happens behind a locked door?** Rule 7 lets them hear two things. A latch
+  that's released there "clicks, out of sight", and isn't named. And a placement that's already
+  right there still fires, with its message, once nothing else holds it back.
 
 ## Rules that must always hold
 1. The exit opens whenever anyone asks, and it's open whenever the power is off.
@@ -27,7 +30,8 @@
 - `break` and `power off` simulate faults, so rule 3 doesn't refuse them. They hold the players up
   until the host repairs, bypasses or restores the power. The exit still opens.
 - A puzzle can't be solved while one of its props is broken, or before its `after` puzzles have
-  fired. A rhythm or a sequence then has to be entered again, but a placement fires by itself.
+  fired. A rhythm or a sequence then has to be entered again, but a placement fires by itself. A
+  sequence is judged at its last turn, so the turns before that count even if they came too early.
 - Without power nothing is sensed or locked, and half-entered sequences are forgotten.
 - A bypass ignores `after`, the power and broken props, and moves no objects.
 - An object that the host moves can complete a placement. A dial that the host sets isn't a turn.

@@ -24,7 +24,8 @@ The connection isn't encrypted, and anyone who can reach the port can join or op
 ## Commands
 A command is one line. Its reply is any number of indented lines, and then `ok` or `no: REASON`. A
 refused command changes nothing. Lines that begin with `* ` tell what's happening in the room, and
-arrive without being asked for.
+arrive without being asked for. A client that stops reading can still send commands, but may miss
+some notices and replies, and is then told so.
 
 | Who | Command | What it does |
 |-|-|-|
@@ -62,23 +63,55 @@ It may also have `after` (the puzzles that have to fire first), `clues` (things 
 able to read), and its effects, `opens` and `says`. Each compartment, and `exit`, is opened by exactly
 one puzzle. The server won't start on a room that has a mistake or can't be finished, and says why.
 
-## What's proved
-These are about the game's state in src/game.stet, which no other module can write.
-- Opening the exit always succeeds. Nothing is locked while the power is off, and the exit isn't
-  locked between games.
-- No compartment is ever locked on a prop, an object or a clue that its puzzle needs, directly or by
-  way of other puzzles.
-- As long as a puzzle is left, there's one that's next in order and has all it needs within reach.
-  That leaves out broken props and power cuts. Once the exit's puzzle has fired, the exit stays open.
-- In a running game, the first time that a puzzle is reported as solved or bypassed, it releases its
-  latches and no others. Any later report in that game changes nothing.
-- A move changes the place of one object, and never takes it through a locked door.
+## What's proved, and what's only tested
+The numbers are those of the rules in NOTES.md. The proofs are about calls that return. A panic
+isn't ruled out, and would drop its change and end that connection.
 
-## What's only tested
-Working out from the file which compartments enclose which, and that each command reaches the right
-rule. So are recognizing rhythms, sequences and placements, near misses, that a puzzle's message is
-said once, that a safe lock is accepted, the checklist, signing in, and what players are shown.
+1. **The exit** (src/protocol.stet, src/talk.stet, src/game.stet)
+   - *Proved:* Once a line has been read that begins with the word `exit`, in any case and whatever
+     follows, the exit is opened, whoever sent it. Nothing is locked while the power is off. The
+     exit isn't locked between games, or once its puzzle has fired.
+   - *Only tested:* That the line gets read, even if it's too long or unfinished, or its sender has
+     stopped reading or hung up. The other wordings, such as `open the exit`.
+2. **Relocking** (src/game.stet, src/nesting.stet, src/description.stet)
+   - *Proved:* No compartment is ever locked on a prop, an object or a clue that its puzzle needs,
+     directly or by way of other puzzles. Here and below, a thing is locked away just when following
+     it outward, from holder to holder, meets a locked compartment. Each thing's home is where its
+     entry's `at` says, and only loose objects leave home.
+   - *Only tested:* That a safe lock and a sound room are accepted. Reading the JSON, and each
+     puzzle's answer, `after` and `clues` from its entry.
+3. **Nobody is stranded** (src/game.stet)
+   - *Proved:* As long as a puzzle is left, there's one that's next in order, with nothing that it
+     needs locked away. That leaves out broken props and power cuts.
+   - *Only tested:* That a player can really play on to the end.
+4. **Firing** (src/controller.stet, src/firing.stet, src/recognition.stet)
+   - *Proved:* A puzzle is *ready* in a running game with power, if its `after` puzzles have fired
+     and none of its props is broken. A ready puzzle fires on a knock that's within its tolerance,
+     on the turn that completes its sequence, or when an action leaves its objects in place. In a
+     running game, a bypass fires a puzzle that hasn't fired, ready or not. Nothing else fires one.
+     Firing releases the puzzle's latches and no others, and can't happen again until a reset. A
+     player's knock, turn or move is refused only for the reasons in `Controller.refusal`.
+   - *Only tested:* Turning typed lines and live taps into those actions, that a puzzle's message is
+     said once, and near misses.
+5. **Objects** (src/game.stet, src/state.stet)
+   - *Proved:* Each object has exactly one place, and no two share a pedestal. A move changes the
+     place of one object, and never takes it through a locked door. A player who leaves the room is
+     left holding nothing.
+   - *Only tested:* That a player who disconnects leaves the room.
+6. **The checklist** is only tested.
+7. **Controls and secrets** (src/main.stet, src/talk.stet, src/secrecy.stet)
+   - *Proved:* Only a connection whose token was accepted can override, ask for the status, the
+     checklist or near misses, or be subscribed to the hosts' notices. Take two rooms with the same
+     title and intro, whose game, power and things in reach are in the same state. Whatever they
+     have locked away, `look` and `look THING` describe them alike, and a player's action gets the
+     same refusal in both, or none.
+   - *Only tested:* That a player is sent just those replies, that notices give nothing away, and
+     checking the token. Nothing checks how long a reply takes. NOTES.md has the sounds that players
+     are meant to hear through a locked door.
 
-src/playtest.tests plays at random in random rooms. After each action it finishes the game as a
-player and resets the room by its checklist, and it compares every lock with a plain model.
-test/run.py runs the built server with 1,000 things, 250 puzzles and 100 players.
+src/playtest.tests has three players and a host act at random for three games, in random rooms. It
+compares every action with the plain model in src/model.tests, and after each one it finishes the
+game as a player and resets the room by its checklist. src/main.tests runs the server on a simulated
+network. One of its tests sends the same random commands to two rooms that differ in what's locked
+away, and compares what the players are told. test/run.py runs the built server with a player who's
+12 MB behind, and with 1,000 things, 250 puzzles and 100 players.
