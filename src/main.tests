@@ -258,6 +258,20 @@ test "the exit opens for someone who asks and hangs up, even without ending the 
   })
 }
 
+test "the exit opens for a request that's too long, without waiting for its end" {
+  with_game(() => {
+    _ = send_and_look_away("ann", "exit" + "!".repeat(2_000))
+    expect is_exit_open()
+  })
+}
+
+test "the exit opens for a request that follows a key that was held down" {
+  with_game(() => {
+    _ = send_and_look_away("ann", " ".repeat(2_000))
+    expect send("ann", "exit") == "* The exit opens, as ann asked.\n  The exit is open.\nok"
+  })
+}
+
 test "a power cut opens every latch" {
   with_game(() => {
     perform("host", ["power off"])
