@@ -61,6 +61,9 @@ fn Session.converse(edit self, edit connection: listener.Connection, host_tokens
   claim never uses listener.Connection.send
   claim never uses listener.Connection.send_while_reading
 
+  // This waits for the end of a line, while nothing is answered or sent.
+  claim never uses listener.Connection.skip_line
+
   loop {
     @outbox.send_some(connection.socket, is_command_waiting: connection.buffered().has('\n'))
     input = @wait_for_line(edit connection)
