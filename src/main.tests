@@ -265,6 +265,15 @@ test "the exit opens for a request that's too long, without waiting for its end"
   })
 }
 
+test "the exit opens in the end for someone who never presses Enter" {
+  connection = each("ann", "stranger")
+  with_game(() => {
+    _ = send_and_look_away(connection, "exit")
+    wait(6m)
+    expect is_exit_open()
+  })
+}
+
 test "the exit opens for a request that follows a key that was held down" {
   with_game(() => {
     _ = send_and_look_away("ann", " ".repeat(2_000))

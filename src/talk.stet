@@ -7,6 +7,7 @@ import server/config
 import server/listener
 import ./checklist
 import ./controller { Play }
+import ./long_line { LongLine }
 import ./outbox { Outbox }
 import ./protocol { Command, HostCommand }
 import ./refusal { Refusal }
@@ -35,7 +36,8 @@ type Session {
   role: Role = :visitor,
   outbox: Outbox = Outbox(),
   next_miss: Int = 0,
-  tapper: Tapper? = none,  // While this is set, an empty line is a knock.
+  tapper: Tapper? = none,       // While this is set, an empty line is a knock.
+  long_line: LongLine? = none,  // While this is set, input is the rest of that line.
 }
   claim @outbox.audience != :hosts or @role is :host
 
@@ -88,23 +90,28 @@ fn Session.converse(edit self, edit connection: listener.Connection, host_tokens
 // Returns none if there's something to send first, a rhythm has ended or the line was too long.
 fn Session.wait_for_line(edit self, edit connection: listener.Connection) -> List<u8>? {
   connection.mark_idle()
-  @read_line(edit connection) catch reason {
+  input = @read_line(edit connection) catch reason {
     // A request for the exit counts even if its line is too long, or will never be finished.
-    start = copy connection.buffered().cut('\n').0
-    if protocol.asks_for_exit(start) {
-      connection.skip(start.size)
-      if reason is :too_long {
-        connection.skip_line() catch _ {}  // If the client has gone, the next read will say so.
-      }
-
-      return start
-    }
-
-    if reason is not :too_long or @role is :visitor { fail reason }
-    connection.skip_line()
-    @outbox.add(line_too_long)
-    none
+    piece = copy connection.buffered().cut('\n').0
+    connection.skip(piece.size)
+    var unfinished = @long_line.take() else LongLine()
+    answer = unfinished.add(piece, is_last: false)
+    @long_line = unfinished
+    if reason is not :too_long and answer != :open_exit { fail reason }
+    return @answer_long_line(try answer)
   }
+
+  line = try input
+  var finished = @long_line.take() else return line
+  @answer_long_line(try finished.add(line, is_last: true))
+}
+
+// Returns the command that stands for the line, if any does.
+fn Session.answer_long_line(edit self, answer: long_line.Answer) -> List<u8>? {
+  if answer is :open_exit { return copy "exit".bytes }
+  if @role is :visitor { fail listener.EndReason.too_long }
+  @outbox.add(line_too_long)
+  none
 }
 
 fn Session.read_line(self, edit connection: listener.Connection) -> List<u8>? {
