@@ -663,3 +663,18 @@ test "tapping needs a sensor, has a longest rhythm, and can be cut short by the 
     expect receive("ann").ends_with("* Your knocks are lost: the game hasn't started.")
   })
 }
+
+const gull_gaps = [200ms, 100ms, 100ms, 200ms]
+
+test "a rhythm that's tapped between games doesn't solve a puzzle of the next" {
+  with_game(() => {
+    perform("ann", ["knock shutter"])
+    perform("host", ["reset"])
+    _ = receive("ann")
+    tap("ann", gull_gaps)
+    perform("host", ["start"])
+    wait(3s)
+    expect send("host", "status").contains("puzzle gull: can be solved now")
+    expect receive("ann").contains("* Your knocks are lost")
+  })
+}
