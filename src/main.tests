@@ -678,3 +678,42 @@ test "a rhythm that's tapped between games doesn't solve a puzzle of the next" {
     expect receive("ann").contains("* Your knocks are lost")
   })
 }
+
+const panel_in_a_box = """
+  \{"title": "", "intro": "", "things": [
+    \{"name": "knob", "kind": "dial", "text": "", "positions": ["low", "high"]},
+    \{"name": "box", "kind": "compartment", "text": ""},
+    \{"name": "panel", "kind": "sensor", "text": "", "at": "box"}
+  ], "puzzles": [
+    \{"name": "by-turn", "sequence": [["knob", "high"]], "opens": ["box"]},
+    \{"name": "by-knock", "rhythm": \{"sensor": "panel", "pattern": "xxx"}, "opens": ["exit"]}
+  ]}
+  """
+
+test "a tapped rhythm counts just if one game sensed all of it, with no power cut" {
+  (trouble, remedy, deafens, forgets) = each(
+    ("reset\nlock box", "start\nunlock box", true, true),
+    ("power off", "power on", true, true),
+    ("break panel", "repair panel", true, false),
+    ("lock box", "unlock box", true, false),
+    ("break knob\npower on", "bypass knob", false, false),
+  )
+
+  // The host acts before the knock of that number. 3 is in the pause, and 4 is too late.
+  begins = each(0..=3)
+  ends = each(begins..=4)
+  with_room(panel_in_a_box, () => {
+    join("ann")
+    perform("host", ["host {token}", "start", "unlock box"])
+    perform("ann", ["knock panel"])
+    for knock in 0..=3 {
+      lines = [if knock == begins { trouble } else { "" }, if knock == ends { remedy } else { "" }]
+      expect not send("host", lines.join("\n") + "\nhelp").contains("no: ")
+      if knock < 3 { _ = send_and_look_away("ann", "\n") }
+    }
+
+    wait(3s)
+    was_sensed = ends == 0 or not (forgets or (deafens and ends > begins))
+    expect send("host", "status").contains("puzzle by-knock: solved") == was_sensed
+  })
+}
