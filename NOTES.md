@@ -32,7 +32,10 @@
 - A puzzle can't be solved while one of its props is broken, or before its `after` puzzles have
   fired. A rhythm or a sequence then has to be entered again, but a placement fires by itself. A
   sequence is judged at its last turn, so the turns before that count even if they came too early.
-- Without power nothing is sensed or locked, and half-entered sequences are forgotten.
+- Without power nothing is sensed or locked. A power cut or a reset forgets half-entered sequences
+  and rhythms.
+- A tapped rhythm is judged when it ends. Its knocks are lost, and the player is told so, if before
+  then its sensor stops or starts sensing: by the power, a break, a locked door or a new game.
 - A bypass ignores `after`, the power and broken props, and moves no objects.
 - An object that the host moves can complete a placement. A dial that the host sets isn't a turn.
 - Turning a dial to where it already is counts as a turn.

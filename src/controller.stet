@@ -35,6 +35,7 @@ pub type Controller {
   pub readonly dials: Map<Text, Text>,
   pub readonly broken: Set<Text> = Set(),
   latest_turns: Map<Text, List<Turn>> = Map(),  // For each sequence puzzle, as many as it has.
+  era: Int = 0,  // Goes up whenever half-entered answers are forgotten.
 }
 
 pub fn Controller.new(take game: Game) -> Controller {
@@ -92,6 +93,18 @@ pub fn Controller.check_can_knock(self, sensor: Str) {
   @game.check_running()
   @check_in_sight(sensor)
   @check_kind(:sensor, sensor)
+}
+
+// The era in which a knock would be sensed, or none if it wouldn't be. Live taps make a rhythm only
+// while this stays the same.
+pub fn Controller.sensing_era(self, sensor: Str) -> Int? {
+  is_live = @game.is_running and @game.has_power and not @broken.has(sensor)
+  if is_live and @game.is_in_reach(sensor) { @era } else { none }
+}
+
+pub fn Controller.check_still_sensing(self, sensor: Str, era: Int?) {
+  @check_can_knock(sensor)
+  if @sensing_era(sensor) != era { fail Refusal.interrupted }
 }
 
 fn Controller.handle(edit self, player: Str, object: Str, to: Place) {
@@ -152,11 +165,11 @@ pub fn Controller.override(edit self, action: Override) {
     :reset => {
       @game.check_running()
       @game.reset()
-      @latest_turns.clear()
+      @forget_attempts()
     }
     :power(is_on) => {
       @game.set_power(is_on)
-      if not is_on { @latest_turns.clear() }
+      if not is_on { @forget_attempts() }
     }
     :unlock(latch) => @game.unlock(latch)
     :lock(latch) => @game.lock(latch)
@@ -174,6 +187,11 @@ pub fn Controller.override(edit self, action: Override) {
   }
 
   @fire_placements()
+}
+
+fn Controller.forget_attempts(edit self) {
+  @latest_turns.clear()
+  @era += 1
 }
 
 // A prop stands for its puzzle only if it has no other, even one that has fired. Otherwise sending

@@ -717,3 +717,16 @@ test "a tapped rhythm counts just if one game sensed all of it, with no power cu
     expect send("host", "status").contains("puzzle by-knock: solved") == was_sensed
   })
 }
+
+test "a knock in the dark doesn't spoil the rhythm that follows it" {
+  with_game(() => {
+    perform("host", ["power off"])
+    perform("ann", ["knock shutter\n"])
+    perform("host", ["power on"])
+    expect send("ann", "").ends_with("lost: the room changed while you were knocking.")
+    wait(100ms)  // Reading that took the other half of the first gap.
+    tap("ann", gull_gaps[1..])
+    wait(3s)
+    expect receive("ann") == "* ann knocks 5 times on the shutter.\n* A gull cries outside."
+  })
+}

@@ -16,6 +16,7 @@ pub type Refusal =
   | already_running
   | not_reset
   | no_power
+  | interrupted
   | locked(latch: Text)
   | occupied(pedestal: Text, object: Text)
   | no_position(dial: Text, positions: List<Text>)
@@ -43,6 +44,7 @@ pub fn Refusal.explanation(self) -> Text {
     :already_running => "a game is already running"
     :not_reset => "the room isn't ready. Type: checklist"
     :no_power => "the power is off"
+    :interrupted => "the room changed while you were knocking"
     :locked(latch) => "the {latch} is locked"
     :occupied(pedestal, object) => "the {object} is already on the {pedestal}"
     :no_position(dial, positions) => "the {dial} turns only to: {positions.join(", ")}"

@@ -74,7 +74,7 @@ fn Session.converse(edit self, edit connection: listener.Connection, host_tokens
 
     line = input else continue
     if line.trim().is_empty() {
-      if edit @tapper is some(tapper) { tapper.tap(now) }
+      @tap(now)
       continue
     }
 
@@ -311,13 +311,25 @@ fn change<E>(apply: pure fn(edit State) fails E uses nothing) {
 
 // ## Tapping
 
+fn Session.tap(edit self, now: MonotonicTime) {
+  so_far = @tapper else return
+  era = shared_state.read(Shared, state => state.controller.sensing_era(so_far.sensor))
+  if era != so_far.era { @finish_rhythm() }
+  if edit @tapper is some(tapper) { tapper.tap(now, era) }
+}
+
 fn Session.rhythm_deadline(self) -> MonotonicTime? { (try @tapper).deadline() }
 
 // No command is waiting for a reply, so a refusal is sent as a notice.
 fn Session.finish_rhythm(edit self) {
   edit tapper = @tapper else return
   knock = tapper.finish() else return
-  @play(knock) catch refusal {
+  :player(seat) = @role else panic("only a player taps")
+  now = Clock.monotonic()
+  change(state => {
+    state.controller.check_still_sensing(tapper.sensor, tapper.era)
+    state.play(seat.name, knock, now)
+  }) catch refusal {
     @outbox.add("* Your knocks are lost: {refusal.explanation()}.\n")
   }
 }

@@ -5,11 +5,18 @@ import ./protocol
 // This much silence ends a rhythm.
 pub const pause = 2s
 
-pub type Tapper { sensor: Text, knocks: List<MonotonicTime> = [] }
+pub type Tapper {
+  pub readonly sensor: Text,
+  pub readonly era: Int? = none,  // What `Controller.sensing_era` was at each of the knocks.
+  knocks: List<MonotonicTime> = [],
+}
 
 pub fn Tapper.new(sensor: Str) -> Tapper { Tapper { sensor } }
 
-pub fn Tapper.tap(edit self, now: MonotonicTime) { @knocks.push(now) }
+pub fn Tapper.tap(edit self, now: MonotonicTime, era: Int?) {
+  @era = era
+  @knocks.push(now)
+}
 
 // When the rhythm will be over unless there's another knock, or none if it hasn't begun.
 pub fn Tapper.deadline(self) -> MonotonicTime? {
