@@ -450,6 +450,16 @@ test "a player who disconnects leaves their objects behind" {
   })
 }
 
+test "a player who quits while behind doesn't keep what the others need" {
+  with_game(() => {
+    perform("ann", ["take shell"])
+    flood_the_players()
+    _ = send_and_look_away("ann", "quit\n")
+    join("bo")
+    perform("bo", ["take shell"])
+  })
+}
+
 // ## Secrets
 
 fn sound_description(edit rng: Rng) -> Description {
@@ -676,6 +686,15 @@ test "a rhythm that's tapped between games doesn't solve a puzzle of the next" {
     wait(3s)
     expect send("host", "status").contains("puzzle gull: can be solved now")
     expect receive("ann").contains("* Your knocks are lost")
+  })
+}
+
+test "a rhythm counts even if its player hangs up in the pause" {
+  with_game(() => {
+    perform("ann", ["knock shutter"])
+    tap("ann", gull_gaps)
+    close("ann")
+    expect receive("host").ends_with("* The desk clicks open.\n* ann leaves.")
   })
 }
 
