@@ -460,6 +460,20 @@ test "a player who quits while behind doesn't keep what the others need" {
   })
 }
 
+test "however a player goes, their knocks count, and their objects and name are free at once" {
+  last_words = each("quit\n", "", "loo", "a".repeat(2_000))
+  is_behind = each(false, true)
+  with_game(() => {
+    perform("ann", ["take shell", "knock shutter"])
+    if is_behind { flood_the_players() }
+    _ = send_and_look_away("ann", "\n\n\n{last_words}")
+    if last_words != "quit\n" { close("ann") }
+    expect receive("host").lines().last_items(3)
+      == ["* ann knocks 3 times on the shutter.", "* ann drops the shell.", "* ann leaves."]
+    perform("again", ["join ann", "take shell"])
+  })
+}
+
 // ## Secrets
 
 fn sound_description(edit rng: Rng) -> Description {

@@ -44,6 +44,10 @@ class Console:
         assert outcome == "ok", f"{command}: {outcome}"
         return details
 
+    def close(self):
+        self.lines.close()
+        self.socket.close()
+
 
 @contextlib.contextmanager
 def serving(room):
@@ -87,11 +91,15 @@ def play_the_sample():
         reset(host)
 
 
-def expect_the_exit_to_open(host):
+def wait_until(condition, complaint):
     deadline = time.monotonic() + 3
-    while host.do("look exit")[0] != "exit (open)":
-        assert time.monotonic() < deadline, "the exit is still locked"
+    while not condition():
+        assert time.monotonic() < deadline, complaint
         time.sleep(0.01)
+
+
+def expect_the_exit_to_open(host):
+    wait_until(lambda: host.do("look exit")[0] == "exit (open)", "the exit is still locked")
 
 
 def ask_for_the_exit_without_reading():
@@ -107,8 +115,7 @@ def ask_for_the_exit_without_reading():
         host.do("lock exit")
         ann.socket.sendall(b"help\n" * 20_000 + b"exit\n")
         expect_the_exit_to_open(host)
-        ann.lines.close()
-        ann.socket.close()
+        ann.close()
 
         # These hang up with the welcome unread, so the server's next write fails.
         for request in [b"exit", b"join bo\nlook\nlook\nexit\n"]:
@@ -117,6 +124,18 @@ def ask_for_the_exit_without_reading():
                 hasty.recv(1)
                 hasty.sendall(request)
             expect_the_exit_to_open(host)
+
+
+def leave_without_reading():
+    with serving(SAMPLE) as host:
+        host.do("start")
+        ann = Console("join ann")
+        ann.do("take shell")
+        ann.socket.sendall(b"help\n" * 40_000 + b"exit\n")
+        ann.socket.shutdown(socket.SHUT_WR)
+        expect_the_exit_to_open(host)
+        wait_until(lambda: "shell (loose) on the floor" in host.do("status"), "ann has the shell")
+        ann.close()
 
 
 def chain_room():
@@ -158,4 +177,5 @@ def crowd_a_huge_room():
 
 play_the_sample()
 ask_for_the_exit_without_reading()
+leave_without_reading()
 crowd_a_huge_room()
