@@ -65,9 +65,8 @@ pub fn Outbox.send_some(edit self, socket: net.Conn, is_command_waiting: Bool) {
 }
 
 // This waits for the client, so it's only for a connection that will read no more.
-pub fn Outbox.send_rest(edit self, edit connection: listener.Connection) {
-  end = @notices_end()
-  while @fill_batch(end) { connection.send(replace(edit @batch, [])) }
+pub fn Outbox.send_rest(edit self, edit connection: listener.Connection, notices_end: Int) {
+  while @fill_batch(notices_end) { connection.send(replace(edit @batch, [])) }
   connection.flush()
   connection.mark_idle()
 }
@@ -109,6 +108,6 @@ fn Outbox.take_notice(edit self, notices_end: Int) -> Text? {
   text
 }
 
-fn Outbox.notices_end(self) -> Int {
+pub fn Outbox.notices_end(self) -> Int {
   if @audience is none { 0 } else { shared_state.read(Shared, state => state.notices.end()) }
 }

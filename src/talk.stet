@@ -46,11 +46,19 @@ pub fn handle_connection(edit connection: listener.Connection, host_tokens: conf
   title = shared_state.read(Shared, state => copy state.controller.game.design.title)
   session.outbox.add("ok: welcome to {title}. Type: join NAME\n")
   session.converse(edit connection, host_tokens) catch reason {
-    if reason is :closed | :draining | :too_long { session.outbox.send_rest(edit connection) }
+    session.end(edit connection, may_be_reading: reason is :closed | :draining | :too_long)
     fail reason
   }
 
-  session.outbox.send_rest(edit connection)
+  session.end(edit connection, may_be_reading: true)
+}
+
+// A player leaves the room first, since the client may be slow to take the rest of its output.
+fn Session.end(edit self, edit connection: listener.Connection, may_be_reading: Bool) {
+  @finish_rhythm()
+  notices_end = @outbox.notices_end()
+  if @role is :player(_) { @role = :visitor }
+  if may_be_reading { @outbox.send_rest(edit connection, notices_end) }
 }
 
 fn Session.converse(edit self, edit connection: listener.Connection, host_tokens: config.Tokens) {
