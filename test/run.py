@@ -50,10 +50,10 @@ class Console:
 
 
 @contextlib.contextmanager
-def serving(room):
+def serving(room, **settings):
     server = subprocess.Popen(
         [os.environ["PROGRAM"], "--room", room, "--listen", f"127.0.0.1:{PORT}"],
-        env={**os.environ, "HOST_TOKENS": f"gm:{TOKEN}"},
+        env={**os.environ, **settings, "HOST_TOKENS": f"gm:{TOKEN}"},
         stdout=subprocess.PIPE,
     )
     try:
@@ -138,6 +138,36 @@ def leave_without_reading():
         ann.close()
 
 
+def connect_as_a_stranger():
+    """Returns the socket, and whether it got a place on the server."""
+    stranger = socket.create_connection(("127.0.0.1", PORT), timeout=60)
+    return stranger, not stranger.recv(1_000).startswith(b"no: the server is full")
+
+
+@contextlib.contextmanager
+def serving_a_crowd():
+    """Runs a game on a server whose other places are all taken by strangers who never join."""
+    with serving(SAMPLE, STET_MEMORY="256M") as host, contextlib.ExitStack() as crowd:
+        ann = Console("join ann")
+        host.do("start")
+        for _ in range(500):
+            stranger, has_place = connect_as_a_stranger()
+            crowd.enter_context(stranger).sendall(b"help\n")
+            if not has_place:
+                break
+            stranger.recv(1_000)
+        assert not has_place
+        yield host, ann
+
+
+def ask_a_full_server_for_the_exit():
+    with serving_a_crowd() as (host, _):
+        stranger, _ = connect_as_a_stranger()
+        with stranger:
+            stranger.sendall(b"exit\n")
+            expect_the_exit_to_open(host)
+
+
 def chain_room():
     """Each box holds the key to the next. The puzzles are listed last first, the slowest order."""
     things, puzzles = [], []
@@ -178,4 +208,5 @@ def crowd_a_huge_room():
 play_the_sample()
 ask_for_the_exit_without_reading()
 leave_without_reading()
+ask_a_full_server_for_the_exit()
 crowd_a_huge_room()
