@@ -150,9 +150,9 @@ def serving_a_crowd():
     with serving(SAMPLE, STET_MEMORY="256M") as host, contextlib.ExitStack() as crowd:
         ann = Console("join ann")
         host.do("start")
-        for _ in range(500):
+        for i in range(500):
             stranger, has_place = connect_as_a_stranger()
-            crowd.enter_context(stranger).sendall(b"help\n")
+            crowd.enter_context(stranger).sendall(b"help\nhe" if i % 2 else b"help\n")
             if not has_place:
                 break
             stranger.recv(1_000)
@@ -161,11 +161,31 @@ def serving_a_crowd():
 
 
 def ask_a_full_server_for_the_exit():
-    with serving_a_crowd() as (host, _):
-        stranger, _ = connect_as_a_stranger()
-        with stranger:
-            stranger.sendall(b"exit\n")
-            expect_the_exit_to_open(host)
+    cases = [
+        ([b"exit\n"], True),
+        ([b"Please op", b"en the EX", b"IT!\r\n"], True),
+        ([b" " * 9_000, b"exit" + b"!" * 2_000], True),
+        ([b"say exit\n"], False),
+        ([b"POST / HTTP/1.1\r\n\r\nexit\n"], False),
+    ]
+    for pieces, is_request in cases:
+        with serving_a_crowd() as (host, _), connect_as_a_stranger()[0] as stranger:
+            for piece in pieces:
+                time.sleep(0.05)
+                stranger.sendall(piece)
+            assert (b"The exit is open" in stranger.recv(1_000)) == is_request, pieces
+            assert (host.do("look exit")[0] == "exit (open)") == is_request, pieces
+
+
+def sign_in_at_a_full_server():
+    """Silent strangers make way, even in the middle of a line. Silent players and hosts don't."""
+    with serving_a_crowd() as (host, ann):
+        time.sleep(6)
+        start = time.monotonic()
+        helpers = [Console(f"host {TOKEN}") for _ in range(10)]
+        assert time.monotonic() - start < 8
+        for console in [host, ann, *helpers]:
+            console.do("look")
 
 
 def chain_room():
@@ -209,4 +229,5 @@ play_the_sample()
 ask_for_the_exit_without_reading()
 leave_without_reading()
 ask_a_full_server_for_the_exit()
+sign_in_at_a_full_server()
 crowd_a_huge_room()
