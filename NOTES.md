@@ -54,3 +54,6 @@
 - There's room for 100 players. A line has up to 1,024 bytes, and a rhythm up to 256 beats.
 - Until it has joined or signed in, a connection is closed by a line that isn't a command, a wrong
   token or a minute's silence.
+- When the server has no connection to spare, a stranger who's been silent for five seconds or more
+  may be dropped to make one, so a newcomer gets in by trying again. A newcomer who's turned away has
+  ten seconds to ask for the exit.

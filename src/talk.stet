@@ -18,11 +18,14 @@ import ./views
 const max_line_size = 1_024
 const line_too_long = "no: that line is too long\n"
 const resend_interval = 20ms  // How often a client that has fallen behind is offered more.
+const time_to_ask = 10s       // How long a full server waits for a request for the exit.
 const notice_added = tasks.Notify.new()
 
 pub const options: listener.Options = listener.Options {
-  shutdown_timeout: 4s,
+  drain_timeout: 3s,
   request_read_timeout: 5m,
+  on_end_timeout: time_to_ask + 2s,
+  evict_when_full: :any_idle,  // Until the client joins or signs in.
   files_per_connection: 0,
   memory_per_connection: outbox.max_reply_memory,
 }
@@ -91,7 +94,10 @@ fn Session.converse(edit self, edit connection: listener.Connection, host_tokens
     if @answer(line, connection.socket, host_tokens) is :hang_up { return }
 
     // Solvers stop to think. TCP keepalive drops a connection that's dead.
-    if @role is not :visitor { connection.idle_timeout = forever }
+    if @role is not :visitor {
+      connection.idle_timeout = forever
+      connection.evict_when_full = :never
+    }
   }
 }
 
@@ -164,12 +170,43 @@ fn Session.answer(edit self, line: [u8], socket: net.Conn, host_tokens: config.T
   if command is :quit { :hang_up } else { :carry_on }
 }
 
+// ## Last words
+
 pub fn send_goodbye(socket: net.Conn, reason: listener.EndReason) {
   match reason {
-    :full => _ = Net.write(socket, "no: the server is full\n")
-    :too_long => _ = Net.write(socket, line_too_long)
-    :draining => _ = Net.write(socket, "* The controller is shutting down. The exit is open.\n")
+    :full => offer_the_exit(socket)
+    :too_long => send_briefly(socket, line_too_long)
+    :draining => send_briefly(socket, "* The controller is shutting down. The exit is open.\n")
     :idle | :stopped(_) | :closed | :aborted => {}
+  }
+}
+
+fn send_briefly(socket: net.Conn, text: Str) {
+  _ = tasks.limit_waits(1s, () => Net.write(socket, text))
+}
+
+// A client that has no place on the server may still send one line, to ask for the exit.
+fn offer_the_exit(socket: net.Conn) {
+  claim read_request returned :refuse or State.open_exit returned _
+
+  send_briefly(socket, "no: the server is full. You can still type: exit\n")
+  if read_request(socket) is :open_exit {
+    change(state => state.open_exit("someone"))
+    send_briefly(socket, "  The exit is open.\nok\n")
+  }
+}
+
+// Its waits are short, so that it doesn't hold up a shutdown.
+fn read_request(socket: net.Conn) -> long_line.Answer {
+  deadline = Clock.monotonic() + time_to_ask
+  var line = LongLine()
+  loop {
+    var input = List<u8>()
+    outcome = tasks.limit_waits(250ms, () => Net.read(socket, edit input, max_line_size))
+    has_ended =
+      outcome is not :ok(_) | :timed_out or Clock.monotonic() >= deadline or listener.is_stopping()
+    (piece, rest) = input.cut('\n')
+    if line.add(piece, is_last: has_ended or rest is not none) is some(answer) { return answer }
   }
 }
 

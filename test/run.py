@@ -17,13 +17,21 @@ LINKS = 250
 PLAYERS = 100
 
 
+class ServerFull(Exception):
+    pass
+
+
 class Console:
     def __init__(self, first_command):
         self.socket = socket.create_connection(("127.0.0.1", PORT), timeout=60)
         self.socket.setsockopt(socket.IPPROTO_TCP, socket.TCP_NODELAY, 1)
         self.lines = self.socket.makefile(encoding="utf-8")
         self.notices = []
-        assert self.lines.readline().startswith("ok: welcome")
+        greeting = self.lines.readline()
+        if greeting.startswith("no: the server is full"):
+            self.close()
+            raise ServerFull
+        assert greeting.startswith("ok: welcome")
         self.do(first_command)
 
     def ask(self, command):
@@ -150,9 +158,9 @@ def serving_a_crowd():
     with serving(SAMPLE, STET_MEMORY="256M") as host, contextlib.ExitStack() as crowd:
         ann = Console("join ann")
         host.do("start")
-        for i in range(500):
+        for _ in range(500):
             stranger, has_place = connect_as_a_stranger()
-            crowd.enter_context(stranger).sendall(b"help\nhe" if i % 2 else b"help\n")
+            crowd.enter_context(stranger).sendall(b"help\nhe")
             if not has_place:
                 break
             stranger.recv(1_000)
@@ -180,10 +188,14 @@ def ask_a_full_server_for_the_exit():
 def sign_in_at_a_full_server():
     """Silent strangers make way, even in the middle of a line. Silent players and hosts don't."""
     with serving_a_crowd() as (host, ann):
-        time.sleep(6)
-        start = time.monotonic()
-        helpers = [Console(f"host {TOKEN}") for _ in range(10)]
-        assert time.monotonic() - start < 8
+        helpers = []
+        deadline = time.monotonic() + 45  # After a minute, strangers are dropped anyway.
+        while len(helpers) < 10:
+            assert time.monotonic() < deadline, "no stranger made way"
+            try:
+                helpers.append(Console(f"host {TOKEN}"))
+            except ServerFull:
+                time.sleep(0.2)
         for console in [host, ann, *helpers]:
             console.do("look")
 
