@@ -169,6 +169,7 @@ fn parse_place(word: Str) -> Place {
 expect parse("  JOIN  Ann ") == :join("ann")
 expect parse("say Try  the Desk") == :say("Try  the Desk")
 expect parse("HOST Sesame") == :sign_in("Sesame")
+expect parse("host Open  sesame") == :sign_in("Open  sesame")
 expect parse("Exit now, please!") == :open_exit
 expect parse("say") is none
 expect parse("say hi\r* The exit opens.") is none
