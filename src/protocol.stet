@@ -175,6 +175,11 @@ expect parse("say") is none
 expect parse("say hi\r* The exit opens.") is none
 expect parse([0xff]) is none
 
+test "any token that can be typed is passed on just as it was" (parts: List<Text>) {
+  token = copy parts.filter(is_printable).join(" ").trim()
+  if not token.is_empty() { expect parse("host {token}") == :sign_in(token) }
+}
+
 test "a request for the exit is understood, whatever is around it" {
   before = each("", " ", "\t", "\"", "/", "¡", "Please, ")
   request = each("exit", "EXIT", "open exit", "Open  the\tExit")
