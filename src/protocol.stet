@@ -104,7 +104,7 @@ pub fn parse(line: [u8]) -> Command? {
   words = lowered.words().list()
   match words {
     ["join", name] => :join(name)
-    ["host", _] => :sign_in(rest)
+    ["host", _, ..] => :sign_in(rest)
     ["help" | "?"] => :help
     ["quit"] => :quit
     ["say", _, ..] => :say(rest)
