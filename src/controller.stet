@@ -49,7 +49,9 @@ pub fn Controller.new(take game: Game) -> Controller {
 
 pub fn Controller.open_exit(edit self) {
   claim never panics
-  claim not @game.layout.locked.has(room.exit)
+  claim every latch: Text {
+    @game.layout.locked.has(latch) == (latch != room.exit and (old @game.layout.locked).has(latch))
+  }
 
   @game.open_exit()
 }
@@ -141,6 +143,10 @@ pub fn Controller.override(edit self, action: Override) {
   claim if succeeds and action is :bypass(_) { @has_released_since(old self) }
   claim action is :reset or @keeps_fired(old self)
   claim if fails { identical(@game.fired, old @game.fired) }
+
+  // A power cut is never refused, and nothing is locked but what the host asked for.
+  claim if action is :power(is_on) { succeeds and @game.has_power == is_on }
+  claim @has_locked_only_for(action, old self)
 
   // The host enters no turns, and those that the players entered don't outlast the game or the
   // power.

@@ -140,6 +140,14 @@ pub spec fn Controller.has_released_since(self, before: Controller) -> Bool {
   }
 }
 
+pub spec fn Controller.has_locked_only_for(self, action: Override, before: Controller) -> Bool {
+  every latch in @game.layout.locked {
+    before.game.layout.locked.has(latch)
+      or action == :lock(latch)
+      or (action is :start and latch == room.exit)
+  }
+}
+
 // Puzzles may have fired, and nothing else has happened.
 spec fn Controller.only_fired_since(self, before: Controller) -> Bool {
   identical(@game.design, before.game.design)

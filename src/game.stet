@@ -47,6 +47,7 @@ pub type Game {
     }
   }
   // **Once per game.** Until the game is reset, a puzzle that has fired stays fired.
+  claim @is_running or @fired.is_empty()
   claim every method except [reset] {
     every name, cause in old @fired { @fired.get(name) == cause }
   }

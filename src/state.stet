@@ -24,6 +24,13 @@ pub type State {
   first_miss: Int = 0,  // The number of the latest game's first near miss.
   started_at: MonotonicTime = MonotonicTime.distant_past(),
 }
+  // Only an override locks a latch or rearms a puzzle.
+  claim every method except [override] {
+    every latch in @controller.game.layout.locked {
+      (old @controller.game.layout.locked).has(latch)
+    }
+  }
+  claim every method except [override] { @controller.keeps_fired(old @controller) }
 
 fn State.visit_tables(edit self, edit visitor: Visitor) {
   @notices.visit(edit visitor)
@@ -81,6 +88,9 @@ pub fn State.play(edit self, player: Str, action: Play, now: MonotonicTime) {
 pub fn State.override(edit self, action: Override, now: MonotonicTime) {
   claim if fails { Controller.override(action: action) failed }
   claim if succeeds { @controller.has_fired_for_host(action, old @controller) }
+  claim action is :reset or @controller.keeps_fired(old @controller)
+  claim @controller.has_locked_only_for(action, old @controller)
+  claim if action is :power(false) { succeeds and not @controller.game.layout.locked.has(exit) }
 
   before = @controller.game
   @controller.override(action)
