@@ -44,6 +44,7 @@ pub fn Outbox.add(edit self, take text: Text) {
   if is_full and @is_skipping_replies { return }
   @is_skipping_replies = is_full
 
+  text.shrink_to_fit()  // Its size is what's counted.
   reply = Reply { text: if is_full { fell_behind } else { text }, notices_end: @notices_end() }
   @reply_memory += reply.memory()
   @replies.push_back(reply)
