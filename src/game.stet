@@ -58,6 +58,14 @@ pub type Game {
 // Returns the room as it was designed, with the exit open and no game running.
 pub fn Game.new(take design: Room) -> Game fails Flaw {
   proved require design.is_well_nested() and design.has_no_shared_pedestal()
+  claim if succeeds {
+    identical(result.design.things, old design.things)
+      and identical(result.design.puzzles, old design.puzzles)
+  }
+
+  claim if succeeds {
+    every name, thing in result.design.things { result.layout.places.get(name) == thing.home }
+  }
 
   var layout = Layout { places: Map(), locked: Set() }
   for name, thing in design.things {
