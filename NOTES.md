@@ -12,6 +12,22 @@
 - **May players hear what happens behind a locked door?** Rule 7 lets them hear two things. A latch
   that's released there "clicks, out of sight", and isn't named. And a placement that's already
   right there still fires, with its message, once nothing else holds it back.
+- **Should turns count that came too early, or on a broken dial?** They do, since a sequence is
+  judged at its last turn. So two turns of a broken compass, a repair and the third turn open the
+  chest. In the same way, a tapped rhythm counts if its `after` puzzle fires in the closing pause.
+  The alternative is to count only what's entered once the puzzle is ready.
+- **Should a near miss be reported partway through a sequence?** It is, since every turn is judged.
+  So entering east, north, west twice reports "the wrong order" twice on the way. The alternative is
+  to start afresh after each near miss, which could hide a real one.
+- **What's a rhythm's tolerance measured against?** The tempo of the whole attempt. So at 20%, gaps
+  of 230, 85, 115 and 230 ms miss 2:1:1:2, though each is within 15% of 200, 100, 100 and 200. The
+  alternative is to accept it if any tempo fits, which lets more wrong rhythms through.
+- **Can the port be reached by people who aren't trusted?** It's assumed not. Anyone can take all
+  100 seats, and the host can't remove a player. Strangers who keep talking can fill the server and
+  keep a host from signing in, and a flood of them can crowd out a newcomer's request for the exit.
+  The alternative is a password for players, and a command to remove one.
+- **Should other words open the exit?** `let me out` doesn't, and nor does `exit` after an arrow key,
+  which sends a letter. Both are answered as lines that aren't commands.
 
 ## Rules that must always hold
 1. The exit opens whenever anyone asks, and it's open whenever the power is off.
@@ -25,25 +41,25 @@
 
 ## Other rules
 - A line asks for the exit if it begins with `exit`, `open exit` or `open the exit`, with or without
-  `please` in front. Case, punctuation, stray bytes and whatever follows don't matter. It counts
+  `please` in front. Case, bytes that aren't letters and whatever follows don't matter. It counts
   even if the line is too long, or the connection ends before the line does.
 - `break` and `power off` simulate faults, so rule 3 doesn't refuse them. They hold the players up
   until the host repairs, bypasses or restores the power. The exit still opens.
 - A puzzle can't be solved while one of its props is broken, or before its `after` puzzles have
-  fired. A rhythm or a sequence then has to be entered again, but a placement fires by itself. A
-  sequence is judged at its last turn, so the turns before that count even if they came too early.
+  fired. A rhythm or a sequence then has to be entered again, but a placement fires by itself.
 - Without power nothing is sensed or locked. A power cut or a reset forgets half-entered sequences
   and rhythms.
-- A tapped rhythm is judged when it ends. Its knocks are lost, and the player is told so, if before
-  then its sensor stops or starts sensing: by the power, a break, a locked door or a new game.
+- A tapped rhythm is judged when it ends, by a pause, a command or hanging up. Its knocks are lost,
+  and the player is told so, if the sensor could sense at some of those moments and not at others,
+  because of the power, a break, a locked door or a new game.
 - A bypass ignores `after`, the power and broken props, and moves no objects.
 - An object that the host moves can complete a placement. A dial that the host sets isn't a turn.
 - Turning a dial to where it already is counts as a turn.
 - The host can unlock any latch, but has to be able to reach a compartment to lock it or to move
   something in or out. The exit can be relocked after a request, until its puzzle fires.
-- A near miss is the right number of knocks out of time, one knock too many or too few, the right
-  turns in the wrong order, one wrong turn of three or more, the right objects on the wrong
-  pedestals, one wrong object, or a right answer that's too early or on a broken prop.
+- A near miss is the right number of knocks out of time, the right rhythm with one knock too many or
+  too few, the right turns in the wrong order, one wrong turn of three or more, the right objects on
+  the wrong pedestals, one wrong object, or a right answer that's too early or on a broken prop.
 - The latest 1,000 near misses are kept, until the next game starts. A client that falls 1,000
   commands behind skips ahead, and is told so.
 - A client's commands are carried out even if it has stopped reading, and a player or a host isn't

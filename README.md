@@ -54,8 +54,9 @@ A **thing** has a `name`, a `text` and a `kind`: `sensor`, `dial`, `pedestal`, `
 it starts. A dial has `positions`, and starts at the first. A pedestal holds one object.
 
 A **puzzle** has a `name`, and one of these:
-- `"rhythm": {"sensor": "door", "pattern": "x..xx"}` can be knocked at any tempo. Each gap may be
-  off by `tolerance` percent, which is 20 unless you set it (1 to 50).
+- `"rhythm": {"sensor": "door", "pattern": "x..xx"}` can be knocked at any tempo. Once the attempt
+  is scaled to the pattern's length, each gap may be off by `tolerance` percent, which is 20 unless
+  you set it (1 to 50).
 - `"sequence": [["dial", "3"], ["dial", "7"]]` has to match the latest turns of its dials.
 - `"placement": {"altar": "idol"}` has an object for each pedestal.
 
@@ -67,12 +68,14 @@ one puzzle. The server won't start on a room that has a mistake or can't be fini
 The numbers are those of the rules in NOTES.md. The proofs are about calls that return. A panic
 isn't ruled out, and would drop its change and end that connection.
 
-1. **The exit** (src/protocol.stet, src/talk.stet, src/game.stet)
+1. **The exit** (src/protocol.stet, src/talk.stet, src/state.stet, src/game.stet)
    - *Proved:* Once a line has been read that begins with the word `exit`, in any case and whatever
-     follows, the exit is opened, whoever sent it. Nothing is locked while the power is off. The
-     exit isn't locked between games, or once its puzzle has fired.
-   - *Only tested:* That the line gets read, even if it's too long or unfinished, or its sender has
-     stopped reading or hung up. The other wordings, such as `open the exit`.
+     follows, the exit is opened, whoever sent it. A host's power cut is never refused, and opens
+     the exit. Nothing is locked while the power is off. Only the host's `lock` and `start` lock
+     anything. The exit isn't locked between games, or once its puzzle has fired.
+   - *Only tested:* That the line gets read, even if its sender has stopped reading or hung up.
+     Recognizing one that's too long, unfinished or sent to a full server. The other wordings, such
+     as `open the exit`, and reading the host's commands from their lines.
 2. **Relocking** (src/game.stet, src/nesting.stet, src/description.stet)
    - *Proved:* No compartment is ever locked on a prop, an object or a clue that its puzzle needs,
      directly or by way of other puzzles. Here and below, a thing is locked away just when following
@@ -91,13 +94,14 @@ isn't ruled out, and would drop its change and end that connection.
      running game, a bypass fires a puzzle that hasn't fired, ready or not. Nothing else fires one.
      Firing releases the puzzle's latches and no others, and can't happen again until a reset. A
      player's knock, turn or move is refused only for the reasons in `Controller.refusal`.
-   - *Only tested:* Turning typed lines and live taps into those actions, that a puzzle's message is
-     said once, and near misses.
+   - *Only tested:* Turning typed lines and live taps into those actions, which includes dropping
+     the taps that were interrupted. That a puzzle's message is said once, and near misses.
 5. **Objects** (src/game.stet, src/state.stet)
    - *Proved:* Each object has exactly one place, and no two share a pedestal. A move changes the
      place of one object, and never takes it through a locked door. A player who leaves the room is
      left holding nothing.
-   - *Only tested:* That a player who disconnects leaves the room.
+   - *Only tested:* That a command moves the object that it names to the place that it names, and
+     that a player who disconnects leaves the room.
 6. **The checklist** is only tested.
 7. **Controls and secrets** (src/main.stet, src/talk.stet, src/secrecy.stet)
    - *Proved:* Only a connection whose token was accepted can override, ask for the status, the
@@ -114,4 +118,4 @@ compares every action with the plain model in src/model.tests, and after each on
 game as a player and resets the room by its checklist. src/main.tests runs the server on a simulated
 network. One of its tests sends the same random commands to two rooms that differ in what's locked
 away, and compares what the players are told. test/run.py runs the built server with a player who's
-12 MB behind, and with 1,000 things, 250 puzzles and 100 players.
+12 MB behind, with every connection taken, and with 1,000 things, 250 puzzles and 100 players.
