@@ -247,6 +247,23 @@ test "the exit opens for a request that's untidy or too long" {
   })
 }
 
+test "the exit opens after an arrow key, and for someone who asks to be let out" {
+  connection = each("ann", "stranger")
+  request =
+    each("\u{1b}[Aexit", "\u{1b}OAexit", "ex\u{1b}[1;5Dit", "let me out", "Please let us out!")
+  with_game(() => {
+    expect send(connection, request).ends_with("  The exit is open.\nok")
+    expect is_exit_open()
+  })
+}
+
+test "saying let me out is only speech" {
+  with_game(() => {
+    expect send("ann", "say let me out") == "* ann says: let me out\nok"
+    expect not is_exit_open()
+  })
+}
+
 test "the exit opens for someone who asks and hangs up, even without ending the line" {
   connection = each("ann", "stranger")
   request = each("exit", "exit" + "!".repeat(2_000))
