@@ -266,7 +266,7 @@ test "saying let me out is only speech" {
 
 test "the exit opens for someone who asks and hangs up, even without ending the line" {
   connection = each("ann", "stranger")
-  request = each("exit", "exit" + "!".repeat(2_000))
+  request = each("exit", "exit" + "!".repeat(2_000), "let me out", "\u{1b}[Aexit")
   with_game(() => {
     _ = send_and_look_away(connection, request)
     close(connection)
@@ -292,8 +292,9 @@ test "the exit opens in the end for someone who never presses Enter" {
 }
 
 test "the exit opens for a request that follows a key that was held down" {
+  key = each(" ", "\u{1b}[A", "\u{1b}OA")
   with_game(() => {
-    _ = send_and_look_away("ann", " ".repeat(2_000))
+    _ = send_and_look_away("ann", key.repeat(2_000))
     expect send("ann", "exit") == "* The exit opens, as ann asked.\n  The exit is open.\nok"
   })
 }
@@ -325,7 +326,7 @@ test "a line that's too long gets one reply, by its words, however it arrives" (
   connection = chance.pick(edit rng, ["ann", "stranger"])
   is_request = connection == "stranger" or rng.below(2) == 0
   words = if is_request {
-    chance.pick(edit rng, ["exit", "EXIT now", "please open the exit", "exit exit"])
+    chance.pick(edit rng, ["exit", "EXIT now", "please open the exit", "exit exit", "let us out"])
   } else {
     chance.pick(edit rng, ["", "look", "say exit", "open the desk", "say a b c d e f g h i j exit"])
   }

@@ -66,7 +66,7 @@ pub fn is_printable(text: Str) -> Bool {
 // Whether a line begins with "exit" or "open the exit". Someone who wants out may not type with
 // care, so only its letters count, and it needn't even be valid text.
 pub fn asks_for_exit(line: [u8]) -> Bool {
-  claim if begins_with_exit(line) { result }
+  claim if begins_with_exit(line) or begins_with_plea(line) { result }
   claim if result {
     any at in 0..line.size { begins_with_exit(line[at..]) }
   }
@@ -89,6 +89,11 @@ fn after_word(line: [u8], word: Str) -> [u8]? {
 pub spec fn begins_with_exit(line: [u8]) -> Bool {
   line is ['e' | 'E', 'x' | 'X', 'i' | 'I', 't' | 'T', ..]
     and (line.size == 4 or not line[4].is_letter())
+}
+
+spec fn begins_with_plea(line: [u8]) -> Bool {
+  (line.starts_with("let me out") or line.starts_with("let us out"))
+    and (line.size == 10 or not line[10].is_letter())
 }
 
 // Returns none if the line isn't a command. Case counts only in a token or a message.
@@ -182,7 +187,7 @@ test "any token that can be typed is passed on just as it was" (parts: List<Text
 
 test "a request for the exit is understood, whatever is around it" {
   before = each("", " ", "\t", "\"", "/", "¡", "Please, ")
-  request = each("exit", "EXIT", "open exit", "Open  the\tExit")
+  request = each("exit", "EXIT", "open exit", "Open  the\tExit", "let me out", "Let US  out")
   after = each("", "!", ".", "?!", ", please", "\tnow", "\u{1b}[A", "…")
   expect parse("{before}{request}{after}") == :open_exit
   expect parse(concat([before, request, after]) + [0xff]) == :open_exit

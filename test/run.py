@@ -173,6 +173,8 @@ def ask_a_full_server_for_the_exit():
         ([b"exit\n"], True),
         ([b"Please op", b"en the EX", b"IT!\r\n"], True),
         ([b" " * 9_000, b"exit" + b"!" * 2_000], True),
+        ([b"\x1b[A" * 500 + b"\x1b", b"OAexit\n"], True),
+        ([b"LET ME OUT\r\n"], True),
         ([b"say exit\n"], False),
         ([b"POST / HTTP/1.1\r\n\r\nexit\n"], False),
     ]
