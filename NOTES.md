@@ -26,8 +26,6 @@
   100 seats, and the host can't remove a player. Strangers who keep talking can fill the server and
   keep a host from signing in, and a flood of them can crowd out a newcomer's request for the exit.
   The alternative is a password for players, and a command to remove one.
-- **Should other words open the exit?** `let me out` doesn't, and nor does `exit` after an arrow key,
-  which sends a letter. Both are answered as lines that aren't commands.
 
 ## Rules that must always hold
 1. The exit opens whenever anyone asks, and it's open whenever the power is off.
@@ -40,9 +38,12 @@
 7. Players can't use the host's controls, or see what's locked away.
 
 ## Other rules
-- A line asks for the exit if it begins with `exit`, `open exit` or `open the exit`, with or without
-  `please` in front. Case, bytes that aren't letters and whatever follows don't matter. It counts
-  even if the line is too long, or the connection ends before the line does.
+- A line asks for the exit if it begins with `exit`, `open exit`, `open the exit`, `let me out` or
+  `let us out`, with or without `please` in front. Case, bytes that aren't letters and whatever
+  follows don't matter. It counts even if the line is too long, or the connection ends before the
+  line does.
+- A line also asks for the exit if it would without its terminal key codes. Those are ESC `[` through
+  the next byte from `@` to `~`, and ESC `O` with one letter. No other command skips them.
 - `break` and `power off` simulate faults, so rule 3 doesn't refuse them. They hold the players up
   until the host repairs, bypasses or restores the power. The exit still opens.
 - A puzzle can't be solved while one of its props is broken, or before its `after` puzzles have

@@ -29,7 +29,7 @@ some notices and replies, and is then told so.
 
 | Who | Command | What it does |
 |-|-|-|
-| anyone | `exit` | Opens the exit. The game goes on |
+| anyone | `exit`, `let me out`, `let us out` | Opens the exit. The game goes on |
 | | `join NAME`, `host TOKEN`, `help`, `quit` | |
 | both | `look`, `look THING`, `say MESSAGE` | `examine` and `read` are the same as `look THING` |
 | player | `take OBJECT`, `drop OBJECT`, `put OBJECT on PLACE` | Or `in PLACE` |

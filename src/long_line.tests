@@ -2,7 +2,8 @@
 import random { Rng }
 import ./chance { pick }
 
-const requests: List<Text> = ["exit", "open exit", "Open the EXIT", "let me out", "LET US OUT"]
+// None begins with a capital O, which would make a key code of an ESC before it.
+const requests: List<Text> = ["exit", "open exit", "oPEN the EXIT", "let me out", "LET US OUT"]
 
 fn expect_answer(edit rng: Rng, line: Str, expected: Answer) {
   expect (line, protocol.parse(line) == :open_exit) == (line, expected is :open_exit)

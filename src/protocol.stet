@@ -1,5 +1,6 @@
 // Turns a line from the console into a command.
 import ./controller { Override, Play }
+import ./key_codes
 import ./rhythm
 import ./room { Place, Turn }
 
@@ -63,10 +64,22 @@ pub fn is_printable(text: Str) -> Bool {
   not text.char_list().any(char => char.is_unsafe_to_print())
 }
 
-// Whether a line begins with "exit" or "open the exit". Someone who wants out may not type with
-// care, so only its letters count, and it needn't even be valid text.
+// Someone who wants out may not type with care, so key codes are skipped. But the line also counts
+// as it was sent, since a stray ESC [ would swallow the request's first letter.
 pub fn asks_for_exit(line: [u8]) -> Bool {
   claim if begins_with_exit(line) or begins_with_plea(line) { result }
+  claim if result {
+    any byte in line { not byte.is_space() }
+  }
+
+  is_request(line) or is_request(key_codes.strip(line))
+}
+
+// Whether a line begins with words such as "exit", "open the exit" or "let me out". Only its
+// letters count, and it needn't even be valid text.
+pub fn is_request(line: [u8]) -> Bool { names_the_exit(line) or asks_to_be_let_out(line) }
+
+fn names_the_exit(line: [u8]) -> Bool {
   claim if result {
     any at in 0..line.size { begins_with_exit(line[at..]) }
   }
@@ -75,6 +88,12 @@ pub fn asks_for_exit(line: [u8]) -> Bool {
   var rest = after_word(line, "please") else line
   if after_word(rest, "open") is some(object) { rest = after_word(object, "the") else object }
   after_word(rest, "exit") is not none
+}
+
+fn asks_to_be_let_out(line: [u8]) -> Bool {
+  whom = after_word(after_word(line, "please") else line, "let") else return false
+  rest = (after_word(whom, "me") else after_word(whom, "us")) else return false
+  after_word(rest, "out") is not none
 }
 
 // Returns what follows the line's first run of letters, if that's this word.
