@@ -54,8 +54,10 @@ fn perform(connection: Str, lines: [Str]) {
 }
 
 // Runs a scenario in a game that has just begun, on the connections "host" and "ann".
-fn with_game(scenario: fn()) {
-  with_server(() => {
+fn with_game(scenario: fn()) { with_game_in(lighthouse_json, scenario) }
+
+fn with_game_in(room_json: Str, scenario: fn()) {
+  with_room(room_json, () => {
     join("ann")
     perform("host", ["host {token}", "start"])
     expect receive("ann").starts_with("* The game begins. The keeper is gone")
@@ -629,6 +631,48 @@ test "a broken prop shows up as a near miss, and the host bypasses it" {
   })
 }
 
+// Ann turns the compass to each direction. Returns all that she's told.
+fn steer(directions: Str) -> Text {
+  send("ann", directions.words().map(direction => "turn compass {direction}").join("\n"))
+}
+
+fn is_chest_open() -> Bool { send("host", "look chest").contains("chest (open)") }
+
+// The near misses since the host last asked, without their times.
+fn new_misses() -> List<Text> {
+  _ = receive("host")
+  send("host", "misses").lines().filter_map(line => copy (try line.trim().cut(' ').1))
+}
+
+test "turns of a broken dial have to be made again" {
+  with_game(() => {
+    perform("host", ["bypass gull", "break compass"])
+    _ = steer("east north")
+    perform("host", ["repair compass"])
+    _ = steer("west")
+    expect not is_chest_open()
+    expect new_misses() == ["ann on course: right, but the compass was broken"]
+
+    expect steer("east north west").count("A ship's bell rings twice.") == 1
+    expect is_chest_open()
+  })
+}
+
+test "turns that came too early have to be made again, and a break between turns loses nothing" {
+  with_game(() => {
+    _ = steer("east north")
+    expect send("ann", "knock shutter x.xxx.x").contains("The desk clicks open.")
+    _ = steer("west")
+    expect not is_chest_open()
+    expect new_misses() == ["ann on course: right, but gull comes first"]
+
+    _ = steer("east north")
+    perform("host", ["break compass", "repair compass"])
+    _ = steer("west")
+    expect is_chest_open()
+  })
+}
+
 // ## Resetting
 
 test "the checklist can be pasted in, and the next game plays as the first did" {
@@ -779,5 +823,31 @@ test "a knock in the dark doesn't spoil the rhythm that follows it" {
     tap("ann", gull_gaps[1..])
     wait(3s)
     expect receive("ann") == "* ann knocks 5 times on the shutter.\n* A gull cries outside."
+  })
+}
+
+fn lighthouse_with_door() -> Text {
+  door = `{"name": "door", "kind": "sensor", "text": ""},`
+  rap = `{"name": "rap", "rhythm": {"sensor": "door", "pattern": "xxx"}, "after": ["gull"]},`
+  lighthouse_json
+    .replace(`"things": [`, `"things": [` + door)
+    .replace(`"puzzles": [`, `"puzzles": [` + rap)
+}
+
+fn is_rap_solved() -> Bool { send("host", "status").contains("puzzle rap: solved") }
+
+test "a rhythm that's tapped too early has to be tapped again" {
+  with_game_in(lighthouse_with_door(), () => {
+    perform("ann", ["knock door"])
+    tap("ann", [300ms, 300ms])
+    perform("host", ["bypass gull"])
+    wait(3s)
+    expect not is_rap_solved()
+    expect new_misses() == ["ann on rap: right, but gull comes first"]
+
+    _ = receive("ann")
+    tap("ann", [300ms, 300ms])
+    wait(3s)
+    expect is_rap_solved()
   })
 }
