@@ -12,7 +12,7 @@ pub const puzzles: List<Text> = ["first", "second", "third", "fourth", "fifth"]
 pub const sensors: List<Text> = ["wall", "hatch"]
 pub const dials: List<Text> = ["knob", "wheel", "lever"]
 pub const players: List<Text> = ["ann", "bo", "cy"]
-const positions: List<Text> = ["low", "high"]
+pub const positions: List<Text> = ["low", "high"]
 
 pub fn pick(edit rng: Rng, names: [Text]) -> Text { names[rng.below(names.size)] }
 

@@ -851,3 +851,27 @@ test "a rhythm that's tapped too early has to be tapped again" {
     expect is_rap_solved()
   })
 }
+
+test "a tapped rhythm counts just if the puzzle before it had fired by its first knock" {
+  (connection, line) = each(("host", "bypass gull"), ("bo", "knock shutter x.xxx.x"))
+
+  // Gull fires before the knock of that number. 3 is in the pause, and 4 is never.
+  fires = each(0..=4)
+  with_game_in(lighthouse_with_door(), () => {
+    join("bo")
+    perform("ann", ["knock door"])
+    for knock in 0..=3 {
+      if knock == fires { perform(connection, [line]) }
+      if knock == 1 { perform("host", ["bypass course"]) }  // Rap doesn't wait for this one.
+      if knock < 3 {
+        _ = write_bytes("ann", "\n", 0s)
+        wait(1500ms)
+      }
+    }
+
+    wait(3s)
+    expect is_rap_solved() == (fires == 0)
+    expect new_misses().join("\n")
+      == if fires == 0 { "" } else { "ann on rap: right, but gull comes first" }
+  })
+}

@@ -8,6 +8,9 @@ pub type Step =
   | ask_for_exit(player: Text)
   | reconnect(player: Text)
 
+// `ready` has the puzzles that were ready as the turn was made.
+pub data PastTurn { turn: Turn, ready: List<Text> }
+
 pub data Model {
   design: Frozen<Room>,
   places: Map<Text, Place> = Map(),
@@ -15,7 +18,7 @@ pub data Model {
   dials: Map<Text, Text> = Map(),
   broken: Set<Text> = Set(),
   fired: Set<Text> = Set(),
-  turns: List<Turn> = [],  // All that were sensed since the game began or the power returned.
+  turns: List<PastTurn> = [],  // All that were sensed since the game began or the power returned.
   is_running: Bool = false,
   has_power: Bool = true,
 }
@@ -54,7 +57,8 @@ fn Model.play(edit self, player: Str, action: Play) -> Bool {
     :knock(sensor, _) => if not @can_see(sensor) { return false }
     :turn(turn) => {
       if not @set_dial(turn) { return false }
-      if @has_power { @turns.push(turn) }
+      ready = @design.puzzles.keys().filter(name => @is_ready(name))
+      if @has_power { @turns.push(PastTurn { turn, ready }) }
     }
   }
 
@@ -115,33 +119,36 @@ fn Model.set_dial(edit self, turn: Turn) -> Bool {
 
 // ## Puzzles
 
+pub fn Model.is_ready(self, name: Str) -> Bool {
+  puzzle = @design.puzzles[name]
+  is_broken = match puzzle.solution {
+    :rhythm(rhythm) => @broken.has(rhythm.sensor)
+    :sequence(sequence) => sequence.any(turn => @broken.has(turn.dial))
+    :placement(spots) => spots.any(spot => @broken.has(spot.pedestal))
+  }
+
+  @is_running and @has_power and not is_broken and puzzle.after.all(other => @fired.has(other))
+}
+
 fn Model.fire_answered(edit self, action: Play?) {
-  if not (@is_running and @has_power) { return }
   answered = @design.puzzles.keys().filter(name => {
-    puzzle = @design.puzzles[name]
-    not @fired.has(name)
-      and puzzle.after.all(other => @fired.has(other))
-      and @is_answered(puzzle, action)
+    not @fired.has(name) and @is_ready(name) and @is_answered(name, action)
   })
 
   for name in answered { @fire(name) }
 }
 
 // Random rhythms have gaps of one beat or two, so only an exact match is within the tolerance.
-fn Model.is_answered(self, puzzle: Puzzle, action: Play?) -> Bool {
-  match puzzle.solution {
-    :rhythm(rhythm) =>
-      action == :knock(rhythm.sensor, rhythm.gaps) and not @broken.has(rhythm.sensor)
+fn Model.is_answered(self, name: Str, action: Play?) -> Bool {
+  match @design.puzzles[name].solution {
+    :rhythm(rhythm) => action == :knock(rhythm.sensor, rhythm.gaps)
     :sequence(sequence) => {
       dials = sequence.map(turn => turn.dial)
-      action is some(:turn(latest))
-        and dials.has(latest.dial)
-        and not dials.any(dial => @broken.has(dial))
-        and @turns.filter(turn => dials.has(turn.dial)).last_items(sequence.size) == sequence
+      if not (action is some(:turn(turn)) and dials.has(turn.dial)) { return false }
+      latest = copy @turns.filter(past => dials.has(past.turn.dial)).last_items(sequence.size)
+      latest.map(past => past.turn) == sequence and latest.all(past => past.ready.has(name))
     }
-    :placement(spots) => spots.all(
-      spot => @places[spot.object] == :at(spot.pedestal) and not @broken.has(spot.pedestal)
-    )
+    :placement(spots) => spots.all(spot => @places[spot.object] == :at(spot.pedestal))
   }
 }
 

@@ -1,0 +1,57 @@
+// Random sequences share two dials and wait for each other, while the host meddles. The playtest
+// turns dials too seldom to finish many sequences.
+import random { Rng }
+import ./chance { pick, positions, puzzles }
+import ./controller { Controller, Override }
+import ./description { Description, PuzzleEntry, ThingEntry }
+import ./game { Game }
+import ./model { Model }
+import ./room { Turn }
+
+const dials: List<Text> = ["knob", "wheel"]
+
+fn random_game(edit rng: Rng) -> Game {
+  things = dials.map(name => ThingEntry { name, kind: :dial, text: "", positions: ["low", "high"] })
+  var entries = List<PuzzleEntry>()
+  for at, name in puzzles {
+    own_dials = dials[..1 + rng.below(2)]
+    var entry = PuzzleEntry { name }
+    entry.sequence =
+      List.filled_by(1 + rng.below(4), _ => (pick(edit rng, own_dials), pick(edit rng, positions)))
+    for earlier in puzzles[..at] {
+      if rng.below(3) == 0 { entry.after.push(earlier) }
+    }
+
+    entries.push(entry)
+  }
+
+  entries[0].opens.push("exit")
+  Game(Description { title: "", intro: "", things, puzzles: entries }.to_room())
+}
+
+fn random_override(edit rng: Rng) -> Override {
+  match rng.below(12) {
+    0 => :bypass(pick(edit rng, puzzles))
+    1..=4 => :power(rng.below(6) > 0)
+    5..=6 => :break_prop(pick(edit rng, dials))
+    else => :repair(pick(edit rng, dials))
+  }
+}
+
+test "a sequence fires just if its puzzle was ready for each of its turns" (seed: u32) {
+  var rng = random.new(seed)
+  var props = Controller(random_game(edit rng))
+  var expected = Model(props.game.design)
+  for step in 0..120 {
+    if step == 0 or rng.below(3) == 0 {
+      action = if step == 0 { Override.start } else { random_override(edit rng) }
+      if expected.take_step(:override(action)) { props.override(action) }
+    } else {
+      turn = Turn { dial: pick(edit rng, dials), position: pick(edit rng, positions) }
+      expect expected.take_step(:play("ann", :turn(turn)))
+      _ = props.play("ann", :turn(turn))
+    }
+
+    expect Set.of(props.game.fired.keys()) == expected.fired
+  }
+}
