@@ -12,10 +12,6 @@
 - **May players hear what happens behind a locked door?** Rule 7 lets them hear two things. A latch
   that's released there "clicks, out of sight", and isn't named. And a placement that's already
   right there still fires, with its message, once nothing else holds it back.
-- **Should turns count that came too early, or on a broken dial?** They do, since a sequence is
-  judged at its last turn. So two turns of a broken compass, a repair and the third turn open the
-  chest. In the same way, a tapped rhythm counts if its `after` puzzle fires in the closing pause.
-  The alternative is to count only what's entered once the puzzle is ready.
 - **Should a near miss be reported partway through a sequence?** It is, since every turn is judged.
   So entering east, north, west twice reports "the wrong order" twice on the way. The alternative is
   to start afresh after each near miss, which could hide a real one.
@@ -36,6 +32,7 @@
 5. Each loose object is in exactly one place, and nobody reaches into a locked compartment.
 6. Following the checklist from top to bottom always works, and leaves the room as it was designed.
 7. Players can't use the host's controls, or see what's locked away.
+8. Nothing knocked or turned while a puzzle wasn't ready helps to solve it.
 
 ## Other rules
 - A line asks for the exit if it begins with `exit`, `open exit`, `open the exit`, `let me out` or
@@ -48,6 +45,10 @@
   until the host repairs, bypasses or restores the power. The exit still opens.
 - A puzzle can't be solved while one of its props is broken, or before its `after` puzzles have
   fired. A rhythm or a sequence then has to be entered again, but a placement fires by itself.
+- A sequence fires only if its puzzle was ready as each of its turns was made. The turn that fires
+  its `after` puzzle is too early, and a break and a repair between two turns lose nothing. A tapped
+  rhythm's `after` puzzles must have fired before its first knock. A right answer that fails these
+  rules is a near miss, which gives the latest reason.
 - Without power nothing is sensed or locked. A power cut or a reset forgets half-entered sequences
   and rhythms.
 - A tapped rhythm is judged when it ends, by a pause, a command or hanging up. Its knocks are lost,

@@ -57,7 +57,8 @@ A **puzzle** has a `name`, and one of these:
 - `"rhythm": {"sensor": "door", "pattern": "x..xx"}` can be knocked at any tempo. Once the attempt
   is scaled to the pattern's length, each gap may be off by `tolerance` percent, which is 20 unless
   you set it (1 to 50).
-- `"sequence": [["dial", "3"], ["dial", "7"]]` has to match the latest turns of its dials.
+- `"sequence": [["dial", "3"], ["dial", "7"]]` has to match the latest turns of its dials. Each of
+  those has to be made once its `after` puzzles have fired, and with none of its dials broken.
 - `"placement": {"altar": "idol"}` has an object for each pedestal.
 
 It may also have `after` (the puzzles that have to fire first), `clues` (things that players must be

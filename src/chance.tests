@@ -90,7 +90,7 @@ fn random_override(edit rng: Rng) -> Override {
 
 fn random_play(edit rng: Rng) -> Play {
   match rng.below(8) {
-    0 => :knock(pick(edit rng, sensors), [Size(1 + rng.below(2)), Size(1 + rng.below(2))])
+    0 => :knock(pick(edit rng, sensors), [Size(1 + rng.below(2)), Size(1 + rng.below(2))], [])
     1 => :turn(random_turn(edit rng))
     2..=3 => :pick_up(pick(edit rng, objects))
     else => :put(pick(edit rng, objects), random_place(edit rng))
@@ -99,7 +99,7 @@ fn random_play(edit rng: Rng) -> Play {
 
 fn answer_to(solution: Solution) -> List<Play> {
   match solution {
-    :rhythm(rhythm) => [:knock(rhythm.sensor, rhythm.gaps)]
+    :rhythm(rhythm) => [:knock(rhythm.sensor, rhythm.gaps, [])]
     :sequence(turns) => turns.map(turn => Play.turn(turn))
     :placement(spots) => spots.map(spot => Play.put(spot.object, :at(spot.pedestal)))
   }

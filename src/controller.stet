@@ -1,8 +1,10 @@
 // Carries out what the players and the host do to the props.
 part firing
 
+import ./attempt { Attempt }
 import ./checklist
 import ./game { Game }
+import ./obstacle { Obstacle }
 import ./recognition { Verdict }
 import ./refusal { Refusal }
 import ./room { Kind, Place, Puzzle, Room, Turn }
@@ -12,7 +14,9 @@ pub type Play =
   | pick_up(object: Text)
   | put(object: Text, to: Place)
   | turn(Turn)
-  | knock(sensor: Text, gaps: List<Size>)
+  // For live taps, `unfired` has the puzzles that had yet to fire at the first knock. A typed
+  // rhythm takes no time, and lists none.
+  | knock(sensor: Text, gaps: List<Size>, unfired: List<Text>)
 
 // What a host can do.
 pub type Override =
@@ -34,8 +38,8 @@ pub type Controller {
   pub readonly game: Game,
   pub readonly dials: Map<Text, Text>,
   pub readonly broken: Set<Text> = Set(),
-  latest_turns: Map<Text, List<Turn>> = Map(),  // For each sequence puzzle, as many as it has.
-  era: Int = 0,  // Goes up whenever half-entered answers are forgotten.
+  attempts: Map<Text, Attempt> = Map(),  // For each sequence puzzle.
+  era: Int = 0,                          // Goes up whenever half-entered answers are forgotten.
 }
 
 pub fn Controller.new(take game: Game) -> Controller {
@@ -80,7 +84,7 @@ pub fn Controller.play(edit self, player: Str, action: Play) -> List<NearMiss> {
       @check_in_sight(turn.dial)
       @set_dial(turn)
     }
-    :knock(sensor, _) => @check_can_knock(sensor)
+    :knock(sensor, _, _) => @check_can_knock(sensor)
   }
 
   if @game.has_power { @sense(action) } else { [] }
@@ -151,9 +155,9 @@ pub fn Controller.override(edit self, action: Override) {
   // The host enters no turns, and those that the players entered don't outlast the game or the
   // power.
   claim if succeeds and action is :reset | :power(false) {
-    @latest_turns.is_empty()
+    @attempts.is_empty()
   } else {
-    identical(@latest_turns, old @latest_turns)
+    identical(@attempts, old @attempts)
   }
 
   // In a game, no broken prop, power cut or earlier puzzle gets a bypass refused.
@@ -196,7 +200,7 @@ pub fn Controller.override(edit self, action: Override) {
 }
 
 fn Controller.forget_attempts(edit self) {
-  @latest_turns.clear()
+  @attempts.clear()
   @era += 1
 }
 
@@ -261,12 +265,13 @@ fn Controller.sense(edit self, action: Play) -> List<NearMiss> {
     }
 
     if @game.fired.has(name) { continue }
-    match (@judge(name, action), @obstacle(name)) {
-      (:right, none) => solved.push(name)
-      (:right, some(obstacle)) =>
-        misses.push(NearMiss { puzzle: name, detail: "right, but {obstacle}" })
-      (:near(detail), _) => misses.push(NearMiss { puzzle: name, detail })
-      (:wrong, _) => {}
+    match @judge(name, action) {
+      :right => match @objection(name, action) {
+        none => solved.push(name)
+        some(reason) => misses.push(NearMiss { puzzle: name, detail: "right, but {reason}" })
+      }
+      :near(detail) => misses.push(NearMiss { puzzle: name, detail })
+      :wrong => {}
     }
   }
 
@@ -284,23 +289,22 @@ fn Controller.sense(edit self, action: Play) -> List<NearMiss> {
 }
 
 fn Controller.remember(edit self, turn: Turn) {
-  claim if @game.has_power { @has_remembered(:turn(turn), old self) }
+  proved require @game.is_running and @game.has_power
+  claim @has_remembered(:turn(turn), old self)
 
   for name, puzzle in @game.design.puzzles {
     invariant every other, each in @game.design.puzzles {
-      @turns_so_far(other)
-        == if _rest.has(other) {
-          (old self).turns_so_far(other)
-        } else {
-          with_turn((old self).turns_so_far(other), each, turn)
-        }
+      if _rest.has(other) {
+        @attempts.get(other) == (old @attempts).get(other)
+      } else {
+        @has_remembered_for(other, each, :turn(turn), old self)
+      }
     }
 
     :sequence(sequence) = puzzle.solution else continue
     if not sequence.any(step => step.dial == turn.dial) { continue }
-    edit turns = @latest_turns.get_or_insert(name, [])
-    turns.push(turn)
-    if turns.size > sequence.size { _ = turns.remove(0) }
+    met = @obstacle(name)
+    @attempts.get_or_insert(name, Attempt()).add(turn, met, sequence.size)
   }
 }
 
@@ -316,11 +320,11 @@ fn Controller.judge(self, name: Str, action: Play) -> Verdict {
   }
 
   match (@game.design.puzzles[name].solution, action) {
-    (:rhythm(rhythm), :knock(sensor, gaps)) if sensor == rhythm.sensor => {
+    (:rhythm(rhythm), :knock(sensor, gaps, _)) if sensor == rhythm.sensor => {
       recognition.judge_knocks(rhythm, gaps)
     }
     (:sequence(sequence), :turn(turn)) if sequence.any(step => step.dial == turn.dial) => {
-      recognition.judge_turns(sequence, @latest_turns[name])
+      recognition.judge_turns(sequence, @attempts[name].turns)
     }
     (:placement(spots), :put(_, :at(holder))) if spots.any(spot => spot.pedestal == holder) => {
       recognition.judge_placement(spots, @game.layout.places)
@@ -359,17 +363,33 @@ fn Controller.is_armed(self, name: Str) -> Bool {
 }
 
 // Says what would keep a puzzle from firing even if the players got it right.
-pub fn Controller.obstacle(self, name: Str) -> Text? {
+pub fn Controller.obstacle(self, name: Str) -> Obstacle? {
   claim if @game.is_running and @game.has_power {
     (result is none) == @is_ready(@game.design.puzzles[name])
   }
 
   puzzle = @game.design.puzzles[name]
   if puzzle.solution.needs().first_where(thing => @broken.has(thing)) is some(prop) {
-    return "the {prop} is broken"
+    return :broken(prop)
   }
 
-  "{try puzzle.after.first_where(other => not @game.fired.has(other))} comes first"
+  :waits_for(try puzzle.after.first_where(other => not @game.fired.has(other)))
+}
+
+// Says why a right answer that ends with this action doesn't count. Its puzzle has to have been
+// ready for all of it.
+fn Controller.objection(self, name: Str, action: Play) -> Text? {
+  if @obstacle(name) is some(present) { return present.explanation() }
+
+  puzzle = @game.design.puzzles[name]
+  past: Obstacle = match (puzzle.solution, action) {
+    (:sequence(sequence), _) => try @attempts[name].obstacle_within(sequence.size)
+    (:rhythm(_), :knock(_, _, unfired)) =>
+      :waits_for(try puzzle.after.first_where(other => unfired.has(other)))
+    else => return none
+  }
+
+  past.past_explanation()
 }
 
 fn Controller.fire_solved(edit self, name: Str) {

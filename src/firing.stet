@@ -10,40 +10,57 @@ pub spec fn Controller.is_ready(self, puzzle: Puzzle) -> Bool {
     and every prop in @broken { not puzzle.solution.involves(prop) }
 }
 
-spec fn Controller.turns_so_far(self, puzzle: Str) -> [Turn] { @latest_turns.get(puzzle) else [] }
+spec fn Controller.turns_so_far(self, puzzle: Str) -> [Turn] {
+  @attempts.get(puzzle)?.turns else []
+}
 
-// A sequence keeps the latest turns of its own dials, up to as many as it has.
-spec fn with_turn(turns: [Turn], puzzle: Puzzle, turn: Turn) -> [Turn] {
-  :sequence(sequence) = puzzle.solution else return turns
-  if not puzzle.solution.involves(turn.dial) { return turns }
-  if turns.size < sequence.size { turns + [turn] } else { (turns + [turn])[1..] }
+spec fn Controller.ready_turns(self, puzzle: Str) -> Int {
+  @attempts.get(puzzle)?.ready_turns else 0
 }
 
 pub spec fn Controller.has_remembered(self, action: Play, before: Controller) -> Bool {
-  every name, puzzle in @game.design.puzzles {
-    turns = before.turns_so_far(name)
-    @turns_so_far(name)
-      == if @game.has_power and action is :turn(turn) {
-        with_turn(turns, puzzle, turn)
-      } else {
-        turns
-      }
+  every name, puzzle in @game.design.puzzles { @has_remembered_for(name, puzzle, action, before) }
+}
+
+// A sequence keeps the latest turns of its own dials, up to as many as it has, and counts those
+// since the last one that it wasn't ready for.
+spec fn Controller.has_remembered_for(
+  self,
+  name: Str,
+  puzzle: Puzzle,
+  action: Play,
+  before: Controller,
+) -> Bool {
+  turns = before.turns_so_far(name)
+  if @game.has_power
+      and action is :turn(turn)
+      and puzzle.solution is :sequence(sequence)
+      and puzzle.solution.involves(turn.dial) {
+    kept = if turns.size < sequence.size { turns + [turn] } else { (turns + [turn])[1..] }
+    ready = if before.is_ready(puzzle) { before.ready_turns(name) + 1 } else { 0 }
+    @turns_so_far(name) == kept and @ready_turns(name) == ready
+  } else {
+    @turns_so_far(name) == turns and @ready_turns(name) == before.ready_turns(name)
   }
 }
 
 spec fn is_knocked(rhythm: room.Rhythm, action: Play) -> Bool {
-  action is :knock(sensor, gaps)
+  action is :knock(sensor, gaps, _)
     and sensor == rhythm.sensor
     and recognition.is_in_time(gaps, rhythm.gaps, rhythm.tolerance)
 }
 
-// The puzzle is ready, and the action is its rhythm, or the turn that completes its sequence.
+// The action is the puzzle's rhythm, or the turn that completes its sequence. The puzzle is ready,
+// and no earlier part of the answer came too soon or met a broken dial.
 spec fn Controller.is_solved_by(self, name: Str, puzzle: Puzzle, action: Play) -> Bool {
   @is_ready(puzzle) and match puzzle.solution {
     :rhythm(rhythm) => is_knocked(rhythm, action)
+      and action is :knock(_, _, unfired)
+      and every earlier in puzzle.after { not unfired.has(earlier) }
     :sequence(sequence) => action is :turn(turn)
       and puzzle.solution.involves(turn.dial)
       and recognition.ends_in(@turns_so_far(name) + [turn], sequence)
+      and @ready_turns(name) + 1 >= sequence.size
     :placement(_) => false
   }
 }
@@ -72,7 +89,7 @@ pub spec fn Controller.has_fired_for(self, action: Play, before: Controller) -> 
 pub spec fn Controller.refusal(self, player: Str, action: Play) -> Refusal? {
   if not @game.is_running { return :not_running }
   match action {
-    :knock(sensor, _) => @refusal_to_use(:sensor, sensor)
+    :knock(sensor, _, _) => @refusal_to_use(:sensor, sensor)
     :turn(turn) => @refusal_to_use(:dial, turn.dial) else @refusal_to_turn(turn)
     :put(object, :at(holder)) => @refusal_to_move(player, object, holder)
     :pick_up(object) | :put(object, _) => @refusal_to_move(player, object, none)

@@ -123,6 +123,10 @@ pub fn Game.fire(edit self, puzzle: Str, cause: Cause) {
   @layout.locked.retain(latch => @design.opener(latch) != puzzle)
 }
 
+pub fn Game.unfired(self) -> List<Text> {
+  @design.puzzles.keys().filter(name => not @fired.has(name))
+}
+
 pub fn Game.check_running(self) {
   if not @is_running { fail Refusal.not_running }
 }

@@ -54,7 +54,7 @@ fn Model.play(edit self, player: Str, action: Play) -> Bool {
   match action {
     :pick_up(object) => return @may_lift(player, object) and @move(object, :held(player))
     :put(object, to) => return @may_lift(player, object) and @move(object, to)
-    :knock(sensor, _) => if not @can_see(sensor) { return false }
+    :knock(sensor, _, _) => if not @can_see(sensor) { return false }
     :turn(turn) => {
       if not @set_dial(turn) { return false }
       ready = @design.puzzles.keys().filter(name => @is_ready(name))
@@ -141,7 +141,7 @@ fn Model.fire_answered(edit self, action: Play?) {
 // Random rhythms have gaps of one beat or two, so only an exact match is within the tolerance.
 fn Model.is_answered(self, name: Str, action: Play?) -> Bool {
   match @design.puzzles[name].solution {
-    :rhythm(rhythm) => action == :knock(rhythm.sensor, rhythm.gaps)
+    :rhythm(rhythm) => action == :knock(rhythm.sensor, rhythm.gaps, [])
     :sequence(sequence) => {
       dials = sequence.map(turn => turn.dial)
       if not (action is some(:turn(turn)) and dials.has(turn.dial)) { return false }

@@ -26,7 +26,7 @@ pub fn play(game: Game, player: Str, action: Play) -> Line {
     :pick_up(object) => "{player} takes the {object}."
     :put(object, to) => "{player} puts the {object} {place(game.design, to)}."
     :turn(turn) => "{player} turns the {turn.dial} to {turn.position}."
-    :knock(sensor, gaps) =>
+    :knock(sensor, gaps, _) =>
       "{player} knocks {(gaps.size + 1).with_noun("time", "times")} on the {sensor}."
   })
 }

@@ -50,7 +50,7 @@ fn expect_playable(take props: Controller) {
 
 fn try_to_solve(edit props: Controller, name: Str) {
   match copy props.game.design.puzzles[name].solution {
-    :rhythm(rhythm) => _ = props.play("ann", :knock(rhythm.sensor, rhythm.gaps))
+    :rhythm(rhythm) => _ = props.play("ann", :knock(rhythm.sensor, rhythm.gaps, []))
     :sequence(turns) => for turn in turns { _ = props.play("ann", :turn(turn)) }
     :placement(spots) => for spot in spots {
       for other in props.game.things_at(:at(spot.pedestal)) {

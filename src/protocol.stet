@@ -141,7 +141,7 @@ pub fn parse(line: [u8]) -> Command? {
       :play(:turn(Turn { dial, position }))
     ["knock", sensor] | ["knock", "on", sensor] => :start_tapping(sensor)
     ["knock", sensor, pattern] | ["knock", "on", sensor, pattern] if pattern.size <= max_beats => {
-      :play(:knock(sensor, try rhythm.parse_gaps(pattern)))
+      :play(:knock(sensor, try rhythm.parse_gaps(pattern), unfired: []))
     }
     ["misses"] => :for_host(:misses(from_start: false))
     ["misses", "all"] => :for_host(:misses(from_start: true))

@@ -81,7 +81,7 @@ proof fn same_refusal(a: Controller, b: Controller, player: Str, action: Play) {
   claim a.refusal(player, action) == b.refusal(player, action)
 
   match action {
-    :knock(sensor, _) => same_reach(a, b, sensor)
+    :knock(sensor, _, _) => same_reach(a, b, sensor)
     :turn(turn) => same_reach(a, b, turn.dial)
     :put(object, :at(holder)) => {
       same_reach(a, b, object)

@@ -360,7 +360,13 @@ fn Session.tap(edit self, now: MonotonicTime) {
   so_far = @tapper else return
   era = shared_state.read(Shared, state => state.controller.sensing_era(so_far.sensor))
   if era != so_far.era { @finish_rhythm() }
-  if edit @tapper is some(tapper) { tapper.tap(now, era) }
+
+  edit tapper = @tapper else return
+  if not tapper.has_begun() {
+    tapper.begin(era, shared_state.read(Shared, state => state.controller.game.unfired()))
+  }
+
+  tapper.tap(now)
 }
 
 fn Session.rhythm_deadline(self) -> MonotonicTime? { (try @tapper).deadline() }

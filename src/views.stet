@@ -110,7 +110,7 @@ fn progress(props: Controller, name: Str) -> Text {
   game = props.game
   if game.fired.get(name) is some(cause) { return cause.name }
   puzzle = game.design.puzzles[name]
-  if props.obstacle(name) is some(obstacle) { return obstacle }
+  if props.obstacle(name) is some(obstacle) { return obstacle.explanation() }
   if puzzle.needs().first_where(thing => not game.is_in_reach(thing)) is some(thing) {
     return "needs the {thing}, which is locked away"
   }
