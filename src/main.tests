@@ -654,7 +654,7 @@ test "turns of a broken dial have to be made again" {
     expect new_misses() == ["ann on course: right, but the compass was broken"]
 
     expect steer("east north west").count("A ship's bell rings twice.") == 1
-    expect is_chest_open()
+    expect is_chest_open() and new_misses().is_empty()
   })
 }
 
@@ -668,6 +668,30 @@ test "turns that came too early have to be made again, and a break between turns
 
     _ = steer("east north")
     perform("host", ["break compass", "repair compass"])
+    _ = steer("west")
+    expect is_chest_open() and new_misses().is_empty()
+  })
+}
+
+test "each wrong entry of a sequence is one near miss" {
+  with_game(() => {
+    perform("host", ["bypass gull"])
+    _ = steer("east west north ".repeat(3))
+    miss: Text =
+      "ann on course: the right turns in the wrong order: compass east, compass west, compass north"
+    expect new_misses() == [miss, miss, miss]
+
+    _ = steer("east south west east north west")
+    expect is_chest_open()
+    expect new_misses() == ["ann on course: turn 2 was compass south, not compass north"]
+  })
+}
+
+test "the turns of a near miss still count toward the right answer" {
+  with_game(() => {
+    perform("host", ["bypass gull"])
+    _ = steer("west east north")
+    expect new_misses() is [miss] and miss.contains("wrong order")
     _ = steer("west")
     expect is_chest_open()
   })
