@@ -5,7 +5,7 @@ import ./chance { pick, positions, puzzles }
 import ./controller { Controller, Override }
 import ./description { Description, PuzzleEntry, ThingEntry }
 import ./game { Game }
-import ./model { Model }
+import ./model { Miss, Model }
 import ./room { Turn }
 
 const dials: List<Text> = ["knob", "wheel"]
@@ -38,7 +38,12 @@ fn random_override(edit rng: Rng) -> Override {
   }
 }
 
-test "a sequence fires just if its puzzle was ready for each of its turns" (seed: u32) {
+fn kind_of(detail: Str) -> Miss {
+  if detail.starts_with("right, but") { return :not_ready }
+  if detail.contains("wrong order") { :wrong_order } else { :one_wrong_turn }
+}
+
+test "sequences fire, and their near misses are reported, just as in the model" (seed: u32) {
   var rng = random.new(seed)
   var props = Controller(random_game(edit rng))
   var expected = Model(props.game.design)
@@ -49,7 +54,9 @@ test "a sequence fires just if its puzzle was ready for each of its turns" (seed
     } else {
       turn = Turn { dial: pick(edit rng, dials), position: pick(edit rng, positions) }
       expect expected.take_step(:play("ann", :turn(turn)))
-      _ = props.play("ann", :turn(turn))
+      misses = props.play("ann", :turn(turn)).map(miss => (miss.puzzle, kind_of(miss.detail)))
+      expected_misses = if expected.has_power { expected.report_misses() } else { [] }
+      expect misses == expected_misses
     }
 
     expect Set.of(props.game.fired.keys()) == expected.fired

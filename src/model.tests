@@ -8,8 +8,13 @@ pub type Step =
   | ask_for_exit(player: Text)
   | reconnect(player: Text)
 
-// `ready` has the puzzles that were ready as the turn was made.
-pub data PastTurn { turn: Turn, ready: List<Text> }
+pub data PastTurn {
+  turn: Turn,
+  ready: List<Text>,          // The puzzles that were ready as it was made.
+  reported: List<Text> = [],  // The puzzles with a near miss that it was part of.
+}
+
+pub type Miss = not_ready | wrong_order | one_wrong_turn
 
 pub data Model {
   design: Frozen<Room>,
@@ -155,6 +160,38 @@ fn Model.is_answered(self, name: Str, action: Play?) -> Bool {
 fn Model.fire(edit self, name: Str) {
   @fired.add(name)
   @locked.retain(latch => @design.things[latch].opener != name)
+}
+
+// ## Near misses
+
+// Reports the near misses of sequences that end with the latest turn.
+pub fn Model.report_misses(edit self) -> List<(Text, Miss)> {
+  var misses = List<(Text, Miss)>()
+  for name, puzzle in @design.puzzles {
+    :sequence(sequence) = puzzle.solution else continue
+    own = List
+      .filled_by(@turns.size, at => at)
+      .filter(at => sequence.any(step => step.dial == @turns[at].turn.dial))
+    if @fired.has(name) or own.size < sequence.size or not own.has(@turns.size - 1) { continue }
+
+    latest = own.last_items(sequence.size)
+    miss = kind_of_miss(sequence, latest.map(at => @turns[at].turn)) else continue
+    if miss is not :not_ready and latest.any(at => @turns[at].reported.has(name)) { continue }
+    for at in latest { @turns[at].reported.push(name) }
+    misses.push((name, miss))
+  }
+
+  misses
+}
+
+fn kind_of_miss(sequence: [Turn], made: [Turn]) -> Miss? {
+  if made == sequence { return :not_ready }
+  if made.all(turn => made.count(each => each == turn) == sequence.count(each => each == turn)) {
+    return :wrong_order
+  }
+
+  slips = List.filled_by(made.size, at => at).count(at => made[at] != sequence[at])
+  if slips == 1 and made.size >= 3 { :one_wrong_turn } else { none }
 }
 
 // ## Locks
