@@ -12,9 +12,6 @@
 - **May players hear what happens behind a locked door?** Rule 7 lets them hear two things. A latch
   that's released there "clicks, out of sight", and isn't named. And a placement that's already
   right there still fires, with its message, once nothing else holds it back.
-- **Should a near miss be reported partway through a sequence?** It is, since every turn is judged.
-  So entering east, north, west twice reports "the wrong order" twice on the way. The alternative is
-  to start afresh after each near miss, which could hide a real one.
 - **What's a rhythm's tolerance measured against?** The tempo of the whole attempt. So at 20%, gaps
   of 230, 85, 115 and 230 ms miss 2:1:1:2, though each is within 15% of 200, 100, 100 and 200. The
   alternative is to accept it if any tempo fits, which lets more wrong rhythms through.
@@ -33,6 +30,7 @@
 6. Following the checklist from top to bottom always works, and leaves the room as it was designed.
 7. Players can't use the host's controls, or see what's locked away.
 8. Nothing knocked or turned while a puzzle wasn't ready helps to solve it.
+9. A near miss never keeps a right answer from firing.
 
 ## Other rules
 - A line asks for the exit if it begins with `exit`, `open exit`, `open the exit`, `let me out` or
@@ -62,6 +60,9 @@
 - A near miss is the right number of knocks out of time, the right rhythm with one knock too many or
   too few, the right turns in the wrong order, one wrong turn of three or more, the right objects on
   the wrong pedestals, one wrong object, or a right answer that's too early or on a broken prop.
+- Once a sequence's near miss is reported, its turns can't be part of a later "wrong order" or "one
+  wrong turn" near miss for that puzzle. They still count toward solving it, and toward a right
+  answer that's too early or on a broken prop, which is always reported.
 - The latest 1,000 near misses are kept, until the next game starts. A client that falls 1,000
   commands behind skips ahead, and is told so.
 - A client's commands are carried out even if it has stopped reading, and a player or a host isn't

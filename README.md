@@ -45,6 +45,11 @@ some notices and replies, and is then told so.
 | | `move OBJECT to PLACE`, `set DIAL to POSITION` | A place is a compartment, a pedestal or `floor` |
 | | `break PROP`, `repair PROP`, `power off`, `power on` | Simulates a fault, or ends it |
 
+Nothing marks where an entry of a sequence begins, so its latest turns are judged after each one.
+Turns that were part of one near miss aren't reported again as a wrong entry. But a stray turn before
+a right entry can still look like a near miss: west, and then east, north, west, is reported as "the
+wrong order" just before it opens the chest.
+
 ## Describing a room
 [rooms/lighthouse.json](rooms/lighthouse.json) is a whole room. It has a `title`, an `intro`,
 `things` and `puzzles`. Names have up to 32 lower-case letters, digits and hyphens.

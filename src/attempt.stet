@@ -6,6 +6,7 @@ pub type Attempt {
   pub readonly turns: List<Turn> = [],  // The latest, up to as many as the sequence has.
   pub readonly ready_turns: Int = 0,    // How many in a row have been made with the puzzle ready.
   obstacle: Obstacle? = none,           // What the turn before those met.
+  unreported_turns: Int = 0,            // How many have been made since the last near miss.
 }
   claim @ready_turns >= 0
   claim @obstacle is not none or @ready_turns >= @turns.size
@@ -16,6 +17,7 @@ pub fn Attempt.new() -> Attempt { Attempt {} }
 pub fn Attempt.add(edit self, turn: Turn, obstacle: Obstacle?, sequence_size: Int) {
   @turns.push(turn)
   if @turns.size > sequence_size { _ = @turns.remove(0) }
+  @unreported_turns += 1
   @ready_turns = if obstacle is none { @ready_turns + 1 } else { 0 }
   if obstacle is not none { @obstacle = obstacle }
 }
@@ -24,3 +26,7 @@ pub fn Attempt.add(edit self, turn: Turn, obstacle: Obstacle?, sequence_size: In
 pub fn Attempt.obstacle_within(self, count: Int) -> Obstacle? {
   if @ready_turns >= count { none } else { @obstacle }
 }
+
+pub fn Attempt.mark_reported(edit self) { @unreported_turns = 0 }
+
+pub fn Attempt.has_reported_turns(self) -> Bool { @unreported_turns < @turns.size }

@@ -285,7 +285,19 @@ fn Controller.sense(edit self, action: Play) -> List<NearMiss> {
   }
 
   @fire_placements()
+  @mark_reported(misses)
   misses.filter(miss => not @game.fired.has(miss.puzzle))
+}
+
+fn Controller.mark_reported(edit self, misses: [NearMiss]) {
+  // A near miss changes nothing that decides whether a sequence fires.
+  claim @has_same_turns_as(old self)
+
+  for miss in misses {
+    invariant @has_same_turns_as(old self)
+
+    if edit @attempts.get(miss.puzzle) is some(entered) { entered.mark_reported() }
+  }
 }
 
 fn Controller.remember(edit self, turn: Turn) {
@@ -324,7 +336,10 @@ fn Controller.judge(self, name: Str, action: Play) -> Verdict {
       recognition.judge_knocks(rhythm, gaps)
     }
     (:sequence(sequence), :turn(turn)) if sequence.any(step => step.dial == turn.dial) => {
-      recognition.judge_turns(sequence, @attempts[name].turns)
+      verdict = recognition.judge_turns(sequence, @attempts[name].turns)
+
+      // The end of one try and the start of the next aren't a try that anyone made.
+      if verdict is :near(_) and @attempts[name].has_reported_turns() { :wrong } else { verdict }
     }
     (:placement(spots), :put(_, :at(holder))) if spots.any(spot => spot.pedestal == holder) => {
       recognition.judge_placement(spots, @game.layout.places)

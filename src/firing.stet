@@ -18,6 +18,13 @@ spec fn Controller.ready_turns(self, puzzle: Str) -> Int {
   @attempts.get(puzzle)?.ready_turns else 0
 }
 
+spec fn Controller.has_same_turns_as(self, before: Controller) -> Bool {
+  every name: Text {
+    @turns_so_far(name) == before.turns_so_far(name)
+      and @ready_turns(name) == before.ready_turns(name)
+  }
+}
+
 pub spec fn Controller.has_remembered(self, action: Play, before: Controller) -> Bool {
   every name, puzzle in @game.design.puzzles { @has_remembered_for(name, puzzle, action, before) }
 }
