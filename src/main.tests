@@ -575,6 +575,29 @@ test "the sample room can be played to the end" {
   })
 }
 
+fn puzzle_lines() -> List<Text> {
+  send("host", "status").lines().filter_map(line => copy (try line.strip_prefix("  puzzle ")))
+}
+
+test "the status says when it's the power or the game that holds the puzzles up" {
+  with_game(() => {
+    perform("host", ["bypass gull", "power off"])
+    expect puzzle_lines() == [
+      "gull: bypassed",
+      "course: the power is off",
+      "time-and-tide: the power is off",
+      "light: the power is off",
+    ]
+
+    for line in ["reset", "power on"] {
+      perform("host", [line])
+      expect puzzle_lines() == ["gull", "course", "time-and-tide", "light"].map(
+        name => "{name}: the game isn't running"
+      )
+    }
+  })
+}
+
 test "a puzzle that's solved and bypassed at the same time fires once" {
   with_game(() => {
     join("watcher")
