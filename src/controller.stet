@@ -379,9 +379,7 @@ fn Controller.is_armed(self, name: Str) -> Bool {
 
 // Says what would keep a puzzle from firing even if the players got it right.
 pub fn Controller.obstacle(self, name: Str) -> Obstacle? {
-  claim if @game.is_running and @game.has_power {
-    (result is none) == @is_ready(@game.design.puzzles[name])
-  }
+  claim (result is none) == @is_ready(@game.design.puzzles[name])
 
   puzzle = @game.design.puzzles[name]
   if puzzle.solution.needs().first_where(thing => @broken.has(thing)) is some(prop) {

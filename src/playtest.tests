@@ -8,6 +8,7 @@ import ./game { Game }
 import ./model { Model, Step, can_finish, can_get_at }
 import ./protocol
 import ./state { State }
+import ./views
 
 // A room is accepted exactly when the model can finish it.
 fn random_game(edit rng: Rng) -> Game {
@@ -117,6 +118,7 @@ fn Playtest.take_step(edit self, step: Step) {
   is_allowed = @model.take_step(step)
   expect (step, is_accepted) == (step, is_allowed)
   @expect_model_to_agree()
+  @expect_true_status()
   @expect_no_harm(before)
 
   var lines = List<Text>()
@@ -134,6 +136,24 @@ fn Playtest.expect_model_to_agree(self) {
   expect props.dials == @model.dials and props.broken == @model.broken
   expect Set.of(props.game.fired.keys()) == @model.fired
   expect props.game.is_running == @model.is_running and props.game.has_power == @model.has_power
+}
+
+fn Playtest.expect_true_status(self) {
+  lines = views.status(@state.controller, players)
+  for name, puzzle in @model.design.puzzles {
+    [shown] = lines.filter_map(line => copy (try line.strip_prefix("puzzle {name}: ")))
+      else panic("each puzzle has one line")
+    if not @model.is_running {
+      expect shown == "the game isn't running"
+    } else if @model.fired.has(name) {
+      expect shown is "solved" | "bypassed"
+    } else if not @model.has_power {
+      expect shown == "the power is off"
+    } else {
+      is_solvable = @model.is_ready(name) and puzzle.needs().all(thing => @model.can_see(thing))
+      expect (shown == "can be solved now") == is_solvable
+    }
+  }
 }
 
 fn Playtest.expect_no_harm(self, before: Model) {
