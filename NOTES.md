@@ -63,6 +63,8 @@
 - Once a sequence's near miss is reported, its turns can't be part of a later "wrong order" or "one
   wrong turn" near miss for that puzzle. They still count toward solving it, and toward a right
   answer that's too early or on a broken prop, which is always reported.
+- Between games, each puzzle's line in `status` says "the game isn't running". In a game without
+  power, each unfired puzzle's says "the power is off".
 - The latest 1,000 near misses are kept, until the next game starts. A client that falls 1,000
   commands behind skips ahead, and is told so.
 - A client's commands are carried out even if it has stopped reading, and a player or a host isn't

@@ -374,7 +374,7 @@ fn Controller.is_placed(self, name: Str) -> Bool {
 }
 
 fn Controller.is_armed(self, name: Str) -> Bool {
-  @game.is_running and @game.has_power and not @game.fired.has(name) and @obstacle(name) is none
+  not @game.fired.has(name) and @obstacle(name) is none
 }
 
 // Says what would keep a puzzle from firing even if the players got it right.
@@ -382,6 +382,8 @@ pub fn Controller.obstacle(self, name: Str) -> Obstacle? {
   claim (result is none) == @is_ready(@game.design.puzzles[name])
 
   puzzle = @game.design.puzzles[name]
+  if not @game.is_running { return :not_running }
+  if not @game.has_power { return :no_power }
   if puzzle.solution.needs().first_where(thing => @broken.has(thing)) is some(prop) {
     return :broken(prop)
   }
