@@ -83,6 +83,15 @@ test "a room with a mistake is refused at startup" {
   })
 }
 
+test "a sensor called on is refused at startup" {
+  with_server(() => {
+    complaint = complaint_after(`"shutter"`, `"on"`)
+    expect complaint.contains(
+      "a sensor can't be called on, since that's a word of the knock command"
+    )
+  })
+}
+
 // ## The console
 
 test "players hear each other, however long they stop to think" {
