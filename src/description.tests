@@ -49,3 +49,44 @@ test "a mistake in a puzzle is named" {
   expect flaw_after(`"lamp": "lens"`, `"lamp": "desk"`) == "light: there's no object called desk"
   expect flaw_after(`"placement": {"lamp": "lens"},`, "").starts_with("light: it needs exactly one")
 }
+
+// Each line that README.md gives for using a thing of this kind, and what it has to mean.
+fn uses_of(kind: Kind, name: Str) -> List<(Text, protocol.Command)> {
+  turn = Turn { dial: name, position: "east" }
+  match kind {
+    :sensor => [
+      ("knock {name}", :start_tapping(name)),
+      ("knock {name} x.xx", :play(:knock(name, [2, 1], []))),
+    ]
+    :dial => [
+      ("turn {name} to east", :play(:turn(turn))),
+      ("set {name} to east", :for_host(:override(:set_dial(turn)))),
+    ]
+    :object => [
+      ("take {name}", :play(:pick_up(name))),
+      ("drop {name}", :play(:put(name, :floor))),
+      ("put {name} on sill", :play(:put(name, :at("sill")))),
+      ("move {name} to sill", :for_host(:override(:move(name, :at("sill"))))),
+    ]
+    :pedestal | :compartment => [
+      ("put shell on {name}", :play(:put("shell", :at(name)))),
+      ("put shell in {name}", :play(:put("shell", :at(name)))),
+      ("move shell to {name}", :for_host(:override(:move("shell", :at(name))))),
+    ]
+    :scenery | :exit => [("look {name}", :examine(name))]
+  }
+}
+
+test "a thing that's named for a word of the commands is refused, or else can be used" {
+  original = each("shutter", "compass", "shell", "sill", "desk", "logbook")
+  name = each("on", "off", "in", "at", "to", "all", "the", "out", "x", "floor", "exit", "knock")
+  design = read_room(lighthouse_json.replace("\"{original}\"", "\"{name}\"")) catch Flaw(flaw) {
+    expect flaw.name == name
+    expect name is "floor" | "exit" or (original, name) == ("shutter", "on")
+    return
+  }
+
+  for (line, command) in uses_of(design.things[name].kind, name) {
+    expect protocol.parse(line) == command
+  }
+}
