@@ -52,7 +52,8 @@ wrong order" just before it opens the chest.
 
 ## Describing a room
 [rooms/lighthouse.json](rooms/lighthouse.json) is a whole room. It has a `title`, an `intro`,
-`things` and `puzzles`. Names have up to 32 lower-case letters, digits and hyphens.
+`things` and `puzzles`. Names have up to 32 lower-case letters, digits and hyphens. A sensor can't be
+called `on`, since players may type `knock on SENSOR`.
 
 A **thing** has a `name`, a `text` and a `kind`: `sensor`, `dial`, `pedestal`, `compartment`,
 `object` (which is loose) or `scenery`. `at` names a compartment or a pedestal listed above it, where

@@ -113,6 +113,13 @@ fn add_thing(edit design: Room, entry: ThingEntry) {
   ThingEntry { name, kind, text, positions, .. } = entry
   check_name_is_free(design, name)
   if kind is :exit { fail Flaw { name, problem: "the room already has its exit" } }
+  if kind is :sensor and name == "on" {
+    fail Flaw {
+      name,
+      problem: "a sensor can't be called on, since that's a word of the knock command",
+    }
+  }
+
   if kind is :dial and (positions.size < 2 or has_repeats(positions)) {
     fail Flaw { name, problem: "a dial needs two or more positions, all different" }
   }
