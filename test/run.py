@@ -1,6 +1,7 @@
 #!/usr/bin/env python3
 # Runs the built server on real sockets: the sample room, clients that ask for the exit in awkward
-# ways, and then a huge room that's full of players. The test runner sets PROGRAM and PORT.
+# ways, the memory that unread replies take, and then a huge room that's full of players. The test
+# runner sets PROGRAM and PORT.
 import contextlib
 import json
 import os
@@ -15,6 +16,7 @@ TOKEN = "a-token-for-this-test"
 SAMPLE = pathlib.Path(__file__).resolve().parent.parent / "rooms" / "lighthouse.json"
 LINKS = 250
 PLAYERS = 100
+NON_READERS = 10
 
 
 class ServerFull(Exception):
@@ -58,7 +60,7 @@ class Console:
 
 
 @contextlib.contextmanager
-def serving(room, **settings):
+def running(room, **settings):
     server = subprocess.Popen(
         [os.environ["PROGRAM"], "--room", room, "--listen", f"127.0.0.1:{PORT}"],
         env={**os.environ, **settings, "HOST_TOKENS": f"gm:{TOKEN}"},
@@ -66,11 +68,17 @@ def serving(room, **settings):
     )
     try:
         assert server.stdout.readline().startswith(b"listening")
-        yield Console(f"host {TOKEN}")
+        yield server
         server.terminate()
         assert server.wait(20) == 0
     finally:
         server.kill()
+
+
+@contextlib.contextmanager
+def serving(room, **settings):
+    with running(room, **settings):
+        yield Console(f"host {TOKEN}")
 
 
 @contextlib.contextmanager
@@ -99,15 +107,15 @@ def play_the_sample():
         reset(host)
 
 
-def wait_until(condition, complaint):
-    deadline = time.monotonic() + 3
+def wait_until(condition, complaint, seconds=3):
+    deadline = time.monotonic() + seconds
     while not condition():
         assert time.monotonic() < deadline, complaint
         time.sleep(0.01)
 
 
-def expect_the_exit_to_open(host):
-    wait_until(lambda: host.do("look exit")[0] == "exit (open)", "the exit is still locked")
+def expect_the_exit_to_open(host, seconds=3):
+    wait_until(lambda: host.do("look exit")[0] == "exit (open)", "the exit is still locked", seconds)
 
 
 def ask_for_the_exit_without_reading():
@@ -143,6 +151,29 @@ def leave_without_reading():
         ann.socket.shutdown(socket.SHUT_WR)
         expect_the_exit_to_open(host)
         wait_until(lambda: "shell (loose) on the floor" in host.do("status"), "ann has the shell")
+        ann.close()
+
+
+def memory_of(server):
+    """Returns its resident size in bytes."""
+    pages = pathlib.Path(f"/proc/{server.pid}/statm").read_text().split()[1]
+    return int(pages) * os.sysconf("SC_PAGE_SIZE")
+
+
+def leave_replies_unread():
+    with running(SAMPLE) as server, contextlib.ExitStack() as crowd:
+        host, ann = Console(f"host {TOKEN}"), Console("join ann")
+        host.do("start")
+        before = memory_of(server)
+        for _ in range(NON_READERS):
+            # Once the exit opens, the server has answered all that came before.
+            stranger = crowd.enter_context(connect_as_a_stranger()[0])
+            stranger.sendall(b"help\n" * 100_000 + b"exit\n")
+            expect_the_exit_to_open(host, seconds=30)
+            host.do("lock exit")
+        megabytes = (memory_of(server) - before) / NON_READERS / 1e6
+        print(f"a client's unread replies: {megabytes:.2f} MB")
+        assert 1 < megabytes < 1.75, f"a client's unread replies take {megabytes:.2f} MB"
         ann.close()
 
 
@@ -242,6 +273,7 @@ def crowd_a_huge_room():
 play_the_sample()
 ask_for_the_exit_without_reading()
 leave_without_reading()
+leave_replies_unread()
 ask_a_full_server_for_the_exit()
 sign_in_at_a_full_server()
 crowd_a_huge_room()
