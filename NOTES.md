@@ -1,24 +1,10 @@
 # Notes
 
 ## Open questions
-- **Should a game survive a restart of the server?** It doesn't. Stopping the server counts as a
-  loss of power, and a new run is a new game. So no full or failed disk can hold up the exit.
-- **Does a loss of power release the compartments too?** Yes, since their latches are magnetic. They
-  stay open when the power returns, until the host relocks them.
-- **May the host relock a compartment whose puzzle has fired?** That puzzle can't fire again, so
-  the players could never reopen it. It's allowed only if no remaining puzzle needs what's inside.
-- **Is a clue "needed to open" a compartment?** Yes, if the designer lists it in the puzzle's
-  `clues`, even when the players have already read it.
-- **May players hear what happens behind a locked door?** Rule 7 lets them hear two things. A latch
-  that's released there "clicks, out of sight", and isn't named. And a placement that's already
-  right there still fires, with its message, once nothing else holds it back.
-- **What's a rhythm's tolerance measured against?** The tempo of the whole attempt. So at 20%, gaps
-  of 230, 85, 115 and 230 ms miss 2:1:1:2, though each is within 15% of 200, 100, 100 and 200. The
-  alternative is to accept it if any tempo fits, which lets more wrong rhythms through.
-- **Can the port be reached by people who aren't trusted?** It's assumed not. Anyone can take all
-  100 seats, and the host can't remove a player. Strangers who keep talking can fill the server and
-  keep a host from signing in, and a flood of them can crowd out a newcomer's request for the exit.
-  The alternative is a password for players, and a command to remove one.
+- **Is a right rhythm a near miss if its knocks are lost?** It isn't. One that's tapped on a broken
+  sensor is reported if the sensor is still broken when it ends. But if the host repairs it before
+  then, the player is told that the knocks are lost, and they aren't judged. The alternative is to
+  report it to the host as well.
 
 ## Rules that must always hold
 1. The exit opens whenever anyone asks, and it's open whenever the power is off.
@@ -39,6 +25,18 @@
   line does.
 - A line also asks for the exit if it would without its terminal key codes. Those are ESC `[` through
   the next byte from `@` to `~`, and ESC `O` with one letter. No other command skips them.
+- A game doesn't survive a restart. Stopping the server counts as a loss of power, and a new run is
+  a new game. So no full or failed disk can hold up the exit.
+- A power cut releases the compartments too, since their latches are magnetic. They stay open when
+  the power returns, until the host relocks them.
+- A compartment whose puzzle has fired can be relocked only if no remaining puzzle needs what's
+  inside, since the players could never reopen it.
+- What's listed in a puzzle's `clues` counts as needed, even when the players have already read it.
+- Rule 7 lets players hear two things from behind a locked door. A latch that's released there
+  "clicks, out of sight", and isn't named. And a placement that's already right there still fires,
+  with its message, once nothing else holds it back.
+- A rhythm's tolerance is measured against the tempo of the whole attempt. So at 20%, gaps of 230,
+  85, 115 and 230 ms miss 2:1:1:2, though each is within 15% of 200, 100, 100 and 200.
 - `break` and `power off` simulate faults, so rule 3 doesn't refuse them. They hold the players up
   until the host repairs, bypasses or restores the power. The exit still opens.
 - A puzzle can't be solved while one of its props is broken, or before its `after` puzzles have
@@ -72,6 +70,9 @@
   is told so.
 - Between games the players can't see or touch the room. They can still talk.
 - A player can't take what another is holding, and drops everything on disconnecting.
+- Only trusted people can reach the port, so players need no password. Anyone can take all 100
+  seats, and the host can't remove a player. Strangers who keep talking can fill the server and keep
+  a host from signing in, and a flood of them can crowd out a newcomer's request for the exit.
 - There's room for 100 players. A line has up to 1,024 bytes, and a rhythm up to 256 beats.
 - Until it has joined or signed in, a connection is closed by a line that isn't a command, a wrong
   token or a minute's silence.
