@@ -77,12 +77,13 @@ isn't ruled out, and would drop its change and end that connection.
 
 1. **The exit** (src/protocol.stet, src/talk.stet, src/state.stet, src/game.stet)
    - *Proved:* Once a line has been read that begins with the word `exit`, in any case and whatever
-     follows, the exit is opened, whoever sent it. A host's power cut is never refused, and opens
-     the exit. Nothing is locked while the power is off. Only the host's `lock` and `start` lock
-     anything. The exit isn't locked between games, or once its puzzle has fired.
+     follows, the exit is opened, whoever sent it. The same goes for `let me out` and `let us out`,
+     typed just so. A host's power cut is never refused, and opens the exit. Nothing is locked while
+     the power is off. Only the host's `lock` and `start` lock anything. The exit isn't locked
+     between games, or once its puzzle has fired.
    - *Only tested:* That the line gets read, even if its sender has stopped reading or hung up.
-     Recognizing one that's too long, unfinished or sent to a full server. The other wordings, such
-     as `open the exit`, and reading the host's commands from their lines.
+     Recognizing one that has key codes in it, or is too long, unfinished or sent to a full server.
+     The other wordings, such as `open the exit`, and reading the host's commands from their lines.
 2. **Relocking** (src/game.stet, src/nesting.stet, src/description.stet)
    - *Proved:* No compartment is ever locked on a prop, an object or a clue that its puzzle needs,
      directly or by way of other puzzles. Here and below, a thing is locked away just when following
@@ -97,12 +98,13 @@ isn't ruled out, and would drop its change and end that connection.
 4. **Firing** (src/controller.stet, src/firing.stet, src/recognition.stet)
    - *Proved:* A puzzle is *ready* in a running game with power, if its `after` puzzles have fired
      and none of its props is broken. A ready puzzle fires on a knock that's within its tolerance,
-     on the turn that completes its sequence, or when an action leaves its objects in place. In a
-     running game, a bypass fires a puzzle that hasn't fired, ready or not. Nothing else fires one.
-     Firing releases the puzzle's latches and no others, and can't happen again until a reset. A
-     player's knock, turn or move is refused only for the reasons in `Controller.refusal`.
-   - *Only tested:* Turning typed lines and live taps into those actions, which includes dropping
-     the taps that were interrupted. That a puzzle's message is said once, and near misses.
+     or on the turn that completes its sequence, unless rule 8 forbids it. It also fires when an
+     action leaves its objects in place. In a running game, a bypass fires a puzzle that hasn't
+     fired, ready or not. Nothing else fires one. Firing releases the puzzle's latches and no
+     others, and can't happen again until a reset. A player's knock, turn or move is refused only
+     for the reasons in `Controller.refusal`.
+   - *Only tested:* Turning typed lines and live taps into those actions. That a puzzle's message is
+     said once, and what `status` says of a puzzle.
 5. **Objects** (src/game.stet, src/state.stet)
    - *Proved:* Each object has exactly one place, and no two share a pedestal. A move changes the
      place of one object, and never takes it through a locked door. A player who leaves the room is
@@ -119,10 +121,21 @@ isn't ruled out, and would drop its change and end that connection.
    - *Only tested:* That a player is sent just those replies, that notices give nothing away, and
      checking the token. Nothing checks how long a reply takes. NOTES.md has the sounds that players
      are meant to hear through a locked door.
+8. **Answers that come too early, or on a broken prop** (src/controller.stet, src/firing.stet)
+   - *Proved:* A sequence fires only if its puzzle was ready as each of its turns was made. A rhythm
+     fires only if its puzzle is ready when it ends, and none of its `after` puzzles was noted as
+     unfired at its first knock.
+   - *Only tested:* Noting those puzzles at the first live tap, and dropping the taps that a break, a
+     power cut, a locked door or a new game interrupted.
+9. **Near misses** (src/controller.stet, src/firing.stet)
+   - *Proved:* A right answer fires as in 4 and 8, whatever near misses have been reported.
+   - *Only tested:* Which near misses are reported, and what they say.
 
 src/playtest.tests has three players and a host act at random for three games, in random rooms. It
 compares every action with the plain model in src/model.tests, and after each one it finishes the
-game as a player and resets the room by its checklist. src/main.tests runs the server on a simulated
-network. One of its tests sends the same random commands to two rooms that differ in what's locked
-away, and compares what the players are told. test/run.py runs the built server with a player who's
-12 MB behind, with every connection taken, and with 1,000 things, 250 puzzles and 100 players.
+game as a player and resets the room by its checklist. src/dials.tests compares random sequences and
+their near misses with that model. src/main.tests runs the server on a simulated network. One of its
+tests sends the same random commands to two rooms that differ in what's locked away, and compares
+what the players are told. test/run.py runs the built server with a player who's 12 MB behind, with
+every connection taken, and with 1,000 things, 250 puzzles and 100 players. It also checks that a
+client's unread replies take less than 1.75 MB.
