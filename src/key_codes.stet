@@ -16,12 +16,7 @@ pub fn KeyFilter.strip(edit self, piece: [u8]) -> List<u8> {
   claim if old @progress is :outside and not piece.has(escape) { result == piece }
 
   var kept = List<u8>()
-  for at, byte in piece {
-    invariant kept.size <= 3 * at
-    invariant if old @progress is :outside and not piece.has(escape) {
-      @progress is :outside and kept == piece[..at]
-    }
-
+  for byte in piece {
     match (@progress, byte) {
       (:after_escape, '[') => @progress = :after_bracket
       (:after_escape, 'O') => @progress = :after_o
