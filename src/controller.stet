@@ -53,6 +53,7 @@ pub fn Controller.new(take game: Game) -> Controller {
 
 pub fn Controller.open_exit(edit self) {
   claim never panics
+  claim @has_same_turns_as(old self)
   claim every latch: Text {
     @game.layout.locked.has(latch) == (latch != room.exit and (old @game.layout.locked).has(latch))
   }
@@ -126,6 +127,7 @@ fn Controller.handle(edit self, player: Str, object: Str, to: Place) {
 // Nobody carries an object out of the room. Returns those that the player had.
 pub fn Controller.drop_all(edit self, player: Str) -> List<Text> {
   claim every _, place in @game.layout.places { place != :held(player) }
+  claim @has_same_turns_as(old self)
 
   objects = @game.things_at(:held(player))
   for at, object in objects {

@@ -18,7 +18,7 @@ spec fn Controller.ready_turns(self, puzzle: Str) -> Int {
   @attempts.get(puzzle)?.ready_turns else 0
 }
 
-spec fn Controller.has_same_turns_as(self, before: Controller) -> Bool {
+pub spec fn Controller.has_same_turns_as(self, before: Controller) -> Bool {
   every name: Text {
     @turns_so_far(name) == before.turns_so_far(name)
       and @ready_turns(name) == before.ready_turns(name)
