@@ -1,10 +1,9 @@
 # Notes
 
 ## Open questions
-- **Is a right rhythm a near miss if its knocks are lost?** It isn't. One that's tapped on a broken
-  sensor is reported if the sensor is still broken when it ends. But if the host repairs it before
-  then, the player is told that the knocks are lost, and they aren't judged. The alternative is to
-  report it to the host as well.
+- **May a hint name something that's locked away?** It may. Its puzzle's props, objects and clues are
+  all in reach when it's given, but its words are the designer's, like those of `says`, and nothing
+  checks them against rule 7.
 
 ## Rules that must always hold
 1. The exit opens whenever anyone asks, and it's open whenever the power is off.
@@ -17,6 +16,10 @@
 7. Players can't use the host's controls, or see what's locked away.
 8. Nothing knocked or turned while a puzzle wasn't ready helps to solve it.
 9. A near miss never keeps a right answer from firing.
+10. A hint is given only while its puzzle is available, in its listed order, and at most once a game.
+    A puzzle is available while `status` says "can be solved now".
+11. A finished game's report never changes. A game is finished once the exit's puzzle has fired, or
+    at `reset`.
 
 ## Other rules
 - A line asks for the exit if it begins with `exit`, `open exit`, `open the exit`, `let me out` or
@@ -50,6 +53,7 @@
 - A tapped rhythm is judged when it ends, by a pause, a command or hanging up. Its knocks are lost,
   and the player is told so, if the sensor could sense at some of those moments and not at others,
   because of the power, a break, a locked door or a new game.
+- A right rhythm whose knocks are lost isn't a near miss.
 - A bypass ignores `after`, the power and broken props, and moves no objects.
 - An object that the host moves can complete a placement. A dial that the host sets isn't a turn.
 - Turning a dial to where it already is counts as a turn.
@@ -65,6 +69,13 @@
   power, each unfired puzzle's says "the power is off".
 - The latest 1,000 near misses are kept, until the next game starts. A client that falls 1,000
   commands behind skips ahead, and is told so.
+- Time is up from the moment that the clock equals the limit, so an escape at that moment is late.
+- After an escape, hints are still given and `misses` still gains near misses, at the time when the
+  clock stopped. The report counts neither. It does count the near misses of the finishing action.
+- An escaped game is in `report all` at once, before its `reset`. A running game isn't one of the 100
+  that are kept.
+- `hint PUZZLE` takes only a puzzle's name. A prop can't stand for it, as it can in `bypass`.
+- A text that's listed twice in `hints` is two hints.
 - A client's commands are carried out even if it has stopped reading, and a player or a host isn't
   disconnected for that. Once about 1 MiB of its replies are waiting, it misses the later ones, and
   is told so.
