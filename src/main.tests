@@ -821,6 +821,20 @@ test "a rhythm that's tapped between games doesn't solve a puzzle of the next" {
   })
 }
 
+test "a right rhythm on a broken sensor is a near miss, unless its knocks are lost" {
+  is_repaired = each(false, true)
+  with_game(() => {
+    perform("host", ["break shutter"])
+    perform("ann", ["knock shutter"])
+    tap("ann", gull_gaps)
+    if is_repaired { perform("host", ["repair shutter"]) }
+    wait(3s)
+    expect receive("ann").starts_with("* Your knocks are lost") == is_repaired
+    expect new_misses().join("\n")
+      == if is_repaired { "" } else { "ann on gull: right, but the shutter is broken" }
+  })
+}
+
 test "a rhythm counts even if its player hangs up in the pause" {
   with_game(() => {
     perform("ann", ["knock shutter"])
