@@ -78,9 +78,11 @@ isn't ruled out, and would drop its change and end that connection.
 1. **The exit** (src/protocol.stet, src/talk.stet, src/state.stet, src/game.stet)
    - *Proved:* Once a line has been read that begins with the word `exit`, in any case and whatever
      follows, the exit is opened, whoever sent it. The same goes for `let me out` and `let us out`,
-     typed just so. A host's power cut is never refused, and opens the exit. Nothing is locked while
-     the power is off. Only the host's `lock` and `start` lock anything. The exit isn't locked
-     between games, or once its puzzle has fired.
+     typed just so. A line that's read whole is taken for a request only if it contains "exit", or
+     else "let", "me" or "us", and "out" in that order, either as sent or without its key codes. A
+     host's power cut is never refused, and opens the exit. Nothing is locked while the power is
+     off. Only the host's `lock` and `start` lock anything. The exit isn't locked between games, or
+     once its puzzle has fired.
    - *Only tested:* That the line gets read, even if its sender has stopped reading or hung up.
      Recognizing one that has key codes in it, or is too long, unfinished or sent to a full server.
      The other wordings, such as `open the exit`, and reading the host's commands from their lines.

@@ -14,9 +14,13 @@ pub fn KeyFilter.new() -> KeyFilter { KeyFilter {} }
 // back until a later piece settles it.
 pub fn KeyFilter.strip(edit self, piece: [u8]) -> List<u8> {
   claim if old @progress is :outside and not piece.has(escape) { result == piece }
+  claim result == without_codes(held_back(old @progress) + piece)
 
   var kept = List<u8>()
-  for byte in piece {
+  for at, byte in piece {
+    invariant kept + without_codes(held_back(@progress) + piece[at..])
+      == without_codes(held_back(old @progress) + piece)
+
     match (@progress, byte) {
       (:after_escape, '[') => @progress = :after_bracket
       (:after_escape, 'O') => @progress = :after_o
@@ -35,6 +39,32 @@ pub fn KeyFilter.strip(edit self, piece: [u8]) -> List<u8> {
 }
 
 pub fn strip(line: [u8]) -> List<u8> {
+  claim result == without_codes(line)
+
   var filter = KeyFilter()
   filter.strip(line)
+}
+
+// ## Terms for claims
+
+// A key code that the line's end cuts short is left out too.
+pub spec fn without_codes(line: [u8]) -> [u8] {
+  match line {
+    [] | [0x1b] | [0x1b, 'O'] => []
+    [0x1b, 'O', 'A'..='Z' | 'a'..='z', ..] => without_codes(line[3..])
+    [0x1b, '[', ..] => {
+      last = line[2..].find_where(byte => byte is '@'..='~') else return []
+      without_codes(line[last + 3..])
+    }
+    else => [line[0]] + without_codes(line[1..])
+  }
+}
+
+spec fn held_back(progress: Progress) -> [u8] {
+  match progress {
+    :outside => []
+    :after_escape => [escape]
+    :after_bracket => [escape, '[']
+    :after_o => [escape, 'O']
+  }
 }

@@ -69,6 +69,11 @@ pub fn is_printable(text: Str) -> Bool {
 pub fn asks_for_exit(line: [u8]) -> Bool {
   claim if begins_with_exit(line) or begins_with_plea(line) { result }
   claim if result {
+    has_request_words(line) or has_request_words(key_codes.without_codes(line))
+  }
+
+  // So a request is never taken for a tap on the Enter key.
+  claim if result {
     any byte in line { not byte.is_space() }
   }
 
@@ -77,7 +82,11 @@ pub fn asks_for_exit(line: [u8]) -> Bool {
 
 // Whether a line begins with words such as "exit", "open the exit" or "let me out". Only its
 // letters count, and it needn't even be valid text.
-pub fn is_request(line: [u8]) -> Bool { names_the_exit(line) or asks_to_be_let_out(line) }
+pub fn is_request(line: [u8]) -> Bool {
+  claim if result { has_request_words(line) }
+
+  names_the_exit(line) or asks_to_be_let_out(line)
+}
 
 fn names_the_exit(line: [u8]) -> Bool {
   claim if result {
@@ -91,6 +100,8 @@ fn names_the_exit(line: [u8]) -> Bool {
 }
 
 fn asks_to_be_let_out(line: [u8]) -> Bool {
+  claim if result { has_plea_words(line) }
+
   whom = after_word(after_word(line, "please") else line, "let") else return false
   rest = (after_word(whom, "me") else after_word(whom, "us")) else return false
   after_word(rest, "out") is not none
@@ -113,6 +124,23 @@ pub spec fn begins_with_exit(line: [u8]) -> Bool {
 spec fn begins_with_plea(line: [u8]) -> Bool {
   (line.starts_with("let me out") or line.starts_with("let us out"))
     and (line.size == 10 or not line[10].is_letter())
+}
+
+spec fn has_request_words(line: [u8]) -> Bool {
+  has_plea_words(line) or any at in 0..line.size { begins_with_exit(line[at..]) }
+}
+
+// It has "let", then "me" or "us", and then "out".
+spec fn has_plea_words(line: [u8]) -> Bool {
+  any first in 0..line.size {
+    any second in first + 4..line.size {
+      any third in second + 3..line.size {
+        line[first..] is ['l' | 'L', 'e' | 'E', 't' | 'T', ..]
+          and line[second..] is ['m' | 'M', 'e' | 'E', ..] | ['u' | 'U', 's' | 'S', ..]
+          and line[third..] is ['o' | 'O', 'u' | 'U', 't' | 'T', ..]
+      }
+    }
+  }
 }
 
 // Returns none if the line isn't a command. Case counts only in a token or a message.
