@@ -32,6 +32,7 @@ some notices and replies, and is then told so.
 | anyone | `exit`, `let me out`, `let us out` | Opens the exit. The game goes on |
 | | `join NAME`, `host TOKEN`, `help`, `quit` | |
 | both | `look`, `look THING`, `say MESSAGE` | `examine` and `read` are the same as `look THING` |
+| | `time` | Shows the game's clock, as in `12:05` |
 | player | `take OBJECT`, `drop OBJECT`, `put OBJECT on PLACE` | Or `in PLACE` |
 | | `turn DIAL to POSITION` | |
 | | `knock SENSOR x..xx` | An x is a knock, and a dot is a beat's rest |
@@ -49,6 +50,11 @@ Nothing marks where an entry of a sequence begins, so its latest turns are judge
 Turns that were part of one near miss aren't reported again as a wrong entry. But a stray turn before
 a right entry can still look like a near miss: west, and then east, north, west, is reported as "the
 wrong order" just before it opens the chest.
+
+## Playtests
+**The clock** starts from zero at `start`, and stands still without power. It stops for good when the
+exit's puzzle fires, or at `reset`, and the game is then *finished*. Times are M:SS, rounded down, and
+near misses use this clock.
 
 ## Describing a room
 [rooms/lighthouse.json](rooms/lighthouse.json) is a whole room. It has a `title`, an `intro`,

@@ -945,3 +945,69 @@ test "a tapped rhythm counts just if the puzzle before it had fired by its first
       == if fires == 0 { "" } else { "ann on rap: right, but gull comes first" }
   })
 }
+
+// ## The clock
+
+// Like `with_game_in`, and gives the scenario the time at which the game started.
+fn with_timed_game(room_json: Str, scenario: fn(MonotonicTime)) {
+  with_room(room_json, () => {
+    join("ann")
+    perform("host", ["host {token}"])
+    scenario(start_next_game())
+  })
+}
+
+// The host follows the checklist first. Returns when the game started.
+fn start_next_game() -> MonotonicTime {
+  perform("host", ask("host", "checklist"))
+  start = Clock.monotonic()
+  perform("host", ["start"])
+  _ = receive("ann")
+  start
+}
+
+// Returns the indented lines of the reply to a command that has to succeed.
+fn ask(connection: Str, line: Str) -> List<Text> {
+  reply = send(connection, line)
+  expect reply.lines().last() == "ok"
+  reply.lines().filter_map(text => copy (try text.strip_prefix("  ")))
+}
+
+fn wait_until(time: MonotonicTime) {
+  expect Clock.monotonic() <= time
+  wait(time - Clock.monotonic())
+}
+
+fn perform_at(time: MonotonicTime, connection: Str, lines: [Str]) {
+  wait_until(time)
+  perform(connection, lines)
+}
+
+test "the clock stands still without power, and gives near misses their times" {
+  with_timed_game(lighthouse_json, start => {
+    perform_at(start + 65.6s, "host", ["power off", "power off"])
+    wait_until(start + 10m)
+    expect ask("ann", "time") == ["1:05"]
+
+    perform_at(start + 11m, "host", ["power on", "power on"])
+    perform_at(start + 11m + 1.6s, "ann", ["knock shutter x.xxx"])
+    expect ask("host", "time") == ["1:07"]
+    expect ask("host", "misses") == ["1:07 ann on gull: knock 5 was missing"]
+    expect outcome("stranger", "time") == "no: join first, with: join NAME"
+  })
+}
+
+test "the exit's puzzle stops the clock for good, and the next game starts from zero" {
+  with_timed_game(lighthouse_json, start => {
+    perform("ann", ["exit"])
+    perform_at(start + 8.7s, "host", ["bypass light", "power off", "power on"])
+    perform_at(start + 1m, "ann", ["knock shutter x.xxx"])
+    expect ask("ann", "time") == ["0:08"]
+    expect ask("host", "misses") == ["0:08 ann on gull: knock 5 was missing"]
+
+    perform("host", ["reset"])
+    expect outcome("ann", "time") == "no: the game hasn't started"
+    wait_until(start_next_game() + 2.5s)
+    expect ask("ann", "time") == ["0:02"]
+  })
+}

@@ -2,6 +2,7 @@
 import ./controller { NearMiss, Override, Play }
 import ./game { Game }
 import ./room { Place, Room }
+import ./stopwatch
 
 // One thing that happened, as the host is told it, and as the players are if they can tell.
 pub data Line { for_hosts: Text, for_players: Text? = none }
@@ -31,9 +32,8 @@ pub fn play(game: Game, player: Str, action: Play) -> Line {
   })
 }
 
-pub fn near_miss(miss: NearMiss, player: Str, since_start: Duration) -> Text {
-  seconds = since_start.seconds()
-  "{seconds / 60}:{(seconds % 60).zero_pad(2)} {player} on {miss.puzzle}: {miss.detail}"
+pub fn near_miss(miss: NearMiss, player: Str, time: Duration) -> Text {
+  "{stopwatch.format(time)} {player} on {miss.puzzle}: {miss.detail}"
 }
 
 pub fn departure(game: Game, player: Str, dropped: [Text]) -> List<Line> {

@@ -16,6 +16,7 @@ pub type Command =
   | say(message: Text)
   | look
   | examine(thing: Text)
+  | time
   | play(Play)
   | start_tapping(sensor: Text)
   | for_host(HostCommand)
@@ -34,6 +35,7 @@ pub const player_help: List<Text> = [
   "turn DIAL to POSITION",
   "knock THING x..xx      x is a knock, and a dot is a beat's rest",
   "knock THING            then tap out a rhythm on the Enter key",
+  "time                   how long the game has taken",
   "say MESSAGE",
 ]
 
@@ -47,7 +49,7 @@ pub const host_help: List<Text> = [
   "move OBJECT to PLACE   a compartment, a pedestal or floor",
   "set DIAL to POSITION",
   "break PROP, repair PROP, power off, power on",
-  "look, look THING, say MESSAGE",
+  "look, look THING, time, say MESSAGE",
 ]
 
 pub const general_help: List<Text> = [
@@ -162,6 +164,7 @@ pub fn parse(line: [u8]) -> Command? {
     ["say", _, ..] => :say(rest)
     ["look"] => :look
     ["look" | "examine" | "read", thing] | ["look", "at" | "in", thing] => :examine(thing)
+    ["time"] => :time
     ["take", object] => :play(:pick_up(object))
     ["drop", object] => :play(:put(object, :floor))
     ["put", object, "on" | "in", place] => :play(:put(object, parse_place(place)))

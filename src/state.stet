@@ -8,6 +8,8 @@ import ./narration { Line, public }
 import ./protocol
 import ./refusal { Refusal }
 import ./room { exit }
+import ./scorecard { Scorecard }
+import ./stopwatch
 
 pub const max_players = 100
 
@@ -21,8 +23,8 @@ pub type State {
   pub readonly players: List<Text> = [],
   pub readonly notices: Journal<Notice> = Journal(),
   near_misses: Journal<Text> = Journal(),
-  first_miss: Int = 0,  // The number of the latest game's first near miss.
-  started_at: MonotonicTime = MonotonicTime.distant_past(),
+  first_miss: Int = 0,           // The number of the latest game's first near miss.
+  scorecard: Scorecard? = none,  // The latest game's.
 }
   // Only an override locks a latch or rearms a puzzle.
   claim every method except [override] {
@@ -77,10 +79,13 @@ pub fn State.play(edit self, player: Str, action: Play, now: MonotonicTime) {
   claim if succeeds { @controller.has_fired_for(action, old @controller) }
 
   before = @controller.game
-  for miss in @controller.play(player, action) {
-    @near_misses.add(narration.near_miss(miss, player, now - @started_at))
+  misses = @controller.play(player, action)
+  card = @scorecard else panic("a game has a scorecard")
+  for miss in misses {
+    @near_misses.add(narration.near_miss(miss, player, card.clock.reading(now)))
   }
 
+  @keep_score(now)
   after = @controller.game
   @announce([narration.play(after, player, action)] + narration.consequences(before, after))
 }
@@ -95,12 +100,24 @@ pub fn State.override(edit self, action: Override, now: MonotonicTime) {
   before = @controller.game
   @controller.override(action)
   if action is :start {
-    @started_at = now
+    @scorecard = Scorecard()
     @first_miss = @near_misses.end()
   }
 
+  @keep_score(now)
   after = @controller.game
   @announce(narration.override(after, action) + narration.consequences(before, after))
+}
+
+fn State.keep_score(edit self, now: MonotonicTime) {
+  edit card = @scorecard else return
+  card.observe(@controller, now)
+}
+
+pub fn State.time(self, now: MonotonicTime) -> Text {
+  @controller.game.check_running()
+  card = @scorecard else panic("a game has a scorecard")
+  stopwatch.format(card.clock.reading(now))
 }
 
 // Returns the latest game's near misses from a number on, and the number to ask for next time.

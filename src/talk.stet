@@ -274,6 +274,10 @@ fn Session.respond(
     }
     :look => return @view(state => views.look(state.controller, state.players))
     :examine(thing) => return @view(state => views.examine(state.controller, thing))
+    :time => {
+      now = Clock.monotonic()
+      return @view(state => [state.time(now)])
+    }
     :play(action) => @play(action)
     :start_tapping(sensor) => {
       if @role is not :player(_) { fail Refusal.not_player }
