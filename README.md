@@ -32,7 +32,7 @@ some notices and replies, and is then told so.
 | anyone | `exit`, `let me out`, `let us out` | Opens the exit. The game goes on |
 | | `join NAME`, `host TOKEN`, `help`, `quit` | |
 | both | `look`, `look THING`, `say MESSAGE` | `examine` and `read` are the same as `look THING` |
-| | `time` | Shows the game's clock, as in `12:05` |
+| | `time` | Shows the game's clock, as in `12:05`, or with a limit `12:05 of 60:00` |
 | player | `take OBJECT`, `drop OBJECT`, `put OBJECT on PLACE` | Or `in PLACE` |
 | | `turn DIAL to POSITION` | |
 | | `knock SENSOR x..xx` | An x is a knock, and a dot is a beat's rest |
@@ -54,12 +54,14 @@ wrong order" just before it opens the chest.
 ## Playtests
 **The clock** starts from zero at `start`, and stands still without power. It stops for good when the
 exit's puzzle fires, or at `reset`, and the game is then *finished*. Times are M:SS, rounded down, and
-near misses use this clock.
+near misses use this clock. When it reaches the room's `time_limit`, players and hosts hear `Time is
+up.` once, and play goes on.
 
 ## Describing a room
 [rooms/lighthouse.json](rooms/lighthouse.json) is a whole room. It has a `title`, an `intro`,
-`things` and `puzzles`. Names have up to 32 lower-case letters, digits and hyphens. A sensor can't be
-called `on`, since players may type `knock on SENSOR`.
+`things` and `puzzles`, and may have a `time_limit` of 1 to 86,400 whole seconds. Names have up to 32
+lower-case letters, digits and hyphens. A sensor can't be called `on`, since players may type
+`knock on SENSOR`.
 
 A **thing** has a `name`, a `text` and a `kind`: `sensor`, `dial`, `pedestal`, `compartment`,
 `object` (which is loose) or `scenery`. `at` names a compartment or a pedestal listed above it, where

@@ -1,6 +1,7 @@
 {
   "title": "The Lighthouse Keeper's Study",
   "intro": "The keeper is gone, the lamp is dark, and a ship is due at midnight.",
+  "time_limit": 3600,
   "things": [
     {"name": "logbook", "kind": "scenery",
      "text": "The last entry: 'The gull raps at my shutter as ever. Rap, a rest, rap rap rap, a rest, rap.'"},

@@ -6,10 +6,12 @@ import ./room { Flaw, Kind, Place, Puzzle, Rhythm, Room, Solution, Spot, Thing, 
 
 type Name = Text where protocol.is_name(it), "must be 1 to 32 of a-z, 0-9 and hyphens"
 type Line = Text where protocol.is_printable(it), "must be one line, with no control characters"
+type TimeLimit = Int where 1 <= it <= 86_400, "must be from 1 to 86,400 seconds"
 
 pub data Description is Json {
   title: Line,
   intro: Line,
+  time_limit: TimeLimit? = none,
   things: List<ThingEntry>,
   puzzles: List<PuzzleEntry>,
 }
@@ -50,7 +52,8 @@ pub fn Description.to_room(self) -> Room fails Flaw {
 
   var things = Map<Text, Thing>()
   things[room.exit] = Thing { kind: :exit, text: "The way out. Type exit, and it opens." }
-  var design = Room { title: @title, intro: @intro, things, puzzles: Map() }
+  time_limit = @time_limit.map(seconds => Duration.from_seconds(seconds))
+  var design = Room { title: @title, intro: @intro, time_limit, things, puzzles: Map() }
   for at, entry in @things {
     invariant every done in @things[..at] { stands_as_described(design, done) }
 

@@ -50,6 +50,7 @@ fn main() {
       port => Console.line("listening on {address.line_with_port(port)}"),
       connection => talk.handle_connection(edit connection, host_tokens),
       talk.send_goodbye,
+      background: talk.watch_the_clock,
     )
     if not has_listened { tasks.quit(1) }
   }

@@ -37,8 +37,13 @@ pub data Puzzle {
 }
 
 // `things` has each thing after whatever it's in or on.
-pub data Room { title: Text, intro: Text, things: Map<Text, Thing>, puzzles: Map<Text, Puzzle> }
-  where things.get(exit)?.kind == :exit
+pub data Room {
+  title: Text,
+  intro: Text,
+  time_limit: Duration?,
+  things: Map<Text, Thing>,
+  puzzles: Map<Text, Puzzle>,
+} where things.get(exit)?.kind == :exit
 
 // A mistake in the description, and the thing or puzzle that has it.
 pub data Flaw { name: Text, problem: Text }

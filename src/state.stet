@@ -100,7 +100,7 @@ pub fn State.override(edit self, action: Override, now: MonotonicTime) {
   before = @controller.game
   @controller.override(action)
   if action is :start {
-    @scorecard = Scorecard()
+    @scorecard = Scorecard(before.design)
     @first_miss = @near_misses.end()
   }
 
@@ -110,6 +110,7 @@ pub fn State.override(edit self, action: Override, now: MonotonicTime) {
 }
 
 fn State.keep_score(edit self, now: MonotonicTime) {
+  @call_time(now)  // The timer may be late, and this action may stop the clock.
   edit card = @scorecard else return
   card.observe(@controller, now)
 }
@@ -117,7 +118,15 @@ fn State.keep_score(edit self, now: MonotonicTime) {
 pub fn State.time(self, now: MonotonicTime) -> Text {
   @controller.game.check_running()
   card = @scorecard else panic("a game has a scorecard")
-  stopwatch.format(card.clock.reading(now))
+  time = stopwatch.format(card.clock.reading(now))
+  if card.time_limit is some(limit) { "{time} of {stopwatch.format(limit)}" } else { time }
+}
+
+pub fn State.deadline(self) -> MonotonicTime? { (try @scorecard).deadline() }
+
+pub fn State.call_time(edit self, now: MonotonicTime) {
+  edit card = @scorecard else return
+  if card.call_time(now) { @announce([public("Time is up.")]) }
 }
 
 // Returns the latest game's near misses from a number on, and the number to ask for next time.

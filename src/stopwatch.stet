@@ -11,6 +11,11 @@ pub fn Stopwatch.reading(self, now: MonotonicTime) -> Duration {
   @earlier + (now - since)
 }
 
+// When it has this reading, or none if it's stopped.
+pub fn Stopwatch.time_of(self, reading: Duration) -> MonotonicTime? {
+  (try @running_since) + (reading - @earlier)
+}
+
 pub fn Stopwatch.set_running(edit self, is_running: Bool, now: MonotonicTime) {
   @earlier = @reading(now)
   @running_since = if is_running { now } else { none }
