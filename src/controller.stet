@@ -5,6 +5,7 @@ import ./attempt { Attempt }
 import ./checklist
 import ./game { Game }
 import ./obstacle { Obstacle }
+import ./progress { Progress }
 import ./recognition { Verdict }
 import ./refusal { Refusal }
 import ./room { Kind, Place, Puzzle, Room, Turn }
@@ -391,6 +392,13 @@ pub fn Controller.obstacle(self, name: Str) -> Obstacle? {
   }
 
   :waits_for(try puzzle.after.first_where(other => not @game.fired.has(other)))
+}
+
+pub fn Controller.progress(self, name: Str) -> Progress {
+  if @game.fired.get(name) is some(cause) { return :fired(cause) }
+  if @obstacle(name) is some(present) { return :held_up(present) }
+  needs = @game.design.puzzles[name].needs()
+  :locked_away(needs.first_where(thing => not @game.is_in_reach(thing)) else return :available)
 }
 
 // Says why a right answer that ends with this action doesn't count. Its puzzle has to have been

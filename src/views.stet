@@ -93,7 +93,10 @@ pub fn status(props: Controller, players: [Text]) -> List<Text> {
     "players: {if players.is_empty() { "none" } else { players.join(", ") }}",
   ]
   if not props.broken.is_empty() { lines.push("broken: {props.broken.keys().join(", ")}") }
-  for name, _ in game.design.puzzles { lines.push("puzzle {name}: {progress(props, name)}") }
+  for name, _ in game.design.puzzles {
+    lines.push("puzzle {name}: {props.progress(name).explanation()}")
+  }
+
   for name, thing in game.design.things {
     place = game.layout.places[name]
     is_placed = thing.kind is :object or place is not :floor
@@ -104,16 +107,4 @@ pub fn status(props: Controller, players: [Text]) -> List<Text> {
   }
 
   lines
-}
-
-fn progress(props: Controller, name: Str) -> Text {
-  game = props.game
-  if game.fired.get(name) is some(cause) { return cause.name }
-  puzzle = game.design.puzzles[name]
-  if props.obstacle(name) is some(obstacle) { return obstacle.explanation() }
-  if puzzle.needs().first_where(thing => not game.is_in_reach(thing)) is some(thing) {
-    return "needs the {thing}, which is locked away"
-  }
-
-  "can be solved now"
 }
