@@ -33,6 +33,7 @@ some notices and replies, and is then told so.
 | | `join NAME`, `host TOKEN`, `help`, `quit` | |
 | both | `look`, `look THING`, `say MESSAGE` | `examine` and `read` are the same as `look THING` |
 | | `time` | Shows the game's clock, as in `12:05`, or with a limit `12:05 of 60:00` |
+| | `hint`, `hints` | Gives a hint, or lists this game's so far |
 | player | `take OBJECT`, `drop OBJECT`, `put OBJECT on PLACE` | Or `in PLACE` |
 | | `turn DIAL to POSITION` | |
 | | `knock SENSOR x..xx` | An x is a knock, and a dot is a beat's rest |
@@ -41,6 +42,7 @@ some notices and replies, and is then told so.
 | | `checklist` | Lists the commands that would reset the room, in order, ready to paste |
 | | `status` | Shows every puzzle, latch, dial and object |
 | | `misses`, `misses all` | Lists the near misses since this connection last asked, or in the whole game |
+| | `hint PUZZLE` | Gives that puzzle's next hint |
 | | `bypass NAME` | Fires a puzzle. A prop that has just one puzzle can stand for it |
 | | `lock LATCH`, `unlock LATCH` | A latch is a compartment or `exit` |
 | | `move OBJECT to PLACE`, `set DIAL to POSITION` | A place is a compartment, a pedestal or `floor` |
@@ -56,6 +58,10 @@ wrong order" just before it opens the chest.
 exit's puzzle fires, or at `reset`, and the game is then *finished*. Times are M:SS, rounded down, and
 near misses use this clock. When it reaches the room's `time_limit`, players and hosts hear `Time is
 up.` once, and play goes on.
+
+**Hints.** A puzzle is *available* while `status` says "can be solved now". `hint` gives the next
+unused hint of the first available puzzle that has one, in the room's order, and players and hosts
+hear `Hint: TEXT`. `time`, `hint` and `hints` are refused between games, but work after an escape.
 
 ## Describing a room
 [rooms/lighthouse.json](rooms/lighthouse.json) is a whole room. It has a `title`, an `intro`,
@@ -76,8 +82,9 @@ A **puzzle** has a `name`, and one of these:
 - `"placement": {"altar": "idol"}` has an object for each pedestal.
 
 It may also have `after` (the puzzles that have to fire first), `clues` (things that players must be
-able to read), and its effects, `opens` and `says`. Each compartment, and `exit`, is opened by exactly
-one puzzle. The server won't start on a room that has a mistake or can't be finished, and says why.
+able to read), up to ten `hints`, and its effects, `opens` and `says`. Each compartment, and `exit`, is
+opened by exactly one puzzle. The server won't start on a room that has a mistake or can't be
+finished, and says why.
 
 ## What's proved, and what's only tested
 The numbers are those of the rules in NOTES.md. The proofs are about calls that return. A panic

@@ -23,12 +23,17 @@
   ],
   "puzzles": [
     {"name": "gull", "rhythm": {"sensor": "shutter", "pattern": "x.xxx.x"},
-     "clues": ["logbook"], "opens": ["desk"], "says": "A gull cries outside."},
+     "clues": ["logbook"], "opens": ["desk"], "says": "A gull cries outside.",
+     "hints": ["Read the logbook.", "Knock it on the shutter."]},
     {"name": "course", "sequence": [["compass", "east"], ["compass", "north"], ["compass", "west"]],
-     "after": ["gull"], "clues": ["chart"], "opens": ["chest"], "says": "A ship's bell rings twice."},
+     "after": ["gull"], "clues": ["chart"], "opens": ["chest"], "says": "A ship's bell rings twice.",
+     "hints": ["The chart names three directions.", "Turn the compass to each in order."]},
     {"name": "time-and-tide", "placement": {"sill": "shell", "mantel": "hourglass"},
-     "opens": ["casket"], "says": "Waves crash, and a clock strikes."},
+     "opens": ["casket"], "says": "Waves crash, and a clock strikes.",
+     "hints": ["Read the carvings on the sill and the mantel.",
+               "The shell came with the tide, and the hourglass keeps the hours."]},
     {"name": "light", "placement": {"lamp": "lens"},
-     "opens": ["exit"], "says": "The lamp blazes, and a horn answers from the sea. You've done it!"}
+     "opens": ["exit"], "says": "The lamp blazes, and a horn answers from the sea. You've done it!",
+     "hints": ["The lamp needs its lens."]}
   ]
 }

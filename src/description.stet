@@ -6,6 +6,7 @@ import ./room { Flaw, Kind, Place, Puzzle, Rhythm, Room, Solution, Spot, Thing, 
 
 type Name = Text where protocol.is_name(it), "must be 1 to 32 of a-z, 0-9 and hyphens"
 type Line = Text where protocol.is_printable(it), "must be one line, with no control characters"
+type Hints = List<Line> where it.size <= 10, "must have at most ten hints"
 type TimeLimit = Int where 1 <= it <= 86_400, "must be from 1 to 86,400 seconds"
 
 pub data Description is Json {
@@ -33,6 +34,7 @@ pub data PuzzleEntry {
   clues: List<Name> = [],
   opens: List<Name> = [],
   says: Line? = none,
+  hints: Hints = [],
 }
 
 pub data RhythmEntry { sensor: Name, pattern: Text, tolerance: Tolerance = 20 }
@@ -187,7 +189,8 @@ fn add_puzzle(edit design: Room, entry: PuzzleEntry) {
     design.things[latch].opener = name
   }
 
-  design.puzzles[name] = Puzzle { solution, after, clues, says }
+  hints = entry.hints.map(hint => Text(hint))
+  design.puzzles[name] = Puzzle { solution, after, clues, says, hints }
 }
 
 fn read_rhythm(design: Room, name: Str, entry: RhythmEntry) -> Rhythm {

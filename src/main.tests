@@ -102,6 +102,14 @@ test "a time limit that isn't 1 to 86,400 whole seconds is refused at startup" {
   })
 }
 
+test "eleven hints for a puzzle, or a line break in one, are refused at startup" {
+  with_server(() => {
+    only_hint = `"The lamp needs its lens."`
+    expect complaint_after(only_hint, `"a", `.repeat(10) + only_hint).contains("at most ten hints")
+    expect complaint_after(only_hint, `"a\nb"`).contains("must be one line")
+  })
+}
+
 // ## The console
 
 test "players hear each other, however long they stop to think" {
@@ -1022,9 +1030,19 @@ test "the exit's puzzle stops the clock for good, and the next game starts from 
   })
 }
 
+// Whatever hints the sample has, this has just those below.
 fn lighthouse_with(time_limit: Int?) -> Text {
   var plan = json.decode<Description>(lighthouse_json)
   plan.time_limit = time_limit
+  for edit puzzle in plan.puzzles {
+    puzzle.hints = match puzzle.name {
+      "gull" => ["Read the logbook.", "Knock it on the shutter."]
+      "course" => ["The chart names three directions."]
+      "light" => ["The lamp needs its lens."]
+      else => []
+    }
+  }
+
   json.encode(plan)
 }
 
@@ -1067,5 +1085,79 @@ test "a shutdown doesn't wait for the time limit" {
     since = checkpoint()
     send_sigterm()
     expect since.exit_codes() == [0] and checkpoint().at - since.at < 1000
+  })
+}
+
+// ## Hints
+
+const no_hint = "no: there's no hint to give now"
+
+fn with_playtest(scenario: fn(MonotonicTime)) {
+  with_timed_game(lighthouse_with(time_limit: none), scenario)
+}
+
+fn expect_hint(connection: Str, line: Str, text: Str) {
+  expect send(connection, line).lines().last_items(2).join("\n") == "* Hint: {text}\nok"
+}
+
+test "hints are given in order, to everyone, and a latecomer can list them" {
+  with_playtest(_ => {
+    expect_hint("ann", "hint", "Read the logbook.")
+    expect_hint("ann", "hint", "Knock it on the shutter.")
+    expect send("ann", "hint") == no_hint
+    expect receive("host") == "* Hint: Read the logbook.\n* Hint: Knock it on the shutter."
+    expect send("host", "hint gull") == "no: gull has no hint left"
+    expect send("host", "hint course") == "no: course isn't available: gull comes first"
+    expect send("host", "hint shutter") == "no: there's no puzzle called shutter"
+    for line in ["hint gull", "hint nothing"] { expect send("ann", line) == send("ann", "status") }
+
+    join("bob")
+    expect ask("bob", "hints") == ["Read the logbook.", "Knock it on the shutter."]
+    perform("host", ["bypass gull"])
+    for line in ["hint", "hints"] {
+      expect outcome("stranger", line) == "no: join first, with: join NAME"
+    }
+
+    expect_hint("bob", "hint", "The chart names three directions.")
+    expect receive("stranger") == ""
+  })
+}
+
+test "only an available puzzle has a hint to give, and the next game has them all again" {
+  with_playtest(_ => {
+    perform("host", ["bypass gull", "break compass"])
+    expect outcome("ann", "hint") == no_hint
+    expect send("host", "hint gull") == "no: gull isn't available: bypassed"
+    expect send("host", "hint light")
+      == "no: light isn't available: needs the lens, which is locked away"
+    perform("host", ["power off", "repair compass"])
+    expect outcome("ann", "hint") == no_hint
+
+    perform("host", ["power on"])
+    expect_hint("host", "hint light", "The lamp needs its lens.")
+    expect_hint("ann", "hint", "The chart names three directions.")
+    expect send("ann", "hint") == no_hint
+    expect ask("host", "hints") == ["The lamp needs its lens.", "The chart names three directions."]
+
+    perform("host", ["reset"])
+    for line in ["hint", "hint gull", "hints"] {
+      expect send("host", line) == "no: the game hasn't started"
+    }
+
+    _ = start_next_game()
+    expect send("ann", "hints") == "ok"
+    expect_hint("host", "hint", "Read the logbook.")
+  })
+}
+
+test "when several ask at once, each hint is still given once, in order" {
+  with_playtest(_ => {
+    for name in ["bo", "watcher"] { join(name) }
+    requests = [("ann", "hint"), ("bo", "hint"), ("host", "hint gull")]
+    outcomes = simulate(only: [], () => tasks.map(requests, ((who, line)) => outcome(who, line)))
+    expect outcomes == [no_hint, "ok", "ok"]
+      or outcomes == ["ok", no_hint, "ok"]
+      or outcomes == ["ok", "ok", "no: gull has no hint left"]
+    expect receive("watcher") == "* Hint: Read the logbook.\n* Hint: Knock it on the shutter."
   })
 }

@@ -17,11 +17,18 @@ pub type Command =
   | look
   | examine(thing: Text)
   | time
+  | hint
+  | hints
   | play(Play)
   | start_tapping(sensor: Text)
   | for_host(HostCommand)
 
-pub type HostCommand = override(Override) | status | checklist | misses(from_start: Bool)
+pub type HostCommand =
+  | override(Override)
+  | status
+  | checklist
+  | misses(from_start: Bool)
+  | hint(puzzle: Text)
 
 pub const visitor_help: List<Text> = [
   "join NAME              come in as a player",
@@ -36,6 +43,7 @@ pub const player_help: List<Text> = [
   "knock THING x..xx      x is a knock, and a dot is a beat's rest",
   "knock THING            then tap out a rhythm on the Enter key",
   "time                   how long the game has taken",
+  "hint, hints            get a hint, or list those so far",
   "say MESSAGE",
 ]
 
@@ -44,12 +52,13 @@ pub const host_help: List<Text> = [
   "checklist              the commands that would reset the room, in order",
   "status                 every puzzle and every thing",
   "misses, misses all     near misses since you last asked, or in the whole game",
+  "hint, hint PUZZLE      give the next hint, or that puzzle's",
   "bypass NAME            fire a puzzle, by its name or its prop's",
   "lock LATCH, unlock LATCH",
   "move OBJECT to PLACE   a compartment, a pedestal or floor",
   "set DIAL to POSITION",
   "break PROP, repair PROP, power off, power on",
-  "look, look THING, time, say MESSAGE",
+  "look, look THING, time, hints, say MESSAGE",
 ]
 
 pub const general_help: List<Text> = [
@@ -165,6 +174,9 @@ pub fn parse(line: [u8]) -> Command? {
     ["look"] => :look
     ["look" | "examine" | "read", thing] | ["look", "at" | "in", thing] => :examine(thing)
     ["time"] => :time
+    ["hint"] => :hint
+    ["hint", puzzle] => :for_host(:hint(puzzle))
+    ["hints"] => :hints
     ["take", object] => :play(:pick_up(object))
     ["drop", object] => :play(:put(object, :floor))
     ["put", object, "on" | "in", place] => :play(:put(object, parse_place(place)))

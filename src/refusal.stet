@@ -1,4 +1,6 @@
 // Why a command wasn't carried out. A refused command changes nothing.
+import ./progress { Progress }
+
 pub type Refusal =
   | bad_name
   | name_taken(Text)
@@ -25,6 +27,9 @@ pub type Refusal =
   | needed_to_open(latch: Text, things: List<Text>)
   | still_needed(latch: Text, thing: Text, puzzle: Text)
   | already_won
+  | no_hint
+  | no_hint_left(puzzle: Text)
+  | unavailable(puzzle: Text, progress: Progress)
 
 pub fn Refusal.explanation(self) -> Text {
   match self {
@@ -57,5 +62,8 @@ pub fn Refusal.explanation(self) -> Text {
       "the {latch} won't open again in this game, and {puzzle} still needs the {thing}"
     }
     :already_won => "the players have won, so the exit stays open"
+    :no_hint => "there's no hint to give now"
+    :no_hint_left(puzzle) => "{puzzle} has no hint left"
+    :unavailable(puzzle, progress) => "{puzzle} isn't available: {progress.explanation()}"
   }
 }

@@ -34,6 +34,7 @@ pub data Puzzle {
   after: List<Text>,  // The puzzles that have to fire first.
   clues: List<Text>,  // The things that tell players how to solve it.
   says: Text?,
+  hints: List<Text>,
 }
 
 // `things` has each thing after whatever it's in or on.

@@ -3,6 +3,7 @@
 import shared_state { SharedState, Visitor }
 import ./controller { Controller, Override, Play }
 import ./game { Game }
+import ./hints { Hints }
 import ./journal { Journal }
 import ./narration { Line, public }
 import ./protocol
@@ -23,8 +24,9 @@ pub type State {
   pub readonly players: List<Text> = [],
   pub readonly notices: Journal<Notice> = Journal(),
   near_misses: Journal<Text> = Journal(),
-  first_miss: Int = 0,           // The number of the latest game's first near miss.
-  scorecard: Scorecard? = none,  // The latest game's.
+  first_miss: Int = 0,                        // The number of the latest game's first near miss.
+  scorecard: Scorecard? = none,               // The latest game's.
+  hints: Frozen<Hints> = Frozen.of(Hints()),  // Frozen, so that other changes don't copy it.
 }
   // Only an override locks a latch or rearms a puzzle.
   claim every method except [override] {
@@ -101,6 +103,7 @@ pub fn State.override(edit self, action: Override, now: MonotonicTime) {
   @controller.override(action)
   if action is :start {
     @scorecard = Scorecard(before.design)
+    @hints = Frozen.of(Hints())
     @first_miss = @near_misses.end()
   }
 
@@ -127,6 +130,16 @@ pub fn State.deadline(self) -> MonotonicTime? { (try @scorecard).deadline() }
 pub fn State.call_time(edit self, now: MonotonicTime) {
   edit card = @scorecard else return
   if card.call_time(now) { @announce([public("Time is up.")]) }
+}
+
+pub fn State.give_hint(edit self, puzzle: Text?) {
+  hint = @hints.edit_value(so_far => so_far.give(@controller, puzzle))
+  @announce([public("Hint: {hint.text(@controller.game.design)}")])
+}
+
+pub fn State.hints_so_far(self) -> List<Text> {
+  @controller.game.check_running()
+  @hints.given.map(hint => hint.text(@controller.game.design))
 }
 
 // Returns the latest game's near misses from a number on, and the number to ask for next time.

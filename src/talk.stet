@@ -278,6 +278,11 @@ fn Session.respond(
       now = Clock.monotonic()
       return @view(state => [state.time(now)])
     }
+    :hint => {
+      if @role is :visitor { fail Refusal.not_joined }
+      change(state => state.give_hint(none))
+    }
+    :hints => return @view(state => state.hints_so_far())
     :play(action) => @play(action)
     :start_tapping(sensor) => {
       if @role is not :player(_) { fail Refusal.not_player }
@@ -306,6 +311,7 @@ fn Session.respond_to_host(edit self, request: HostCommand) -> List<Text> {
       @next_miss = next
       return lines
     }
+    :hint(puzzle) => change(state => state.give_hint(puzzle))
     :checklist => return @view(state => checklist.steps(state.controller).map(protocol.format))
     :status => return @view(state => views.status(state.controller, state.players))
   }

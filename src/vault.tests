@@ -33,6 +33,7 @@ pub fn with_vault(edit rng: Rng, take plan: Description) -> Description {
     }
 
     plan.things.push(thing)
+    plan.puzzles.insert(0, puzzle_about(name))
   }
 
   rhythm = RhythmEntry { sensor: sensors[0], pattern: pick(edit rng, ["xx.xx", "xxxxxxx"]) }
@@ -40,6 +41,12 @@ pub fn with_vault(edit rng: Rng, take plan: Description) -> Description {
   for latch in latches { puzzle.opens.push(latch) }
   plan.puzzles.push(puzzle)
   plan
+}
+
+// Nobody will solve it, and its hint would give the secret away.
+fn puzzle_about(secret: Text) -> PuzzleEntry {
+  rhythm = RhythmEntry { sensor: sensors[0], pattern: "xxxxxxxxx" }
+  PuzzleEntry { name: "about-{secret}", rhythm, clues: [secret], hints: ["Look at the {secret}."] }
 }
 
 // The name of something that may be in the vault, or of something that suits the command.
@@ -50,7 +57,7 @@ fn guess(edit rng: Rng, suitable: [Text]) -> Text {
 
 pub fn prying_line(edit rng: Rng) -> Text {
   holders = boxes + stands + ["vault"]
-  match rng.below(10) {
+  match rng.below(11) {
     0 => pick(edit rng, ["look", "look in vault"])
     1 => "look {guess(edit rng, holders + dials)}"
     2 => "take {guess(edit rng, objects)}"
@@ -59,6 +66,7 @@ pub fn prying_line(edit rng: Rng) -> Text {
     6 => "turn {guess(edit rng, dials)} to high"
     7 => "knock {guess(edit rng, sensors)} {pick(edit rng, ["x.xx", "xx.x", ""])}"
     8 => pick(edit rng, ["exit", "help", "status", "checklist", "misses all", "power off"])
+    9 => pick(edit rng, ["hint", "hint", "hints", "hint about-{guess(edit rng, objects)}"])
     else => host_line(edit rng)
   }
 }
