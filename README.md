@@ -42,6 +42,7 @@ some notices and replies, and is then told so.
 | | `checklist` | Lists the commands that would reset the room, in order, ready to paste |
 | | `status` | Shows every puzzle, latch, dial and object |
 | | `misses`, `misses all` | Lists the near misses since this connection last asked, or in the whole game |
+| | `report`, `report N` | Shows how the latest game went, even after `reset`, or game N |
 | | `hint PUZZLE` | Gives that puzzle's next hint |
 | | `bypass NAME` | Fires a puzzle. A prop that has just one puzzle can stand for it |
 | | `lock LATCH`, `unlock LATCH` | A latch is a compartment or `exit` |
@@ -62,6 +63,18 @@ up.` once, and play goes on.
 **Hints.** A puzzle is *available* while `status` says "can be solved now". `hint` gives the next
 unused hint of the first available puzzle that has one, in the room's order, and players and hosts
 hear `Hint: TEXT`. `time`, `hint` and `hints` are refused between games, but work after an escape.
+
+**Reports.** Games are numbered from 1, and the latest 100 finished ones are kept until the server
+stops. A finished game's report never changes, though its leftover puzzles can still be played.
+
+    game 2: abandoned at 41:07, players 3
+    gull: solved at 3:10, available 3:10, hints 1, near misses 2
+    course: bypassed at 19:00, available 12:31, hints 0, near misses 4
+    light: unfired, available 0:00, hints 0, near misses 0
+
+A game is `running`, `escaped`, `escaped late` if time was up by then, or `abandoned`. `players` is the
+most who were in the room at once, and `available` adds up all the clock time for which the puzzle
+was. Every near miss counts, even those that `misses` no longer keeps.
 
 ## Describing a room
 [rooms/lighthouse.json](rooms/lighthouse.json) is a whole room. It has a `title`, an `intro`,

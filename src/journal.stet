@@ -5,11 +5,14 @@ import shared_state { Queue, Visitor }
 pub const max_entries = 1_000
 
 pub type Journal<T: Copy + Owned> {
+  capacity: Int,
   entries: Queue<T> = Queue(),
   pub readonly first: Int = 0,  // The number of the oldest entry that's kept.
 }
 
-pub fn Journal.new<T: Copy + Owned>() -> Journal<T> { Journal<T> {} }
+pub fn Journal.new<T: Copy + Owned>(capacity: Int = max_entries) -> Journal<T> {
+  Journal<T> { capacity }
+}
 
 pub fn Journal.visit(edit self, edit visitor: Visitor) { @entries.visit(edit visitor) }
 
@@ -20,7 +23,7 @@ pub fn Journal.get(self, number: Int) -> read T? { @entries.get(number - @first)
 
 pub fn Journal.add(edit self, take entry: T) {
   @entries.push_back(entry)
-  if @entries.size() > max_entries {
+  if @entries.size() > @capacity {
     @entries.pop_front()
     @first += 1
   }

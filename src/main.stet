@@ -11,6 +11,7 @@ import ./checklist
 import ./controller { Controller }
 import ./description { Description }
 import ./game { Game }
+import ./report
 import ./room { Flaw }
 import ./secrecy
 import ./state { Shared }
@@ -20,6 +21,7 @@ import ./views
 // The host's controls and reports have one way in, which only a host is proved to reach.
 claim never uses state.State.override except [talk.Session.respond_to_host]
 claim never uses state.State.misses_from except [talk.Session.respond_to_host]
+claim never uses report.of_game except [talk.Session.respond_to_host]
 claim never uses views.status except [talk.Session.respond_to_host]
 claim never uses checklist.steps except [talk.Session.respond_to_host]
 

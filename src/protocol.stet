@@ -29,6 +29,7 @@ pub type HostCommand =
   | checklist
   | misses(from_start: Bool)
   | hint(puzzle: Text)
+  | report(game: Int?)
 
 pub const visitor_help: List<Text> = [
   "join NAME              come in as a player",
@@ -52,6 +53,7 @@ pub const host_help: List<Text> = [
   "checklist              the commands that would reset the room, in order",
   "status                 every puzzle and every thing",
   "misses, misses all     near misses since you last asked, or in the whole game",
+  "report, report N       how the latest game went, or game N",
   "hint, hint PUZZLE      give the next hint, or that puzzle's",
   "bypass NAME            fire a puzzle, by its name or its prop's",
   "lock LATCH, unlock LATCH",
@@ -190,6 +192,8 @@ pub fn parse(line: [u8]) -> Command? {
     ["misses", "all"] => :for_host(:misses(from_start: true))
     ["checklist"] => :for_host(:checklist)
     ["status"] => :for_host(:status)
+    ["report"] => :for_host(:report(none))
+    ["report", number] => :for_host(:report(try number.to_int()))
     else => :for_host(:override(try parse_override(words)))
   }
 }

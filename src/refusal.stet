@@ -30,6 +30,7 @@ pub type Refusal =
   | no_hint
   | no_hint_left(puzzle: Text)
   | unavailable(puzzle: Text, progress: Progress)
+  | no_report
 
 pub fn Refusal.explanation(self) -> Text {
   match self {
@@ -65,5 +66,6 @@ pub fn Refusal.explanation(self) -> Text {
     :no_hint => "there's no hint to give now"
     :no_hint_left(puzzle) => "{puzzle} has no hint left"
     :unavailable(puzzle, progress) => "{puzzle} isn't available: {progress.explanation()}"
+    :no_report => "no such game is kept"
   }
 }

@@ -8,11 +8,13 @@ import ./journal { Journal }
 import ./narration { Line, public }
 import ./protocol
 import ./refusal { Refusal }
+import ./report
 import ./room { exit }
 import ./scorecard { Scorecard }
 import ./stopwatch
 
 pub const max_players = 100
+const max_finished_games = 100
 
 pub shared port Shared = SharedState<State>
 
@@ -24,9 +26,12 @@ pub type State {
   pub readonly players: List<Text> = [],
   pub readonly notices: Journal<Notice> = Journal(),
   near_misses: Journal<Text> = Journal(),
-  first_miss: Int = 0,                        // The number of the latest game's first near miss.
-  scorecard: Scorecard? = none,               // The latest game's.
-  hints: Frozen<Hints> = Frozen.of(Hints()),  // Frozen, so that other changes don't copy it.
+  first_miss: Int = 0,           // The number of the latest game's first near miss.
+  scorecard: Scorecard? = none,  // The latest game's.
+  // Entry 0 is game 1.
+  hints: Frozen<Hints> = Frozen.of(Hints()),
+  finished_games: Journal<Scorecard> = Journal(max_finished_games),
+  // Frozen, so that other changes don't copy it.
 }
   // Only an override locks a latch or rearms a puzzle.
   claim every method except [override] {
@@ -39,6 +44,7 @@ pub type State {
 fn State.visit_tables(edit self, edit visitor: Visitor) {
   @notices.visit(edit visitor)
   @near_misses.visit(edit visitor)
+  @finished_games.visit(edit visitor)
 }
 
 pub fn new(take game: Game) -> SharedState<State> {
@@ -52,6 +58,7 @@ pub fn State.join(edit self, name: Str) {
   if @players.has(name) { fail Refusal.name_taken(name) }
   if @players.size >= max_players { fail Refusal.room_full }
   @players.push(name)
+  if edit @scorecard is some(card) { card.count_players(@players.size) }
   @announce([public("{name} comes in.")])
 }
 
@@ -82,8 +89,9 @@ pub fn State.play(edit self, player: Str, action: Play, now: MonotonicTime) {
 
   before = @controller.game
   misses = @controller.play(player, action)
-  card = @scorecard else panic("a game has a scorecard")
+  edit card = @scorecard else panic("a game has a scorecard")
   for miss in misses {
+    card.count_near_miss(miss.puzzle)
     @near_misses.add(narration.near_miss(miss, player, card.clock.reading(now)))
   }
 
@@ -102,7 +110,7 @@ pub fn State.override(edit self, action: Override, now: MonotonicTime) {
   before = @controller.game
   @controller.override(action)
   if action is :start {
-    @scorecard = Scorecard(before.design)
+    @scorecard = Scorecard(@finished_games.end() + 1, before.design, @players.size)
     @hints = Frozen.of(Hints())
     @first_miss = @near_misses.end()
   }
@@ -115,7 +123,9 @@ pub fn State.override(edit self, action: Override, now: MonotonicTime) {
 fn State.keep_score(edit self, now: MonotonicTime) {
   @call_time(now)  // The timer may be late, and this action may stop the clock.
   edit card = @scorecard else return
+  if card.is_finished() { return }
   card.observe(@controller, now)
+  if card.is_finished() { @finished_games.add(card) }
 }
 
 pub fn State.time(self, now: MonotonicTime) -> Text {
@@ -134,12 +144,23 @@ pub fn State.call_time(edit self, now: MonotonicTime) {
 
 pub fn State.give_hint(edit self, puzzle: Text?) {
   hint = @hints.edit_value(so_far => so_far.give(@controller, puzzle))
+  edit card = @scorecard else panic("a game has a scorecard")
+  card.count_hint(hint.puzzle)
   @announce([public("Hint: {hint.text(@controller.game.design)}")])
 }
 
 pub fn State.hints_so_far(self) -> List<Text> {
   @controller.game.check_running()
   @hints.given.map(hint => hint.text(@controller.game.design))
+}
+
+// Reports on the game of that number, or else on the latest.
+pub fn State.report(self, number: Int?, now: MonotonicTime) -> List<Text> {
+  latest = @scorecard else fail Refusal.no_report
+  wanted = number else latest.number
+  if wanted == latest.number { return report.of_game(latest, now) }
+  if wanted < 1 { fail Refusal.no_report }
+  report.of_game(@finished_games.get(wanted - 1) else fail Refusal.no_report, now)
 }
 
 // Returns the latest game's near misses from a number on, and the number to ask for next time.

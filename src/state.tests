@@ -17,3 +17,20 @@ test "the host is told how many near misses weren't kept, and a new game starts 
   state.override(:start, now)
   expect state.misses_from(0) == ([], next)
 }
+
+test "an escape at the limit is late, and time is called first even if the timer hasn't run" {
+  (time, heading) = each(
+    (1h - 1us, "game 1: escaped at 59:59, players 0"),
+    (1h, "game 1: escaped late at 60:00, players 0"),
+  )
+  start = Clock.monotonic()
+  var state = State(Game(lighthouse()))
+  state.override(:start, start)
+  state.override(:bypass("light"), start + time)
+  expect state.report(none, start + 2h)[0] == heading
+  expect (state.notices.get(1)?.for_players == "* Time is up.\n") == (time == 1h)
+
+  notices_end = state.notices.end()
+  state.call_time(start + 2h)
+  expect state.notices.end() == notices_end and state.deadline() is none
+}

@@ -312,6 +312,10 @@ fn Session.respond_to_host(edit self, request: HostCommand) -> List<Text> {
       return lines
     }
     :hint(puzzle) => change(state => state.give_hint(puzzle))
+    :report(game) => {
+      now = Clock.monotonic()
+      return @view(state => state.report(game, now))
+    }
     :checklist => return @view(state => checklist.steps(state.controller).map(protocol.format))
     :status => return @view(state => views.status(state.controller, state.players))
   }
