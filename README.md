@@ -43,6 +43,7 @@ some notices and replies, and is then told so.
 | | `status` | Shows every puzzle, latch, dial and object |
 | | `misses`, `misses all` | Lists the near misses since this connection last asked, or in the whole game |
 | | `report`, `report N` | Shows how the latest game went, even after `reset`, or game N |
+| | `report all` | Sums up the finished games |
 | | `hint PUZZLE` | Gives that puzzle's next hint |
 | | `bypass NAME` | Fires a puzzle. A prop that has just one puzzle can stand for it |
 | | `lock LATCH`, `unlock LATCH` | A latch is a compartment or `exit` |
@@ -75,6 +76,12 @@ stops. A finished game's report never changes, though its leftover puzzles can s
 A game is `running`, `escaped`, `escaped late` if time was up by then, or `abandoned`. `players` is the
 most who were in the room at once, and `available` adds up all the clock time for which the puzzle
 was. Every near miss counts, even those that `misses` no longer keeps.
+
+`report all` sums up the finished games that are kept. Its median is of the available times in the
+games where the puzzle was solved: the lower middle of an even number, or `-` for none.
+
+    games 3, escaped 1, escaped late 1, abandoned 1
+    gull: solved 2, bypassed 1, median 3:10, hints 4, near misses 7
 
 ## Describing a room
 [rooms/lighthouse.json](rooms/lighthouse.json) is a whole room. It has a `title`, an `intro`,

@@ -21,6 +21,12 @@ pub fn Journal.end(self) -> Int { @first + @entries.size() }
 
 pub fn Journal.get(self, number: Int) -> read T? { @entries.get(number - @first) }
 
+pub fn Journal.list(self) -> List<T> {
+  var kept = List<T>()
+  @entries.each(entry => kept.push(entry))
+  kept
+}
+
 pub fn Journal.add(edit self, take entry: T) {
   @entries.push_back(entry)
   if @entries.size() > @capacity {

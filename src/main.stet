@@ -22,6 +22,7 @@ import ./views
 claim never uses state.State.override except [talk.Session.respond_to_host]
 claim never uses state.State.misses_from except [talk.Session.respond_to_host]
 claim never uses report.of_game except [talk.Session.respond_to_host]
+claim never uses report.summary except [talk.Session.respond_to_host]
 claim never uses views.status except [talk.Session.respond_to_host]
 claim never uses checklist.steps except [talk.Session.respond_to_host]
 

@@ -182,6 +182,14 @@ test "help lists the commands that the asker may use" {
     expect send("host", "help").contains("bypass")
     help = send("ann", "help")
     expect help.contains("knock") and help.contains("open the exit") and not help.contains("bypass")
+
+    host_help = send("host", "help")
+    for command in ["time, ", "hint, ", "hints", "hint PUZZLE", "report N", "report all"] {
+      expect host_help.contains(command)
+    }
+
+    expect help.contains("\n  time ") and help.contains("\n  hint, hints ")
+    expect not help.contains("PUZZLE") and not help.contains("report")
   })
 }
 
@@ -1109,7 +1117,7 @@ test "hints are given in order, to everyone, and a latecomer can list them" {
     expect send("host", "hint gull") == "no: gull has no hint left"
     expect send("host", "hint course") == "no: course isn't available: gull comes first"
     expect send("host", "hint shutter") == "no: there's no puzzle called shutter"
-    for line in ["hint gull", "hint nothing", "report", "report 1", "report 2"] {
+    for line in ["hint gull", "hint nothing", "report", "report 1", "report 2", "report all"] {
       expect send("ann", line) == send("ann", "status")
     }
 
@@ -1223,6 +1231,10 @@ test "a power cut puts off the time limit, and play after a late escape isn't re
     wait(1m)
     for connection in ["ann", "host"] { expect not receive(connection).contains("Time is up") }
     expect ask("host", "report 1") == lines
+    expect ask("host", "report all")[..2] == [
+      "games 2, escaped 1, escaped late 1, abandoned 0",
+      "gull: solved 0, bypassed 0, median -, hints 0, near misses 0",
+    ]
   })
 }
 
@@ -1273,6 +1285,10 @@ test "every near miss counts, and the latest 100 finished games are kept" {
     for number in [1, 102, 0, Int.min_value(), Int.max_value()] {
       expect send("host", "report {number}") == no_report
     }
+
+    summary = ask("host", "report all")
+    expect summary[0] == "games 100, escaped 0, escaped late 0, abandoned 100"
+    expect summary[1].ends_with("near misses 0")
   })
 }
 
@@ -1280,5 +1296,35 @@ test "there's nothing to report before the first game" {
   with_server(() => {
     perform("host", ["host {token}", "power off", "power on"])
     for line in ["report", "report 1"] { expect send("host", line) == no_report }
+    expect ask("host", "report all")[..2] == [
+      "games 0, escaped 0, escaped late 0, abandoned 0",
+      "gull: solved 0, bypassed 0, median -, hints 0, near misses 0",
+    ]
+  })
+}
+
+test "the summary covers the games that have finished" {
+  with_playtest(start => {
+    perform_at(start + 3.5s, "ann", ["knock shutter x.xxx.x"])
+
+    perform_at(start_next_game() + 1.5s, "ann", ["hint", "knock shutter x.xxx.x"])
+    perform("host", ["bypass light"])
+
+    _ = start_next_game()
+    perform("host", ["bypass gull"])
+
+    _ = start_next_game()
+    perform("ann", ["hint"])
+
+    expect ask("host", "report")[0].starts_with("game 4: running at")
+    expect ask("host", "report 2")[0].starts_with("game 2: escaped at")
+    for line in ["report 0", "report 5"] { expect send("host", line) == no_report }
+    expect ask("host", "report all") == [
+      "games 3, escaped 1, escaped late 0, abandoned 2",
+      "gull: solved 2, bypassed 1, median 0:01, hints 1, near misses 0",
+      "course: solved 0, bypassed 0, median -, hints 0, near misses 0",
+      "time-and-tide: solved 0, bypassed 0, median -, hints 0, near misses 0",
+      "light: solved 0, bypassed 1, median -, hints 0, near misses 0",
+    ]
   })
 }

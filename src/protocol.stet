@@ -30,6 +30,7 @@ pub type HostCommand =
   | misses(from_start: Bool)
   | hint(puzzle: Text)
   | report(game: Int?)
+  | summary
 
 pub const visitor_help: List<Text> = [
   "join NAME              come in as a player",
@@ -54,6 +55,7 @@ pub const host_help: List<Text> = [
   "status                 every puzzle and every thing",
   "misses, misses all     near misses since you last asked, or in the whole game",
   "report, report N       how the latest game went, or game N",
+  "report all             a summary of the finished games",
   "hint, hint PUZZLE      give the next hint, or that puzzle's",
   "bypass NAME            fire a puzzle, by its name or its prop's",
   "lock LATCH, unlock LATCH",
@@ -193,6 +195,7 @@ pub fn parse(line: [u8]) -> Command? {
     ["checklist"] => :for_host(:checklist)
     ["status"] => :for_host(:status)
     ["report"] => :for_host(:report(none))
+    ["report", "all"] => :for_host(:summary)
     ["report", number] => :for_host(:report(try number.to_int()))
     else => :for_host(:override(try parse_override(words)))
   }

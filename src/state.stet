@@ -30,7 +30,7 @@ pub type State {
   scorecard: Scorecard? = none,  // The latest game's.
   // Entry 0 is game 1.
   hints: Frozen<Hints> = Frozen.of(Hints()),
-  finished_games: Journal<Scorecard> = Journal(max_finished_games),
+  finished_games: Journal<Frozen<Scorecard>> = Journal(max_finished_games),
   // Frozen, so that other changes don't copy it.
 }
   // Only an override locks a latch or rearms a puzzle.
@@ -125,7 +125,7 @@ fn State.keep_score(edit self, now: MonotonicTime) {
   edit card = @scorecard else return
   if card.is_finished() { return }
   card.observe(@controller, now)
-  if card.is_finished() { @finished_games.add(card) }
+  if card.is_finished() { @finished_games.add(Frozen.of(card)) }
 }
 
 pub fn State.time(self, now: MonotonicTime) -> Text {
@@ -161,6 +161,10 @@ pub fn State.report(self, number: Int?, now: MonotonicTime) -> List<Text> {
   if wanted == latest.number { return report.of_game(latest, now) }
   if wanted < 1 { fail Refusal.no_report }
   report.of_game(@finished_games.get(wanted - 1) else fail Refusal.no_report, now)
+}
+
+pub fn State.summary(self) -> List<Text> {
+  report.summary(@controller.game.design, @finished_games.list())
 }
 
 // Returns the latest game's near misses from a number on, and the number to ask for next time.

@@ -11,6 +11,12 @@ pub fn Stopwatch.reading(self, now: MonotonicTime) -> Duration {
   @earlier + (now - since)
 }
 
+pub fn Stopwatch.final_reading(self) -> Duration {
+  require @running_since is none
+
+  @earlier
+}
+
 // When it has this reading, or none if it's stopped.
 pub fn Stopwatch.time_of(self, reading: Duration) -> MonotonicTime? {
   (try @running_since) + (reading - @earlier)

@@ -316,6 +316,7 @@ fn Session.respond_to_host(edit self, request: HostCommand) -> List<Text> {
       now = Clock.monotonic()
       return @view(state => state.report(game, now))
     }
+    :summary => return @view(state => state.summary())
     :checklist => return @view(state => checklist.steps(state.controller).map(protocol.format))
     :status => return @view(state => views.status(state.controller, state.players))
   }
