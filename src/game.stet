@@ -254,7 +254,10 @@ pub fn Game.move(edit self, object: Str, to: Place) {
 pub fn Game.is_in_reach(self, thing: Str) -> Bool {
   claim result == @can_reach(thing)
 
-  @design.things.has(thing) and @layout.locks_around(@design, thing).is_empty()
+  // Each action asks this about every puzzle's needs, so it mustn't copy the barriers.
+  place = @layout.places.get(thing) else return false
+  :at(holder) = place else return true
+  not @design.things[holder].barriers.any(latch => @is_locked(latch))
 }
 
 pub spec fn Game.can_reach(self, thing: Str) -> Bool {

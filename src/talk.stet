@@ -20,6 +20,7 @@ const line_too_long = "no: that line is too long\n"
 const resend_interval = 20ms  // How often a client that has fallen behind is offered more.
 const time_to_ask = 10s       // How long a full server waits for a request for the exit.
 const notice_added = tasks.Notify.new()
+const deadline_changed = tasks.Notify.new()
 
 pub const options: listener.Options = listener.Options {
   drain_timeout: 3s,
@@ -364,8 +365,10 @@ fn leave(name: Str) { change(state => state.leave(name)) }
 
 fn change<E>(apply: pure fn(edit State) fails E uses nothing) {
   shared_state.change(Shared, (state, tx) => {
+    deadline = state.deadline()
     apply(edit state)
     tx.wake_all(notice_added)
+    if state.deadline() != deadline { tx.wake_all(deadline_changed) }
   })
 }
 
@@ -376,7 +379,7 @@ pub fn watch_the_clock() {
   while not tasks.is_canceled() {
     deadline = game_deadline()
     time_left = if deadline is some(time) { time - Clock.monotonic() } else { forever }
-    _ = notice_added.wait_until(time_left, () => game_deadline() != deadline)
+    _ = deadline_changed.wait_until(time_left, () => game_deadline() != deadline)
     now = Clock.monotonic()
     change(state => state.call_time(now))
   }
