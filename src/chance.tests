@@ -41,11 +41,14 @@ pub fn random_description(edit rng: Rng) -> Description {
 
   var entries = puzzles.map(name => random_puzzle(edit rng, name))
   for latch in boxes + ["exit"] { entries[rng.below(entries.size)].opens.push(latch) }
-  Description { title: "", intro: "", things, puzzles: entries }
+  var plan = Description { title: "", intro: "", things, puzzles: entries }
+  if rng.below(4) > 0 { plan.time_limit = 1 + rng.below(15) }
+  plan
 }
 
 fn random_puzzle(edit rng: Rng, name: Str) -> PuzzleEntry {
   var entry = PuzzleEntry { name, says: "{name} fires" }
+  for number in 0..rng.below(4) { entry.hints.push("{name} {number}") }
   if rng.below(4) == 0 { entry.after.push(pick(edit rng, puzzles)) }
   if rng.below(4) == 0 { entry.clues.push(pick(edit rng, objects)) }
   match rng.below(5) {

@@ -135,6 +135,13 @@ pub fn Model.is_ready(self, name: Str) -> Bool {
   @is_running and @has_power and not is_broken and puzzle.after.all(other => @fired.has(other))
 }
 
+pub fn Model.available(self) -> List<Text> {
+  @design.puzzles.keys().filter(name => {
+    needs = @design.puzzles[name].needs()
+    not @fired.has(name) and @is_ready(name) and needs.all(thing => @can_see(thing))
+  })
+}
+
 fn Model.fire_answered(edit self, action: Play?) {
   answered = @design.puzzles.keys().filter(name => {
     not @fired.has(name) and @is_ready(name) and @is_answered(name, action)

@@ -6,6 +6,7 @@ import ./checklist
 import ./controller { Controller }
 import ./game { Game }
 import ./model { Model, Step, can_finish, can_get_at }
+import ./model_notes { ModelNotes }
 import ./protocol
 import ./state { State }
 import ./views
@@ -83,21 +84,23 @@ type Playtest {
   model: Model,
   fresh: Controller,       // As the first game began.
   heard: List<Text> = [],  // What the players have been told in this game.
+  games: List<ModelNotes> = [],
+  now: MonotonicTime,
 }
 
 fn Playtest.new(game: Game) -> Playtest {
   var shared = State(game), fresh = Controller(game)
   for player in players { shared.join(player) }
   fresh.override(:start)
-  Playtest { state: shared, model: Model(game.design), fresh }
+  Playtest { state: shared, model: Model(game.design), fresh, now: Clock.monotonic() }
 }
 
 // The server drops the draft of a refused change. This doesn't, so it also shows that there's
 // nothing to drop.
-fn carry_out(edit shared: State, step: Step) {
+fn carry_out(edit shared: State, step: Step, now: MonotonicTime) {
   match step {
-    :play(player, action) => shared.play(player, action, Clock.monotonic())
-    :override(action) => shared.override(action, Clock.monotonic())
+    :play(player, action) => shared.play(player, action, now)
+    :override(action) => shared.override(action, now)
     :ask_for_exit(player) => shared.open_exit(player)
     :reconnect(player) => {
       shared.leave(player)
@@ -109,8 +112,9 @@ fn carry_out(edit shared: State, step: Step) {
 fn Playtest.take_step(edit self, step: Step) {
   before = @model
   first_notice = @state.notices.end()
+  first_miss = @state.misses_from(0).1
   var is_accepted = true
-  carry_out(edit @state, step) catch refusal {
+  carry_out(edit @state, step, @now) catch refusal {
     if refusal is :needed_to_open(_, things) { expect not things.is_empty() }
     is_accepted = false
   }
@@ -120,14 +124,60 @@ fn Playtest.take_step(edit self, step: Step) {
   @expect_model_to_agree()
   @expect_true_status()
   @expect_no_harm(before)
+  @expect_fair_telling(@told_from(first_notice), before)
 
+  if is_allowed and step is :override(:start) { @games.push(ModelNotes(@games.size + 1)) }
+  if edit @games.last() is some(notes) {
+    misses = @state.misses_from(first_miss).0
+    missed = puzzles.filter(name => misses.any(line => line.contains(" on {name}: ")))
+    notes.note_step(@model, step, missed)
+  }
+
+  @expect_true_reports()
+}
+
+// What the players have been told, from a notice on.
+fn Playtest.told_from(self, first_notice: Int) -> List<Text> {
   var lines = List<Text>()
   for number in first_notice..@state.notices.end() {
     notice = @state.notices.get(number) else panic("it has just been added")
     for line in notice.for_players.lines() { lines.push(line) }
   }
 
-  @expect_fair_telling(lines, before)
+  lines
+}
+
+fn Playtest.wait(edit self, length: Duration) {
+  edit notes = @games[@games.size - 1]
+  was_time_up = notes.is_time_up(@model)
+  notes.wait(@model, length)
+  is_news = notes.is_time_up(@model) and not was_time_up
+
+  @now += length
+  expect (@state.deadline() is some(deadline) and deadline <= @now) == is_news
+  first_notice = @state.notices.end()
+  @state.call_time(@now)
+  expect @told_from(first_notice).join("\n") == if is_news { "* Time is up." } else { "" }
+  @expect_true_reports()
+}
+
+fn Playtest.ask_for_hint(edit self, puzzle: Text?) {
+  first_notice = @state.notices.end()
+  var is_accepted = true
+  @state.give_hint(puzzle) catch _ { is_accepted = false }
+  told = @told_from(first_notice).join("\n")
+
+  edit notes = @games[@games.size - 1]
+  hint = notes.give_hint(@model, puzzle)
+  expect is_accepted == (hint is not none)
+  expect told == (hint.map(text => "* Hint: {text}") else "")
+  if @model.is_running { expect @state.hints_so_far() == notes.hints }
+}
+
+fn Playtest.expect_true_reports(self) {
+  for at, notes in @games {
+    expect @state.report(at + 1, @now) == notes.report(@model, players.size)
+  }
 }
 
 fn Playtest.expect_model_to_agree(self) {
@@ -195,6 +245,9 @@ test "whatever anyone does, game after game can be finished and the room can be 
   for step_count in [60, 20, 20] {
     playtest.start_a_game()
     for _ in 0..step_count {
+      playtest.wait(rng.below(8) * 250ms)
+      if rng.below(6) == 0 { playtest.ask_for_hint(none) }
+      if rng.below(6) == 0 { playtest.ask_for_hint(chance.pick(edit rng, puzzles)) }
       playtest.take_step(random_step(edit rng, playtest.model.design))
       props = playtest.state.controller
       if props.game.is_running { expect_playable(props) }
