@@ -150,14 +150,15 @@ isn't ruled out, and would drop its change and end that connection.
      that a player who disconnects leaves the room.
 6. **The checklist** is only tested.
 7. **Controls and secrets** (src/main.stet, src/talk.stet, src/secrecy.stet)
-   - *Proved:* Only a connection whose token was accepted can override, ask for the status, the
-     checklist or near misses, or be subscribed to the hosts' notices. Take two rooms with the same
-     title and intro, whose game, power and things in reach are in the same state. Whatever they
-     have locked away, `look` and `look THING` describe them alike, and a player's action gets the
-     same refusal in both, or none.
-   - *Only tested:* That a player is sent just those replies, that notices give nothing away, and
-     checking the token. Nothing checks how long a reply takes. NOTES.md has the sounds that players
-     are meant to hear through a locked door.
+   - *Proved:* Only a connection whose token was accepted can override, choose a hint's puzzle, ask
+     for the status, the checklist, near misses or reports, or be subscribed to the hosts' notices.
+     Take two rooms with the same title and intro, whose game, power and things in reach are in the
+     same state. Whatever they have locked away, `look` and `look THING` describe them alike, and a
+     player's knock, turn or move gets the same refusal in both, or none.
+   - *Only tested:* That a player is sent just those replies, that notices and the choice of a hint
+     give nothing away, and checking the token. Nothing checks how long a reply takes, or what a
+     designer writes in a hint. NOTES.md has the sounds that players are meant to hear through a
+     locked door.
 8. **Answers that come too early, or on a broken prop** (src/controller.stet, src/firing.stet)
    - *Proved:* A sequence fires only if its puzzle was ready as each of its turns was made. A rhythm
      fires only if its puzzle is ready when it ends, and none of its `after` puzzles was noted as
@@ -167,6 +168,12 @@ isn't ruled out, and would drop its change and end that connection.
 9. **Near misses** (src/controller.stet, src/firing.stet)
    - *Proved:* A right answer fires as in 4 and 8, whatever near misses have been reported.
    - *Only tested:* Which near misses are reported, and what they say.
+10. **Hints** (src/hints.stet, src/state.stet, src/controller.stet)
+    - *Proved:* A hint is given only while its puzzle is ready and unfired, with nothing that it
+      needs locked away. Each puzzle's hints come in their listed order, with none skipped, and none
+      comes again before the next `start`. A request is refused only if there's no such hint.
+    - *Only tested:* That `hint` picks the first such puzzle, that the text which is heard and listed
+      is that hint's, and that a new game has all its hints again.
 
 src/playtest.tests has three players and a host act at random for three games, in random rooms. It
 compares every action with the plain model in src/model.tests, and after each one it finishes the

@@ -395,6 +395,8 @@ pub fn Controller.obstacle(self, name: Str) -> Obstacle? {
 }
 
 pub fn Controller.progress(self, name: Str) -> Progress {
+  claim (result is :available) == @is_available(name)
+
   if @game.fired.get(name) is some(cause) { return :fired(cause) }
   if @obstacle(name) is some(present) { return :held_up(present) }
   needs = @game.design.puzzles[name].needs()

@@ -10,6 +10,16 @@ pub spec fn Controller.is_ready(self, puzzle: Puzzle) -> Bool {
     and every prop in @broken { not puzzle.solution.involves(prop) }
 }
 
+// It's ready and has yet to fire, and none of its props, objects and clues is locked away.
+pub spec fn Controller.is_available(self, name: Str) -> Bool {
+  @game.design.puzzles.get(name) is some(puzzle)
+    and not @game.fired.has(name)
+    and @is_ready(puzzle)
+    and every thing: Text {
+      if puzzle.relies_on(thing) { @game.can_reach(thing) }
+    }
+}
+
 spec fn Controller.turns_so_far(self, puzzle: Str) -> [Turn] {
   @attempts.get(puzzle)?.turns else []
 }

@@ -40,6 +40,8 @@ pub type State {
     }
   }
   claim every method except [override] { @controller.keeps_fired(old @controller) }
+  // Only `give_hint` adds to the hints, and only an override forgets them.
+  claim every method except [give_hint, override] { identical(@hints, old @hints) }
 
 fn State.visit_tables(edit self, edit visitor: Visitor) {
   @notices.visit(edit visitor)
@@ -106,6 +108,7 @@ pub fn State.override(edit self, action: Override, now: MonotonicTime) {
   claim action is :reset or @controller.keeps_fired(old @controller)
   claim @controller.has_locked_only_for(action, old @controller)
   claim if action is :power(false) { succeeds and not @controller.game.layout.locked.has(exit) }
+  claim (succeeds and action is :start) or identical(@hints, old @hints)
 
   before = @controller.game
   @controller.override(action)
@@ -143,6 +146,12 @@ pub fn State.call_time(edit self, now: MonotonicTime) {
 }
 
 pub fn State.give_hint(edit self, puzzle: Text?) {
+  claim if succeeds {
+    @hints.given.last() is some(hint)
+      and @hints.given == old @hints.given + [hint]
+      and @controller.is_available(hint.puzzle)
+  }
+
   hint = @hints.edit_value(so_far => so_far.give(@controller, puzzle))
   edit card = @scorecard else panic("a game has a scorecard")
   card.count_hint(hint.puzzle)

@@ -224,6 +224,7 @@ fn Session.respond(
 
   // Only a host gets to the host's controls and reports, and only a valid token makes a host.
   claim before Session.respond_to_host { old @role is :host }
+  claim before State.give_hint(puzzle: puzzle) { puzzle is none or old @role is :host }
   claim if @role is :host and old @role is not :host {
     auth_throttle.verify_token_text returned :valid(_)
   }
