@@ -174,12 +174,21 @@ isn't ruled out, and would drop its change and end that connection.
       comes again before the next `start`. A request is refused only if there's no such hint.
     - *Only tested:* That `hint` picks the first such puzzle, that the text which is heard and listed
       is that hint's, and that a new game has all its hints again.
+11. **The clock and reports** (src/scorecard.stet, src/report.stet, src/state.stet)
+    - *Proved:* Once a game is recorded as finished, nothing changes its scorecard, and its report
+      reads the same at any time. Recording an action loses and adds no time. It leaves the clock
+      running just if the game goes on with power, and a puzzle's time just if it's also available.
+    - *Only tested:* That each action is recorded, and with the right outcome and counts. The time
+      limit, the wording, keeping and finding earlier games, and `report all`.
 
 src/playtest.tests has three players and a host act at random for three games, in random rooms. It
 compares every action with the plain model in src/model.tests, and after each one it finishes the
-game as a player and resets the room by its checklist. src/dials.tests compares random sequences and
-their near misses with that model. src/main.tests runs the server on a simulated network. One of its
-tests sends the same random commands to two rooms that differ in what's locked away, and compares
-what the players are told. test/run.py runs the built server with a player who's 12 MB behind, with
-every connection taken, and with 1,000 things, 250 puzzles and 100 players. It also checks that a
-client's unread replies take less than 1.75 MB.
+game as a player and resets the room by its checklist. It compares the hints, the time limit and each
+game's report with src/model_notes.tests. src/dials.tests compares random sequences and their near
+misses with the first model.
+
+src/main.tests runs the server on a simulated network. One of its tests sends the same random
+commands to two rooms that differ in what's locked away, and compares what the players are told.
+test/run.py runs the built server with a player who's 12 MB behind, with every connection taken, and
+with 1,000 things, 250 puzzles and 100 players. It also checks that a client's unread replies take
+less than 1.75 MB.

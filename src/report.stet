@@ -17,6 +17,15 @@ pub fn of_game(card: Scorecard, now: MonotonicTime) -> List<Text> {
     + card.tallies.map((name, tally) => puzzle_line(name, tally, tally.available.reading(now)))
 }
 
+pub proof fn a_finished_report_is_the_same_at_any_time(
+  card: Scorecard,
+  now: MonotonicTime,
+  later: MonotonicTime,
+) {
+  require card.is_finished()
+  claim of_game(card, now) == of_game(card, later)
+}
+
 fn puzzle_line(name: Str, tally: Tally, available: Duration) -> Text {
   fate = tally.firing.map(firing => "{firing.cause.name} at {format(firing.time)}") else "unfired"
   "{name}: {fate}, available {format(available)}, "

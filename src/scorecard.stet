@@ -1,6 +1,6 @@
 // The record of one game, which is kept up to date until the game is finished.
 import ./controller { Controller }
-import ./game { Cause }
+import ./game { Cause, Game }
 import ./room { Room, exit }
 import ./stopwatch { Stopwatch }
 
@@ -25,6 +25,10 @@ pub type Scorecard {
   pub readonly most_players: Int,
   pub readonly tallies: Map<Text, Tally>,  // In the room's order.
 }
+  // Once the game is finished, nothing changes its record, and time doesn't either.
+  claim every method { old @outcome is :running or identical(self, old self) }
+  claim @outcome is :running or @clock.running_since is none
+  claim @outcome is :running or every _, tally in @tallies { tally.available.running_since is none }
 
 pub fn Scorecard.new(number: Int, design: Room, players: Int) -> Scorecard {
   tallies = Map.of(design.puzzles.keys(), name => (name, Tally {}))
@@ -35,22 +39,47 @@ pub fn Scorecard.is_finished(self) -> Bool { @outcome is not :running }
 
 // Takes in the room as an action has just left it.
 pub fn Scorecard.observe(edit self, props: Controller, now: MonotonicTime) {
+  // No time is lost or added. From here on the clock runs just if the game goes on with power, and
+  // a puzzle's time runs with it just if the puzzle is available.
+  claim @clock.reading(now) == (old @clock).reading(now)
+  claim (@clock.running_since is not none) == (@outcome is :running and props.game.has_power)
+  claim every name, tally in @tallies {
+    tally.available.reading(now) == (old @tallies)[name].available.reading(now)
+      and (tally.available.running_since is not none)
+        == (@outcome is :running and props.is_available(name))
+  }
+
   if @is_finished() { return }
 
   game = props.game
-  if not game.is_running { @outcome = :abandoned }
-  if game.fired.has(game.design.opener(exit)) {
-    @outcome = if @is_time_up(now) { :escaped_late } else { :escaped }
-  }
-
-  is_ticking = game.has_power and not @is_finished()
+  outcome = @outcome_of(game, now)
+  is_ticking = game.has_power and outcome is :running
   @clock.set_running(is_ticking, now)
   for name, edit tally in @tallies {
+    invariant every other, each in @tallies {
+      (old @tallies).get(other) is some(was)
+        and if _rest.has(other) {
+          each == was
+        } else {
+          each.available.reading(now) == was.available.reading(now)
+            and (each.available.running_since is not none)
+              == (is_ticking and props.is_available(other))
+        }
+    }
+
     tally.available.set_running(is_ticking and props.progress(name) is :available, now)
     if tally.firing is none and game.fired.get(name) is some(cause) {
       tally.firing = Firing { cause, time: @clock.reading(now) }
     }
   }
+
+  @outcome = outcome
+}
+
+fn Scorecard.outcome_of(self, game: Game, now: MonotonicTime) -> Outcome {
+  if not game.is_running { return :abandoned }
+  if not game.fired.has(game.design.opener(exit)) { return :running }
+  if @is_time_up(now) { :escaped_late } else { :escaped }
 }
 
 pub fn Scorecard.count_players(edit self, players: Int) {

@@ -42,6 +42,16 @@ pub type State {
   claim every method except [override] { @controller.keeps_fired(old @controller) }
   // Only `give_hint` adds to the hints, and only an override forgets them.
   claim every method except [give_hint, override] { identical(@hints, old @hints) }
+  // A finished game's scorecard stays as it is, until the next game's takes its place.
+  claim every method except [override] { keeps_if_finished(old @scorecard, @scorecard) }
+
+spec fn keeps_if_finished(before: Scorecard?, after: Scorecard?) -> Bool {
+  if before is some(card) and card.outcome is not :running {
+    identical(after, before)
+  } else {
+    true
+  }
+}
 
 fn State.visit_tables(edit self, edit visitor: Visitor) {
   @notices.visit(edit visitor)
@@ -109,6 +119,7 @@ pub fn State.override(edit self, action: Override, now: MonotonicTime) {
   claim @controller.has_locked_only_for(action, old @controller)
   claim if action is :power(false) { succeeds and not @controller.game.layout.locked.has(exit) }
   claim (succeeds and action is :start) or identical(@hints, old @hints)
+  claim (succeeds and action is :start) or keeps_if_finished(old @scorecard, @scorecard)
 
   before = @controller.game
   @controller.override(action)

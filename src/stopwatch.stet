@@ -1,7 +1,7 @@
 // Adds up the time for which it has been running.
 pub type Stopwatch {
   earlier: Duration = 0s,  // Its reading when it was last started or stopped.
-  running_since: MonotonicTime? = none,
+  pub readonly running_since: MonotonicTime? = none,
 }
 
 pub fn Stopwatch.new() -> Stopwatch { Stopwatch {} }
@@ -23,6 +23,8 @@ pub fn Stopwatch.time_of(self, reading: Duration) -> MonotonicTime? {
 }
 
 pub fn Stopwatch.set_running(edit self, is_running: Bool, now: MonotonicTime) {
+  claim @reading(now) == (old self).reading(now)
+
   @earlier = @reading(now)
   @running_since = if is_running { now } else { none }
 }
