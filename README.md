@@ -190,5 +190,5 @@ misses with the first model.
 src/main.tests runs the server on a simulated network. One of its tests sends the same random
 commands to two rooms that differ in what's locked away, and compares what the players are told.
 test/run.py runs the built server with a player who's 12 MB behind, with every connection taken, and
-with 1,000 things, 250 puzzles and 100 players. It also checks that a client's unread replies take
-less than 1.75 MB.
+with 1,000 things, 250 puzzles and 100 players. In that room it waits for the time limit, gives 2,500
+hints and sums up 100 games. It also checks that a client's unread replies take less than 1.75 MB.

@@ -1,7 +1,7 @@
 #!/usr/bin/env python3
 # Runs the built server on real sockets: the sample room, clients that ask for the exit in awkward
-# ways, the memory that unread replies take, and then a huge room that's full of players. The test
-# runner sets PROGRAM and PORT.
+# ways, the memory that unread replies take, a huge room that's full of players, and its hints and
+# reports. The test runner sets PROGRAM and PORT.
 import contextlib
 import json
 import os
@@ -270,6 +270,38 @@ def crowd_a_huge_room():
         assert host.do("exit") == ["The exit is open."]
 
 
+def playtest_a_huge_room():
+    room = {**chain_room(), "time_limit": 1}
+    for puzzle in room["puzzles"]:
+        puzzle["hints"] = [f"{puzzle['name']} {i} " + "a" * 1_000 for i in range(10)]
+    hints = [text for puzzle in room["puzzles"] for text in puzzle["hints"]]
+    pathlib.Path("hinted.json").write_text(json.dumps(room))
+    with serving("hinted.json") as host:
+        start = time.monotonic()
+        host.do("start")
+        assert host.lines.readline() == "* Time is up.\n" and time.monotonic() - start >= 1
+
+        host.do("power off")  # Every box opens.
+        host.do("power on")
+        with timed(f"{len(hints)} hints"):
+            for _ in hints:
+                host.do("hint")
+        assert host.ask("hint")[0] == "no: there's no hint to give now"
+        with timed("listing them"):
+            assert host.do("hints") == hints
+        host.do(f"bypass link-{LINKS - 1}")
+
+        with timed("99 more games"):
+            for _ in range(100):
+                reset(host)
+        with timed("reports"):
+            first, summary = host.do("report 1"), host.do("report all")
+        assert first[0].startswith("game 1: escaped late at ")
+        assert summary[0] == "games 100, escaped 0, escaped late 1, abandoned 99"
+        for lines in [first, summary]:
+            assert sum(line.endswith("hints 10, near misses 0") for line in lines) == LINKS
+
+
 play_the_sample()
 ask_for_the_exit_without_reading()
 leave_without_reading()
@@ -277,3 +309,4 @@ leave_replies_unread()
 ask_a_full_server_for_the_exit()
 sign_in_at_a_full_server()
 crowd_a_huge_room()
+playtest_a_huge_room()
