@@ -28,10 +28,10 @@ pub type State {
   near_misses: Journal<Text> = Journal(),
   first_miss: Int = 0,           // The number of the latest game's first near miss.
   scorecard: Scorecard? = none,  // The latest game's.
-  // Entry 0 is game 1.
+  // The latest game's too. It's frozen so that other changes don't copy it.
   hints: Frozen<Hints> = Frozen.of(Hints()),
+  // Entry 0 is game 1.
   finished_games: Journal<Frozen<Scorecard>> = Journal(max_finished_games),
-  // Frozen, so that other changes don't copy it.
 }
   // Only an override locks a latch or rearms a puzzle.
   claim every method except [override] {
