@@ -171,9 +171,10 @@ isn't ruled out, and would drop its change and end that connection.
 10. **Hints** (src/hints.stet, src/state.stet, src/controller.stet)
     - *Proved:* A hint is given only while its puzzle is ready and unfired, with nothing that it
       needs locked away. Each puzzle's hints come in their listed order, with none skipped, and none
-      comes again before the next `start`. A request is refused only if there's no such hint.
-    - *Only tested:* That `hint` picks the first such puzzle, that the text which is heard and listed
-      is that hint's, and that a new game has all its hints again.
+      comes again before the next `start`. A request that reaches the room is refused only if there's
+      no such hint to give.
+    - *Only tested:* That a typed request reaches the room, that `hint` picks the first such puzzle,
+      that the text which is heard and listed is that hint's, and that a new game has them all again.
 11. **The clock and reports** (src/scorecard.stet, src/report.stet, src/state.stet)
     - *Proved:* Once a game is recorded as finished, nothing changes its scorecard, and its report
       reads the same at any time. Recording an action loses and adds no time. It leaves the clock

@@ -163,6 +163,12 @@ pub fn State.give_hint(edit self, puzzle: Text?) {
       and @controller.is_available(hint.puzzle)
   }
 
+  claim if fails {
+    every name, _ in @controller.game.design.puzzles {
+      if puzzle is none or puzzle == name { not @hints.can_give(@controller, name) }
+    }
+  }
+
   hint = @hints.edit_value(so_far => so_far.give(@controller, puzzle))
   edit card = @scorecard else panic("a game has a scorecard")
   card.count_hint(hint.puzzle)
