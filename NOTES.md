@@ -1,9 +1,10 @@
 # Notes
 
 ## Open questions
-- **May a hint name something that's locked away?** It may. Its puzzle's props, objects and clues are
-  all in reach when it's given, but its words are the designer's, like those of `says`, and nothing
-  checks them against rule 7.
+- **What if a hint falls due by `hint_every` while its puzzle isn't available?** A puzzle has near
+  misses even while it waits for another, has a broken prop or needs something that's locked away.
+  Rule 10 forbids a hint then, so none is given. The near miss still counts, and the hint isn't owed:
+  it stays unused until a later multiple, or until someone asks.
 
 ## Rules that must always hold
 1. The exit opens whenever anyone asks, and it's open whenever the power is off.
@@ -20,6 +21,9 @@
     A puzzle is available while `status` says "can be solved now".
 11. A finished game's report never changes. A game is finished once the exit's puzzle has fired, or
     at `reset`.
+12. A puzzle without `hint_every` never gives a hint unasked.
+13. `hint_every` never changes whether a knock, turn or move is accepted, what it fires, or whether
+    it's a near miss.
 
 ## Other rules
 - A line asks for the exit if it begins with `exit`, `open exit`, `open the exit`, `let me out` or
@@ -71,11 +75,14 @@
   commands behind skips ahead, and is told so.
 - Time is up from the moment that the clock equals the limit, so an escape at that moment is late.
 - After an escape, hints are still given and `misses` still gains near misses, at the time when the
-  clock stopped. The report counts neither. It does count the near misses of the finishing action.
+  clock stopped. The report counts neither. It does count the near misses of the finishing action,
+  and the hints that they bring.
 - An escaped game is in `report all` at once, before its `reset`. A running game isn't one of the 100
   that are kept.
 - `hint PUZZLE` takes only a puzzle's name. A prop can't stand for it, as it can in `bypass`.
 - A text that's listed twice in `hints` is two hints.
+- A hint's words are the designer's, as those of `says` are, and aren't checked against rule 7.
+- A near miss can bring a hint only if its puzzle is available as that action leaves the room.
 - A client's commands are carried out even if it has stopped reading, and a player or a host isn't
   disconnected for that. Once about 1 MiB of its replies are waiting, it misses the later ones, and
   is told so.
