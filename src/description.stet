@@ -35,6 +35,7 @@ pub data PuzzleEntry {
   opens: List<Name> = [],
   says: Line? = none,
   hints: Hints = [],
+  hint_every: room.HintInterval? = none,
 }
 
 pub data RhythmEntry { sensor: Name, pattern: Text, tolerance: Tolerance = 20 }
@@ -167,7 +168,7 @@ fn add_puzzle(edit design: Room, entry: PuzzleEntry) {
     every latch in entry.opens { design.is_opened_by(latch, entry.name) }
   }
 
-  PuzzleEntry { name, after, clues, says, .. } = entry
+  PuzzleEntry { name, after, clues, says, hint_every, .. } = entry
   check_name_is_free(design, name)
   solution: Solution = match (entry.rhythm, entry.sequence, entry.placement) {
     (some(knocks), none, none) => :rhythm(read_rhythm(design, name, knocks))
@@ -180,6 +181,10 @@ fn add_puzzle(edit design: Room, entry: PuzzleEntry) {
     fail Flaw { name, problem: "there's no thing called {missing}" }
   }
 
+  if hint_every is not none and entry.hints.is_empty() {
+    fail Flaw { name, problem: "it has hint_every, but no hints" }
+  }
+
   for latch in entry.opens {
     if latch != room.exit { check_kind(design, name, latch, :compartment) }
     if design.things[latch].opener is some(other) {
@@ -190,7 +195,7 @@ fn add_puzzle(edit design: Room, entry: PuzzleEntry) {
   }
 
   hints = entry.hints.map(hint => Text(hint))
-  design.puzzles[name] = Puzzle { solution, after, clues, says, hints }
+  design.puzzles[name] = Puzzle { solution, after, clues, says, hints, hint_every }
 }
 
 fn read_rhythm(design: Room, name: Str, entry: RhythmEntry) -> Rhythm {

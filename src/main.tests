@@ -110,6 +110,20 @@ test "eleven hints for a puzzle, or a line break in one, are refused at startup"
   })
 }
 
+test "a hint_every that isn't 1 to 100, or that has no hints to give, is refused at startup" {
+  with_server(() => {
+    hints = `"hints": ["Read the logbook.", "Knock it on the shutter."]`
+    for number in ["0", "-1", "101", "1.5"] {
+      complaint = complaint_after(hints, hints + `, "hint_every": ` + number)
+      expect complaint.contains("hint_every") and complaint.contains("whole number")
+    }
+
+    for edited in [`"hint_every": 2`, `"hint_every": 2, "hints": []`] {
+      expect complaint_after(hints, edited).contains("it has hint_every, but no hints")
+    }
+  })
+}
+
 // ## The console
 
 test "players hear each other, however long they stop to think" {

@@ -29,12 +29,16 @@ pub data Spot { pedestal: Text, object: Text }
 
 pub type Solution = rhythm(Rhythm) | sequence(List<Turn>) | placement(List<Spot>)
 
+// How many near misses bring a hint.
+pub type HintInterval = Int where 1 <= it <= 100, "must be a whole number from 1 to 100"
+
 pub data Puzzle {
   solution: Solution,
   after: List<Text>,  // The puzzles that have to fire first.
   clues: List<Text>,  // The things that tell players how to solve it.
   says: Text?,
   hints: List<Text>,
+  hint_every: HintInterval?,
 }
 
 // `things` has each thing after whatever it's in or on.
