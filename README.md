@@ -65,6 +65,12 @@ up.` once, and play goes on.
 unused hint of the first available puzzle that has one, in the room's order, and players and hosts
 hear `Hint: TEXT`. `time`, `hint` and `hints` are refused between games, but work after an escape.
 
+A puzzle with `hint_every` also gives its next unused hint unasked, each time that its count of near
+misses reaches a multiple of that number. The count is of all the players' near misses since `start`,
+and goes on after an escape. Asking for a hint doesn't change it. The hint comes after the action's
+other notices, and several come in the room's order. `hints` and the reports treat it like any other.
+If the puzzle isn't available or has no hint left, the near miss still counts, and nothing is said.
+
 **Reports.** Games are numbered from 1, and the latest 100 finished ones are kept until the server
 stops. A finished game's report never changes, though its leftover puzzles can still be played.
 
@@ -105,6 +111,9 @@ It may also have `after` (the puzzles that have to fire first), `clues` (things 
 able to read), up to ten `hints`, and its effects, `opens` and `says`. Each compartment, and `exit`, is
 opened by exactly one puzzle. The server won't start on a room that has a mistake or can't be
 finished, and says why.
+
+A puzzle that has hints may set `hint_every`, a whole number from 1 to 100. With `"hint_every": 3`,
+every third near miss brings its next hint, as [Playtests](#playtests) describes.
 
 ## What's proved, and what's only tested
 The numbers are those of the rules in NOTES.md. The proofs are about calls that return. A panic

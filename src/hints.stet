@@ -1,7 +1,7 @@
-// The hints that have been given in one game.
+// The hints that have been given in one game, and the near misses that count toward more.
 import ./controller { Controller }
 import ./refusal { Refusal }
-import ./room { Room }
+import ./room { HintInterval, Room }
 
 // `index` is its position in the puzzle's hints.
 pub data Hint { puzzle: Text, index: Int }
@@ -9,6 +9,8 @@ pub data Hint { puzzle: Text, index: Int }
 pub type Hints {
   pub readonly given: List<Hint> = [],
   counts: Map<Text, Int> = Map(),  // How many of those are each puzzle's.
+  // For the puzzles with `hint_every`. Unlike the scorecard's counts, these go on after an escape.
+  near_misses: Map<Text, Int> = Map(),
 }
   // Each puzzle's hints come in their listed order, with none skipped, and none comes twice.
   claim every at, hint in @given { hint.index == count_for(@given[..at], hint.puzzle) }
@@ -46,6 +48,18 @@ pub fn Hints.give(edit self, props: Controller, wanted: Text?) -> Hint {
   hint
 }
 
+// Gives the puzzle's next hint at each multiple of the interval, if a request for it would.
+pub fn Hints.count_near_miss(
+  edit self,
+  props: Controller,
+  puzzle: Text,
+  interval: HintInterval,
+) -> Hint? {
+  @near_misses.increment(puzzle)
+  if @near_misses[puzzle] % interval != 0 { return none }
+  @give(props, puzzle) catch _ { none }
+}
+
 fn Hints.first_with_a_hint(self, props: Controller) -> Text {
   for name, _ in props.game.design.puzzles {
     if @has_one_left(props.game.design, name) and props.progress(name) is :available { return name }
@@ -63,6 +77,16 @@ fn Hints.count(self, puzzle: Str) -> Int { @counts.get(puzzle) else 0 }
 // ## Terms for claims
 
 spec fn count_for(given: [Hint], puzzle: Str) -> Int { given.count(hint => hint.puzzle == puzzle) }
+
+// The earlier hints are kept, and each later one is for an available puzzle with `hint_every`.
+pub spec fn Hints.has_only_volunteered_since(self, before: Hints, props: Controller) -> Bool {
+  @given.size >= before.given.size
+    and @given[..before.given.size] == before.given
+    and every hint in @given[before.given.size..] {
+      props.is_available(hint.puzzle)
+        and props.game.design.puzzles.get(hint.puzzle)?.hint_every is not none
+    }
+}
 
 pub spec fn Hints.can_give(self, props: Controller, name: Str) -> Bool {
   props.is_available(name)

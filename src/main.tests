@@ -1186,6 +1186,175 @@ test "when several ask at once, each hint is still given once, in order" {
   })
 }
 
+// ## Hints that near misses bring
+
+const gull_hints: List<Text> = ["Read the logbook.", "Knock it on the shutter."]
+
+fn helpful_lighthouse(gull_every: Int = 2) -> Text {
+  lighthouse_json
+    .replace(`"name": "gull",`, `"name": "gull", "hint_every": ` + "{gull_every},")
+    .replace(`"name": "course",`, `"name": "course", "hint_every": 1,`)
+    .replace(`"name": "time-and-tide",`, `"name": "time-and-tide", "hint_every": 1,`)
+}
+
+const ballroom = `{"title": "Ballroom", "intro": "",`
+  + `"things": [{"name": "door", "kind": "sensor", "text": ""}], "puzzles": [`
+  + `{"name": "waltz", "rhythm": {"sensor": "door", "pattern": "x.xx"}, "opens": ["exit"],`
+  + ` "hints": ["One."], "hint_every": 1},`
+  + `{"name": "march", "rhythm": {"sensor": "door", "pattern": "xx.x"},`
+  + ` "hints": ["Two."], "hint_every": 1}]}`
+
+// Runs a scenario in a game that has just begun, where "host", "ann" and "bob" have nothing unread.
+fn with_two_players(room_json: Str, scenario: fn()) {
+  with_timed_game(room_json, _ => {
+    join("bob")
+    for connection in ["host", "ann"] { _ = receive(connection) }
+    scenario()
+  })
+}
+
+fn hints_in(told: Str) -> List<Text> {
+  told.lines().filter_map(line => copy (try line.strip_prefix("* Hint: ")))
+}
+
+// Returns the hints that a command brings. It has to succeed.
+fn hints_after(connection: Str, line: Str) -> List<Text> {
+  _ = receive(connection)
+  reply = send(connection, line)
+  expect reply.lines().last() == "ok"
+  hints_in(reply)
+}
+
+fn miss(player: Str) -> List<Text> { hints_after(player, "knock shutter xxxxx") }
+
+test "the players' near misses together bring hints, which are listed and reported" {
+  with_two_players(helpful_lighthouse(), () => {
+    expect miss("ann") == []
+    told = "* bob knocks 5 times on the shutter.\n* Hint: Read the logbook."
+    expect send("bob", "knock shutter xxxxx").ends_with("{told}\nok")
+    for connection in ["ann", "host"] { expect receive(connection).ends_with(told) }
+
+    expect List.filled_by(4, _ => miss("ann")) == [[], ["Knock it on the shutter."], [], []]
+    expect ask("ann", "hints") == gull_hints
+    expect ask("host", "report")[1].ends_with("hints 2, near misses 6")
+    perform("host", ["reset"])
+    expect ask("host", "report all")[1].ends_with("hints 2, near misses 6")
+  })
+}
+
+test "neither asking for a hint nor a wild guess changes the count of near misses" {
+  with_two_players(helpful_lighthouse(), () => {
+    expect miss("ann") == []
+    expect_hint("ann", "hint", "Read the logbook.")
+    expect hints_after("ann", "knock shutter xx") == []
+    expect miss("ann") == ["Knock it on the shutter."]
+    expect send("ann", "hint") == no_hint
+  })
+}
+
+test "a tapped near miss brings its hint when the pause ends it" {
+  with_two_players(helpful_lighthouse(), () => {
+    expect miss("ann") == []
+    perform("ann", ["knock shutter"])
+    tap("ann", [300ms, 300ms, 300ms, 300ms])
+    wait(2s)
+    for connection in ["ann", "bob", "host"] {
+      expect receive(connection).ends_with("on the shutter.\n* Hint: Read the logbook.")
+    }
+  })
+}
+
+test "near misses of a sequence and of a placement bring hints" {
+  with_two_players(helpful_lighthouse(), () => {
+    perform("host", ["bypass gull"])
+    expect not steer("west north").contains("Hint")
+    expect hints_after("ann", "turn compass to east") == ["The chart names three directions."]
+    expect not steer("east north west").contains("Hint") and is_chest_open()
+    expect hints_after("ann", "put hourglass on sill")
+      == ["Read the carvings on the sill and the mantel."]
+  })
+}
+
+test "the count of near misses begins again with each game, and goes on after an escape" {
+  with_two_players(helpful_lighthouse(), () => {
+    expect miss("ann") == []
+    _ = start_next_game()
+    expect miss("ann") == []
+    expect miss("ann") == ["Read the logbook."]
+
+    perform("host", ["bypass light"])
+    expect miss("ann") == []
+    expect miss("ann") == ["Knock it on the shutter."]
+    expect ask("ann", "hints") == gull_hints
+    expect ask("host", "report")[1].ends_with("hints 1, near misses 2")
+  })
+}
+
+test "one action's hints come in the room's order" {
+  with_two_players(ballroom, () => {
+    expect send("ann", "knock door xxx")
+      == "* ann knocks 3 times on the door.\n* Hint: One.\n* Hint: Two.\nok"
+  })
+}
+
+test "a hint_every of 100 brings its first hint with the hundredth near miss" {
+  with_two_players(helpful_lighthouse(gull_every: 100), () => {
+    for _ in 0..99 { expect miss("ann") == [] }
+    expect miss("ann") == ["Read the logbook."]
+  })
+}
+
+test "the sample room gives no hint unasked" {
+  with_two_players(lighthouse_json, () => {
+    for _ in 0..10 { expect miss("ann") == [] }
+    expect ask("ann", "hints") == []
+  })
+}
+
+test "a near miss on a broken prop counts, but brings no hint, then or later" {
+  with_two_players(helpful_lighthouse(), () => {
+    perform("host", ["break shutter"])
+    for _ in 0..3 { expect miss("ann") == [] }
+    expect hints_after("host", "repair shutter") == []
+    expect miss("ann") == ["Read the logbook."]
+    expect miss("ann") == []
+  })
+}
+
+test "a near miss brings no hint while its puzzle waits, or needs what's locked away" {
+  with_two_players(helpful_lighthouse(), () => {
+    perform("host", ["unlock desk"])
+    perform("ann", course)
+    perform("ann", ["put shell on sill", "put chart on mantel"])
+    expect new_misses() == [
+      "ann on course: right, but gull comes first",
+      "ann on time-and-tide: the mantel has the chart, not the hourglass",
+    ]
+    expect ask("ann", "hints") == []
+  })
+}
+
+test "the finishing action's hint comes last and is reported, even for a puzzle that it readied" {
+  room_json = ballroom.replace(`"xx.x"}`, `"x.xxx"}, "after": ["waltz"]`)
+  with_two_players(room_json, () => {
+    expect send("ann", "knock door x.xx")
+      == "* ann knocks 3 times on the door.\n* The exit clicks open.\n* Hint: Two.\nok"
+    for line in ["report", "report all"] {
+      expect ask("host", line)[2].ends_with("hints 1, near misses 1")
+    }
+  })
+}
+
+test "when players miss and the host asks at once, each hint is still given once, in order" {
+  with_two_players(helpful_lighthouse(), () => {
+    join("watcher")
+    requests = [("ann", "knock shutter xxxxx"), ("bob", "knock shutter xxxxx"), ("host", "hint")]
+    outcomes = simulate(only: [], () => tasks.map(requests, ((who, line)) => outcome(who, line)))
+    expect outcomes == ["ok", "ok", "ok"]
+    expect hints_in(receive("watcher")) == gull_hints
+  })
+}
+
 // ## Reports
 
 const no_report = "no: no such game is kept"

@@ -1,9 +1,9 @@
 // The state that all connections share. A change runs on a draft, so if it's refused or it panics,
 // the state stays as it was.
 import shared_state { SharedState, Visitor }
-import ./controller { Controller, Override, Play }
+import ./controller { Controller, NearMiss, Override, Play }
 import ./game { Game }
-import ./hints { Hints }
+import ./hints { Hint, Hints }
 import ./journal { Journal }
 import ./narration { Line, public }
 import ./protocol
@@ -40,8 +40,8 @@ pub type State {
     }
   }
   claim every method except [override] { @controller.keeps_fired(old @controller) }
-  // Only `give_hint` adds to the hints, and only an override forgets them.
-  claim every method except [give_hint, override] { identical(@hints, old @hints) }
+  // Only `give_hint` and `play` add to the hints, and only an override forgets them.
+  claim every method except [give_hint, play, override] { identical(@hints, old @hints) }
   // A finished game's scorecard stays as it is, until the next game's takes its place.
   claim every method except [override] { keeps_if_finished(old @scorecard, @scorecard) }
 
@@ -98,6 +98,7 @@ pub fn State.open_exit(edit self, asker: Str) {
 pub fn State.play(edit self, player: Str, action: Play, now: MonotonicTime) {
   claim succeeds == ((old @controller).refusal(player, action) is none)
   claim if succeeds { @controller.has_fired_for(action, old @controller) }
+  claim @hints.has_only_volunteered_since(old @hints, @controller)
 
   before = @controller.game
   misses = @controller.play(player, action)
@@ -107,9 +108,11 @@ pub fn State.play(edit self, player: Str, action: Play, now: MonotonicTime) {
     @near_misses.add(narration.near_miss(miss, player, card.clock.reading(now)))
   }
 
-  @keep_score(now)
+  hint_lines = @volunteer_hints(misses)
+  @keep_score(now)  // This may close the scorecard, so it comes after all that's counted.
   after = @controller.game
-  @announce([narration.play(after, player, action)] + narration.consequences(before, after))
+  lines = [narration.play(after, player, action)] + narration.consequences(before, after)
+  @announce(lines + hint_lines)
 }
 
 pub fn State.override(edit self, action: Override, now: MonotonicTime) {
@@ -170,9 +173,27 @@ pub fn State.give_hint(edit self, puzzle: Text?) {
   }
 
   hint = @hints.edit_value(so_far => so_far.give(@controller, puzzle))
+  line = @score_hint(hint)
+  @announce([line])
+}
+
+// Gives the hints that an action's near misses bring, and returns the lines that tell them.
+fn State.volunteer_hints(edit self, misses: [NearMiss]) -> List<Line> {
+  var lines = List<Line>()
+  for miss in misses {
+    interval = @controller.game.design.puzzles[miss.puzzle].hint_every else continue
+    due = @hints.edit_value(so_far => so_far.count_near_miss(@controller, miss.puzzle, interval))
+    if due is some(hint) { lines.push(@score_hint(hint)) }
+  }
+
+  lines
+}
+
+// Puts a hint on the scorecard, and returns the line that tells it.
+fn State.score_hint(edit self, hint: Hint) -> Line {
   edit card = @scorecard else panic("a game has a scorecard")
   card.count_hint(hint.puzzle)
-  @announce([public("Hint: {hint.text(@controller.game.design)}")])
+  public("Hint: {hint.text(@controller.game.design)}")
 }
 
 pub fn State.hints_so_far(self) -> List<Text> {
