@@ -49,6 +49,7 @@ pub fn random_description(edit rng: Rng) -> Description {
 fn random_puzzle(edit rng: Rng, name: Str) -> PuzzleEntry {
   var entry = PuzzleEntry { name, says: "{name} fires" }
   for number in 0..rng.below(4) { entry.hints.push("{name} {number}") }
+  if not entry.hints.is_empty() and rng.below(4) > 0 { entry.hint_every = 1 + rng.below(3) }
   if rng.below(4) == 0 { entry.after.push(pick(edit rng, puzzles)) }
   if rng.below(4) == 0 { entry.clues.push(pick(edit rng, objects)) }
   match rng.below(5) {
@@ -98,6 +99,11 @@ fn random_play(edit rng: Rng) -> Play {
     2..=3 => :pick_up(pick(edit rng, objects))
     else => :put(pick(edit rng, objects), random_place(edit rng))
   }
+}
+
+// It's a near miss for each random rhythm on its sensor.
+pub fn knock_out_of_time(edit rng: Rng) -> Step {
+  :play(pick(edit rng, players), :knock(pick(edit rng, sensors), [1, 1], []))
 }
 
 fn answer_to(solution: Solution) -> List<Play> {

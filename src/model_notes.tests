@@ -9,8 +9,9 @@ pub type ModelNotes {
   ending: Text? = none,
   lulls: List<Lull> = [],
   firings: Map<Text, Text> = Map(),
-  hinted: List<Text> = [],  // The puzzle of each hint before the ending.
-  missed: List<Text> = [],  // Likewise for each near miss.
+  hinted: List<Text> = [],        // The puzzle of each hint before the ending.
+  missed: List<Text> = [],        // Likewise for each near miss.
+  missed_later: List<Text> = [],  // Those after the ending.
   pub readonly hints: List<Text> = [],
 }
 
@@ -30,10 +31,17 @@ pub fn ModelNotes.is_time_up(self, room: Model) -> Bool {
   room.design.time_limit is some(limit) and @clock() >= limit.ms()
 }
 
-// `room` is as the step left it.
-pub fn ModelNotes.note_step(edit self, room: Model, step: Step, missed: [Text]) {
+// Returns the hint that it brings, if any. `room` is as the step left it.
+pub fn ModelNotes.note_miss(edit self, room: Model, puzzle: Text) -> Text? {
+  if @ending is none { @missed.push(puzzle) } else { @missed_later.push(puzzle) }
+  count = (@missed + @missed_later).count(each => each == puzzle)
+  interval = try room.design.puzzles[puzzle].hint_every
+  if count % interval == 0 { @give_hint(room, puzzle) } else { none }
+}
+
+// `room` is as the step left it. Its near misses are noted first.
+pub fn ModelNotes.note_step(edit self, room: Model, step: Step) {
   if @ending is not none { return }
-  @missed.extend(missed)
   for name in room.fired {
     how = if step == :override(:bypass(name)) { "bypassed" } else { "solved" }
     if not @firings.has(name) { @firings[name] = "{how} at {shown(@clock())}" }

@@ -81,6 +81,7 @@ fn expect_resettable(take props: Controller, fresh: Controller) {
 
 type Playtest {
   state: State,
+  unaided: State,  // The same room with no `hint_every`, where nobody asks for a hint.
   model: Model,
   fresh: Controller,       // As the first game began.
   heard: List<Text> = [],  // What the players have been told in this game.
@@ -89,10 +90,22 @@ type Playtest {
 }
 
 fn Playtest.new(game: Game) -> Playtest {
-  var shared = State(game), fresh = Controller(game)
-  for player in players { shared.join(player) }
+  var plain = copy game.design.value, fresh = Controller(game)
+  for _, edit puzzle in plain.puzzles { puzzle.hint_every = none }
   fresh.override(:start)
-  Playtest { state: shared, model: Model(game.design), fresh, now: Clock.monotonic() }
+  Playtest {
+    state: with_players(game),
+    unaided: with_players(Game(plain)),
+    model: Model(game.design),
+    fresh,
+    now: Clock.monotonic(),
+  }
+}
+
+fn with_players(game: Game) -> State {
+  var shared = State(game)
+  for player in players { shared.join(player) }
+  shared
 }
 
 // The server drops the draft of a refused change. This doesn't, so it also shows that there's
@@ -124,16 +137,29 @@ fn Playtest.take_step(edit self, step: Step) {
   @expect_model_to_agree()
   @expect_true_status()
   @expect_no_harm(before)
-  @expect_fair_telling(@told_from(first_notice), before)
+  @expect_the_same_unaided(step, is_accepted)
+  told = @told_from(first_notice)
+  @expect_fair_telling(told, before)
 
   if is_allowed and step is :override(:start) { @games.push(ModelNotes(@games.size + 1)) }
   if edit @games.last() is some(notes) {
     misses = @state.misses_from(first_miss).0
     missed = puzzles.filter(name => misses.any(line => line.contains(" on {name}: ")))
-    notes.note_step(@model, step, missed)
+    hints = missed.filter_map(name => notes.note_miss(@model, name)).map(text => "* Hint: {text}")
+    notes.note_step(@model, step)
+    expect told == told.filter(line => not line.starts_with("* Hint: ")) + hints
   }
 
   @expect_true_reports()
+}
+
+fn Playtest.expect_the_same_unaided(edit self, step: Step, is_accepted: Bool) {
+  var is_accepted_unaided = true
+  carry_out(edit @unaided, step, @now) catch _ { is_accepted_unaided = false }
+  expect is_accepted_unaided == is_accepted
+  expect @unaided.controller.game.fired == @state.controller.game.fired
+  expect @unaided.misses_from(0) == @state.misses_from(0)
+  if @model.is_running { expect @unaided.hints_so_far() == [] }
 }
 
 // What the players have been told, from a notice on.
@@ -248,6 +274,7 @@ test "whatever anyone does, game after game can be finished and the room can be 
       playtest.wait(rng.below(8) * 250ms)
       if rng.below(6) == 0 { playtest.ask_for_hint(none) }
       if rng.below(6) == 0 { playtest.ask_for_hint(chance.pick(edit rng, puzzles)) }
+      if rng.below(4) == 0 { playtest.take_step(chance.knock_out_of_time(edit rng)) }
       playtest.take_step(random_step(edit rng, playtest.model.design))
       props = playtest.state.controller
       if props.game.is_running { expect_playable(props) }

@@ -43,10 +43,16 @@ pub fn with_vault(edit rng: Rng, take plan: Description) -> Description {
   plan
 }
 
-// Nobody will solve it, and its hint would give the secret away.
+// Nobody will solve it, but some knocks are near misses. Its hint would give the secret away.
 fn puzzle_about(secret: Text) -> PuzzleEntry {
-  rhythm = RhythmEntry { sensor: sensors[0], pattern: "xxxxxxxxx" }
-  PuzzleEntry { name: "about-{secret}", rhythm, clues: [secret], hints: ["Look at the {secret}."] }
+  rhythm = RhythmEntry { sensor: sensors[0], pattern: "xxx" }
+  PuzzleEntry {
+    name: "about-{secret}",
+    rhythm,
+    clues: [secret],
+    hints: ["Look at the {secret}."],
+    hint_every: 1,
+  }
 }
 
 // The name of something that may be in the vault, or of something that suits the command.
