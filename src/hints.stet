@@ -1,7 +1,7 @@
 // The hints that have been given in one game, and the near misses that count toward more.
-import ./controller { Controller }
+import ./controller { Controller, NearMiss }
 import ./refusal { Refusal }
-import ./room { HintInterval, Room }
+import ./room { Room }
 
 // `index` is its position in the puzzle's hints.
 pub data Hint { puzzle: Text, index: Int }
@@ -48,13 +48,19 @@ pub fn Hints.give(edit self, props: Controller, wanted: Text?) -> Hint {
   hint
 }
 
-// Gives the puzzle's next hint at each multiple of the interval, if a request for it would.
-pub fn Hints.count_near_miss(
-  edit self,
-  props: Controller,
-  puzzle: Text,
-  interval: HintInterval,
-) -> Hint? {
+// Gives the hints that these bring.
+pub fn Hints.count_near_misses(edit self, props: Controller, misses: [NearMiss]) -> List<Hint> {
+  var brought = List<Hint>()
+  for miss in misses {
+    if @count_near_miss(props, miss.puzzle) is some(hint) { brought.push(hint) }
+  }
+
+  brought
+}
+
+// Gives the puzzle's next hint at each multiple of its `hint_every`, if a request for it would.
+fn Hints.count_near_miss(edit self, props: Controller, puzzle: Text) -> Hint? {
+  interval = try props.game.design.puzzles[puzzle].hint_every
   @near_misses.increment(puzzle)
   if @near_misses[puzzle] % interval != 0 { return none }
   @give(props, puzzle) catch _ { none }

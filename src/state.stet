@@ -179,14 +179,11 @@ pub fn State.give_hint(edit self, puzzle: Text?) {
 
 // Gives the hints that an action's near misses bring, and returns the lines that tell them.
 fn State.volunteer_hints(edit self, misses: [NearMiss]) -> List<Line> {
-  var lines = List<Line>()
-  for miss in misses {
-    interval = @controller.game.design.puzzles[miss.puzzle].hint_every else continue
-    due = @hints.edit_value(so_far => so_far.count_near_miss(@controller, miss.puzzle, interval))
-    if due is some(hint) { lines.push(@score_hint(hint)) }
-  }
-
-  lines
+  // Each edit copies the hints, so there's one at most, and none for puzzles without `hint_every`.
+  design = @controller.game.design
+  if misses.all(miss => design.puzzles[miss.puzzle].hint_every is none) { return [] }
+  brought = @hints.edit_value(so_far => so_far.count_near_misses(@controller, misses))
+  brought.map(hint => @score_hint(hint))
 }
 
 // Puts a hint on the scorecard, and returns the line that tells it.

@@ -302,6 +302,28 @@ def playtest_a_huge_room():
             assert sum(line.endswith("hints 10, near misses 0") for line in lines) == LINKS
 
 
+def miss_every_puzzle_at_once():
+    puzzles = [{"name": f"rap-{i}", "rhythm": {"sensor": "door", "pattern": "x.xx"}, "hint_every": 100,
+                "hints": [f"rap-{i} {n} " + "a" * 1_000 for n in range(10)]} for i in range(LINKS)]
+    puzzles[0]["opens"] = ["exit"]
+    door = {"name": "door", "kind": "sensor", "text": ""}
+    room = {"title": "Raps", "intro": "", "things": [door], "puzzles": puzzles}
+    pathlib.Path("raps.json").write_text(json.dumps(room))
+    with serving("raps.json") as host:
+        host.do("start")
+        ann = Console("join ann")
+        with timed(f"1,100 knocks that each nearly solve {LINKS} puzzles"):
+            for _ in range(1_100):
+                ann.do("knock door xxx")
+
+        knocks = ["ann knocks 3 times on the door."] * 100
+        expected = ["ann comes in."]
+        for n in range(10):
+            expected += knocks + [f"Hint: {puzzle['hints'][n]}" for puzzle in puzzles]
+        assert ann.notices == expected + knocks
+        assert sum(line.endswith("hints 10, near misses 1100") for line in host.do("report")) == LINKS
+
+
 play_the_sample()
 ask_for_the_exit_without_reading()
 leave_without_reading()
@@ -310,3 +332,4 @@ ask_a_full_server_for_the_exit()
 sign_in_at_a_full_server()
 crowd_a_huge_room()
 playtest_a_huge_room()
+miss_every_puzzle_at_once()
