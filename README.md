@@ -190,15 +190,25 @@ isn't ruled out, and would drop its change and end that connection.
       running just if the game goes on with power, and a puzzle's time just if it's also available.
     - *Only tested:* That each action is recorded, and with the right outcome and counts. The time
       limit, the wording, keeping and finding earlier games, and `report all`.
+12. **Hints that nobody asked for** (src/hints.stet, src/state.stet, src/talk.stet, src/main.stet)
+    - *Proved:* A hint comes only from a `hint` command, or from a player's action if its puzzle has
+      `hint_every`. Counting a near miss gives a hint just if that brings its puzzle's count to a
+      multiple of `hint_every`, and the puzzle is available with a hint left.
+    - *Only tested:* Reading `hint_every` from the file. That each near miss is counted once, from
+      zero in each game, and that these hints are heard in order, listed and reported.
+13. **What `hint_every` leaves alone** (src/state.stet, src/firing.stet)
+    - *Proved:* Actions are refused and puzzles fire just as 4 and 8 say, whatever `hint_every` is.
+    - *Only tested:* That the near misses are the same with it and without it.
 
 src/playtest.tests has three players and a host act at random for three games, in random rooms. It
 compares every action with the plain model in src/model.tests, and after each one it finishes the
 game as a player and resets the room by its checklist. It compares the hints, the time limit and each
-game's report with src/model_notes.tests. src/dials.tests compares random sequences and their near
-misses with the first model.
+game's report with src/model_notes.tests, and each action with the same one in a room that has no
+`hint_every`. src/dials.tests compares random sequences and their near misses with the first model.
 
 src/main.tests runs the server on a simulated network. One of its tests sends the same random
 commands to two rooms that differ in what's locked away, and compares what the players are told.
 test/run.py runs the built server with a player who's 12 MB behind, with every connection taken, and
 with 1,000 things, 250 puzzles and 100 players. In that room it waits for the time limit, gives 2,500
-hints and sums up 100 games. It also checks that a client's unread replies take less than 1.75 MB.
+hints and sums up 100 games. In another, each knock is a near miss for 250 puzzles with `hint_every`.
+It also checks that a client's unread replies take less than 1.75 MB.

@@ -29,6 +29,7 @@ pub fn Hints.give(edit self, props: Controller, wanted: Text?) -> Hint {
   }
 
   claim if fails { identical(self, old self) }
+  claim identical(@near_misses, old @near_misses)
   claim if wanted is some(name) {
     succeeds == (old self).can_give(props, name) and (fails or result.puzzle == name)
   } else {
@@ -50,8 +51,14 @@ pub fn Hints.give(edit self, props: Controller, wanted: Text?) -> Hint {
 
 // Gives the hints that these bring.
 pub fn Hints.count_near_misses(edit self, props: Controller, misses: [NearMiss]) -> List<Hint> {
+  claim @given == old @given + result
+  claim @has_only_volunteered_since(old self, props)
+
   var brought = List<Hint>()
   for miss in misses {
+    invariant @given == old @given + brought
+    invariant @has_only_volunteered_since(old self, props)
+
     if @count_near_miss(props, miss.puzzle) is some(hint) { brought.push(hint) }
   }
 
@@ -60,8 +67,22 @@ pub fn Hints.count_near_misses(edit self, props: Controller, misses: [NearMiss])
 
 // Gives the puzzle's next hint at each multiple of its `hint_every`, if a request for it would.
 fn Hints.count_near_miss(edit self, props: Controller, puzzle: Text) -> Hint? {
+  claim if props.game.design.puzzles[puzzle].hint_every is some(number) {
+    @misses_of(puzzle) == (old self).misses_of(puzzle) + 1
+      and (result is not none)
+        == (@misses_of(puzzle) % number == 0 and (old self).can_give(props, puzzle))
+  } else {
+    result is none
+  }
+
+  claim if result is some(hint) {
+    hint.puzzle == puzzle and @given == old @given + [hint]
+  } else {
+    @given == old @given
+  }
+
   interval = try props.game.design.puzzles[puzzle].hint_every
-  @near_misses.increment(puzzle)
+  @near_misses.get_or_insert(puzzle, 0) += 1
   if @near_misses[puzzle] % interval != 0 { return none }
   @give(props, puzzle) catch _ { none }
 }
@@ -83,6 +104,8 @@ fn Hints.count(self, puzzle: Str) -> Int { @counts.get(puzzle) else 0 }
 // ## Terms for claims
 
 spec fn count_for(given: [Hint], puzzle: Str) -> Int { given.count(hint => hint.puzzle == puzzle) }
+
+spec fn Hints.misses_of(self, puzzle: Str) -> Int { @near_misses.get(puzzle) else 0 }
 
 // The earlier hints are kept, and each later one is for an available puzzle with `hint_every`.
 pub spec fn Hints.has_only_volunteered_since(self, before: Hints, props: Controller) -> Bool {

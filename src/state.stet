@@ -40,8 +40,10 @@ pub type State {
     }
   }
   claim every method except [override] { @controller.keeps_fired(old @controller) }
-  // Only `give_hint` and `play` add to the hints, and only an override forgets them.
-  claim every method except [give_hint, play, override] { identical(@hints, old @hints) }
+  // Only requests and near misses add to the hints, and only an override forgets them.
+  claim every method except [give_hint, play, volunteer_hints, override] {
+    identical(@hints, old @hints)
+  }
   // A finished game's scorecard stays as it is, until the next game's takes its place.
   claim every method except [override] { keeps_if_finished(old @scorecard, @scorecard) }
 
@@ -179,6 +181,8 @@ pub fn State.give_hint(edit self, puzzle: Text?) {
 
 // Gives the hints that an action's near misses bring, and returns the lines that tell them.
 fn State.volunteer_hints(edit self, misses: [NearMiss]) -> List<Line> {
+  claim @hints.has_only_volunteered_since(old @hints, @controller)
+
   // Each edit copies the hints, so there's one at most, and none for puzzles without `hint_every`.
   design = @controller.game.design
   if misses.all(miss => design.puzzles[miss.puzzle].hint_every is none) { return [] }

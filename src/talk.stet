@@ -238,6 +238,7 @@ fn Session.respond(
     State.override(action: action) called
   }
 
+  claim before State.give_hint { command is :hint | :for_host(:hint(_)) }
   claim before State.play(action: action) { command == :play(action) }
   claim before State.override(action: action) { command == :for_host(:override(action)) }
 
