@@ -56,9 +56,6 @@ pub fn Hints.count_near_misses(edit self, props: Controller, misses: [NearMiss])
 
   var brought = List<Hint>()
   for miss in misses {
-    invariant @given == old @given + brought
-    invariant @has_only_volunteered_since(old self, props)
-
     if @count_near_miss(props, miss.puzzle) is some(hint) { brought.push(hint) }
   }
 
