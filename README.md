@@ -116,30 +116,37 @@ A puzzle that has hints may set `hint_every`, a whole number from 1 to 100. With
 every third near miss brings its next hint, as [Playtests](#playtests) describes.
 
 ## What's proved, and what's only tested
-The numbers are those of the rules in NOTES.md. The proofs are about calls that return. A panic
-isn't ruled out, and would drop its change and end that connection.
+The numbers are those of the rules in NOTES.md. The proofs don't rule out a panic, which would undo
+that command and end its connection.
+
+Three jobs that several rules rely on are only tested:
+- Reading a typed line as the right command, apart from the requests for the exit in 1.
+- Making each change in the one room that everyone shares, and telling people truly what changed.
+- Locking the exit at `start`, and carrying out `lock`, `unlock`, `set`, `break` and `repair`.
 
 1. **The exit** (src/protocol.stet, src/talk.stet, src/state.stet, src/game.stet)
    - *Proved:* Once a line has been read that begins with the word `exit`, in any case and whatever
      follows, the exit is opened, whoever sent it. The same goes for `let me out` and `let us out`,
-     typed just so. A line that's read whole is taken for a request only if it contains "exit", or
-     else "let", "me" or "us", and "out" in that order, either as sent or without its key codes. A
+     typed just so. A line that's read whole counts as a request only if it has the words of one of
+     those three, in order, either as sent or without the codes of keys such as the arrows. A
      host's power cut is never refused, and opens the exit. Nothing is locked while the power is
      off. Only the host's `lock` and `start` lock anything. The exit isn't locked between games, or
      once its puzzle has fired.
    - *Only tested:* That the line gets read, even if its sender has stopped reading or hung up.
      Recognizing one that has key codes in it, or is too long, unfinished or sent to a full server.
-     The other wordings, such as `open the exit`, and reading the host's commands from their lines.
+     The other wordings, such as `open the exit`. A full server reads only a newcomer's first line,
+     so it misses a later request (see REVIEWS.md).
 2. **Relocking** (src/game.stet, src/nesting.stet, src/description.stet)
    - *Proved:* No compartment is ever locked on a prop, an object or a clue that its puzzle needs,
-     directly or by way of other puzzles. Here and below, a thing is locked away just when following
-     it outward, from holder to holder, meets a locked compartment. Each thing's home is where its
-     entry's `at` says, and only loose objects leave home.
+     directly or by way of other puzzles. Here and below, a thing is *locked away* if it's inside
+     a locked compartment, however deeply. Each thing is where its `at` says when the server starts,
+     and only loose objects move.
    - *Only tested:* That a safe lock and a sound room are accepted. Reading the JSON, and each
      puzzle's answer, `after` and `clues` from its entry.
 3. **Nobody is stranded** (src/game.stet)
-   - *Proved:* As long as a puzzle is left, there's one that's next in order, with nothing that it
-     needs locked away. That leaves out broken props and power cuts.
+   - *Proved:* As long as a puzzle is left, there's one whose `after` puzzles have all fired, with
+     nothing that it needs locked away. A broken prop, a power cut or a player who won't give up an
+     object can still hold the players up, until the host steps in.
    - *Only tested:* That a player can really play on to the end.
 4. **Firing** (src/controller.stet, src/firing.stet, src/recognition.stet)
    - *Proved:* A puzzle is *ready* in a running game with power, if its `after` puzzles have fired
@@ -148,9 +155,11 @@ isn't ruled out, and would drop its change and end that connection.
      action leaves its objects in place. In a running game, a bypass fires a puzzle that hasn't
      fired, ready or not. Nothing else fires one. Firing releases the puzzle's latches and no
      others, and can't happen again until a reset. A player's knock, turn or move is refused only
-     for the reasons in `Controller.refusal`.
-   - *Only tested:* Turning typed lines and live taps into those actions. That a puzzle's message is
-     said once, and what `status` says of a puzzle.
+     if no game is running, or if it couldn't really be done: a thing is missing, locked, locked
+     away, of the wrong kind or in another player's hands, the pedestal is taken, or the dial has no
+     such position.
+   - *Only tested:* Turning live taps into a rhythm. That a puzzle's message is said once, and what
+     `status` says of a puzzle.
 5. **Objects** (src/game.stet, src/state.stet)
    - *Proved:* Each object has exactly one place, and no two share a pedestal. A move changes the
      place of one object, and never takes it through a locked door. A player who leaves the room is
@@ -161,19 +170,18 @@ isn't ruled out, and would drop its change and end that connection.
 7. **Controls and secrets** (src/main.stet, src/talk.stet, src/secrecy.stet)
    - *Proved:* Only a connection whose token was accepted can override, choose a hint's puzzle, ask
      for the status, the checklist, near misses or reports, or be subscribed to the hosts' notices.
-     Take two rooms with the same title and intro, whose game, power and things in reach are in the
-     same state. Whatever they have locked away, `look` and `look THING` describe them alike, and a
-     player's knock, turn or move gets the same refusal in both, or none.
+     What's locked away makes no difference to what `look` and `look THING` say, or to whether and
+     why a player's knock, turn or move is refused.
    - *Only tested:* That a player is sent just those replies, that notices and the choice of a hint
      give nothing away, and checking the token. Nothing checks how long a reply takes, or what a
      designer writes in a hint. NOTES.md has the sounds that players are meant to hear through a
      locked door.
 8. **Answers that come too early, or on a broken prop** (src/controller.stet, src/firing.stet)
    - *Proved:* A sequence fires only if its puzzle was ready as each of its turns was made. A rhythm
-     fires only if its puzzle is ready when it ends, and none of its `after` puzzles was noted as
-     unfired at its first knock.
-   - *Only tested:* Noting those puzzles at the first live tap, and dropping the taps that a break, a
-     power cut, a locked door or a new game interrupted.
+     fires only if its puzzle is ready when it ends. A tapped rhythm comes with a list of the puzzles
+     that hadn't fired at its first knock, and doesn't fire if one of its `after` puzzles is listed.
+   - *Only tested:* Making that list, and dropping the taps that a break, a power cut, a locked door
+     or a new game interrupted.
 9. **Near misses** (src/controller.stet, src/firing.stet)
    - *Proved:* A right answer fires as in 4 and 8, whatever near misses have been reported.
    - *Only tested:* Which near misses are reported, and what they say.
@@ -182,20 +190,23 @@ isn't ruled out, and would drop its change and end that connection.
       needs locked away. Each puzzle's hints come in their listed order, with none skipped, and none
       comes again before the next `start`. A request that reaches the room is refused only if there's
       no such hint to give.
-    - *Only tested:* That a typed request reaches the room, that `hint` picks the first such puzzle,
-      that the text which is heard and listed is that hint's, and that a new game has them all again.
+    - *Only tested:* That a typed request reaches the room. That `hint` picks the first such puzzle,
+      and `hint PUZZLE` the one that it names. That the text which is heard and listed is that hint's,
+      and that a new game has them all again.
 11. **The clock and reports** (src/scorecard.stet, src/report.stet, src/state.stet)
-    - *Proved:* Once a game is recorded as finished, nothing changes its scorecard, and its report
-      reads the same at any time. Recording an action loses and adds no time. It leaves the clock
-      running just if the game goes on with power, and a puzzle's time just if it's also available.
-    - *Only tested:* That each action is recorded, and with the right outcome and counts. The time
-      limit, the wording, keeping and finding earlier games, and `report all`.
+    - *Proved:* Once a game is recorded as finished, its report never changes. Recording an action
+      never makes the clock or a puzzle's available time jump. Afterward, the clock runs if the game
+      goes on with power, and a puzzle's time runs if it's also available. Otherwise they're stopped.
+    - *Only tested:* That a running clock keeps true time. That each action is recorded, and with the
+      right outcome and counts. The time limit, the wording, keeping and finding earlier games, and
+      `report all`.
 12. **Hints that nobody asked for** (src/hints.stet, src/state.stet, src/talk.stet, src/main.stet)
-    - *Proved:* A hint comes only from a `hint` command, or from a player's action if its puzzle has
-      `hint_every`. Counting a near miss gives a hint just if that brings its puzzle's count to a
-      multiple of `hint_every`, and the puzzle is available with a hint left.
-    - *Only tested:* Reading `hint_every` from the file. That each near miss is counted once, from
-      zero in each game, and that these hints are heard in order, listed and reported.
+    - *Proved:* A hint comes unasked only on a player's action, and only for a puzzle that has
+      `hint_every`. Counting a near miss gives a hint if the puzzle's count reaches a multiple of that
+      number while it's available with a hint left, and otherwise gives none.
+    - *Only tested:* Reading `hint_every` from the file. That nothing but a near miss brings such a
+      hint, and that each is counted once, for its own puzzle, from zero in each game. That these
+      hints are heard in order, listed and reported.
 13. **What `hint_every` leaves alone** (src/state.stet, src/firing.stet)
     - *Proved:* Actions are refused and puzzles fire just as 4 and 8 say, whatever `hint_every` is.
     - *Only tested:* That the near misses are the same with it and without it.
