@@ -47,3 +47,41 @@ Each of these was seen, and none breaks a written rule.
    nor NOTES.md mentions it.
 5. **Gaps that the owner has already accepted** are as described. A restart loses every report.
    Anyone can take all 100 seats, and the host can't remove them.
+
+## 2027-01-07, a second review, at 9771fec
+No new bug was found. The code hasn't changed since the review above, so its bug is still open.
+
+**Tried,** on the built server:
+- 7,777 random rooms whose things and puzzles are named like the words of commands (`on`, `to`, `x`,
+  `please`, `all`, `-`). The server took just the 2,674 that a separate solver found sound.
+- About 500,000 random actions in those. The solver agreed with every `lock`, accepted or refused,
+  and with what `look` showed. A player then finished 4,851 of the games, hearing each puzzle's
+  message once. No hint came twice, and every checklist restored the first `status`.
+- 300 games with two hosts and six players at once: two `start`s, right knocks against two bypasses,
+  `lock chest` against `put chart in chest`, and both hosts pasting the same checklist.
+- 480 requests for the exit from clients that closed or reset the connection at once. 9,000 players
+  who sent `take` and two taps and then reset it, which left no seat taken and no object held.
+- Strangers who go silent in mid-line or with replies unread, and a host after 40 wrong tokens.
+- Live taps, `exit` and a pasted checklist in a room of 5,000 objects, the first two during a flood
+  of `look`. A server that's suspended across the time limit, and Ctrl-C with a line half typed.
+- Room files with a byte order mark, `${HOME}` in a text, a 3 MB intro, a null list, a turn of three
+  words, an empty placement, or a puzzle that comes after itself.
+
+### For the owner to decide
+Each of these was seen, and none breaks a written rule.
+1. **Should a puzzle that the host completes be reported as solved?** After `bypass course`, the host
+   sent `move shell to sill`, `move hourglass to mantel` and `move lens to lamp`. `report all` said
+   `solved 1, bypassed 0` for time-and-tide and for light, and used their times in the medians. So a
+   host who helps by hand makes a puzzle look easier than one who bypasses it.
+2. **Should a report show that the power was cut?** After `start`, `power off` and `power on`, every
+   compartment is open, and `put lens on lamp` wins. `report all` counts an ordinary escape, with a
+   median of 0:00 for light, and neither report mentions the cut.
+3. **Should any two knocks be a near miss for a rhythm of three?** With the pattern `x.xx` and a
+   `hint_every` of 1, `knock door x.x` and `knock door x.........x` each spent a hint. The host was
+   told "knock 1 was missing" for both, though two knocks have no rhythm to tell that from.
+4. **Should a newcomer's typo close the connection without saying so?** `join Ann Smith` and `exti`
+   each get `no: that isn't a command. Type: help`, and the server then hangs up, so they can't. An
+   `exit` sent after `exti` left the exit locked. NOTES.md allows the closing.
+5. **Should CR and NUL end a line?** Telnet can send those for Enter, when it sends each key as it's
+   typed. A player's `exit` that ended so had left the exit locked two seconds later, since the line
+   counts as unfinished. README.md does ask for a line client.
