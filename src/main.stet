@@ -41,7 +41,9 @@ data Options is cli.Cli {
 }
 
 // The exit code is 2 for a bad option or room, and 1 for any other failure.
-fn main() {
+fn main() { run_server(talk.options) }
+
+fn run_server(listener_options: listener.Options) {
   Options { room: file, listen: address } = cli.read<Options>("escape-room")
   new_game = Game(settings.json_file<Description>(file.path()).to_room()) catch Flaw(flaw) {
     fail config.exit_error(2, "the room has a flaw in {flaw.name}: {flaw.problem}")
@@ -52,7 +54,7 @@ fn main() {
     has_listened = listener.serve(
       address.host,
       address.port,
-      talk.options,
+      listener_options,
       port => Console.line("listening on {address.line_with_port(port)}"),
       connection => talk.handle_connection(edit connection, host_tokens),
       talk.send_goodbye,

@@ -13,15 +13,18 @@ with scenarios
 
 const token = "0123456789abcdefXYZ"
 
+const server_settings: [Str] = [
+  "--room",
+  "room.json",
+  "--listen",
+  "127.0.0.1:8090",
+  "HOST_TOKENS=gm:{token}",
+]
+
 fn with_server(scenario: fn()) { with_room(lighthouse_json, scenario) }
 
 fn with_room(room_json: Str, scenario: fn()) {
-  scenarios.run(
-    main,
-    settings: ["--room", "room.json", "--listen", "127.0.0.1:8090", "HOST_TOKENS=gm:{token}"],
-    files: [("room.json", room_json)],
-    scenario,
-  )
+  scenarios.run(main, settings: server_settings, files: [("room.json", room_json)], scenario)
 }
 
 // Sends a line on the named connection, which stays open, and returns all that has arrived.
@@ -414,6 +417,39 @@ test "a power cut opens every latch" {
     ]
     expect outcome("host", "lock exit") == "no: the power is off"
     perform("host", ["power on", "lock exit"])
+  })
+}
+
+// ## Newcomers
+
+const exit_is_open = "  The exit is open.\nok\n"
+
+fn main_for_two() -> u8 {
+  run_server(listener.Options { ..talk.options, max_connections: 2 }) catch _ { return 1 }
+  0
+}
+
+// Like `with_game`, on a server that has no connection to spare.
+fn with_full_server(scenario: fn()) {
+  files: List<(Str, [u8])> = [("room.json", lighthouse_json)]
+  scenarios.run(main_for_two, settings: server_settings, files: files, () => {
+    join("ann")
+    perform("host", ["host {token}", "start"])
+    expect receive("newcomer") == "no: the server is full. You can still type: exit"
+    scenario()
+  })
+}
+
+// The newcomer sends text. Returns what they're told in half a second, and whether it's the end.
+fn newcomer_sends(text: Str) -> (Text, Bool) {
+  reply = write_bytes("newcomer", text, 500ms)
+  (reply.bytes().utf8_lossy(), reply.is_closed())
+}
+
+test "a full server opens the exit for a newcomer, and hangs up" {
+  with_full_server(() => {
+    expect newcomer_sends("exit\n") == (exit_is_open, true)
+    expect is_exit_open()
   })
 }
 
