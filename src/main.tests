@@ -453,6 +453,27 @@ test "a full server opens the exit for a newcomer, and hangs up" {
   })
 }
 
+test "a full server opens the exit after other lines, which get no reply" {
+  lines: List<Text> = ["\n", "join cy\n", "help\n", "exti\n", "exit\n"]
+  pieces = each(lines, [lines.join("")])
+  with_full_server(() => {
+    for piece in pieces[..pieces.size - 1] { expect newcomer_sends(piece) == ("", false) }
+    expect newcomer_sends(pieces[pieces.size - 1]) == (exit_is_open, true)
+    expect is_exit_open()
+  })
+}
+
+test "other lines don't extend a newcomer's ten seconds at a full server" {
+  with_full_server(() => {
+    for _ in 0..9 {
+      expect newcomer_sends("help\n") == ("", false)
+      wait(500ms)
+    }
+
+    expect write_bytes("newcomer", "help\n", 1.5s).is_closed() and not is_exit_open()
+  })
+}
+
 // ## The host
 
 test "only a host may override" {
