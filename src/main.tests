@@ -474,6 +474,57 @@ test "other lines don't extend a newcomer's ten seconds at a full server" {
   })
 }
 
+type LineKind = blank | command | typo | request | web_request | too_long
+
+fn random_line(edit rng: Rng, kind: LineKind) -> Text {
+  lines: List<Text> = match kind {
+    :blank => ["", " \t", " ".repeat(1_024)]
+    :command => ["look", "say exit", "say HTTP/1.1 exit", "say " + "exit ".repeat(204)]
+    :typo => ["exti", "join Ann Smith", "ex", "it", "\u{1b}[", "HTTP/1.", "1", "a".repeat(1_024)]
+    :request => ["exit", "\u{1b}[Alet me out!", "exit HTTP/1.1", stretched(edit rng, "open exit")]
+    :web_request => [
+      "GET / HTTP/1.0",
+      "TURN /a HTTP/1.1",
+      "HTTP/1.1",
+      "POST /{"a".repeat(1_009)} HTTP/1.1",
+    ]
+    :too_long => ["a".repeat(1_025), " ".repeat(1_025), stretched(edit rng, "say exit")]
+  }
+
+  chance.pick(edit rng, lines) + chance.pick(edit rng, ["\n", "\r\n"])
+}
+
+// Lines that shouldn't stand in the way of a request for the exit.
+fn random_chatter(edit rng: Rng) -> List<LineKind> {
+  List.filled_by(rng.below(8), _ => [LineKind.blank, :command, :typo][rng.below(3)])
+}
+
+// Like `newcomer_sends`, in up to ten pieces.
+fn newcomer_sends_pieces(edit rng: Rng, text: Str) -> (Text, Bool) {
+  ends = List.filled_by(rng.below(10), _ => rng.below(text.size)).sorted() + [text.size]
+  var heard = "", sent = 0
+  for end in ends {
+    (reply, is_closed) = newcomer_sends(text[sent..end])
+    heard += reply
+    if is_closed { return (heard, true) }
+    sent = end
+  }
+
+  (heard, false)
+}
+
+test "a full server reads on until a request, a web request or a line that's too long" (seed: u32) {
+  var rng = random.new(seed)
+  decisive = [LineKind.request, :web_request, :too_long][rng.below(3)]
+  kinds = random_chatter(edit rng) + [decisive, :request]
+  text = kinds.map(kind => random_line(edit rng, kind)).join("")
+  with_full_server(() => {
+    expect newcomer_sends_pieces(edit rng, text)
+      == (if decisive is :request { exit_is_open } else { "" }, true)
+    expect is_exit_open() == (decisive is :request)
+  })
+}
+
 // ## The host
 
 test "only a host may override" {
