@@ -96,4 +96,5 @@
   token or a minute's silence.
 - When the server has no connection to spare, a stranger who's been silent for five seconds or more
   may be dropped to make one, so a newcomer gets in by trying again. A newcomer who's turned away has
-  ten seconds to ask for the exit.
+  ten seconds to ask for the exit, on any line, and is disconnected once it opens. Their other lines
+  get no reply, and don't extend the time.

@@ -134,8 +134,7 @@ Three jobs that several rules rely on are only tested:
      once its puzzle has fired.
    - *Only tested:* That the line gets read, even if its sender has stopped reading or hung up.
      Recognizing one that has key codes in it, or is too long, unfinished or sent to a full server.
-     The other wordings, such as `open the exit`. A full server reads only a newcomer's first line,
-     so it misses a later request (see REVIEWS.md).
+     The other wordings, such as `open the exit`.
 2. **Relocking** (src/game.stet, src/nesting.stet, src/description.stet)
    - *Proved:* No compartment is ever locked on a prop, an object or a clue that its puzzle needs,
      directly or by way of other puzzles. Here and below, a thing is *locked away* if it's inside

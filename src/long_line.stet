@@ -24,7 +24,7 @@ pub type LongLine {
   as_sent: Opening = Opening {},
   without_keys: Opening = Opening {},
   key_filter: KeyFilter = KeyFilter(),
-  is_answered: Bool = false,
+  pub readonly is_answered: Bool = false,
 }
 
 pub fn LongLine.new() -> LongLine { LongLine {} }

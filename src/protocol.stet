@@ -4,6 +4,9 @@ import ./key_codes
 import ./rhythm
 import ./room { Place, Turn }
 
+// The longest line, without its LF or CR LF.
+pub const max_line_size = 1_024
+
 // The longest rhythm that can be knocked.
 pub const max_beats = 256
 
@@ -77,6 +80,11 @@ pub fn is_name(word: Str) -> Bool {
 // With a control character, such as CR, a text could pass for a line of the server's.
 pub fn is_printable(text: Str) -> Bool {
   not text.char_list().any(char => char.is_unsafe_to_print())
+}
+
+// Any web page can have a browser send such a line here, followed by lines of the page's choice.
+pub fn is_web_request(line: [u8]) -> Bool {
+  line.ends_with("HTTP/1.0") or line.ends_with("HTTP/1.1")
 }
 
 // Someone who wants out may not type with care, so key codes are skipped. But the line also counts

@@ -9,13 +9,13 @@ import ./checklist
 import ./controller { Play }
 import ./long_line { LongLine }
 import ./outbox { Outbox }
-import ./protocol { Command, HostCommand }
+import ./protocol { Command, HostCommand, max_line_size }
 import ./refusal { Refusal }
 import ./state { Shared, State }
 import ./tapping { Tapper }
+import ./turned_away { TurnedAway }
 import ./views
 
-const max_line_size = 1_024
 const line_too_long = "no: that line is too long\n"
 const resend_interval = 20ms  // How often a client that has fallen behind is offered more.
 const time_to_ask = 10s       // How long a full server waits for a request for the exit.
@@ -186,7 +186,7 @@ fn send_briefly(socket: net.Conn, text: Str) {
   _ = tasks.limit_waits(1s, () => Net.write(socket, text))
 }
 
-// A client that has no place on the server may still send one line, to ask for the exit.
+// A client that has no place on the server may still ask for the exit.
 fn offer_the_exit(socket: net.Conn) {
   claim read_request returned :refuse or State.open_exit returned _
 
@@ -200,14 +200,15 @@ fn offer_the_exit(socket: net.Conn) {
 // Its waits are short, so that it doesn't hold up a shutdown.
 fn read_request(socket: net.Conn) -> long_line.Answer {
   deadline = Clock.monotonic() + time_to_ask
-  var line = LongLine()
+  var newcomer = TurnedAway()
   loop {
     var input = List<u8>()
     outcome = tasks.limit_waits(250ms, () => Net.read(socket, edit input, max_line_size))
+    if newcomer.add(input) is some(answer) { return answer }
+
     has_ended =
       outcome is not :ok(_) | :timed_out or Clock.monotonic() >= deadline or listener.is_stopping()
-    (piece, rest) = input.cut('\n')
-    if line.add(piece, is_last: has_ended or rest is not none) is some(answer) { return answer }
+    if has_ended { return :refuse }
   }
 }
 

@@ -206,8 +206,11 @@ def ask_a_full_server_for_the_exit():
         ([b" " * 9_000, b"exit" + b"!" * 2_000], True),
         ([b"\x1b[A" * 500 + b"\x1b", b"OAexit\n"], True),
         ([b"LET ME OUT\r\n"], True),
-        ([b"say exit\n"], False),
+        ([b"\n", b"join cy\n", b"help\n", b"exti\n", b"exit\n"], True),
+        ([b"\nexti\n" * 100_000 + b"exit\n"], True),
+        ([b"say exit\n"], False),  # This one waits out its ten seconds.
         ([b"POST / HTTP/1.1\r\n\r\nexit\n"], False),
+        ([b"POST /" + b"a" * 2_000 + b" HTTP/1.1\r\n\r\nexit\r\n"], False),
     ]
     for pieces, is_request in cases:
         with serving_a_crowd() as (host, _), connect_as_a_stranger()[0] as stranger:
