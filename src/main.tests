@@ -148,15 +148,18 @@ test "of the players who ask for a name at once, one gets it" {
   })
 }
 
-test "a typo disconnects a stranger, but not a player" {
+test "three typos disconnect a stranger, but not a player" {
   with_server(() => {
-    reply = write_bytes("stranger", "EHLO\njoin eve\n", 1s)
-    expect reply.bytes().ends_with("no: that isn't a command. Type: help\n") and reply.is_closed()
+    reply = write_bytes("stranger", "EHLO\nMAIL\nDATA\njoin eve\n", 1s)
+    expect reply.bytes().ends_with(try_help + try_help + goodbye) and reply.is_closed()
 
     expect outcome("ann", "say hi") == "no: join first, with: join NAME"
     expect outcome("ann", "join host").starts_with("no: a name has")
     join("ann")
-    expect send("ann", "lok") == "no: that isn't a command. Type: help"
+    for _ in 0..5 {
+      expect send("ann", "exti") == "no: that isn't a command. Type: help"
+    }
+
     expect send("ann", "join bo") == "no: you're already in"
     expect write_bytes("ann", "quit\n", 1s).is_closed()
   })
@@ -423,13 +426,23 @@ test "a power cut opens every latch" {
 // ## Newcomers
 
 const exit_is_open = "  The exit is open.\nok\n"
+const try_help = "no: that isn't a command. Type: help\n"
+const goodbye = "no: that isn't a command. Goodbye\n"
+
+// Like `with_game`, with one more connection, which hasn't joined.
+fn with_newcomer(scenario: fn()) {
+  with_game(() => {
+    expect receive("newcomer").starts_with("ok: welcome")
+    scenario()
+  })
+}
 
 fn main_for_two() -> u8 {
   run_server(listener.Options { ..talk.options, max_connections: 2 }) catch _ { return 1 }
   0
 }
 
-// Like `with_game`, on a server that has no connection to spare.
+// Like `with_newcomer`, on a server that has no connection to spare.
 fn with_full_server(scenario: fn()) {
   files: List<(Str, [u8])> = [("room.json", lighthouse_json)]
   scenarios.run(main_for_two, settings: server_settings, files: files, () => {
@@ -471,6 +484,43 @@ test "other lines don't extend a newcomer's ten seconds at a full server" {
     }
 
     expect write_bytes("newcomer", "help\n", 1.5s).is_closed() and not is_exit_open()
+  })
+}
+
+test "a newcomer can still ask for the exit, and join, after two typos" {
+  with_newcomer(() => {
+    for line in ["exti\n", "join Ann Smith\n"] { expect newcomer_sends(line) == (try_help, false) }
+    expect newcomer_sends("exit\n") == (exit_is_open, false)
+    expect is_exit_open()
+    perform("newcomer", ["join cy"])
+    expect newcomer_sends("exti\n") == (try_help, false)
+  })
+}
+
+test "a newcomer's third typo gets a goodbye, whatever came between" {
+  with_newcomer(() => {
+    expect newcomer_sends("exti\n") == (try_help, false)
+    perform("newcomer", ["help"])
+    expect newcomer_sends("\n") == ("", false)
+    expect newcomer_sends("exti\n") == (try_help, false)
+    expect newcomer_sends("exti\n") == (goodbye, true)
+  })
+}
+
+fn expect_to_run_nothing(text: Str) {
+  (_, is_closed) = newcomer_sends(text)
+  expect is_closed and not is_exit_open()
+}
+
+test "a web request runs nothing, whether or not the server is full" {
+  request = "POST /{"a".repeat(each(0, 2_000))} HTTP/1.1\r\n\r\nexit\r\n"
+  with_newcomer(() => expect_to_run_nothing(request))
+  with_full_server(() => expect_to_run_nothing(request))
+}
+
+test "a player or a host may end a line as a web request does" {
+  with_game(() => {
+    for connection in ["ann", "host"] { perform(connection, ["say GET / HTTP/1.1"]) }
   })
 }
 
