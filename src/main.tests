@@ -544,7 +544,6 @@ fn random_line(edit rng: Rng, kind: LineKind) -> Text {
   chance.pick(edit rng, lines) + chance.pick(edit rng, ["\n", "\r\n"])
 }
 
-// Lines that shouldn't stand in the way of a request for the exit.
 fn random_chatter(edit rng: Rng) -> List<LineKind> {
   List.filled_by(rng.below(8), _ => [LineKind.blank, :command, :typo][rng.below(3)])
 }
@@ -572,6 +571,37 @@ test "a full server reads on until a request, a web request or a line that's too
     expect newcomer_sends_pieces(edit rng, text)
       == (if decisive is :request { exit_is_open } else { "" }, true)
     expect is_exit_open() == (decisive is :request)
+  })
+}
+
+// What a newcomer should be told by a server with room, and whether it should then hang up.
+fn replies_to(kinds: [LineKind]) -> (Text, Bool) {
+  var told = ""
+  for kind in kinds {
+    match kind {
+      :blank => {}
+      :command => told += "no: join first, with: join NAME\n"
+      :request => told += exit_is_open
+      :typo if told.count(try_help) < 2 => told += try_help
+      :typo | :web_request => return (told + goodbye, true)
+      :too_long => return (told + "no: that line is too long\n", true)
+    }
+  }
+
+  (told, false)
+}
+
+test "a newcomer is heard until a third typo, a web request or a line that's too long" (seed: u32) {
+  var rng = random.new(seed)
+  middle = LineKind.all[rng.below(LineKind.all.size)]
+
+  // If a web request comes first, the listener hangs up by itself, without a word.
+  kinds = [LineKind.blank] + random_chatter(edit rng) + [middle, :request]
+  text = kinds.map(kind => random_line(edit rng, kind)).join("")
+  (told, is_closed) = replies_to(kinds)
+  with_newcomer(() => {
+    expect newcomer_sends_pieces(edit rng, text) == (told, is_closed)
+    expect is_exit_open() == told.contains(exit_is_open)
   })
 }
 
