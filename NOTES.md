@@ -92,8 +92,12 @@
   seats, and the host can't remove a player. Strangers who keep talking can fill the server and keep
   a host from signing in, and a flood of them can crowd out a newcomer's request for the exit.
 - There's room for 100 players. A line has up to 1,024 bytes, and a rhythm up to 256 beats.
-- Until it has joined or signed in, a connection is closed by a line that isn't a command, a wrong
-  token or a minute's silence.
+- Until it has joined or signed in, a connection is closed by a wrong token, a minute's silence or
+  its third line that isn't a command, whatever came between. That line is told "Goodbye". Blank
+  lines and refused commands don't count.
+- A newcomer's line that's too long, or that ends in `HTTP/1.0` or `HTTP/1.1`, closes the connection
+  at once, unless it asks for the exit. That holds on a full server too, and even if the line would
+  otherwise be a command.
 - When the server has no connection to spare, a stranger who's been silent for five seconds or more
   may be dropped to make one, so a newcomer gets in by trying again. A newcomer who's turned away has
   ten seconds to ask for the exit, on any line, and is disconnected once it opens. Their other lines

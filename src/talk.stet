@@ -19,6 +19,7 @@ import ./views
 const line_too_long = "no: that line is too long\n"
 const resend_interval = 20ms  // How often a client that has fallen behind is offered more.
 const time_to_ask = 10s       // How long a full server waits for a request for the exit.
+const forgiven_typos = 2      // How many of a visitor's lines needn't be commands.
 const notice_added = tasks.Notify.new()
 const deadline_changed = tasks.Notify.new()
 
@@ -40,6 +41,7 @@ type Session {
   role: Role = :visitor,
   outbox: Outbox = Outbox(),
   next_miss: Int = 0,
+  typos: Int = 0,               // How many lines weren't commands.
   tapper: Tapper? = none,       // While this is set, an empty line is a knock.
   long_line: LongLine? = none,  // While this is set, input is the rest of that line.
 }
@@ -155,11 +157,16 @@ type Next = carry_on | hang_up
 fn Session.answer(edit self, line: [u8], socket: net.Conn, host_tokens: config.Tokens) -> Next {
   claim if protocol.asks_for_exit(line) { State.open_exit returned _ }
 
-  command = protocol.parse(line) else {
-    @outbox.add("no: that isn't a command. Type: help\n")
+  // This comes first, since a web request can read as a command, as `TURN /a HTTP/1.1` does.
+  if @role is :visitor and protocol.is_web_request(line) and not protocol.asks_for_exit(line) {
+    return @dismiss()
+  }
 
-    // A visitor may be speaking another protocol, so its later lines mustn't run as commands.
-    return if @role is :visitor { :hang_up } else { :carry_on }
+  command = protocol.parse(line) else {
+    if @role is :visitor and @typos >= forgiven_typos { return @dismiss() }
+    @typos += 1
+    @outbox.add("no: that isn't a command. Type: help\n")
+    return :carry_on
   }
 
   details = @respond(command, socket, host_tokens) catch refusal {
@@ -169,6 +176,12 @@ fn Session.answer(edit self, line: [u8], socket: net.Conn, host_tokens: config.T
 
   @outbox.add(details.map(detail => "  {detail}\n").join("") + "ok\n")
   if command is :quit { :hang_up } else { :carry_on }
+}
+
+// For a visitor who may be speaking another protocol, whose later lines mustn't run as commands.
+fn Session.dismiss(edit self) -> Next {
+  @outbox.add("no: that isn't a command. Goodbye\n")
+  :hang_up
 }
 
 // ## Last words
