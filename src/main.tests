@@ -1522,13 +1522,42 @@ test "a near miss brings no hint while its puzzle waits, or needs what's locked 
   })
 }
 
-test "the finishing action's hint comes last and is reported, even for a puzzle that it readied" {
+test "solving one puzzle is no near miss for another, and doesn't spend its hint" {
+  room_json = ballroom
+    .replace(` "opens": ["exit"],`, "")
+    .replace(`"name": "march",`, `"name": "march", "opens": ["exit"],`)
+  with_two_players(room_json, () => {
+    expect hints_after("ann", "knock door x.xx") == []
+    expect puzzle_lines() == ["waltz: solved", "march: can be solved now"]
+    expect new_misses() == [] and ask("ann", "hints") == []
+
+    expect hints_after("ann", "knock door x.xx") == ["Two."]
+    expect new_misses() == ["ann on march: the right number of knocks, but out of time"]
+  })
+}
+
+const one_dial = `{"title": "", "intro": "", "things": [`
+  + `{"name": "dial", "kind": "dial", "text": "", "positions": ["a", "b", "c"]}], "puzzles": [`
+  + `{"name": "first", "sequence": [["dial", "a"], ["dial", "b"], ["dial", "c"]]},`
+  + `{"name": "second", "sequence": [["dial", "a"], ["dial", "c"], ["dial", "b"]],`
+  + ` "opens": ["exit"]}]}`
+
+test "the turns that solve one sequence are no near miss for another, then or later" {
+  with_two_players(one_dial, () => {
+    for position in "a b c a c b".words() { perform("ann", ["turn dial to {position}"]) }
+    expect puzzle_lines() == ["first: solved", "second: solved"]
+    expect ask("host", "misses all") == []
+    expect ask("host", "report").count(line => line.ends_with("near misses 0")) == 2
+  })
+}
+
+test "the finishing action brings no near miss or hint, even for a puzzle that it readied" {
   room_json = ballroom.replace(`"xx.x"}`, `"x.xxx"}, "after": ["waltz"]`)
   with_two_players(room_json, () => {
     expect send("ann", "knock door x.xx")
-      == "* ann knocks 3 times on the door.\n* The exit clicks open.\n* Hint: Two.\nok"
+      == "* ann knocks 3 times on the door.\n* The exit clicks open.\nok"
     for line in ["report", "report all"] {
-      expect ask("host", line)[2].ends_with("hints 1, near misses 1")
+      expect ask("host", line)[2].ends_with("hints 0, near misses 0")
     }
   })
 }
@@ -1635,7 +1664,7 @@ test "a report has all that the finishing action did" {
     perform_at(start + 2s, "ann", ["put shell on sill", "knock shutter x.xxx.x"])
     expect ask("host", "report")[..4] == [
       "game 1: escaped at 0:02, players 1",
-      "echo: unfired, available 0:02, hints 0, near misses 1",
+      "echo: unfired, available 0:02, hints 0, near misses 0",
       "glint: solved at 0:02, available 0:00, hints 0, near misses 1",  // The shell came too early.
       "gull: solved at 0:02, available 0:02, hints 0, near misses 0",
     ]
