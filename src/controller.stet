@@ -78,6 +78,9 @@ pub fn Controller.play(edit self, player: Str, action: Play) -> List<NearMiss> {
 
   claim if fails { identical(self, old self) }
 
+  // Solving one puzzle is never held against another.
+  claim if succeeds and @has_fired_any_since(old self) { result.is_empty() }
+
   @game.check_running()
   match action {
     :pick_up(object) => @handle(player, object, :held(player))

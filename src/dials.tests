@@ -53,10 +53,13 @@ test "sequences fire, and their near misses are reported, just as in the model" 
       if expected.take_step(:override(action)) { props.override(action) }
     } else {
       turn = Turn { dial: pick(edit rng, dials), position: pick(edit rng, positions) }
+      fired_before = expected.fired
       expect expected.take_step(:play("ann", :turn(turn)))
       misses = props.play("ann", :turn(turn)).map(miss => (miss.puzzle, kind_of(miss.detail)))
       expected_misses = if expected.has_power { expected.report_misses() } else { [] }
-      expect misses == expected_misses
+
+      // A turn that fires a puzzle uses up the turns of its near misses, and reports none.
+      expect misses == if expected.fired == fired_before { expected_misses } else { [] }
     }
 
     expect Set.of(props.game.fired.keys()) == expected.fired

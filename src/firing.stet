@@ -160,6 +160,10 @@ pub spec fn Controller.has_fired_for_host(self, action: Override, before: Contro
   }
 }
 
+pub spec fn Controller.has_fired_any_since(self, before: Controller) -> Bool {
+  any name, _ in @game.fired { not before.game.fired.has(name) }
+}
+
 pub spec fn Controller.keeps_fired(self, before: Controller) -> Bool {
   every name, cause in before.game.fired { @game.fired.get(name) == cause }
 }
