@@ -24,6 +24,7 @@
 12. A puzzle without `hint_every` never gives a hint unasked.
 13. `hint_every` never changes whether a knock, turn or move is accepted, what it fires, or whether
     it's a near miss.
+14. An action that fires a puzzle brings no near miss and no hint.
 
 ## Other rules
 - A line asks for the exit if it begins with `exit`, `open exit`, `open the exit`, `let me out` or
@@ -51,7 +52,7 @@
 - A sequence fires only if its puzzle was ready as each of its turns was made. The turn that fires
   its `after` puzzle is too early, and a break and a repair between two turns lose nothing. A tapped
   rhythm's `after` puzzles must have fired before its first knock. A right answer that fails these
-  rules is a near miss, which gives the latest reason.
+  rules is a near miss, which gives the latest reason, unless it fires another puzzle.
 - Without power nothing is sensed or locked. A power cut or a reset forgets half-entered sequences
   and rhythms.
 - A tapped rhythm is judged when it ends, by a pause, a command or hanging up. Its knocks are lost,
@@ -68,15 +69,15 @@
   the wrong pedestals, one wrong object, or a right answer that's too early or on a broken prop.
 - Once a sequence's near miss is reported, its turns can't be part of a later "wrong order" or "one
   wrong turn" near miss for that puzzle. They still count toward solving it, and toward a right
-  answer that's too early or on a broken prop, which is always reported.
+  answer that's too early or on a broken prop. Turns are used up in the same way if only rule 14
+  keeps them from being a near miss.
 - Between games, each puzzle's line in `status` says "the game isn't running". In a game without
   power, each unfired puzzle's says "the power is off".
 - The latest 1,000 near misses are kept, until the next game starts. A client that falls 1,000
   commands behind skips ahead, and is told so.
 - Time is up from the moment that the clock equals the limit, so an escape at that moment is late.
 - After an escape, hints are still given and `misses` still gains near misses, at the time when the
-  clock stopped. The report counts neither. It does count the near misses of the finishing action,
-  and the hints that they bring.
+  clock stopped. The report counts neither.
 - An escaped game is in `report all` at once, before its `reset`. A running game isn't one of the 100
   that are kept.
 - `hint PUZZLE` takes only a puzzle's name. A prop can't stand for it, as it can in `bypass`.

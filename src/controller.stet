@@ -252,6 +252,7 @@ fn Controller.sense(edit self, action: Play) -> List<NearMiss> {
   claim @only_fired_since(old self)
   claim @has_fired_for(action, old self)
   claim @has_remembered(action, old self)
+  claim if @has_fired_any_since(old self) { result.is_empty() }
 
   if action is :turn(turn) { @remember(turn) }
 
@@ -281,6 +282,7 @@ fn Controller.sense(edit self, action: Play) -> List<NearMiss> {
     }
   }
 
+  fired_before = @game.fired.size
   spec judged = self
   for at, name in solved {
     invariant @only_fired_since(judged)
@@ -291,8 +293,12 @@ fn Controller.sense(edit self, action: Play) -> List<NearMiss> {
   }
 
   @fire_placements()
+
+  // An action that fires a puzzle wasn't a try at any other. Its turns are used up all the same, or
+  // the next turn would make a near miss of them.
   @mark_reported(misses)
-  misses.filter(miss => not @game.fired.has(miss.puzzle))
+  proof pigeonhole(judged.game.fired.keys(), name => name, @game.fired.keys())
+  if @game.fired.size == fired_before { misses } else { [] }
 }
 
 fn Controller.mark_reported(edit self, misses: [NearMiss]) {

@@ -112,7 +112,7 @@ pub fn State.play(edit self, player: Str, action: Play, now: MonotonicTime) {
   }
 
   hint_lines = @volunteer_hints(misses)
-  @keep_score(now)  // This may close the scorecard, so it comes after all that's counted.
+  @keep_score(now)
   after = @controller.game
   lines = [narration.play(after, player, action)] + narration.consequences(before, after)
   @announce(lines + hint_lines)
