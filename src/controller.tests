@@ -74,6 +74,7 @@ test "a placement on a broken pedestal fires when that's repaired" {
   props.run(["unlock chest", "unlock casket", "break lamp"])
   expect props.play("ann", :put("lens", :at("lamp")))
     == [NearMiss { puzzle: "light", detail: "right, but the lamp is broken" }]
+  expect props.play("ann", :put("lens", :at("lamp"))) == []
   expect props.game.is_locked("exit")
   props.run(["repair lamp"])
   expect not props.game.is_locked("exit")

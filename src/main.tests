@@ -1463,6 +1463,33 @@ test "near misses of a sequence and of a placement bring hints" {
   })
 }
 
+test "putting an object where it is isn't another near miss, but putting it back is" {
+  with_two_players(helpful_lighthouse(), () => {
+    perform("host", ["bypass course"])
+    expect hints_after("ann", "put hourglass on sill")
+      == ["Read the carvings on the sill and the mantel."]
+    expect send("ann", "put hourglass on sill") == "* ann puts the hourglass on the sill.\nok"
+    expect send("ann", "put shell on mantel") == "* ann puts the shell on the mantel.\nok"
+    expect ask("host", "report")[3].ends_with("hints 1, near misses 1")
+
+    perform("ann", ["take hourglass"])
+    expect hints_after("ann", "put hourglass on sill")
+      == ["The shell came with the tide, and the hourglass keeps the hours."]
+  })
+}
+
+test "players who put an object in the same wrong place at once make one near miss" {
+  with_two_players(helpful_lighthouse(), () => {
+    perform("host", ["bypass course"])
+    outcomes = simulate(
+      only: [],
+      () => tasks.map(["ann", "bob"], who => outcome(who, "put hourglass on sill")),
+    )
+    expect outcomes == ["ok", "ok"]
+    expect ask("host", "report")[3].ends_with("hints 1, near misses 1")
+  })
+}
+
 test "the count of near misses begins again with each game, and goes on after an escape" {
   with_two_players(helpful_lighthouse(), () => {
     expect miss("ann") == []
