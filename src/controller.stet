@@ -78,8 +78,9 @@ pub fn Controller.play(edit self, player: Str, action: Play) -> List<NearMiss> {
 
   claim if fails { identical(self, old self) }
 
-  // Solving one puzzle is never held against another.
+  // Solving one puzzle is never held against another, and nor is leaving things as they are.
   claim if succeeds and @has_fired_any_since(old self) { result.is_empty() }
+  claim if succeeds and @has_moved_nothing(action, old self) { result.is_empty() }
 
   @game.check_running()
   match action {

@@ -164,6 +164,11 @@ pub spec fn Controller.has_fired_any_since(self, before: Controller) -> Bool {
   any name, _ in @game.fired { not before.game.fired.has(name) }
 }
 
+// The player put an object somewhere, and everything is still where it was.
+pub spec fn Controller.has_moved_nothing(self, action: Play, before: Controller) -> Bool {
+  action is :put(_, _) and @game.layout.places == before.game.layout.places
+}
+
 pub spec fn Controller.keeps_fired(self, before: Controller) -> Bool {
   every name, cause in before.game.fired { @game.fired.get(name) == cause }
 }

@@ -102,6 +102,7 @@ pub fn State.play(edit self, player: Str, action: Play, now: MonotonicTime) {
   claim if succeeds { @controller.has_fired_for(action, old @controller) }
   claim @hints.has_only_volunteered_since(old @hints, @controller)
   claim if @controller.has_fired_any_since(old @controller) { identical(@hints, old @hints) }
+  claim if @controller.has_moved_nothing(action, old @controller) { identical(@hints, old @hints) }
 
   before = @controller.game
   misses = @controller.play(player, action)
