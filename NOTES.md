@@ -24,7 +24,7 @@
 12. A puzzle without `hint_every` never gives a hint unasked.
 13. `hint_every` never changes whether a knock, turn or move is accepted, what it fires, or whether
     it's a near miss.
-14. An action that fires a puzzle brings no near miss and no hint.
+14. An action that fires a puzzle, or a `put` that moves nothing, brings no near miss and no hint.
 
 ## Other rules
 - A line asks for the exit if it begins with `exit`, `open exit`, `open the exit`, `let me out` or
@@ -61,7 +61,8 @@
 - A right rhythm whose knocks are lost isn't a near miss.
 - A bypass ignores `after`, the power and broken props, and moves no objects.
 - An object that the host moves can complete a placement. A dial that the host sets isn't a turn.
-- Turning a dial to where it already is counts as a turn.
+- Turning a dial to where it already is counts as a turn. Putting an object where it already is gets
+  `ok` and the usual notice, but isn't a try. Taking it and putting it back is one.
 - The host can unlock any latch, but has to be able to reach a compartment to lock it or to move
   something in or out. The exit can be relocked after a request, until its puzzle fires.
 - A near miss is the right number of knocks out of time, the right rhythm with one knock too many or

@@ -83,6 +83,7 @@ pub fn Controller.play(edit self, player: Str, action: Play) -> List<NearMiss> {
   claim if succeeds and @has_moved_nothing(action, old self) { result.is_empty() }
 
   @game.check_running()
+  is_already_there = action is :put(object, to) and @game.layout.places.get(object) == to
   match action {
     :pick_up(object) => @handle(player, object, :held(player))
     :put(object, to) => @handle(player, object, to)
@@ -93,7 +94,9 @@ pub fn Controller.play(edit self, player: Str, action: Play) -> List<NearMiss> {
     :knock(sensor, _, _) => @check_can_knock(sensor)
   }
 
-  if @game.has_power { @sense(action) } else { [] }
+  if not @game.has_power { return [] }
+  misses = @sense(action)
+  if is_already_there { [] } else { misses }
 }
 
 // Something that's locked away gets the same answer as something that doesn't exist.
