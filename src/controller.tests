@@ -81,6 +81,15 @@ test "a placement on a broken pedestal fires when that's repaired" {
   expect props.run(["break lens"]) fails :no_such(_, "lens")
 }
 
+test "of the placements that a host's move sets off, just those with that object are bypassed" {
+  others = `{"name": "glint", "placement": {"lamp": "lens"}, "after": ["light"]},`
+    + `{"name": "tide", "placement": {"sill": "shell"}, "after": ["light"]},`
+  var props = started(lighthouse_json.replace(`"puzzles": [`, `"puzzles": [` + others))
+  props.run(["unlock chest", "unlock casket", "move shell to sill", "move lens to lamp"])
+  expect props.game.fired.map((name, cause) => "{name} {cause}")
+    == ["light bypassed", "glint bypassed", "tide solved"]
+}
+
 test "the checklist untangles objects that have swapped pedestals" {
   var props = started(lighthouse_json.replace(`"at": "desk"`, `"at": "sill"`))
   props.run(["take shell", "put chart on mantel", "put shell on sill", "reset"])

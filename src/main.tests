@@ -1698,6 +1698,41 @@ test "a report has all that the finishing action did" {
   })
 }
 
+test "a placement that the host's move completes is bypassed" {
+  with_game(() => {
+    perform("host", ["bypass course", "move shell to sill"])
+    expect send("host", "move hourglass to mantel").lines() == [
+      "* The host puts the hourglass on the mantel.",
+      "* Puzzle time-and-tide is bypassed.",
+      "* Waves crash, and a clock strikes.",
+      "* The casket clicks open.",
+      "ok",
+    ]
+    expect puzzle_lines().has("time-and-tide: bypassed")
+    expect send("host", "bypass time-and-tide")
+      == "no: time-and-tide has already fired in this game"
+    heard = receive("ann")
+    expect heard.count("Waves crash") == 1 and heard.ends_with("* The casket clicks open.")
+
+    perform("host", ["move lens to lamp"])
+    summary = ask("host", "report all")
+    expect summary[0].starts_with("games 1, escaped 1")
+    expect summary[3].starts_with("time-and-tide: solved 0, bypassed 1, median -")
+    expect summary[4].starts_with("light: solved 0, bypassed 1, median -")
+  })
+}
+
+test "a placement that a player or a repair completes is solved, even after the host's help" {
+  with_game(() => {
+    perform("host", ["bypass course", "move shell to sill"])
+    perform("ann", ["put hourglass on mantel"])
+    perform("host", ["break lamp"])
+    perform("ann", ["put lens on lamp"])
+    expect puzzle_lines()[2..] == ["time-and-tide: solved", "light: the lamp is broken"]
+    expect send("host", "repair lamp").contains("* Puzzle light is solved.")
+  })
+}
+
 test "every near miss counts, and the latest 100 finished games are kept" {
   with_playtest(_ => {
     for _ in 0..4 { _ = send("ann", "knock shutter xxxxx\n".repeat(300)) }
