@@ -114,9 +114,16 @@ fn answer_to(solution: Solution) -> List<Play> {
   }
 }
 
+// The host moves an object to where a placement wants it.
+fn helping_hand(edit rng: Rng, design: Room) -> Override? {
+  :placement(spots) = design.puzzles[pick(edit rng, puzzles)].solution else return none
+  spot = spots[rng.below(spots.size)]
+  :move(spot.object, :at(spot.pedestal))
+}
+
 pub fn random_step(edit rng: Rng, design: Room) -> Step {
   player = pick(edit rng, players)
-  match rng.below(24) {
+  match rng.below(26) {
     0 => :ask_for_exit(player)
     1 => :reconnect(player)
     2..=8 => :play(player, random_play(edit rng))
@@ -125,6 +132,7 @@ pub fn random_step(edit rng: Rng, design: Room) -> Step {
       actions = answer_to(design.puzzles[pick(edit rng, puzzles)].solution)
       :play(player, actions[rng.below(actions.size)])
     }
+    13..=14 => :override(helping_hand(edit rng, design) else random_override(edit rng))
     else => :override(random_override(edit rng))
   }
 }

@@ -153,6 +153,7 @@ pub fn Controller.drop_all(edit self, player: Str) -> List<Text> {
 
 pub fn Controller.override(edit self, action: Override) {
   // A bypass fires its puzzle. Any other fires only if it's a placement that has become due.
+  // That's bypassed if the host has just moved one of its objects, and otherwise solved.
   claim if succeeds { @has_fired_for_host(action, old self) }
   claim if succeeds and action is :bypass(_) { @has_released_since(old self) }
   claim action is :reset or @keeps_fired(old self)

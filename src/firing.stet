@@ -154,9 +154,13 @@ pub spec fn Controller.has_fired_for_host(self, action: Override, before: Contro
     before.game.fired.has(name)
       or if action is :bypass(word) and stands_for(@game.design, word, name) {
         @game.fired.get(name) == :bypassed
-      } else {
-        @is_solved_if(name, @is_due(puzzle))
-      }
+      } else if action is :move(object, _)
+          and puzzle.solution.involves(object)
+          and @is_due(puzzle) {
+            @game.fired.get(name) == :bypassed
+          } else {
+            @is_solved_if(name, @is_due(puzzle))
+          }
   }
 }
 

@@ -43,7 +43,7 @@ pub fn ModelNotes.note_miss(edit self, room: Model, puzzle: Text) -> Text? {
 pub fn ModelNotes.note_step(edit self, room: Model, step: Step) {
   if @ending is not none { return }
   for name in room.fired {
-    how = if step == :override(:bypass(name)) { "bypassed" } else { "solved" }
+    how = if is_done_by_host(room, step, name) { "bypassed" } else { "solved" }
     if not @firings.has(name) { @firings[name] = "{how} at {shown(@clock())}" }
     if room.design.things["exit"].opener == name {
       @ending = if @is_time_up(room) { "escaped late" } else { "escaped" }
@@ -51,6 +51,12 @@ pub fn ModelNotes.note_step(edit self, room: Model, step: Step) {
   }
 
   if step is :override(:reset) { @ending = "abandoned" }
+}
+
+fn is_done_by_host(room: Model, step: Step, name: Text) -> Bool {
+  :override(:move(object, _)) = step else return step == :override(:bypass(name))
+  room.design.puzzles[name].solution is :placement(spots)
+    and spots.any(spot => spot.object == object)
 }
 
 // Returns the hint that's given, if any is. No two of the room's may have the same text.
