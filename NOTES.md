@@ -60,7 +60,7 @@
   because of the power, a break, a locked door or a new game.
 - A right rhythm whose knocks are lost isn't a near miss.
 - A bypass ignores `after`, the power and broken props, and moves no objects.
-- An object that the host moves can complete a placement. A dial that the host sets isn't a turn.
+- A dial that the host sets isn't a turn.
 - Turning a dial to where it already is counts as a turn. Putting an object where it already is gets
   `ok` and the usual notice, but isn't a try. Taking it and putting it back is one.
 - The host can unlock any latch, but has to be able to reach a compartment to lock it or to move

@@ -83,6 +83,10 @@ A game is `running`, `escaped`, `escaped late` if time was up by then, or `aband
 most who were in the room at once, and `available` adds up all the clock time for which the puzzle
 was. Every near miss counts, even those that `misses` no longer keeps.
 
+A puzzle is `bypassed` if the host used `bypass`, or if it's a placement that fired on the host's `move`
+of one of its own objects. Any other placement that fires is `solved`, even if the host moved some or
+all of its objects earlier. So a report doesn't show that kind of help.
+
 `report all` sums up the finished games that are kept. Its median is of the available times in the
 games where the puzzle was solved: the lower middle of an even number, or `-` for none.
 

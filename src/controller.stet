@@ -3,7 +3,7 @@ part firing
 
 import ./attempt { Attempt }
 import ./checklist
-import ./game { Game }
+import ./game { Cause, Game }
 import ./obstacle { Obstacle }
 import ./progress { Progress }
 import ./recognition { Verdict }
@@ -207,7 +207,7 @@ pub fn Controller.override(edit self, action: Override) {
     :bypass(name) => @game.fire(@puzzle_to_bypass(name), :bypassed)
   }
 
-  @fire_placements()
+  @fire_placements(moved_by_host: if action is :move(object, _) { object } else { none })
 }
 
 fn Controller.forget_attempts(edit self) {
@@ -294,10 +294,10 @@ fn Controller.sense(edit self, action: Play) -> List<NearMiss> {
     invariant every other in solved[..at] { @game.fired.get(other) == :solved }
     invariant every other, _ in @game.fired { judged.game.fired.has(other) or solved.has(other) }
 
-    @fire_solved(name)
+    @fire_armed(name, :solved)
   }
 
-  @fire_placements()
+  @fire_placements(moved_by_host: none)
 
   // An action that fires a puzzle wasn't a try at any other. Its turns are used up all the same, or
   // the next turn would make a near miss of them.
@@ -366,10 +366,10 @@ fn Controller.judge(self, name: Str, action: Play) -> Verdict {
 }
 
 // Objects stay where they're put, so a placement that's already right fires as soon as it's armed.
-fn Controller.fire_placements(edit self) {
+fn Controller.fire_placements(edit self, moved_by_host: Text?) {
   claim @only_fired_since(old self)
   claim every name, puzzle in @game.design.puzzles {
-    (old @game.fired).has(name) or @is_solved_if(name, @is_due(puzzle))
+    (old @game.fired).has(name) or @has_fired_if_due(name, puzzle, moved_by_host)
   }
 
   while @game.design.puzzles.keys().first_where(name => @is_armed(name) and @is_placed(name))
@@ -377,11 +377,13 @@ fn Controller.fire_placements(edit self) {
     invariant @only_fired_since(old self)
     invariant every other, puzzle in @game.design.puzzles {
       if @game.fired.has(other) and not (old @game.fired).has(other) {
-        @game.fired.get(other) == :solved and @is_due(puzzle)
+        @has_fired_if_due(other, puzzle, moved_by_host)
       }
     }
 
-    @fire_solved(name)
+    is_by_host =
+      moved_by_host is some(object) and @game.design.puzzles[name].solution.needs().has(object)
+    @fire_armed(name, if is_by_host { :bypassed } else { :solved })
   }
 }
 
@@ -433,9 +435,9 @@ fn Controller.objection(self, name: Str, action: Play) -> Text? {
   past.past_explanation()
 }
 
-fn Controller.fire_solved(edit self, name: Str) {
-  claim @only_fired_since(old self) and @game.fired.get(name) == :solved
+fn Controller.fire_armed(edit self, name: Str, cause: Cause) {
+  claim @only_fired_since(old self) and @game.fired.get(name) == cause
   claim every other, _ in @game.fired { other == name or (old @game.fired).has(other) }
 
-  @game.fire(name, :solved) catch _ { panic("an armed puzzle can fire") }
+  @game.fire(name, cause) catch _ { panic("an armed puzzle can fire") }
 }

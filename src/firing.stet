@@ -151,16 +151,20 @@ pub spec fn stands_for(design: Room, word: Str, puzzle: Str) -> Bool {
 
 pub spec fn Controller.has_fired_for_host(self, action: Override, before: Controller) -> Bool {
   every name, puzzle in @game.design.puzzles {
-    before.game.fired.has(name)
-      or if action is :bypass(word) and stands_for(@game.design, word, name) {
-        @game.fired.get(name) == :bypassed
-      } else if action is :move(object, _)
-          and puzzle.solution.involves(object)
-          and @is_due(puzzle) {
-            @game.fired.get(name) == :bypassed
-          } else {
-            @is_solved_if(name, @is_due(puzzle))
-          }
+    before.game.fired.has(name) or match action {
+      :bypass(word) if stands_for(@game.design, word, name) => @game.fired.get(name) == :bypassed
+      :move(object, _) => @has_fired_if_due(name, puzzle, object)
+      else => @is_solved_if(name, @is_due(puzzle))
+    }
+  }
+}
+
+// If it's due, it's bypassed if the host has just moved one of its own objects, or else solved.
+spec fn Controller.has_fired_if_due(self, name: Str, puzzle: Puzzle, moved_by_host: Text?) -> Bool {
+  if @is_due(puzzle) and moved_by_host is some(object) and puzzle.solution.involves(object) {
+    @game.fired.get(name) == :bypassed
+  } else {
+    @is_solved_if(name, @is_due(puzzle))
   }
 }
 
