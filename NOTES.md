@@ -1,10 +1,7 @@
 # Notes
 
 ## Open questions
-- **What if a hint falls due by `hint_every` while its puzzle isn't available?** A puzzle has near
-  misses even while it waits for another, has a broken prop or needs something that's locked away.
-  Rule 10 forbids a hint then, so none is given. The near miss still counts, and the hint isn't owed:
-  it stays unused until a later multiple, or until someone asks.
+None.
 
 ## Rules that must always hold
 1. The exit opens whenever anyone asks, and it's open whenever the power is off.
@@ -84,7 +81,8 @@
 - `hint PUZZLE` takes only a puzzle's name. A prop can't stand for it, as it can in `bypass`.
 - A text that's listed twice in `hints` is two hints.
 - A hint's words are the designer's, as those of `says` are, and aren't checked against rule 7.
-- A near miss can bring a hint only if its puzzle is available as that action leaves the room.
+- A near miss can bring a hint only if its puzzle is available as that action leaves the room. A hint
+  that falls due while it isn't is neither given nor owed, and the near miss still counts.
 - A client's commands are carried out even if it has stopped reading, and a player or a host isn't
   disconnected for that. Once about 1 MiB of its replies are waiting, it misses the later ones, and
   is told so.
