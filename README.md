@@ -27,6 +27,8 @@ refused command changes nothing. Lines that begin with `* ` tell what's happenin
 arrive without being asked for. A client that stops reading can still send commands, but may miss
 some notices and replies, and is then told so.
 
+A line must end in LF or CR LF. Leaving one unfinished for five minutes ends the connection.
+
 | Who | Command | What it does |
 |-|-|-|
 | anyone | `exit`, `let me out`, `let us out` | Opens the exit. The game goes on |

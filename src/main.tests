@@ -174,6 +174,18 @@ test "a line that's too long disconnects a stranger, but not a player" {
   })
 }
 
+test "only LF or CR LF ends a line, and one that's unfinished for five minutes disconnects" {
+  unfinished = each("say hm", "say hm\r", "say hm\r\u{0}")
+  with_game(() => {
+    expect write_bytes("ann", "say hi\r\n{unfinished}", 1s).bytes() == "* ann says: hi\nok\n"
+    wait(4m + 55s)
+    perform("host", ["say Hello?"])
+    expect receive("ann") == "* the host says: Hello?"
+    wait(10s)
+    expect write_bytes("ann", "", 1s).is_closed() and receive("host") == "* ann leaves."
+  })
+}
+
 test "a player who stops reading holds nobody up, and is told what they missed" {
   with_game(() => {
     join("bo")
