@@ -1,7 +1,12 @@
 # Notes
 
 ## Open questions
-None.
+- **Should `exit / HTTP/1.1` open the exit, as a connection's very first line?** On a server with
+  room it doesn't. The listener hangs up on any well-formed HTTP request line before the program sees
+  it. That check stays on, since it also keeps out a browser's TLS and STUN messages.
+- **Should a full server hang up on TLS and STUN too?** It doesn't, since any request in the ten
+  seconds is to count. So a web page that hid a line `exit` in such a message could open the exit
+  while the server is full. It could run no other command.
 
 ## Rules that must always hold
 1. The exit opens whenever anyone asks, and it's open whenever the power is off.
@@ -22,6 +27,7 @@ None.
 13. `hint_every` never changes whether a knock, turn or move is accepted, what it fires, or whether
     it's a near miss.
 14. An action that fires a puzzle, or a `put` that moves nothing, brings no near miss and no hint.
+15. One typo or blank line never costs a newcomer their request for the exit.
 
 ## Other rules
 - A line asks for the exit if it begins with `exit`, `open exit`, `open the exit`, `let me out` or

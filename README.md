@@ -55,7 +55,8 @@ A line must end in LF or CR LF. Leaving one unfinished for five minutes ends the
 Nothing marks where an entry of a sequence begins, so its latest turns are judged after each one.
 Turns that were part of one near miss aren't reported again as a wrong entry. But a stray turn before
 a right entry can still look like a near miss: west, and then east, north, west, is reported as "the
-wrong order" just before it opens the chest.
+wrong order" just before it opens the chest. An action that fires a puzzle is never a near miss, and
+nor is putting an object where it already is.
 
 ## Playtests
 **The clock** starts from zero at `start`, and stands still without power. It stops for good when the
@@ -158,11 +159,11 @@ Three jobs that several rules rely on are only tested:
      and none of its props is broken. A ready puzzle fires on a knock that's within its tolerance,
      or on the turn that completes its sequence, unless rule 8 forbids it. It also fires when an
      action leaves its objects in place. In a running game, a bypass fires a puzzle that hasn't
-     fired, ready or not. Nothing else fires one. Firing releases the puzzle's latches and no
-     others, and can't happen again until a reset. A player's knock, turn or move is refused only
-     if no game is running, or if it couldn't really be done: a thing is missing, locked, locked
-     away, of the wrong kind or in another player's hands, the pedestal is taken, or the dial has no
-     such position.
+     fired, ready or not. Nothing else fires one. It's recorded as solved or bypassed just as
+     [Playtests](#playtests) says. Firing releases the puzzle's latches and no others, and can't
+     happen again until a reset. A player's knock, turn or move is refused only if no game is
+     running, or if it couldn't really be done: a thing is missing, locked, locked away, of the wrong
+     kind or in another player's hands, the pedestal is taken, or the dial has no such position.
    - *Only tested:* Turning live taps into a rhythm. That a puzzle's message is said once, and what
      `status` says of a puzzle.
 5. **Objects** (src/game.stet, src/state.stet)
@@ -215,6 +216,12 @@ Three jobs that several rules rely on are only tested:
 13. **What `hint_every` leaves alone** (src/state.stet, src/firing.stet)
     - *Proved:* Actions are refused and puzzles fire just as 4 and 8 say, whatever `hint_every` is.
     - *Only tested:* That the near misses are the same with it and without it.
+14. **Actions that aren't tries** (src/controller.stet, src/state.stet)
+    - *Proved:* A player's action that fires a puzzle, or a `put` that leaves every object where it
+      was, is a near miss for no puzzle. It spends no hint, and doesn't count toward one.
+    - *Only tested:* That `misses` and the reports show none for it, that its turns are still used
+      up, and that other actions still have their near misses.
+15. **A newcomer's typos and blank lines** are only tested, and so is hanging up on a web request.
 
 src/playtest.tests has three players and a host act at random for three games, in random rooms. It
 compares every action with the plain model in src/model.tests, and after each one it finishes the
@@ -224,6 +231,7 @@ game's report with src/model_notes.tests, and each action with the same one in a
 
 src/main.tests runs the server on a simulated network. One of its tests sends the same random
 commands to two rooms that differ in what's locked away, and compares what the players are told.
+Two others send a newcomer's random lines, to a full server and to one with room.
 test/run.py runs the built server with a player who's 12 MB behind, with every connection taken, and
 with 1,000 things, 250 puzzles and 100 players. In that room it waits for the time limit, gives 2,500
 hints and sums up 100 games. In another, each knock is a near miss for 250 puzzles with `hint_every`.
