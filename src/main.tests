@@ -8,65 +8,12 @@ import server/scenarios {
 import ./chance
 import ./samples { lighthouse_json }
 import ./vault
+import ./scenes/helpers {
+  ask, connect, join, marked_lines, outcome, perform, receive, send, send_and_look_away, send_ok,
+  sign_in, start_next_game, token, with_full_server, with_game, with_server, with_timed_game,
+}
 
 with scenarios
-
-const token = "0123456789abcdefXYZ"
-
-const server_settings: [Str] = [
-  "--room",
-  "room.json",
-  "--listen",
-  "127.0.0.1:8090",
-  "HOST_TOKENS=gm:{token}",
-]
-
-fn with_server(scenario: fn()) { with_room(lighthouse_json, scenario) }
-
-fn with_room(room_json: Str, scenario: fn()) {
-  scenarios.run(main, settings: server_settings, files: [("room.json", room_json)], scenario)
-}
-
-// Sends a line on the named connection, which stays open, and returns all that has arrived.
-fn send(connection: Str, line: Str) -> Text {
-  write_bytes(connection, "{line}\n", 1s).bytes().utf8_lossy().trim_end()
-}
-
-fn receive(connection: Str) -> Text {
-  write_bytes(connection, "", 1s).bytes().utf8_lossy().trim_end()
-}
-
-// Sends text, and stops reading as soon as a scenario can. Returns the little that was read.
-fn send_and_look_away(connection: Str, text: Str) -> Text {
-  reply = write_bytes(connection, text, 0s)
-  expect reply.bytes().size <= 64 << 10
-  wait(1s)
-  reply.bytes().utf8_lossy()
-}
-
-// Returns just the line that ends the reply.
-fn outcome(connection: Str, line: Str) -> Text {
-  send(connection, line).lines().last_where(text => not text.starts_with("* ")) else ""
-}
-
-fn join(name: Str) { expect outcome(name, "join {name}") == "ok" }
-
-// Sends commands that all have to succeed.
-fn perform(connection: Str, lines: [Str]) {
-  for line in lines { expect "{line}: {outcome(connection, line)}" == "{line}: ok" }
-}
-
-// Runs a scenario in a game that has just begun, on the connections "host" and "ann".
-fn with_game(scenario: fn()) { with_game_in(lighthouse_json, scenario) }
-
-fn with_game_in(room_json: Str, scenario: fn()) {
-  with_room(room_json, () => {
-    join("ann")
-    perform("host", ["host {token}", "start"])
-    expect receive("ann").starts_with("* The game begins. The keeper is gone")
-    scenario()
-  })
-}
 
 // ## Starting
 
@@ -441,28 +388,10 @@ const exit_is_open = "  The exit is open.\nok\n"
 const try_help = "no: that isn't a command. Type: help\n"
 const goodbye = "no: that isn't a command. Goodbye\n"
 
-// Like `with_game`, with one more connection, which hasn't joined.
-fn with_newcomer(scenario: fn()) {
-  with_game(() => {
-    expect receive("newcomer").starts_with("ok: welcome")
-    scenario()
-  })
-}
-
-fn main_for_two() -> u8 {
+// A server with room for two connections.
+pub fn main_for_two() -> u8 {
   run_server(listener.Options { ..talk.options, max_connections: 2 }) catch _ { return 1 }
   0
-}
-
-// Like `with_newcomer`, on a server that has no connection to spare.
-fn with_full_server(scenario: fn()) {
-  files: List<(Str, [u8])> = [("room.json", lighthouse_json)]
-  scenarios.run(main_for_two, settings: server_settings, files: files, () => {
-    join("ann")
-    perform("host", ["host {token}", "start"])
-    expect receive("newcomer") == "no: the server is full. You can still type: exit"
-    scenario()
-  })
 }
 
 // The newcomer sends text. Returns what they're told in half a second, and whether it's the end.
@@ -500,7 +429,8 @@ test "other lines don't extend a newcomer's ten seconds at a full server" {
 }
 
 test "a newcomer can still ask for the exit, and join, after two typos" {
-  with_newcomer(() => {
+  with_game(() => {
+    connect("newcomer")
     for line in ["exti\n", "join Ann Smith\n"] { expect newcomer_sends(line) == (try_help, false) }
     expect newcomer_sends("exit\n") == (exit_is_open, false)
     expect is_exit_open()
@@ -510,7 +440,8 @@ test "a newcomer can still ask for the exit, and join, after two typos" {
 }
 
 test "a newcomer's third typo gets a goodbye, whatever came between" {
-  with_newcomer(() => {
+  with_game(() => {
+    connect("newcomer")
     expect newcomer_sends("exti\n") == (try_help, false)
     perform("newcomer", ["help"])
     expect newcomer_sends("\n") == ("", false)
@@ -526,7 +457,11 @@ fn expect_to_run_nothing(text: Str) {
 
 test "a web request runs nothing, whether or not the server is full" {
   request = "POST /{"a".repeat(each(0, 2_000))} HTTP/1.1\r\n\r\nexit\r\n"
-  with_newcomer(() => expect_to_run_nothing(request))
+  with_game(() => {
+    connect("newcomer")
+    expect_to_run_nothing(request)
+  })
+
   with_full_server(() => expect_to_run_nothing(request))
 }
 
@@ -611,7 +546,8 @@ test "a newcomer is heard until a third typo, a web request or a line that's too
   kinds = [LineKind.blank] + random_chatter(edit rng) + [middle, :request]
   text = kinds.map(kind => random_line(edit rng, kind)).join("")
   (told, is_closed) = replies_to(kinds)
-  with_newcomer(() => {
+  with_game(() => {
+    connect("newcomer")
     expect newcomer_sends_pieces(edit rng, text) == (told, is_closed)
     expect is_exit_open() == told.contains(exit_is_open)
   })
@@ -635,7 +571,7 @@ test "only a host may override" {
 test "of two hosts, one can't lock the casket while the other puts its key inside" {
   with_game(() => {
     perform("host", ["unlock chest", "unlock casket"])
-    perform("helper", ["host {token}"])
+    sign_in("helper")
     outcomes = simulate(
       only: [],
       () => tasks.all(
@@ -770,9 +706,10 @@ fn pry(edit rng: Rng, rounds: Int) -> List<Text> {
 // Two games are played. Between them, the host works in the open vault.
 fn all_that_players_are_told(plan: Description, take rng: Rng) -> List<Text> {
   var told = List<Text>()
-  with_room(json.encode(plan), () => {
+  with_server(json.encode(plan), () => {
     for player in ["ann", "bo"] { join(player) }
-    perform("host", ["host {token}", "start"])
+    sign_in("host")
+    perform("host", ["start"])
     told.append(pry(edit rng, 4))
 
     perform("host", ["reset", "unlock vault"])
@@ -824,9 +761,7 @@ test "the sample room can be played to the end" {
   })
 }
 
-fn puzzle_lines() -> List<Text> {
-  send("host", "status").lines().filter_map(line => copy (try line.strip_prefix("  puzzle ")))
-}
+fn puzzle_lines() -> List<Text> { marked_lines("  puzzle ", send_ok("host", "status")) }
 
 test "the status says when it's the power or the game that holds the puzzles up" {
   with_game(() => {
@@ -850,7 +785,7 @@ test "the status says when it's the power or the game that holds the puzzles up"
 test "a puzzle that's solved and bypassed at the same time fires once" {
   with_game(() => {
     join("watcher")
-    perform("helper", ["host {token}"])
+    sign_in("helper")
     _ = simulate(
       only: [],
       () => tasks.all(
@@ -882,7 +817,7 @@ test "each host polls the near misses that are new to them, and players aren't t
     expect send("host", "misses all").lines().size == 3
     expect send("ann", "misses") == "no: only a host can do that"
 
-    perform("helper", ["host {token}"])
+    sign_in("helper")
     expect send("helper", "misses").lines().size == 3
   })
 }
@@ -1107,9 +1042,8 @@ test "a tapped rhythm counts just if one game sensed all of it, with no power cu
   // The host acts before the knock of that number. 3 is in the pause, and 4 is too late.
   begins = each(0..=3)
   ends = each(begins..=4)
-  with_room(panel_in_a_box, () => {
-    join("ann")
-    perform("host", ["host {token}", "start", "unlock box"])
+  with_game(panel_in_a_box, () => {
+    perform("host", ["unlock box"])
     perform("ann", ["knock panel"])
     for knock in 0..=3 {
       lines = [if knock == begins { trouble } else { "" }, if knock == ends { remedy } else { "" }]
@@ -1147,7 +1081,7 @@ fn lighthouse_with_door() -> Text {
 fn is_rap_solved() -> Bool { send("host", "status").contains("puzzle rap: solved") }
 
 test "a rhythm that's tapped too early has to be tapped again" {
-  with_game_in(lighthouse_with_door(), () => {
+  with_game(lighthouse_with_door(), () => {
     perform("ann", ["knock door"])
     tap("ann", [300ms, 300ms])
     perform("host", ["bypass gull"])
@@ -1167,7 +1101,7 @@ test "a tapped rhythm counts just if the puzzle before it had fired by its first
 
   // Gull fires before the knock of that number. 3 is in the pause, and 4 is never.
   fires = each(0..=4)
-  with_game_in(lighthouse_with_door(), () => {
+  with_game(lighthouse_with_door(), () => {
     join("bo")
     perform("ann", ["knock door"])
     for knock in 0..=3 {
@@ -1188,31 +1122,6 @@ test "a tapped rhythm counts just if the puzzle before it had fired by its first
 
 // ## The clock
 
-// Like `with_game_in`, and gives the scenario the time at which the game started.
-fn with_timed_game(room_json: Str, scenario: fn(MonotonicTime)) {
-  with_room(room_json, () => {
-    join("ann")
-    perform("host", ["host {token}"])
-    scenario(start_next_game())
-  })
-}
-
-// The host follows the checklist first. Returns when the game started.
-fn start_next_game() -> MonotonicTime {
-  perform("host", ask("host", "checklist"))
-  start = Clock.monotonic()
-  perform("host", ["start"])
-  _ = receive("ann")
-  start
-}
-
-// Returns the indented lines of the reply to a command that has to succeed.
-fn ask(connection: Str, line: Str) -> List<Text> {
-  reply = send(connection, line)
-  expect reply.lines().last() == "ok"
-  reply.lines().filter_map(text => copy (try text.strip_prefix("  ")))
-}
-
 fn wait_until(time: MonotonicTime) {
   expect Clock.monotonic() <= time
   wait(time - Clock.monotonic())
@@ -1224,7 +1133,7 @@ fn perform_at(time: MonotonicTime, connection: Str, lines: [Str]) {
 }
 
 test "the clock stands still without power, and gives near misses their times" {
-  with_timed_game(lighthouse_json, start => {
+  with_timed_game(start => {
     perform_at(start + 65.6s, "host", ["power off", "power off"])
     wait_until(start + 10m)
     expect ask("ann", "time") == ["1:05 of 60:00"]
@@ -1238,7 +1147,7 @@ test "the clock stands still without power, and gives near misses their times" {
 }
 
 test "the exit's puzzle stops the clock for good, and the next game starts from zero" {
-  with_timed_game(lighthouse_json, start => {
+  with_timed_game(start => {
     perform("ann", ["exit"])
     perform_at(start + 8.7s, "host", ["bypass light", "power off", "power on"])
     perform_at(start + 1m, "ann", ["knock shutter x.xxx"])
@@ -1314,16 +1223,12 @@ test "a shutdown doesn't wait for the time limit" {
 
 const no_hint = "no: there's no hint to give now"
 
-fn with_playtest(scenario: fn(MonotonicTime)) {
-  with_timed_game(lighthouse_with(time_limit: none), scenario)
-}
-
 fn expect_hint(connection: Str, line: Str, text: Str) {
   expect send(connection, line).lines().last_items(2).join("\n") == "* Hint: {text}\nok"
 }
 
 test "hints are given in order, to everyone, and a latecomer can list them" {
-  with_playtest(_ => {
+  with_game(lighthouse_with(time_limit: none), () => {
     expect_hint("ann", "hint", "Read the logbook.")
     expect_hint("ann", "hint", "Knock it on the shutter.")
     expect send("ann", "hint") == no_hint
@@ -1335,20 +1240,20 @@ test "hints are given in order, to everyone, and a latecomer can list them" {
       expect send("ann", line) == send("ann", "status")
     }
 
-    join("bob")
-    expect ask("bob", "hints") == ["Read the logbook.", "Knock it on the shutter."]
+    join("bo")
+    expect ask("bo", "hints") == ["Read the logbook.", "Knock it on the shutter."]
     perform("host", ["bypass gull"])
     for line in ["hint", "hints"] {
       expect outcome("stranger", line) == "no: join first, with: join NAME"
     }
 
-    expect_hint("bob", "hint", "The chart names three directions.")
+    expect_hint("bo", "hint", "The chart names three directions.")
     expect receive("stranger") == ""
   })
 }
 
 test "only an available puzzle has a hint to give, and the next game has them all again" {
-  with_playtest(_ => {
+  with_game(lighthouse_with(time_limit: none), () => {
     perform("host", ["bypass gull", "break compass"])
     expect outcome("ann", "hint") == no_hint
     expect send("host", "hint gull") == "no: gull isn't available: bypassed"
@@ -1375,7 +1280,7 @@ test "only an available puzzle has a hint to give, and the next game has them al
 }
 
 test "when several ask at once, each hint is still given once, in order" {
-  with_playtest(_ => {
+  with_game(lighthouse_with(time_limit: none), () => {
     for name in ["bo", "watcher"] { join(name) }
     requests = [("ann", "hint"), ("bo", "hint"), ("host", "hint gull")]
     outcomes = simulate(only: [], () => tasks.map(requests, ((who, line)) => outcome(who, line)))
@@ -1404,34 +1309,22 @@ const ballroom = `{"title": "Ballroom", "intro": "",`
   + `{"name": "march", "rhythm": {"sensor": "door", "pattern": "xx.x"},`
   + ` "hints": ["Two."], "hint_every": 1}]}`
 
-// Runs a scenario in a game that has just begun, where "host", "ann" and "bob" have nothing unread.
-fn with_two_players(room_json: Str, scenario: fn()) {
-  with_timed_game(room_json, _ => {
-    join("bob")
-    for connection in ["host", "ann"] { _ = receive(connection) }
-    scenario()
-  })
-}
-
-fn hints_in(told: Str) -> List<Text> {
-  told.lines().filter_map(line => copy (try line.strip_prefix("* Hint: ")))
-}
+fn hints_in(told: Str) -> List<Text> { marked_lines("* Hint: ", told) }
 
 // Returns the hints that a command brings. It has to succeed.
 fn hints_after(connection: Str, line: Str) -> List<Text> {
   _ = receive(connection)
-  reply = send(connection, line)
-  expect reply.lines().last() == "ok"
-  hints_in(reply)
+  hints_in(send_ok(connection, line))
 }
 
 fn miss(player: Str) -> List<Text> { hints_after(player, "knock shutter xxxxx") }
 
 test "the players' near misses together bring hints, which are listed and reported" {
-  with_two_players(helpful_lighthouse(), () => {
+  with_game(helpful_lighthouse(), () => {
+    join("bo")
     expect miss("ann") == []
-    told = "* bob knocks 5 times on the shutter.\n* Hint: Read the logbook."
-    expect send("bob", "knock shutter xxxxx").ends_with("{told}\nok")
+    told = "* bo knocks 5 times on the shutter.\n* Hint: Read the logbook."
+    expect send("bo", "knock shutter xxxxx").ends_with("{told}\nok")
     for connection in ["ann", "host"] { expect receive(connection).ends_with(told) }
 
     expect List.filled_by(4, _ => miss("ann")) == [[], ["Knock it on the shutter."], [], []]
@@ -1443,7 +1336,7 @@ test "the players' near misses together bring hints, which are listed and report
 }
 
 test "neither asking for a hint nor a wild guess changes the count of near misses" {
-  with_two_players(helpful_lighthouse(), () => {
+  with_game(helpful_lighthouse(), () => {
     expect miss("ann") == []
     expect_hint("ann", "hint", "Read the logbook.")
     expect hints_after("ann", "knock shutter xx") == []
@@ -1453,19 +1346,20 @@ test "neither asking for a hint nor a wild guess changes the count of near misse
 }
 
 test "a tapped near miss brings its hint when the pause ends it" {
-  with_two_players(helpful_lighthouse(), () => {
+  with_game(helpful_lighthouse(), () => {
+    join("bo")
     expect miss("ann") == []
     perform("ann", ["knock shutter"])
     tap("ann", [300ms, 300ms, 300ms, 300ms])
     wait(2s)
-    for connection in ["ann", "bob", "host"] {
+    for connection in ["ann", "bo", "host"] {
       expect receive(connection).ends_with("on the shutter.\n* Hint: Read the logbook.")
     }
   })
 }
 
 test "near misses of a sequence and of a placement bring hints" {
-  with_two_players(helpful_lighthouse(), () => {
+  with_game(helpful_lighthouse(), () => {
     perform("host", ["bypass gull"])
     expect not steer("west north").contains("Hint")
     expect hints_after("ann", "turn compass to east") == ["The chart names three directions."]
@@ -1476,7 +1370,7 @@ test "near misses of a sequence and of a placement bring hints" {
 }
 
 test "putting an object where it is isn't another near miss, but putting it back is" {
-  with_two_players(helpful_lighthouse(), () => {
+  with_game(helpful_lighthouse(), () => {
     perform("host", ["bypass course"])
     expect hints_after("ann", "put hourglass on sill")
       == ["Read the carvings on the sill and the mantel."]
@@ -1491,11 +1385,12 @@ test "putting an object where it is isn't another near miss, but putting it back
 }
 
 test "players who put an object in the same wrong place at once make one near miss" {
-  with_two_players(helpful_lighthouse(), () => {
+  with_game(helpful_lighthouse(), () => {
+    join("bo")
     perform("host", ["bypass course"])
     outcomes = simulate(
       only: [],
-      () => tasks.map(["ann", "bob"], who => outcome(who, "put hourglass on sill")),
+      () => tasks.map(["ann", "bo"], who => outcome(who, "put hourglass on sill")),
     )
     expect outcomes == ["ok", "ok"]
     expect ask("host", "report")[3].ends_with("hints 1, near misses 1")
@@ -1503,7 +1398,7 @@ test "players who put an object in the same wrong place at once make one near mi
 }
 
 test "the count of near misses begins again with each game, and goes on after an escape" {
-  with_two_players(helpful_lighthouse(), () => {
+  with_game(helpful_lighthouse(), () => {
     expect miss("ann") == []
     _ = start_next_game()
     expect miss("ann") == []
@@ -1518,28 +1413,28 @@ test "the count of near misses begins again with each game, and goes on after an
 }
 
 test "one action's hints come in the room's order" {
-  with_two_players(ballroom, () => {
+  with_game(ballroom, () => {
     expect send("ann", "knock door xxx")
       == "* ann knocks 3 times on the door.\n* Hint: One.\n* Hint: Two.\nok"
   })
 }
 
 test "a hint_every of 100 brings its first hint with the hundredth near miss" {
-  with_two_players(helpful_lighthouse(gull_every: 100), () => {
+  with_game(helpful_lighthouse(gull_every: 100), () => {
     for _ in 0..99 { expect miss("ann") == [] }
     expect miss("ann") == ["Read the logbook."]
   })
 }
 
 test "the sample room gives no hint unasked" {
-  with_two_players(lighthouse_json, () => {
+  with_game(() => {
     for _ in 0..10 { expect miss("ann") == [] }
     expect ask("ann", "hints") == []
   })
 }
 
 test "a near miss on a broken prop counts, but brings no hint, then or later" {
-  with_two_players(helpful_lighthouse(), () => {
+  with_game(helpful_lighthouse(), () => {
     perform("host", ["break shutter"])
     for _ in 0..3 { expect miss("ann") == [] }
     expect hints_after("host", "repair shutter") == []
@@ -1549,7 +1444,7 @@ test "a near miss on a broken prop counts, but brings no hint, then or later" {
 }
 
 test "a near miss brings no hint while its puzzle waits, or needs what's locked away" {
-  with_two_players(helpful_lighthouse(), () => {
+  with_game(helpful_lighthouse(), () => {
     perform("host", ["unlock desk"])
     perform("ann", course)
     perform("ann", ["put shell on sill", "put chart on mantel"])
@@ -1565,7 +1460,7 @@ test "solving one puzzle is no near miss for another, and doesn't spend its hint
   room_json = ballroom
     .replace(` "opens": ["exit"],`, "")
     .replace(`"name": "march",`, `"name": "march", "opens": ["exit"],`)
-  with_two_players(room_json, () => {
+  with_game(room_json, () => {
     expect hints_after("ann", "knock door x.xx") == []
     expect puzzle_lines() == ["waltz: solved", "march: can be solved now"]
     expect new_misses() == [] and ask("ann", "hints") == []
@@ -1582,7 +1477,7 @@ const one_dial = `{"title": "", "intro": "", "things": [`
   + ` "opens": ["exit"]}]}`
 
 test "the turns that solve one sequence are no near miss for another, then or later" {
-  with_two_players(one_dial, () => {
+  with_game(one_dial, () => {
     for position in "a b c a c b".words() { perform("ann", ["turn dial to {position}"]) }
     expect puzzle_lines() == ["first: solved", "second: solved"]
     expect ask("host", "misses all") == []
@@ -1592,7 +1487,7 @@ test "the turns that solve one sequence are no near miss for another, then or la
 
 test "the finishing action brings no near miss or hint, even for a puzzle that it readied" {
   room_json = ballroom.replace(`"xx.x"}`, `"x.xxx"}, "after": ["waltz"]`)
-  with_two_players(room_json, () => {
+  with_game(room_json, () => {
     expect send("ann", "knock door x.xx")
       == "* ann knocks 3 times on the door.\n* The exit clicks open.\nok"
     for line in ["report", "report all"] {
@@ -1602,9 +1497,10 @@ test "the finishing action brings no near miss or hint, even for a puzzle that i
 }
 
 test "when players miss and the host asks at once, each hint is still given once, in order" {
-  with_two_players(helpful_lighthouse(), () => {
+  with_game(helpful_lighthouse(), () => {
+    join("bo")
     join("watcher")
-    requests = [("ann", "knock shutter xxxxx"), ("bob", "knock shutter xxxxx"), ("host", "hint")]
+    requests = [("ann", "knock shutter xxxxx"), ("bo", "knock shutter xxxxx"), ("host", "hint")]
     outcomes = simulate(only: [], () => tasks.map(requests, ((who, line)) => outcome(who, line)))
     expect outcomes == ["ok", "ok", "ok"]
     expect hints_in(receive("watcher")) == gull_hints
@@ -1616,7 +1512,7 @@ test "when players miss and the host asks at once, each hint is still given once
 const no_report = "no: no such game is kept"
 
 test "a report says how each puzzle went, and is still there after the reset" {
-  with_playtest(start => {
+  with_timed_game(lighthouse_with(time_limit: none), start => {
     perform("ann", ["hint", "knock shutter xxxxx"])
     perform_at(start + 2.2s, "ann", ["knock shutter x.xxx.x"])
     perform_at(start + 3.5s, "host", ["break compass"])
@@ -1659,7 +1555,7 @@ test "a power cut puts off the time limit, and play after a late escape isn't re
     expect lines[1] == "gull: unfired, available 0:04, hints 0, near misses 0"
     expect lines[4] == "light: solved at 0:04, available 0:03, hints 0, near misses 0"
 
-    join("bob")
+    join("bo")
     expect_hint("ann", "hint", "Read the logbook.")
     expect ask("ann", "hints") == ["Read the logbook."]
     expect send("ann", "knock shutter xxxxx\nknock shutter x.xxx.x").contains("A gull cries")
@@ -1678,7 +1574,7 @@ test "a power cut puts off the time limit, and play after a late escape isn't re
 }
 
 test "the times for which a puzzle was available are added up before they're rounded" {
-  with_playtest(start => {
+  with_timed_game(lighthouse_with(time_limit: none), start => {
     perform_at(start + 1s, "host", ["unlock chest"])
     perform_at(start + 2.7s, "host", ["lock chest"])
     perform_at(start + 3.7s, "host", ["unlock chest"])
@@ -1746,9 +1642,9 @@ test "a placement that a player or a repair completes is solved, even after the 
 }
 
 test "every near miss counts, and the latest 100 finished games are kept" {
-  with_playtest(_ => {
+  with_game(lighthouse_with(time_limit: none), () => {
     for _ in 0..4 { _ = send("ann", "knock shutter xxxxx\n".repeat(300)) }
-    perform("bob", ["join bob", "quit"])
+    perform("bo", ["join bo", "quit"])
     join("cy")
     lines = ask("host", "report")
     expect lines[0].ends_with("players 2") and lines[1].ends_with("near misses 1200")
@@ -1768,7 +1664,8 @@ test "every near miss counts, and the latest 100 finished games are kept" {
 
 test "there's nothing to report before the first game" {
   with_server(() => {
-    perform("host", ["host {token}", "power off", "power on"])
+    sign_in("host")
+    perform("host", ["power off", "power on"])
     for line in ["report", "report 1"] { expect send("host", line) == no_report }
     expect ask("host", "report all")[..2] == [
       "games 0, escaped 0, escaped late 0, abandoned 0",
@@ -1778,7 +1675,7 @@ test "there's nothing to report before the first game" {
 }
 
 test "the summary covers the games that have finished" {
-  with_playtest(start => {
+  with_timed_game(lighthouse_with(time_limit: none), start => {
     perform_at(start + 3.5s, "ann", ["knock shutter x.xxx.x"])
 
     perform_at(start_next_game() + 1.5s, "ann", ["hint", "knock shutter x.xxx.x"])
