@@ -9,9 +9,11 @@ import ./chance
 import ./samples { lighthouse_json }
 import ./vault
 import ./scenes/helpers {
-  ask, connect, join, marked_lines, outcome, perform, receive, send, send_and_look_away, send_ok,
-  sign_in, start_next_game, token, with_full_server, with_game, with_server, with_timed_game,
+  ask, connect, flood_the_players, is_exit_open, join, marked_lines, new_misses, outcome, perform,
+  puzzle_lines, receive, send, send_and_look_away, send_ok, sign_in, start_next_game, tap, token,
+  with_full_server, with_game, with_server, with_timed_game,
 }
+import ./scenes/lighthouse { course, is_chest_open, lighthouse_with, steer }
 
 with scenarios
 
@@ -195,14 +197,6 @@ test "the exit opens for anyone who asks, even with the room full" {
     expect send("late", "exit") == "  The exit is open.\nok"
     expect receive("host").ends_with("The exit opens, as someone asked.")
   })
-}
-
-fn is_exit_open() -> Bool { send("host", "look exit").contains("exit (open)") }
-
-// The host says more than fits in the connection of a player who isn't reading.
-fn flood_the_players() {
-  speech = "say {"a".repeat(1_000)}\n".repeat(40)
-  for _ in 0..5 { expect send("host", speech).count("\nok") == 40 }
 }
 
 test "the exit opens for a player who stopped reading, however long ago" {
@@ -736,8 +730,6 @@ test "what the players are told doesn't depend on what's locked away" (seed: u32
 
 // ## Puzzles
 
-const course = ["turn compass east", "turn compass north", "turn compass to west"]
-
 fn play_to_the_end() {
   expect send("ann", "knock on shutter x.xxx.x").ends_with(
     "* ann knocks 5 times on the shutter.\n* A gull cries outside.\n* The desk clicks open.\nok"
@@ -760,8 +752,6 @@ test "the sample room can be played to the end" {
     expect outcome("host", "lock exit") == "no: the players have won, so the exit stays open"
   })
 }
-
-fn puzzle_lines() -> List<Text> { marked_lines("  puzzle ", send_ok("host", "status")) }
 
 test "the status says when it's the power or the game that holds the puzzles up" {
   with_game(() => {
@@ -836,19 +826,6 @@ test "a broken prop shows up as a near miss, and the host bypasses it" {
     expect send("ann", "knock shutter x.xxx.x") == "* ann knocks 5 times on the shutter.\nok"
     expect outcome("host", "bypass gull") == "no: gull has already fired in this game"
   })
-}
-
-// Ann turns the compass to each direction. Returns all that she's told.
-fn steer(directions: Str) -> Text {
-  send("ann", directions.words().map(direction => "turn compass {direction}").join("\n"))
-}
-
-fn is_chest_open() -> Bool { send("host", "look chest").contains("chest (open)") }
-
-// The near misses since the host last asked, without their times.
-fn new_misses() -> List<Text> {
-  _ = receive("host")
-  send("host", "misses").lines().filter_map(line => copy (try line.trim().cut(' ').1))
 }
 
 test "turns of a broken dial have to be made again" {
@@ -936,12 +913,6 @@ test "the checklist can be pasted in, and the next game plays as the first did" 
 }
 
 // ## Tapping
-
-// Presses Enter once, and again after each gap.
-fn tap(connection: Str, gaps: [Duration]) {
-  for gap in gaps { expect write_bytes(connection, "\n", gap).bytes().is_empty() }
-  _ = write_bytes(connection, "\n", 1ms)
-}
 
 test "a rhythm can be tapped in real time, and tried again" {
   with_game(() => {
@@ -1161,22 +1132,6 @@ test "the exit's puzzle stops the clock for good, and the next game starts from 
   })
 }
 
-// Whatever hints the sample has, this has just those below.
-fn lighthouse_with(time_limit: Int?) -> Text {
-  var plan = json.decode<Description>(lighthouse_json)
-  plan.time_limit = time_limit
-  for edit puzzle in plan.puzzles {
-    puzzle.hints = match puzzle.name {
-      "gull" => ["Read the logbook.", "Knock it on the shutter."]
-      "course" => ["The chart names three directions."]
-      "light" => ["The lamp needs its lens."]
-      else => []
-    }
-  }
-
-  json.encode(plan)
-}
-
 test "everyone in the room hears once that time is up, unprompted, and play goes on" {
   (limit, shown) = each((1, "0:01"), (86_400, "1440:00"))
   with_timed_game(lighthouse_with(time_limit: limit), start => {
@@ -1223,12 +1178,27 @@ test "a shutdown doesn't wait for the time limit" {
 
 const no_hint = "no: there's no hint to give now"
 
+// Gull has two hints, course and light have one each, and time-and-tide has none.
+fn lighthouse_with_few_hints() -> Text {
+  var plan = json.decode<Description>(lighthouse_json)
+  for edit puzzle in plan.puzzles {
+    puzzle.hints = match puzzle.name {
+      "gull" => ["Read the logbook.", "Knock it on the shutter."]
+      "course" => ["The chart names three directions."]
+      "light" => ["The lamp needs its lens."]
+      else => []
+    }
+  }
+
+  json.encode(plan)
+}
+
 fn expect_hint(connection: Str, line: Str, text: Str) {
   expect send(connection, line).lines().last_items(2).join("\n") == "* Hint: {text}\nok"
 }
 
 test "hints are given in order, to everyone, and a latecomer can list them" {
-  with_game(lighthouse_with(time_limit: none), () => {
+  with_game(lighthouse_with_few_hints(), () => {
     expect_hint("ann", "hint", "Read the logbook.")
     expect_hint("ann", "hint", "Knock it on the shutter.")
     expect send("ann", "hint") == no_hint
@@ -1253,7 +1223,7 @@ test "hints are given in order, to everyone, and a latecomer can list them" {
 }
 
 test "only an available puzzle has a hint to give, and the next game has them all again" {
-  with_game(lighthouse_with(time_limit: none), () => {
+  with_game(lighthouse_with_few_hints(), () => {
     perform("host", ["bypass gull", "break compass"])
     expect outcome("ann", "hint") == no_hint
     expect send("host", "hint gull") == "no: gull isn't available: bypassed"
@@ -1280,7 +1250,7 @@ test "only an available puzzle has a hint to give, and the next game has them al
 }
 
 test "when several ask at once, each hint is still given once, in order" {
-  with_game(lighthouse_with(time_limit: none), () => {
+  with_game(lighthouse_with_few_hints(), () => {
     for name in ["bo", "watcher"] { join(name) }
     requests = [("ann", "hint"), ("bo", "hint"), ("host", "hint gull")]
     outcomes = simulate(only: [], () => tasks.map(requests, ((who, line)) => outcome(who, line)))

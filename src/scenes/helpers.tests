@@ -118,3 +118,30 @@ pub fn ask(connection: Str, line: Str) -> List<Text> {
 pub fn marked_lines(mark: Str, told: Str) -> List<Text> {
   told.lines().filter_map(line => copy (try line.strip_prefix(mark)))
 }
+
+// ## Other steps
+
+// Presses Enter once, and again after each gap.
+pub fn tap(connection: Str, gaps: [Duration]) {
+  for gap in gaps { expect write_bytes(connection, "\n", gap).bytes().is_empty() }
+  _ = write_bytes(connection, "\n", 1ms)
+}
+
+// The host says more than fits in the connection of a player who isn't reading.
+pub fn flood_the_players() {
+  speech = "say {"a".repeat(1_000)}\n".repeat(40)
+  for _ in 0..5 { expect send("host", speech).count("\nok") == 40 }
+}
+
+// ## What the host sees
+
+pub fn is_exit_open() -> Bool { send("host", "look exit").contains("exit (open)") }
+
+// The puzzles' lines in the status, such as "gull: solved".
+pub fn puzzle_lines() -> List<Text> { marked_lines("  puzzle ", send_ok("host", "status")) }
+
+// The near misses since the host last asked, without their times.
+pub fn new_misses() -> List<Text> {
+  _ = receive("host")
+  send("host", "misses").lines().filter_map(line => copy (try line.trim().cut(' ').1))
+}
