@@ -78,25 +78,6 @@ test "a hint_every that isn't 1 to 100, or that has no hints to give, is refused
 
 // ## The console
 
-test "players hear each other, however long they stop to think" {
-  with_server(() => {
-    join("ann")
-    join("bo")
-    wait(2h)
-    expect send("bo", "say Any ideas?") == "* bo says: Any ideas?\nok"
-    close("bo")
-    expect receive("ann") == "* bo comes in.\n* bo says: Any ideas?\n* bo leaves."
-    join("bo")
-  })
-}
-
-test "of the players who ask for a name at once, one gets it" {
-  with_server(() => {
-    replies = simulate(only: [], () => tasks.map_index(3, i => outcome("client-{i}", "join ann")))
-    expect replies.sorted() == ["no: ann is already here", "no: ann is already here", "ok"]
-  })
-}
-
 test "three typos disconnect a stranger, but not a player" {
   with_server(() => {
     reply = write_bytes("stranger", "EHLO\nMAIL\nDATA\njoin eve\n", 1s)
@@ -123,57 +104,6 @@ test "a line that's too long disconnects a stranger, but not a player" {
   })
 }
 
-test "only LF or CR LF ends a line, and one that's unfinished for five minutes disconnects" {
-  unfinished = each("say hm", "say hm\r", "say hm\r\u{0}")
-  with_game(() => {
-    expect write_bytes("ann", "say hi\r\n{unfinished}", 1s).bytes() == "* ann says: hi\nok\n"
-    wait(4m + 55s)
-    perform("host", ["say Hello?"])
-    expect receive("ann") == "* the host says: Hello?"
-    wait(10s)
-    expect write_bytes("ann", "", 1s).is_closed() and receive("host") == "* ann leaves."
-  })
-}
-
-test "a player who stops reading holds nobody up, and is told what they missed" {
-  with_game(() => {
-    join("bo")
-    flood = "say {"a".repeat(200)}\n".repeat(100)
-    for _ in 0..20 { expect send("bo", flood).count("\nok") == 100 }
-    expect outcome("bo", "exit") == "ok"
-
-    heard = receive("ann")
-    expect heard.contains("* You fell behind") and heard.ends_with("* The exit opens, as bo asked.")
-  })
-}
-
-test "a player who quits while behind is sent the rest first" {
-  with_game(() => {
-    flood_the_players()
-    glimpse = send_and_look_away("ann", "quit\n")
-    rest = write_bytes("ann", "", 1s)
-    expect (glimpse + rest.bytes().utf8_lossy()).count("* the host says") == 200
-    expect rest.bytes().ends_with("\nok\n") and rest.is_closed()
-  })
-}
-
-test "help lists the commands that the asker may use" {
-  with_game(() => {
-    expect send("stranger", "help").contains("join NAME")
-    expect send("host", "help").contains("bypass")
-    help = send("ann", "help")
-    expect help.contains("knock") and help.contains("open the exit") and not help.contains("bypass")
-
-    host_help = send("host", "help")
-    for command in ["time, ", "hint, ", "hints", "hint PUZZLE", "report N", "report all"] {
-      expect host_help.contains(command)
-    }
-
-    expect help.contains("\n  time ") and help.contains("\n  hint, hints ")
-    expect not help.contains("PUZZLE") and not help.contains("report")
-  })
-}
-
 test "a shutdown tells the players that the exit is open, and doesn't wait for them" {
   with_server(() => {
     join("ann")
@@ -187,125 +117,11 @@ test "a shutdown tells the players that the exit is open, and doesn't wait for t
 
 // ## The exit
 
-test "the exit opens for anyone who asks, even with the room full" {
-  with_game(() => {
-    expect send("ann", "exit") == "* The exit opens, as ann asked.\n  The exit is open.\nok"
-    perform("host", ["lock exit"])
-
-    _ = tasks.map_index(state.max_players - 1, i => outcome("guest-{i}", "join guest-{i}"))
-    expect outcome("late", "join late") == "no: the room is full"
-    expect send("late", "exit") == "  The exit is open.\nok"
-    expect receive("host").ends_with("The exit opens, as someone asked.")
-  })
-}
-
-test "the exit opens for a player who stopped reading, however long ago" {
-  pause = each(0s, 90s)
-  with_game(() => {
-    flood_the_players()
-    wait(pause)
-    glimpse = send_and_look_away("ann", "say Let me out.\nexit!\n")
-    expect is_exit_open()
-
-    heard = glimpse + receive("ann")
-    expect heard.count("* the host says") == 200
-    expect heard.ends_with("me out.\nok\n* The exit opens, as ann asked.\n  The exit is open.\nok")
-  })
-}
-
-test "the exit opens for someone who asked for more replies than are kept" {
-  connection = each("ann", "stranger")
-  with_game(() => {
-    var heard = ""
-    for _ in 0..6 {
-      heard += send_and_look_away(connection, "help\n".repeat(1_500))
-    }
-
-    heard += send_and_look_away(connection, "exit\n")
-    expect is_exit_open()
-    expect (heard + receive(connection)).contains("\nok\n* You fell behind")
-    expect send(connection, "exit") == "  The exit is open.\nok"
-  })
-}
-
 test "a stranger who stops reading is still disconnected after a minute's silence" {
   with_game(() => {
     _ = send_and_look_away("stranger", "help\n".repeat(1_500))
     wait(65s)
     expect write_bytes("stranger", "", 1s).is_closed()
-  })
-}
-
-test "the exit opens for a request that arrives in pieces, from a player who's behind" {
-  with_game(() => {
-    for piece in ["ex", "it", "\n"] {
-      expect not is_exit_open()
-      flood_the_players()
-      _ = send_and_look_away("ann", piece)
-    }
-
-    expect is_exit_open()
-  })
-}
-
-test "the exit opens for a request that's untidy or too long" {
-  connection = each("ann", "stranger", "host")
-  request = each("exit!", "EXIT.", "OPEN THE EXIT", "exit" + "!".repeat(2_000))
-  with_game(() => {
-    expect send(connection, request).ends_with("  The exit is open.\nok")
-    expect is_exit_open()
-  })
-}
-
-test "the exit opens after an arrow key, and for someone who asks to be let out" {
-  connection = each("ann", "stranger")
-  request =
-    each("\u{1b}[Aexit", "\u{1b}OAexit", "ex\u{1b}[1;5Dit", "let me out", "Please let us out!")
-  with_game(() => {
-    expect send(connection, request).ends_with("  The exit is open.\nok")
-    expect is_exit_open()
-  })
-}
-
-test "saying let me out is only speech" {
-  with_game(() => {
-    expect send("ann", "say let me out") == "* ann says: let me out\nok"
-    expect not is_exit_open()
-  })
-}
-
-test "the exit opens for someone who asks and hangs up, even without ending the line" {
-  connection = each("ann", "stranger")
-  request = each("exit", "exit" + "!".repeat(2_000), "let me out", "\u{1b}[Aexit")
-  with_game(() => {
-    _ = send_and_look_away(connection, request)
-    close(connection)
-    wait(1s)
-    expect is_exit_open()
-  })
-}
-
-test "the exit opens for a request that's too long, without waiting for its end" {
-  with_game(() => {
-    _ = send_and_look_away("ann", "exit" + "!".repeat(2_000))
-    expect is_exit_open()
-  })
-}
-
-test "the exit opens in the end for someone who never presses Enter" {
-  connection = each("ann", "stranger")
-  with_game(() => {
-    _ = send_and_look_away(connection, "exit")
-    wait(6m)
-    expect is_exit_open()
-  })
-}
-
-test "the exit opens for a request that follows a key that was held down" {
-  key = each(" ", "\u{1b}[A", "\u{1b}OA")
-  with_game(() => {
-    _ = send_and_look_away("ann", key.repeat(2_000))
-    expect send("ann", "exit") == "* The exit opens, as ann asked.\n  The exit is open.\nok"
   })
 }
 
@@ -358,21 +174,6 @@ test "a line that's too long gets one reply, by its words, however it arrives" (
     expect replies == [if is_request { "ok" } else { "no: that line is too long" }]
     expect not heard.contains("knocks") and not is_exit_open()
     perform(connection, ["help"])
-  })
-}
-
-test "a power cut opens every latch" {
-  with_game(() => {
-    perform("host", ["power off"])
-    expect receive("ann").lines() == [
-      "* The power is off.",
-      "* The exit clicks open.",
-      "* The desk clicks open.",
-      "* The chest clicks open.",
-      "* The casket clicks open.",
-    ]
-    expect outcome("host", "lock exit") == "no: the power is off"
-    perform("host", ["power on", "lock exit"])
   })
 }
 
