@@ -1,4 +1,4 @@
-// Random rooms and actions, for tests.
+// Random rooms, actions and lines, for tests.
 import random { Rng }
 import ./controller { Override, Play }
 import ./description { Description, PuzzleEntry, RhythmEntry, ThingEntry }
@@ -135,4 +135,15 @@ pub fn random_step(edit rng: Rng, design: Room) -> Step {
     13..=14 => :override(helping_hand(edit rng, design) else random_override(edit rng))
     else => :override(random_override(edit rng))
   }
+}
+
+// The words, with punctuation of any length before each, and far too much after the last.
+pub fn stretched(edit rng: Rng, words: Str) -> Text {
+  var line = ""
+  for word in words.words() {
+    size = 1 + rng.below(if rng.below(2) == 0 { 2 } else { 6_000 })
+    line += pick(edit rng, [" ", "!", "\t"]).repeat(size) + word
+  }
+
+  line + "!".repeat(2_000)
 }

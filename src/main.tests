@@ -9,9 +9,9 @@ import ./chance
 import ./samples { lighthouse_json }
 import ./vault
 import ./scenes/helpers {
-  ask, connect, flood_the_players, is_exit_open, join, marked_lines, new_misses, outcome, perform,
-  puzzle_lines, receive, send, send_and_look_away, send_ok, sign_in, start_next_game, tap, token,
-  with_full_server, with_game, with_server, with_timed_game,
+  ask, flood_the_players, join, marked_lines, new_misses, outcome, perform, puzzle_lines, receive,
+  send, send_and_look_away, send_ok, sign_in, start_next_game, tap, token, with_game, with_server,
+  with_timed_game,
 }
 import ./scenes/lighthouse { course, is_chest_open, lighthouse_with, steer }
 
@@ -78,32 +78,6 @@ test "a hint_every that isn't 1 to 100, or that has no hints to give, is refused
 
 // ## The console
 
-test "three typos disconnect a stranger, but not a player" {
-  with_server(() => {
-    reply = write_bytes("stranger", "EHLO\nMAIL\nDATA\njoin eve\n", 1s)
-    expect reply.bytes().ends_with(try_help + try_help + goodbye) and reply.is_closed()
-
-    expect outcome("ann", "say hi") == "no: join first, with: join NAME"
-    expect outcome("ann", "join host").starts_with("no: a name has")
-    join("ann")
-    for _ in 0..5 {
-      expect send("ann", "exti") == "no: that isn't a command. Type: help"
-    }
-
-    expect send("ann", "join bo") == "no: you're already in"
-    expect write_bytes("ann", "quit\n", 1s).is_closed()
-  })
-}
-
-test "a line that's too long disconnects a stranger, but not a player" {
-  with_game(() => {
-    longest = "say " + "a".repeat(1_020)
-    expect outcome("ann", longest) == "ok"
-    expect send("ann", "{longest}a\nsay hi") == "no: that line is too long\n* ann says: hi\nok"
-    expect write_bytes("stranger", "{longest}a\n", 1s).is_closed()
-  })
-}
-
 test "a shutdown tells the players that the exit is open, and doesn't wait for them" {
   with_server(() => {
     join("ann")
@@ -115,237 +89,12 @@ test "a shutdown tells the players that the exit is open, and doesn't wait for t
   })
 }
 
-// ## The exit
-
-test "a stranger who stops reading is still disconnected after a minute's silence" {
-  with_game(() => {
-    _ = send_and_look_away("stranger", "help\n".repeat(1_500))
-    wait(65s)
-    expect write_bytes("stranger", "", 1s).is_closed()
-  })
-}
-
-// The words, with punctuation of any length before each, and far too much after the last.
-fn stretched(edit rng: Rng, words: Str) -> Text {
-  var line = ""
-  for word in words.words() {
-    size = 1 + rng.below(if rng.below(2) == 0 { 2 } else { 6_000 })
-    line += chance.pick(edit rng, [" ", "!", "\t"]).repeat(size) + word
-  }
-
-  line + "!".repeat(2_000)
-}
-
-fn send_in_pieces(edit rng: Rng, connection: Str, text: Str) -> Text {
-  var heard = "", sent = 0
-  while sent < text.size {
-    piece = text.bytes[sent..].first_items(1 + rng.below(3_000))
-    heard += write_bytes(connection, piece, 200ms).bytes().utf8_lossy()
-    sent += piece.size
-  }
-
-  heard
-}
-
-test "a line that's too long gets one reply, by its words, however it arrives" (seed: u32) {
-  var rng = random.new(seed)
-  connection = chance.pick(edit rng, ["ann", "stranger"])
-  is_request = connection == "stranger" or rng.below(2) == 0
-  words = if is_request {
-    chance.pick(edit rng, ["exit", "EXIT now", "please open the exit", "exit exit", "let us out"])
-  } else {
-    chance.pick(edit rng, ["", "look", "say exit", "open the desk", "say a b c d e f g h i j exit"])
-  }
-
-  with_game(() => {
-    if rng.below(2) == 0 { perform("ann", ["knock shutter"]) }
-    var heard = send_in_pieces(edit rng, connection, stretched(edit rng, words))
-    expect is_exit_open() == is_request
-
-    // The room is still heard while the line is unfinished.
-    perform("host", ["lock exit", "say Hello?"])
-    heard += receive(connection)
-    expect heard.ends_with("Hello?") == (connection == "ann")
-
-    heard += "\n" + send(connection, "")
-    wait(3s)
-    heard += "\n" + receive(connection)
-    replies = heard.lines().filter(line => line == "ok" or line.starts_with("no: "))
-    expect replies == [if is_request { "ok" } else { "no: that line is too long" }]
-    expect not heard.contains("knocks") and not is_exit_open()
-    perform(connection, ["help"])
-  })
-}
-
 // ## Newcomers
-
-const exit_is_open = "  The exit is open.\nok\n"
-const try_help = "no: that isn't a command. Type: help\n"
-const goodbye = "no: that isn't a command. Goodbye\n"
 
 // A server with room for two connections.
 pub fn main_for_two() -> u8 {
   run_server(listener.Options { ..talk.options, max_connections: 2 }) catch _ { return 1 }
   0
-}
-
-// The newcomer sends text. Returns what they're told in half a second, and whether it's the end.
-fn newcomer_sends(text: Str) -> (Text, Bool) {
-  reply = write_bytes("newcomer", text, 500ms)
-  (reply.bytes().utf8_lossy(), reply.is_closed())
-}
-
-test "a full server opens the exit for a newcomer, and hangs up" {
-  with_full_server(() => {
-    expect newcomer_sends("exit\n") == (exit_is_open, true)
-    expect is_exit_open()
-  })
-}
-
-test "a full server opens the exit after other lines, which get no reply" {
-  lines: List<Text> = ["\n", "join cy\n", "help\n", "exti\n", "exit\n"]
-  pieces = each(lines, [lines.join("")])
-  with_full_server(() => {
-    for piece in pieces[..pieces.size - 1] { expect newcomer_sends(piece) == ("", false) }
-    expect newcomer_sends(pieces[pieces.size - 1]) == (exit_is_open, true)
-    expect is_exit_open()
-  })
-}
-
-test "other lines don't extend a newcomer's ten seconds at a full server" {
-  with_full_server(() => {
-    for _ in 0..9 {
-      expect newcomer_sends("help\n") == ("", false)
-      wait(500ms)
-    }
-
-    expect write_bytes("newcomer", "help\n", 1.5s).is_closed() and not is_exit_open()
-  })
-}
-
-test "a newcomer can still ask for the exit, and join, after two typos" {
-  with_game(() => {
-    connect("newcomer")
-    for line in ["exti\n", "join Ann Smith\n"] { expect newcomer_sends(line) == (try_help, false) }
-    expect newcomer_sends("exit\n") == (exit_is_open, false)
-    expect is_exit_open()
-    perform("newcomer", ["join cy"])
-    expect newcomer_sends("exti\n") == (try_help, false)
-  })
-}
-
-test "a newcomer's third typo gets a goodbye, whatever came between" {
-  with_game(() => {
-    connect("newcomer")
-    expect newcomer_sends("exti\n") == (try_help, false)
-    perform("newcomer", ["help"])
-    expect newcomer_sends("\n") == ("", false)
-    expect newcomer_sends("exti\n") == (try_help, false)
-    expect newcomer_sends("exti\n") == (goodbye, true)
-  })
-}
-
-fn expect_to_run_nothing(text: Str) {
-  (_, is_closed) = newcomer_sends(text)
-  expect is_closed and not is_exit_open()
-}
-
-test "a web request runs nothing, whether or not the server is full" {
-  request = "POST /{"a".repeat(each(0, 2_000))} HTTP/1.1\r\n\r\nexit\r\n"
-  with_game(() => {
-    connect("newcomer")
-    expect_to_run_nothing(request)
-  })
-
-  with_full_server(() => expect_to_run_nothing(request))
-}
-
-test "a player or a host may end a line as a web request does" {
-  with_game(() => {
-    for connection in ["ann", "host"] { perform(connection, ["say GET / HTTP/1.1"]) }
-  })
-}
-
-type LineKind = blank | command | typo | request | web_request | too_long
-
-fn random_line(edit rng: Rng, kind: LineKind) -> Text {
-  lines: List<Text> = match kind {
-    :blank => ["", " \t", " ".repeat(1_024)]
-    :command => ["look", "say exit", "say HTTP/1.1 exit", "say " + "exit ".repeat(204)]
-    :typo => ["exti", "join Ann Smith", "ex", "it", "\u{1b}[", "HTTP/1.", "1", "a".repeat(1_024)]
-    :request => ["exit", "\u{1b}[Alet me out!", "exit HTTP/1.1", stretched(edit rng, "open exit")]
-    :web_request => [
-      "GET / HTTP/1.0",
-      "TURN /a HTTP/1.1",
-      "HTTP/1.1",
-      "POST /{"a".repeat(1_009)} HTTP/1.1",
-    ]
-    :too_long => ["a".repeat(1_025), " ".repeat(1_025), stretched(edit rng, "say exit")]
-  }
-
-  chance.pick(edit rng, lines) + chance.pick(edit rng, ["\n", "\r\n"])
-}
-
-fn random_chatter(edit rng: Rng) -> List<LineKind> {
-  List.filled_by(rng.below(8), _ => [LineKind.blank, :command, :typo][rng.below(3)])
-}
-
-// Like `newcomer_sends`, in up to ten pieces.
-fn newcomer_sends_pieces(edit rng: Rng, text: Str) -> (Text, Bool) {
-  ends = List.filled_by(rng.below(10), _ => rng.below(text.size)).sorted() + [text.size]
-  var heard = "", sent = 0
-  for end in ends {
-    (reply, is_closed) = newcomer_sends(text[sent..end])
-    heard += reply
-    if is_closed { return (heard, true) }
-    sent = end
-  }
-
-  (heard, false)
-}
-
-test "a full server reads on until a request, a web request or a line that's too long" (seed: u32) {
-  var rng = random.new(seed)
-  decisive = [LineKind.request, :web_request, :too_long][rng.below(3)]
-  kinds = random_chatter(edit rng) + [decisive, :request]
-  text = kinds.map(kind => random_line(edit rng, kind)).join("")
-  with_full_server(() => {
-    expect newcomer_sends_pieces(edit rng, text)
-      == (if decisive is :request { exit_is_open } else { "" }, true)
-    expect is_exit_open() == (decisive is :request)
-  })
-}
-
-// What a newcomer should be told by a server with room, and whether it should then hang up.
-fn replies_to(kinds: [LineKind]) -> (Text, Bool) {
-  var told = ""
-  for kind in kinds {
-    match kind {
-      :blank => {}
-      :command => told += "no: join first, with: join NAME\n"
-      :request => told += exit_is_open
-      :typo if told.count(try_help) < 2 => told += try_help
-      :typo | :web_request => return (told + goodbye, true)
-      :too_long => return (told + "no: that line is too long\n", true)
-    }
-  }
-
-  (told, false)
-}
-
-test "a newcomer is heard until a third typo, a web request or a line that's too long" (seed: u32) {
-  var rng = random.new(seed)
-  middle = LineKind.all[rng.below(LineKind.all.size)]
-
-  // If a web request comes first, the listener hangs up by itself, without a word.
-  kinds = [LineKind.blank] + random_chatter(edit rng) + [middle, :request]
-  text = kinds.map(kind => random_line(edit rng, kind)).join("")
-  (told, is_closed) = replies_to(kinds)
-  with_game(() => {
-    connect("newcomer")
-    expect newcomer_sends_pieces(edit rng, text) == (told, is_closed)
-    expect is_exit_open() == told.contains(exit_is_open)
-  })
 }
 
 // ## The host

@@ -1,12 +1,25 @@
 // The exit opens for anyone who asks, however they ask, and in a power cut.
+import random { Rng }
 import tasks
-import server/scenarios { close, wait }
+import server/scenarios { close, wait, write_bytes }
+import ../chance
 import ../state
 import ./helpers {
   flood_the_players, is_exit_open, outcome, perform, receive, send, send_and_look_away, with_game,
 }
 
 with scenarios
+
+fn send_in_pieces(edit rng: Rng, connection: Str, text: Str) -> Text {
+  var heard = "", sent = 0
+  while sent < text.size {
+    piece = text.bytes[sent..].first_items(1 + rng.below(3_000))
+    heard += write_bytes(connection, piece, 200ms).bytes().utf8_lossy()
+    sent += piece.size
+  }
+
+  heard
+}
 
 test "the exit opens for anyone who asks, even with the room full" {
   with_game(() => {
@@ -140,5 +153,35 @@ test "the exit opens for a request that follows a key that was held down" {
   with_game(() => {
     _ = send_and_look_away("ann", key.repeat(2_000))
     expect send("ann", "exit") == "* The exit opens, as ann asked.\n  The exit is open.\nok"
+  })
+}
+
+test "a line that's too long gets one reply, by its words, however it arrives" (seed: u32) {
+  var rng = random.new(seed)
+  connection = chance.pick(edit rng, ["ann", "stranger"])
+  is_request = connection == "stranger" or rng.below(2) == 0
+  words = if is_request {
+    chance.pick(edit rng, ["exit", "EXIT now", "please open the exit", "exit exit", "let us out"])
+  } else {
+    chance.pick(edit rng, ["", "look", "say exit", "open the desk", "say a b c d e f g h i j exit"])
+  }
+
+  with_game(() => {
+    if rng.below(2) == 0 { perform("ann", ["knock shutter"]) }
+    var heard = send_in_pieces(edit rng, connection, chance.stretched(edit rng, words))
+    expect is_exit_open() == is_request
+
+    // The room is still heard while the line is unfinished.
+    perform("host", ["lock exit", "say Hello?"])
+    heard += receive(connection)
+    expect heard.ends_with("Hello?") == (connection == "ann")
+
+    heard += "\n" + send(connection, "")
+    wait(3s)
+    heard += "\n" + receive(connection)
+    replies = heard.lines().filter(line => line == "ok" or line.starts_with("no: "))
+    expect replies == [if is_request { "ok" } else { "no: that line is too long" }]
+    expect not heard.contains("knocks") and not is_exit_open()
+    perform(connection, ["help"])
   })
 }
