@@ -1,19 +1,16 @@
 // These tests run the real main on a simulated network and clock.
 import json
-import random { Rng }
 import tasks
 import server/scenarios {
   checkpoint, close, run_command, send_sigterm, wait, write_bytes, write_file,
 }
-import ./chance
 import ./samples { lighthouse_json }
-import ./vault
 import ./scenes/helpers {
-  ask, flood_the_players, join, marked_lines, new_misses, outcome, perform, puzzle_lines, receive,
-  send, send_and_look_away, send_ok, sign_in, start_next_game, tap, token, with_game, with_server,
+  ask, join, marked_lines, new_misses, outcome, perform, puzzle_lines, receive, send,
+  send_and_look_away, send_ok, sign_in, start_next_game, tap, with_game, with_server,
   with_timed_game,
 }
-import ./scenes/lighthouse { course, is_chest_open, lighthouse_with, steer }
+import ./scenes/lighthouse { course, is_chest_open, lighthouse_with, play_to_the_end, steer }
 
 with scenarios
 
@@ -97,197 +94,7 @@ pub fn main_for_two() -> u8 {
   0
 }
 
-// ## The host
-
-test "only a host may override" {
-  with_game(() => {
-    for connection in ["ann", "stranger"] {
-      expect outcome(connection, "unlock desk") == "no: only a host can do that"
-    }
-
-    expect outcome("ann", "host {token}") == "no: you're already in"
-    reply = write_bytes("stranger", "host {token.lower_ascii()}\nunlock desk\n", 1s)
-    expect reply.bytes() == "no: that isn't a host's token\n" and reply.is_closed()
-    expect receive("ann") == ""
-  })
-}
-
-test "of two hosts, one can't lock the casket while the other puts its key inside" {
-  with_game(() => {
-    perform("host", ["unlock chest", "unlock casket"])
-    sign_in("helper")
-    outcomes = simulate(
-      only: [],
-      () => tasks.all(
-        () => outcome("host", "lock casket"),
-        () => outcome("helper", "move shell to casket"),
-      ),
-    )
-    expect outcomes == ("ok", "no: the casket is locked")
-      or outcomes == ("no: the casket holds what's needed to open it: shell", "ok")
-  })
-}
-
-test "players aren't told what's out of sight, or what's done between games" {
-  with_game(() => {
-    expect send("host", "unlock casket").contains("The casket clicks open.")
-    expect receive("ann") == "* Something clicks, out of sight."
-
-    perform("host", ["reset", "unlock chest", "move lens to floor", "lock chest"])
-    expect receive("ann")
-      == "* The game is over, and the host is resetting the room.\n* The exit clicks open."
-  })
-}
-
-// ## Exploring
-
-test "players see what's in the open, and nothing that's locked away" {
-  with_game(() => {
-    perform("host", ["unlock chest"])
-    perform("ann", ["take hourglass"])
-    expect send("ann", "look").lines()[1..] == [
-      "  - exit (locked)",
-      "  - logbook (fixed)",
-      "  - shutter (to knock on)",
-      "  - compass (a dial, at north)",
-      "  - sill (a pedestal)",
-      "  - mantel (a pedestal)",
-      "    - shell (loose)",
-      "  - desk (locked)",
-      "  - chest (open)",
-      "    - casket (locked)",
-      "  - lamp (a pedestal)",
-      "  ann is here, with: hourglass",
-      "ok",
-    ]
-    expect send("ann", "look in desk") == "  desk (locked)\n  A roll-top desk with no keyhole.\nok"
-    for thing in ["lens", "unicorn"] {
-      for line in ["look {thing}", "take {thing}", "drop {thing}", "put shell on {thing}"] {
-        expect send("ann", line) == "no: you can't see any {thing}"
-      }
-    }
-
-    expect send("ann", "put shell in desk") == "no: the desk is locked"
-    expect send("ann", "status") == "no: only a host can do that"
-    expect outcome("stranger", "look") == "no: join first, with: join NAME"
-    expect send("host", "status").contains("\n  lens (loose) in the casket\n")
-
-    perform("host", ["reset"])
-    for line in ["look", "look chest", "take shell"] {
-      expect outcome("ann", line) == "no: the game hasn't started"
-    }
-  })
-}
-
-test "of the players who grab an object at once, one gets it" {
-  with_game(() => {
-    players = ["ann", "bo", "cy"]
-    for player in players[1..] { join(player) }
-    outcomes = simulate(only: [], () => tasks.map(players, player => outcome(player, "take shell")))
-    winner = players[outcomes.find("ok") else panic("nobody got it")]
-    expect outcomes.count(text => text == "no: {winner} has the shell") == 2
-  })
-}
-
-test "a player who disconnects leaves their objects behind" {
-  with_game(() => {
-    join("bo")
-    perform("bo", ["take shell"])
-    close("bo")
-    expect receive("ann").ends_with("* bo drops the shell.\n* bo leaves.")
-    perform("ann", ["take shell"])
-  })
-}
-
-test "a player who quits while behind doesn't keep what the others need" {
-  with_game(() => {
-    perform("ann", ["take shell"])
-    flood_the_players()
-    _ = send_and_look_away("ann", "quit\n")
-    join("bo")
-    perform("bo", ["take shell"])
-  })
-}
-
-test "however a player goes, their knocks count, and their objects and name are free at once" {
-  last_words = each("quit\n", "", "loo", "a".repeat(2_000))
-  is_behind = each(false, true)
-  with_game(() => {
-    perform("ann", ["take shell", "knock shutter"])
-    if is_behind { flood_the_players() }
-    _ = send_and_look_away("ann", "\n\n\n{last_words}")
-    if last_words != "quit\n" { close("ann") }
-    expect receive("host").lines().last_items(3)
-      == ["* ann knocks 3 times on the shutter.", "* ann drops the shell.", "* ann leaves."]
-    perform("again", ["join ann", "take shell"])
-  })
-}
-
-// ## Secrets
-
-fn sound_description(edit rng: Rng) -> Description {
-  loop {
-    plan = chance.random_description(edit rng)
-    _ = Game(plan.to_room()) catch _ { continue }
-    return plan
-  }
-}
-
-// The players pry while the host meddles. Returns all that the players are told.
-fn pry(edit rng: Rng, rounds: Int) -> List<Text> {
-  var told = List<Text>()
-  for _ in 0..rounds {
-    _ = send("host", List.filled_by(4, _ => vault.host_line(edit rng)).join("\n"))
-    for player in ["ann", "bo"] {
-      reply = send(player, List.filled_by(6, _ => vault.prying_line(edit rng)).join("\n"))
-      for line in reply.lines() { told.push(line) }
-    }
-  }
-
-  told
-}
-
-// Two games are played. Between them, the host works in the open vault.
-fn all_that_players_are_told(plan: Description, take rng: Rng) -> List<Text> {
-  var told = List<Text>()
-  with_server(json.encode(plan), () => {
-    for player in ["ann", "bo"] { join(player) }
-    sign_in("host")
-    perform("host", ["start"])
-    told.append(pry(edit rng, 4))
-
-    perform("host", ["reset", "unlock vault"])
-    told.append(pry(edit rng, 2))
-
-    _ = receive("host")
-    _ = send("host", send("host", "checklist").trim_suffix("\nok"))
-    perform("host", ["start"])
-    told.append(pry(edit rng, 1))
-  })
-
-  // A latch that's released behind a locked door is meant to be heard.
-  told.filter(line => line != "* Something clicks, out of sight.")
-}
-
-test "what the players are told doesn't depend on what's locked away" (seed: u32) {
-  set_time_limit(120s)
-  var rng = random.new(seed)
-  plan = sound_description(edit rng)
-  one = vault.with_vault(edit rng, plan)
-  other = vault.with_vault(edit rng, plan)
-  expect all_that_players_are_told(one, rng) == all_that_players_are_told(other, rng)
-}
-
 // ## Puzzles
-
-fn play_to_the_end() {
-  expect send("ann", "knock on shutter x.xxx.x").ends_with(
-    "* ann knocks 5 times on the shutter.\n* A gull cries outside.\n* The desk clicks open.\nok"
-  )
-  perform("ann", course)
-  perform("ann", ["put shell on sill", "take hourglass", "put hourglass on mantel", "take lens"])
-  expect send("ann", "put lens on lamp").ends_with("You've done it!\n* The exit clicks open.\nok")
-}
 
 test "the sample room can be played to the end" {
   with_game(() => {
@@ -300,25 +107,6 @@ test "the sample room can be played to the end" {
     play_to_the_end()
     expect send("host", "status").count(": solved\n") == 4
     expect outcome("host", "lock exit") == "no: the players have won, so the exit stays open"
-  })
-}
-
-test "the status says when it's the power or the game that holds the puzzles up" {
-  with_game(() => {
-    perform("host", ["bypass gull", "power off"])
-    expect puzzle_lines() == [
-      "gull: bypassed",
-      "course: the power is off",
-      "time-and-tide: the power is off",
-      "light: the power is off",
-    ]
-
-    for line in ["reset", "power on"] {
-      perform("host", [line])
-      expect puzzle_lines() == ["gull", "course", "time-and-tide", "light"].map(
-        name => "{name}: the game isn't running"
-      )
-    }
   })
 }
 
@@ -428,37 +216,6 @@ test "the turns of a near miss still count toward the right answer" {
     expect new_misses() is [miss] and miss.contains("wrong order")
     _ = steer("west")
     expect is_chest_open()
-  })
-}
-
-// ## Resetting
-
-test "the checklist can be pasted in, and the next game plays as the first did" {
-  with_game(() => {
-    play_to_the_end()
-    perform("ann", ["take chart"])
-    perform("host", ["lock chest", "break sill"])
-    checklist = send("host", "checklist").trim_suffix("\nok")
-    expect checklist.lines().map(line => copy line.trim()) == [
-      "reset",
-      "repair sill",
-      "unlock chest",
-      "move chart to desk",
-      "move hourglass to chest",
-      "move lens to casket",
-      "move shell to mantel",
-      "set compass to north",
-      "lock casket",
-      "lock chest",
-      "lock desk",
-    ]
-
-    perform("host", ["reset"])
-    expect outcome("host", "start") == "no: the room isn't ready. Type: checklist"
-    perform("host", checklist.lines()[1..])
-    expect send("host", "checklist") == "ok"
-    perform("host", ["start"])
-    play_to_the_end()
   })
 }
 
