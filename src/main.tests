@@ -4,13 +4,12 @@ import tasks
 import server/scenarios {
   checkpoint, close, run_command, send_sigterm, wait, write_bytes, write_file,
 }
-import ./samples { lighthouse_json }
+import ./samples { ballroom, lighthouse_json }
 import ./scenes/helpers {
-  ask, join, marked_lines, new_misses, outcome, perform, puzzle_lines, receive, send,
-  send_and_look_away, send_ok, sign_in, start_next_game, tap, with_game, with_server,
-  with_timed_game,
+  ask, expect_hint, hints_after, hints_in, join, new_misses, no_hint, outcome, perform, receive,
+  send, send_and_look_away, sign_in, start_next_game, tap, with_game, with_server, with_timed_game,
 }
-import ./scenes/lighthouse { course, is_chest_open, lighthouse_with, play_to_the_end, steer }
+import ./scenes/lighthouse { course, is_chest_open, lighthouse_with, steer }
 
 with scenarios
 
@@ -92,131 +91,6 @@ test "a shutdown tells the players that the exit is open, and doesn't wait for t
 pub fn main_for_two() -> u8 {
   run_server(listener.Options { ..talk.options, max_connections: 2 }) catch _ { return 1 }
   0
-}
-
-// ## Puzzles
-
-test "the sample room can be played to the end" {
-  with_game(() => {
-    expect send("host", "status").lines()[3..7] == [
-      "  puzzle gull: can be solved now",
-      "  puzzle course: gull comes first",
-      "  puzzle time-and-tide: needs the hourglass, which is locked away",
-      "  puzzle light: needs the lens, which is locked away",
-    ]
-    play_to_the_end()
-    expect send("host", "status").count(": solved\n") == 4
-    expect outcome("host", "lock exit") == "no: the players have won, so the exit stays open"
-  })
-}
-
-test "a puzzle that's solved and bypassed at the same time fires once" {
-  with_game(() => {
-    join("watcher")
-    sign_in("helper")
-    _ = simulate(
-      only: [],
-      () => tasks.all(
-        () => send("ann", "knock shutter x.xxx.x\nknock shutter x.xxx.x"),
-        () => send("host", "bypass gull"),
-        () => send("helper", "bypass shutter"),
-      ),
-    )
-    heard = receive("watcher")
-    expect heard.count("A gull cries") == 1 and heard.count("The desk clicks open") == 1
-  })
-}
-
-// ## Near misses and broken props
-
-test "each host polls the near misses that are new to them, and players aren't told" {
-  with_game(() => {
-    wait(65s)
-    expect send("ann", "knock shutter x.xxx") == "* ann knocks 4 times on the shutter.\nok"
-    perform("ann", ["knock shutter xx"])
-    perform("ann", course)
-    _ = receive("host")
-    expect send("host", "misses").lines() == [
-      "  1:05 ann on gull: knock 5 was missing",
-      "  1:05 ann on course: right, but gull comes first",
-      "ok",
-    ]
-    expect send("host", "misses") == "ok"
-    expect send("host", "misses all").lines().size == 3
-    expect send("ann", "misses") == "no: only a host can do that"
-
-    sign_in("helper")
-    expect send("helper", "misses").lines().size == 3
-  })
-}
-
-test "a broken prop shows up as a near miss, and the host bypasses it" {
-  with_game(() => {
-    perform("host", ["break shutter"])
-    expect send("ann", "knock shutter x.xxx.x") == "* ann knocks 5 times on the shutter.\nok"
-    expect send("host", "misses").contains("on gull: right, but the shutter is broken")
-    expect send("host", "status").contains("broken: shutter\n  puzzle gull: the shutter is broken")
-    expect send("host", "bypass shutter")
-      == "* Puzzle gull is bypassed.\n* A gull cries outside.\n* The desk clicks open.\nok"
-    expect receive("ann") == "* A gull cries outside.\n* The desk clicks open."
-
-    perform("host", ["repair shutter"])
-    expect send("ann", "knock shutter x.xxx.x") == "* ann knocks 5 times on the shutter.\nok"
-    expect outcome("host", "bypass gull") == "no: gull has already fired in this game"
-  })
-}
-
-test "turns of a broken dial have to be made again" {
-  with_game(() => {
-    perform("host", ["bypass gull", "break compass"])
-    _ = steer("east north")
-    perform("host", ["repair compass"])
-    _ = steer("west")
-    expect not is_chest_open()
-    expect new_misses() == ["ann on course: right, but the compass was broken"]
-
-    expect steer("east north west").count("A ship's bell rings twice.") == 1
-    expect is_chest_open() and new_misses().is_empty()
-  })
-}
-
-test "turns that came too early have to be made again, and a break between turns loses nothing" {
-  with_game(() => {
-    _ = steer("east north")
-    expect send("ann", "knock shutter x.xxx.x").contains("The desk clicks open.")
-    _ = steer("west")
-    expect not is_chest_open()
-    expect new_misses() == ["ann on course: right, but gull comes first"]
-
-    _ = steer("east north")
-    perform("host", ["break compass", "repair compass"])
-    _ = steer("west")
-    expect is_chest_open() and new_misses().is_empty()
-  })
-}
-
-test "each wrong entry of a sequence is one near miss" {
-  with_game(() => {
-    perform("host", ["bypass gull"])
-    _ = steer("east west north ".repeat(3))
-    miss: Text =
-      "ann on course: the right turns in the wrong order: compass east, compass west, compass north"
-    expect new_misses() == [miss, miss, miss]
-
-    _ = steer("east south west east north west")
-    expect is_chest_open()
-    expect new_misses() == ["ann on course: turn 2 was compass south, not compass north"]
-  })
-}
-
-test "the turns of a near miss still count toward the right answer" {
-  with_game(() => {
-    perform("host", ["bypass gull"])
-    _ = steer("west east north")
-    expect new_misses() is [miss] and miss.contains("wrong order")
-    _ = steer("west")
-    expect is_chest_open()
-  })
 }
 
 // ## Tapping
@@ -483,8 +357,6 @@ test "a shutdown doesn't wait for the time limit" {
 
 // ## Hints
 
-const no_hint = "no: there's no hint to give now"
-
 // Gull has two hints, course and light have one each, and time-and-tide has none.
 fn lighthouse_with_few_hints() -> Text {
   var plan = json.decode<Description>(lighthouse_json)
@@ -498,10 +370,6 @@ fn lighthouse_with_few_hints() -> Text {
   }
 
   json.encode(plan)
-}
-
-fn expect_hint(connection: Str, line: Str, text: Str) {
-  expect send(connection, line).lines().last_items(2).join("\n") == "* Hint: {text}\nok"
 }
 
 test "hints are given in order, to everyone, and a latecomer can list them" {
@@ -577,21 +445,6 @@ fn helpful_lighthouse(gull_every: Int = 2) -> Text {
     .replace(`"name": "gull",`, `"name": "gull", "hint_every": ` + "{gull_every},")
     .replace(`"name": "course",`, `"name": "course", "hint_every": 1,`)
     .replace(`"name": "time-and-tide",`, `"name": "time-and-tide", "hint_every": 1,`)
-}
-
-const ballroom = `{"title": "Ballroom", "intro": "",`
-  + `"things": [{"name": "door", "kind": "sensor", "text": ""}], "puzzles": [`
-  + `{"name": "waltz", "rhythm": {"sensor": "door", "pattern": "x.xx"}, "opens": ["exit"],`
-  + ` "hints": ["One."], "hint_every": 1},`
-  + `{"name": "march", "rhythm": {"sensor": "door", "pattern": "xx.x"},`
-  + ` "hints": ["Two."], "hint_every": 1}]}`
-
-fn hints_in(told: Str) -> List<Text> { marked_lines("* Hint: ", told) }
-
-// Returns the hints that a command brings. It has to succeed.
-fn hints_after(connection: Str, line: Str) -> List<Text> {
-  _ = receive(connection)
-  hints_in(send_ok(connection, line))
 }
 
 fn miss(player: Str) -> List<Text> { hints_after(player, "knock shutter xxxxx") }
@@ -733,46 +586,6 @@ test "a near miss brings no hint while its puzzle waits, or needs what's locked 
   })
 }
 
-test "solving one puzzle is no near miss for another, and doesn't spend its hint" {
-  room_json = ballroom
-    .replace(` "opens": ["exit"],`, "")
-    .replace(`"name": "march",`, `"name": "march", "opens": ["exit"],`)
-  with_game(room_json, () => {
-    expect hints_after("ann", "knock door x.xx") == []
-    expect puzzle_lines() == ["waltz: solved", "march: can be solved now"]
-    expect new_misses() == [] and ask("ann", "hints") == []
-
-    expect hints_after("ann", "knock door x.xx") == ["Two."]
-    expect new_misses() == ["ann on march: the right number of knocks, but out of time"]
-  })
-}
-
-const one_dial = `{"title": "", "intro": "", "things": [`
-  + `{"name": "dial", "kind": "dial", "text": "", "positions": ["a", "b", "c"]}], "puzzles": [`
-  + `{"name": "first", "sequence": [["dial", "a"], ["dial", "b"], ["dial", "c"]]},`
-  + `{"name": "second", "sequence": [["dial", "a"], ["dial", "c"], ["dial", "b"]],`
-  + ` "opens": ["exit"]}]}`
-
-test "the turns that solve one sequence are no near miss for another, then or later" {
-  with_game(one_dial, () => {
-    for position in "a b c a c b".words() { perform("ann", ["turn dial to {position}"]) }
-    expect puzzle_lines() == ["first: solved", "second: solved"]
-    expect ask("host", "misses all") == []
-    expect ask("host", "report").count(line => line.ends_with("near misses 0")) == 2
-  })
-}
-
-test "the finishing action brings no near miss or hint, even for a puzzle that it readied" {
-  room_json = ballroom.replace(`"xx.x"}`, `"x.xxx"}, "after": ["waltz"]`)
-  with_game(room_json, () => {
-    expect send("ann", "knock door x.xx")
-      == "* ann knocks 3 times on the door.\n* The exit clicks open.\nok"
-    for line in ["report", "report all"] {
-      expect ask("host", line)[2].ends_with("hints 0, near misses 0")
-    }
-  })
-}
-
 test "when players miss and the host asks at once, each hint is still given once, in order" {
   with_game(helpful_lighthouse(), () => {
     join("bo")
@@ -880,41 +693,6 @@ test "a report has all that the finishing action did" {
       "glint: solved at 0:02, available 0:00, hints 0, near misses 1",  // The shell came too early.
       "gull: solved at 0:02, available 0:02, hints 0, near misses 0",
     ]
-  })
-}
-
-test "a placement that the host's move completes is bypassed" {
-  with_game(() => {
-    perform("host", ["bypass course", "move shell to sill"])
-    expect send("host", "move hourglass to mantel").lines() == [
-      "* The host puts the hourglass on the mantel.",
-      "* Puzzle time-and-tide is bypassed.",
-      "* Waves crash, and a clock strikes.",
-      "* The casket clicks open.",
-      "ok",
-    ]
-    expect puzzle_lines().has("time-and-tide: bypassed")
-    expect send("host", "bypass time-and-tide")
-      == "no: time-and-tide has already fired in this game"
-    heard = receive("ann")
-    expect heard.count("Waves crash") == 1 and heard.ends_with("* The casket clicks open.")
-
-    perform("host", ["move lens to lamp"])
-    summary = ask("host", "report all")
-    expect summary[0].starts_with("games 1, escaped 1")
-    expect summary[3].starts_with("time-and-tide: solved 0, bypassed 1, median -")
-    expect summary[4].starts_with("light: solved 0, bypassed 1, median -")
-  })
-}
-
-test "a placement that a player or a repair completes is solved, even after the host's help" {
-  with_game(() => {
-    perform("host", ["bypass course", "move shell to sill"])
-    perform("ann", ["put hourglass on mantel"])
-    perform("host", ["break lamp"])
-    perform("ann", ["put lens on lamp"])
-    expect puzzle_lines()[2..] == ["time-and-tide: solved", "light: the lamp is broken"]
-    expect send("host", "repair lamp").contains("* Puzzle light is solved.")
   })
 }
 

@@ -145,3 +145,19 @@ pub fn new_misses() -> List<Text> {
   _ = receive("host")
   send("host", "misses").lines().filter_map(line => copy (try line.trim().cut(' ').1))
 }
+
+// ## Hints
+
+pub const no_hint = "no: there's no hint to give now"
+
+pub fn hints_in(told: Str) -> List<Text> { marked_lines("* Hint: ", told) }
+
+// Returns the hints that a command brings. It has to succeed.
+pub fn hints_after(connection: Str, line: Str) -> List<Text> {
+  _ = receive(connection)
+  hints_in(send_ok(connection, line))
+}
+
+pub fn expect_hint(connection: Str, line: Str, text: Str) {
+  expect send(connection, line).lines().last_items(2).join("\n") == "* Hint: {text}\nok"
+}
