@@ -1,13 +1,11 @@
 // These tests run the real main on a simulated network and clock.
 import json
 import tasks
-import server/scenarios {
-  checkpoint, close, run_command, send_sigterm, wait, write_bytes, write_file,
-}
+import server/scenarios { checkpoint, run_command, send_sigterm, wait, write_file }
 import ./samples { ballroom, lighthouse_json }
 import ./scenes/helpers {
-  ask, expect_hint, hints_after, hints_in, join, new_misses, no_hint, outcome, perform, receive,
-  send, send_and_look_away, sign_in, start_next_game, tap, with_game, with_server, with_timed_game,
+  ask, expect_hint, hints_after, hints_in, join, new_misses, no_hint, outcome, perform, perform_at,
+  receive, send, sign_in, start_next_game, tap, wait_until, with_game, with_server, with_timed_game,
 }
 import ./scenes/lighthouse { course, is_chest_open, lighthouse_with, steer }
 
@@ -93,259 +91,7 @@ pub fn main_for_two() -> u8 {
   0
 }
 
-// ## Tapping
-
-test "a rhythm can be tapped in real time, and tried again" {
-  with_game(() => {
-    perform("ann", ["knock shutter"])
-    wait(1m)
-    tap("ann", [400ms, 400ms, 400ms, 400ms])
-    expect receive("ann") == ""
-    wait(1s)
-    expect receive("ann") == "* ann knocks 5 times on the shutter."
-
-    tap("ann", [830ms, 380ms, 420ms, 790ms])
-    wait(2s)
-    expect receive("ann").ends_with("* The desk clicks open.")
-  })
-}
-
-test "a command ends the tapping, and isn't held up by it" {
-  with_game(() => {
-    perform("ann", ["knock on shutter"])
-    tap("ann", [400ms])
-    expect send("ann", "exit").starts_with("* ann knocks 2 times on the shutter.\n* The exit opens")
-    tap("ann", [400ms])
-    wait(3s)
-    expect receive("ann") == ""
-  })
-}
-
-test "tapping needs a sensor, has a longest rhythm, and can be cut short by the host" {
-  with_game(() => {
-    expect outcome("ann", "knock desk") == "no: there's no sensor called desk"
-    expect outcome("host", "knock shutter") == "no: only a player who has joined can do that"
-    perform("ann", ["knock shutter"])
-    expect send("ann", "\n".repeat(256)) == "* ann knocks 256 times on the shutter."
-    perform("host", ["reset"])
-    wait(2s)
-    expect receive("ann").ends_with("* Your knocks are lost: the game hasn't started.")
-  })
-}
-
-const gull_gaps = [200ms, 100ms, 100ms, 200ms]
-
-test "a rhythm that's tapped between games doesn't solve a puzzle of the next" {
-  with_game(() => {
-    perform("ann", ["knock shutter"])
-    perform("host", ["reset"])
-    _ = receive("ann")
-    tap("ann", gull_gaps)
-    perform("host", ["start"])
-    wait(3s)
-    expect send("host", "status").contains("puzzle gull: can be solved now")
-    expect receive("ann").contains("* Your knocks are lost")
-  })
-}
-
-test "a right rhythm on a broken sensor is a near miss, unless its knocks are lost" {
-  is_repaired = each(false, true)
-  with_game(() => {
-    perform("host", ["break shutter"])
-    perform("ann", ["knock shutter"])
-    tap("ann", gull_gaps)
-    if is_repaired { perform("host", ["repair shutter"]) }
-    wait(3s)
-    expect receive("ann").starts_with("* Your knocks are lost") == is_repaired
-    expect new_misses().join("\n")
-      == if is_repaired { "" } else { "ann on gull: right, but the shutter is broken" }
-  })
-}
-
-test "a rhythm counts even if its player hangs up in the pause" {
-  with_game(() => {
-    perform("ann", ["knock shutter"])
-    tap("ann", gull_gaps)
-    close("ann")
-    expect receive("host").ends_with("* The desk clicks open.\n* ann leaves.")
-  })
-}
-
-const panel_in_a_box = """
-  \{"title": "", "intro": "", "things": [
-    \{"name": "knob", "kind": "dial", "text": "", "positions": ["low", "high"]},
-    \{"name": "box", "kind": "compartment", "text": ""},
-    \{"name": "panel", "kind": "sensor", "text": "", "at": "box"}
-  ], "puzzles": [
-    \{"name": "by-turn", "sequence": [["knob", "high"]], "opens": ["box"]},
-    \{"name": "by-knock", "rhythm": \{"sensor": "panel", "pattern": "xxx"}, "opens": ["exit"]}
-  ]}
-  """
-
-test "a tapped rhythm counts just if one game sensed all of it, with no power cut" {
-  (trouble, remedy, deafens, forgets) = each(
-    ("reset\nlock box", "start\nunlock box", true, true),
-    ("power off", "power on", true, true),
-    ("break panel", "repair panel", true, false),
-    ("lock box", "unlock box", true, false),
-    ("break knob\npower on", "bypass knob", false, false),
-  )
-
-  // The host acts before the knock of that number. 3 is in the pause, and 4 is too late.
-  begins = each(0..=3)
-  ends = each(begins..=4)
-  with_game(panel_in_a_box, () => {
-    perform("host", ["unlock box"])
-    perform("ann", ["knock panel"])
-    for knock in 0..=3 {
-      lines = [if knock == begins { trouble } else { "" }, if knock == ends { remedy } else { "" }]
-      expect not send("host", lines.join("\n") + "\nhelp").contains("no: ")
-      if knock < 3 { _ = send_and_look_away("ann", "\n") }
-    }
-
-    wait(3s)
-    was_sensed = ends == 0 or not (forgets or (deafens and ends > begins))
-    expect send("host", "status").contains("puzzle by-knock: solved") == was_sensed
-  })
-}
-
-test "a knock in the dark doesn't spoil the rhythm that follows it" {
-  with_game(() => {
-    perform("host", ["power off"])
-    perform("ann", ["knock shutter\n"])
-    perform("host", ["power on"])
-    expect send("ann", "").ends_with("lost: the room changed while you were knocking.")
-    wait(100ms)  // Reading that took the other half of the first gap.
-    tap("ann", gull_gaps[1..])
-    wait(3s)
-    expect receive("ann") == "* ann knocks 5 times on the shutter.\n* A gull cries outside."
-  })
-}
-
-fn lighthouse_with_door() -> Text {
-  door = `{"name": "door", "kind": "sensor", "text": ""},`
-  rap = `{"name": "rap", "rhythm": {"sensor": "door", "pattern": "xxx"}, "after": ["gull"]},`
-  lighthouse_json
-    .replace(`"things": [`, `"things": [` + door)
-    .replace(`"puzzles": [`, `"puzzles": [` + rap)
-}
-
-fn is_rap_solved() -> Bool { send("host", "status").contains("puzzle rap: solved") }
-
-test "a rhythm that's tapped too early has to be tapped again" {
-  with_game(lighthouse_with_door(), () => {
-    perform("ann", ["knock door"])
-    tap("ann", [300ms, 300ms])
-    perform("host", ["bypass gull"])
-    wait(3s)
-    expect not is_rap_solved()
-    expect new_misses() == ["ann on rap: right, but gull comes first"]
-
-    _ = receive("ann")
-    tap("ann", [300ms, 300ms])
-    wait(3s)
-    expect is_rap_solved()
-  })
-}
-
-test "a tapped rhythm counts just if the puzzle before it had fired by its first knock" {
-  (connection, line) = each(("host", "bypass gull"), ("bo", "knock shutter x.xxx.x"))
-
-  // Gull fires before the knock of that number. 3 is in the pause, and 4 is never.
-  fires = each(0..=4)
-  with_game(lighthouse_with_door(), () => {
-    join("bo")
-    perform("ann", ["knock door"])
-    for knock in 0..=3 {
-      if knock == fires { perform(connection, [line]) }
-      if knock == 1 { perform("host", ["bypass course"]) }  // Rap doesn't wait for this one.
-      if knock < 3 {
-        _ = write_bytes("ann", "\n", 0s)
-        wait(1500ms)
-      }
-    }
-
-    wait(3s)
-    expect is_rap_solved() == (fires == 0)
-    expect new_misses().join("\n")
-      == if fires == 0 { "" } else { "ann on rap: right, but gull comes first" }
-  })
-}
-
 // ## The clock
-
-fn wait_until(time: MonotonicTime) {
-  expect Clock.monotonic() <= time
-  wait(time - Clock.monotonic())
-}
-
-fn perform_at(time: MonotonicTime, connection: Str, lines: [Str]) {
-  wait_until(time)
-  perform(connection, lines)
-}
-
-test "the clock stands still without power, and gives near misses their times" {
-  with_timed_game(start => {
-    perform_at(start + 65.6s, "host", ["power off", "power off"])
-    wait_until(start + 10m)
-    expect ask("ann", "time") == ["1:05 of 60:00"]
-
-    perform_at(start + 11m, "host", ["power on", "power on"])
-    perform_at(start + 11m + 1.6s, "ann", ["knock shutter x.xxx"])
-    expect ask("host", "time") == ["1:07 of 60:00"]
-    expect ask("host", "misses") == ["1:07 ann on gull: knock 5 was missing"]
-    expect outcome("stranger", "time") == "no: join first, with: join NAME"
-  })
-}
-
-test "the exit's puzzle stops the clock for good, and the next game starts from zero" {
-  with_timed_game(start => {
-    perform("ann", ["exit"])
-    perform_at(start + 8.7s, "host", ["bypass light", "power off", "power on"])
-    perform_at(start + 1m, "ann", ["knock shutter x.xxx"])
-    expect ask("ann", "time") == ["0:08 of 60:00"]
-    expect ask("host", "misses") == ["0:08 ann on gull: knock 5 was missing"]
-
-    perform("host", ["reset"])
-    expect outcome("ann", "time") == "no: the game hasn't started"
-    wait_until(start_next_game() + 2.5s)
-    expect ask("ann", "time") == ["0:02 of 60:00"]
-  })
-}
-
-test "everyone in the room hears once that time is up, unprompted, and play goes on" {
-  (limit, shown) = each((1, "0:01"), (86_400, "1440:00"))
-  with_timed_game(lighthouse_with(time_limit: limit), start => {
-    wait_until(start + limit * 1s - 50ms)
-    expect write_bytes("ann", "", 40ms).bytes().is_empty()
-    expect write_bytes("ann", "", 20ms).bytes() == "* Time is up.\n"
-    expect receive("host") == "* Time is up."
-
-    wait(1h)
-    expect not send("host", "power off\npower on").contains("Time")
-    expect send("ann", "knock shutter x.xxx.x").contains("A gull cries")
-    expect ask("ann", "time")[0].ends_with(" of {shown}")
-  })
-}
-
-test "time is never up in a room with no limit, or once the clock has stopped" {
-  (time_limit, line) = each((none, "look"), (3, "bypass light"), (3, "reset"), (3, "power off"))
-  with_timed_game(lighthouse_with(time_limit), start => {
-    perform_at(start + 1s, "host", [line])
-    wait(48h)
-    expect receive("host") == ""
-  })
-}
-
-test "each game has the whole time limit" {
-  first_game = each(2s, 4s)
-  with_timed_game(lighthouse_with(time_limit: 3), start => {
-    wait_until(start + first_game)
-    wait_until(start_next_game() + 1.5s)
-    expect receive("ann") == ""
-    expect receive("ann") == "* Time is up."
-  })
-}
 
 test "a shutdown doesn't wait for the time limit" {
   with_game(() => {

@@ -121,6 +121,16 @@ pub fn marked_lines(mark: Str, told: Str) -> List<Text> {
 
 // ## Other steps
 
+pub fn wait_until(time: MonotonicTime) {
+  expect Clock.monotonic() <= time
+  wait(time - Clock.monotonic())
+}
+
+pub fn perform_at(time: MonotonicTime, connection: Str, lines: [Str]) {
+  wait_until(time)
+  perform(connection, lines)
+}
+
 // Presses Enter once, and again after each gap.
 pub fn tap(connection: Str, gaps: [Duration]) {
   for gap in gaps { expect write_bytes(connection, "\n", gap).bytes().is_empty() }
