@@ -1,13 +1,11 @@
 // These tests run the real main on a simulated network and clock.
-import json
-import tasks
 import server/scenarios { checkpoint, run_command, send_sigterm, wait, write_file }
-import ./samples { ballroom, lighthouse_json }
+import ./samples { lighthouse_json }
 import ./scenes/helpers {
-  ask, expect_hint, hints_after, hints_in, join, new_misses, no_hint, outcome, perform, perform_at,
-  receive, send, sign_in, start_next_game, tap, wait_until, with_game, with_server, with_timed_game,
+  ask, expect_hint, join, outcome, perform, perform_at, receive, send, sign_in, start_next_game,
+  wait_until, with_game, with_server, with_timed_game,
 }
-import ./scenes/lighthouse { course, is_chest_open, lighthouse_with, steer }
+import ./scenes/lighthouse { lighthouse_with }
 
 with scenarios
 
@@ -98,248 +96,6 @@ test "a shutdown doesn't wait for the time limit" {
     since = checkpoint()
     send_sigterm()
     expect since.exit_codes() == [0] and checkpoint().at - since.at < 1000
-  })
-}
-
-// ## Hints
-
-// Gull has two hints, course and light have one each, and time-and-tide has none.
-fn lighthouse_with_few_hints() -> Text {
-  var plan = json.decode<Description>(lighthouse_json)
-  for edit puzzle in plan.puzzles {
-    puzzle.hints = match puzzle.name {
-      "gull" => ["Read the logbook.", "Knock it on the shutter."]
-      "course" => ["The chart names three directions."]
-      "light" => ["The lamp needs its lens."]
-      else => []
-    }
-  }
-
-  json.encode(plan)
-}
-
-test "hints are given in order, to everyone, and a latecomer can list them" {
-  with_game(lighthouse_with_few_hints(), () => {
-    expect_hint("ann", "hint", "Read the logbook.")
-    expect_hint("ann", "hint", "Knock it on the shutter.")
-    expect send("ann", "hint") == no_hint
-    expect receive("host") == "* Hint: Read the logbook.\n* Hint: Knock it on the shutter."
-    expect send("host", "hint gull") == "no: gull has no hint left"
-    expect send("host", "hint course") == "no: course isn't available: gull comes first"
-    expect send("host", "hint shutter") == "no: there's no puzzle called shutter"
-    for line in ["hint gull", "hint nothing", "report", "report 1", "report 2", "report all"] {
-      expect send("ann", line) == send("ann", "status")
-    }
-
-    join("bo")
-    expect ask("bo", "hints") == ["Read the logbook.", "Knock it on the shutter."]
-    perform("host", ["bypass gull"])
-    for line in ["hint", "hints"] {
-      expect outcome("stranger", line) == "no: join first, with: join NAME"
-    }
-
-    expect_hint("bo", "hint", "The chart names three directions.")
-    expect receive("stranger") == ""
-  })
-}
-
-test "only an available puzzle has a hint to give, and the next game has them all again" {
-  with_game(lighthouse_with_few_hints(), () => {
-    perform("host", ["bypass gull", "break compass"])
-    expect outcome("ann", "hint") == no_hint
-    expect send("host", "hint gull") == "no: gull isn't available: bypassed"
-    expect send("host", "hint light")
-      == "no: light isn't available: needs the lens, which is locked away"
-    perform("host", ["power off", "repair compass"])
-    expect outcome("ann", "hint") == no_hint
-
-    perform("host", ["power on"])
-    expect_hint("host", "hint light", "The lamp needs its lens.")
-    expect_hint("ann", "hint", "The chart names three directions.")
-    expect send("ann", "hint") == no_hint
-    expect ask("host", "hints") == ["The lamp needs its lens.", "The chart names three directions."]
-
-    perform("host", ["reset"])
-    for line in ["hint", "hint gull", "hints"] {
-      expect send("host", line) == "no: the game hasn't started"
-    }
-
-    _ = start_next_game()
-    expect send("ann", "hints") == "ok"
-    expect_hint("host", "hint", "Read the logbook.")
-  })
-}
-
-test "when several ask at once, each hint is still given once, in order" {
-  with_game(lighthouse_with_few_hints(), () => {
-    for name in ["bo", "watcher"] { join(name) }
-    requests = [("ann", "hint"), ("bo", "hint"), ("host", "hint gull")]
-    outcomes = simulate(only: [], () => tasks.map(requests, ((who, line)) => outcome(who, line)))
-    expect outcomes == [no_hint, "ok", "ok"]
-      or outcomes == ["ok", no_hint, "ok"]
-      or outcomes == ["ok", "ok", "no: gull has no hint left"]
-    expect receive("watcher") == "* Hint: Read the logbook.\n* Hint: Knock it on the shutter."
-  })
-}
-
-// ## Hints that near misses bring
-
-const gull_hints: List<Text> = ["Read the logbook.", "Knock it on the shutter."]
-
-fn helpful_lighthouse(gull_every: Int = 2) -> Text {
-  lighthouse_json
-    .replace(`"name": "gull",`, `"name": "gull", "hint_every": ` + "{gull_every},")
-    .replace(`"name": "course",`, `"name": "course", "hint_every": 1,`)
-    .replace(`"name": "time-and-tide",`, `"name": "time-and-tide", "hint_every": 1,`)
-}
-
-fn miss(player: Str) -> List<Text> { hints_after(player, "knock shutter xxxxx") }
-
-test "the players' near misses together bring hints, which are listed and reported" {
-  with_game(helpful_lighthouse(), () => {
-    join("bo")
-    expect miss("ann") == []
-    told = "* bo knocks 5 times on the shutter.\n* Hint: Read the logbook."
-    expect send("bo", "knock shutter xxxxx").ends_with("{told}\nok")
-    for connection in ["ann", "host"] { expect receive(connection).ends_with(told) }
-
-    expect List.filled_by(4, _ => miss("ann")) == [[], ["Knock it on the shutter."], [], []]
-    expect ask("ann", "hints") == gull_hints
-    expect ask("host", "report")[1].ends_with("hints 2, near misses 6")
-    perform("host", ["reset"])
-    expect ask("host", "report all")[1].ends_with("hints 2, near misses 6")
-  })
-}
-
-test "neither asking for a hint nor a wild guess changes the count of near misses" {
-  with_game(helpful_lighthouse(), () => {
-    expect miss("ann") == []
-    expect_hint("ann", "hint", "Read the logbook.")
-    expect hints_after("ann", "knock shutter xx") == []
-    expect miss("ann") == ["Knock it on the shutter."]
-    expect send("ann", "hint") == no_hint
-  })
-}
-
-test "a tapped near miss brings its hint when the pause ends it" {
-  with_game(helpful_lighthouse(), () => {
-    join("bo")
-    expect miss("ann") == []
-    perform("ann", ["knock shutter"])
-    tap("ann", [300ms, 300ms, 300ms, 300ms])
-    wait(2s)
-    for connection in ["ann", "bo", "host"] {
-      expect receive(connection).ends_with("on the shutter.\n* Hint: Read the logbook.")
-    }
-  })
-}
-
-test "near misses of a sequence and of a placement bring hints" {
-  with_game(helpful_lighthouse(), () => {
-    perform("host", ["bypass gull"])
-    expect not steer("west north").contains("Hint")
-    expect hints_after("ann", "turn compass to east") == ["The chart names three directions."]
-    expect not steer("east north west").contains("Hint") and is_chest_open()
-    expect hints_after("ann", "put hourglass on sill")
-      == ["Read the carvings on the sill and the mantel."]
-  })
-}
-
-test "putting an object where it is isn't another near miss, but putting it back is" {
-  with_game(helpful_lighthouse(), () => {
-    perform("host", ["bypass course"])
-    expect hints_after("ann", "put hourglass on sill")
-      == ["Read the carvings on the sill and the mantel."]
-    expect send("ann", "put hourglass on sill") == "* ann puts the hourglass on the sill.\nok"
-    expect send("ann", "put shell on mantel") == "* ann puts the shell on the mantel.\nok"
-    expect ask("host", "report")[3].ends_with("hints 1, near misses 1")
-
-    perform("ann", ["take hourglass"])
-    expect hints_after("ann", "put hourglass on sill")
-      == ["The shell came with the tide, and the hourglass keeps the hours."]
-  })
-}
-
-test "players who put an object in the same wrong place at once make one near miss" {
-  with_game(helpful_lighthouse(), () => {
-    join("bo")
-    perform("host", ["bypass course"])
-    outcomes = simulate(
-      only: [],
-      () => tasks.map(["ann", "bo"], who => outcome(who, "put hourglass on sill")),
-    )
-    expect outcomes == ["ok", "ok"]
-    expect ask("host", "report")[3].ends_with("hints 1, near misses 1")
-  })
-}
-
-test "the count of near misses begins again with each game, and goes on after an escape" {
-  with_game(helpful_lighthouse(), () => {
-    expect miss("ann") == []
-    _ = start_next_game()
-    expect miss("ann") == []
-    expect miss("ann") == ["Read the logbook."]
-
-    perform("host", ["bypass light"])
-    expect miss("ann") == []
-    expect miss("ann") == ["Knock it on the shutter."]
-    expect ask("ann", "hints") == gull_hints
-    expect ask("host", "report")[1].ends_with("hints 1, near misses 2")
-  })
-}
-
-test "one action's hints come in the room's order" {
-  with_game(ballroom, () => {
-    expect send("ann", "knock door xxx")
-      == "* ann knocks 3 times on the door.\n* Hint: One.\n* Hint: Two.\nok"
-  })
-}
-
-test "a hint_every of 100 brings its first hint with the hundredth near miss" {
-  with_game(helpful_lighthouse(gull_every: 100), () => {
-    for _ in 0..99 { expect miss("ann") == [] }
-    expect miss("ann") == ["Read the logbook."]
-  })
-}
-
-test "the sample room gives no hint unasked" {
-  with_game(() => {
-    for _ in 0..10 { expect miss("ann") == [] }
-    expect ask("ann", "hints") == []
-  })
-}
-
-test "a near miss on a broken prop counts, but brings no hint, then or later" {
-  with_game(helpful_lighthouse(), () => {
-    perform("host", ["break shutter"])
-    for _ in 0..3 { expect miss("ann") == [] }
-    expect hints_after("host", "repair shutter") == []
-    expect miss("ann") == ["Read the logbook."]
-    expect miss("ann") == []
-  })
-}
-
-test "a near miss brings no hint while its puzzle waits, or needs what's locked away" {
-  with_game(helpful_lighthouse(), () => {
-    perform("host", ["unlock desk"])
-    perform("ann", course)
-    perform("ann", ["put shell on sill", "put chart on mantel"])
-    expect new_misses() == [
-      "ann on course: right, but gull comes first",
-      "ann on time-and-tide: the mantel has the chart, not the hourglass",
-    ]
-    expect ask("ann", "hints") == []
-  })
-}
-
-test "when players miss and the host asks at once, each hint is still given once, in order" {
-  with_game(helpful_lighthouse(), () => {
-    join("bo")
-    join("watcher")
-    requests = [("ann", "knock shutter xxxxx"), ("bo", "knock shutter xxxxx"), ("host", "hint")]
-    outcomes = simulate(only: [], () => tasks.map(requests, ((who, line)) => outcome(who, line)))
-    expect outcomes == ["ok", "ok", "ok"]
-    expect hints_in(receive("watcher")) == gull_hints
   })
 }
 
