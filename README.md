@@ -229,7 +229,7 @@ game as a player and resets the room by its checklist. It compares the hints, th
 game's report with src/model_notes.tests, and each action with the same one in a room that has no
 `hint_every`. src/dials.tests compares random sequences and their near misses with the first model.
 
-src/main.tests runs the server on a simulated network. One of its tests sends the same random
+The tests in src/scenes run the server on a simulated network. One of them sends the same random
 commands to two rooms that differ in what's locked away, and compares what the players are told.
 Two others send a newcomer's random lines, to a full server and to one with room.
 test/run.py runs the built server with a player who's 12 MB behind, with every connection taken, and
