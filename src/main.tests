@@ -38,6 +38,13 @@ test "a sensor called on is refused at startup" {
   })
 }
 
+test "a tolerance of 51 is refused at startup" {
+  with_server(() => {
+    complaint = complaint_after(`"x.xxx.x"`, `"x.xxx.x", "tolerance": 51`)
+    expect complaint.contains("tolerance must be 1 to 50")
+  })
+}
+
 test "a time limit that isn't 1 to 86,400 whole seconds is refused at startup" {
   with_server(() => {
     for limit in ["0", "-1", "86401"] {

@@ -2,7 +2,7 @@
 import tasks
 import server/scenarios { close, wait, write_bytes }
 import ./helpers {
-  flood_the_players, join, outcome, perform, receive, send, send_and_look_away, with_game,
+  flood_the_players, join, outcome, perform, receive, send, send_and_look_away, send_ok, with_game,
   with_server,
 }
 
@@ -42,6 +42,10 @@ test "help lists the commands that the asker may use" {
     expect help.contains("\n  time ") and help.contains("\n  hint, hints ")
     expect not help.contains("PUZZLE") and not help.contains("report")
   })
+}
+
+test "a question mark asks for help" {
+  with_game(() => { expect send_ok("ann", "?") == send_ok("ann", "help") })
 }
 
 test "only LF or CR LF ends a line, and one that's unfinished for five minutes disconnects" {

@@ -77,6 +77,19 @@ test "only an available puzzle has a hint to give, and the next game has them al
   })
 }
 
+test "a text that's listed twice is two hints" {
+  room_json = lighthouse_json.replace(
+    `"Read the logbook.", "Knock it on the shutter."`,
+    `"Listen.", "Listen."`,
+  )
+  with_game(room_json, () => {
+    for _ in 0..2 { expect_hint("ann", "hint", "Listen.") }
+    expect send("ann", "hint") == no_hint
+    expect ask("ann", "hints") == ["Listen.", "Listen."]
+    expect ask("host", "report")[1].ends_with("hints 2, near misses 0")
+  })
+}
+
 test "when several ask at once, each hint is still given once, in order" {
   with_game(lighthouse_with_few_hints(), () => {
     for name in ["bo", "watcher"] { join(name) }

@@ -1,7 +1,7 @@
 // The host's controls, the status and the checklist.
 import tasks
 import server/scenarios { write_bytes }
-import ./helpers { outcome, perform, puzzle_lines, receive, send, sign_in, token, with_game }
+import ./helpers { ask, outcome, perform, puzzle_lines, receive, send, sign_in, token, with_game }
 import ./lighthouse { play_to_the_end }
 
 with scenarios
@@ -15,6 +15,33 @@ test "only a host may override" {
     expect outcome("ann", "host {token}") == "no: you're already in"
     reply = write_bytes("stranger", "host {token.lower_ascii()}\nunlock desk\n", 1s)
     expect reply.bytes() == "no: that isn't a host's token\n" and reply.is_closed()
+    expect receive("ann") == ""
+  })
+}
+
+test "the host can move an object out of a player's hands, and set a dial" {
+  with_game(() => {
+    perform("ann", ["take shell"])
+    expect ask("host", "status").has("shell (loose) with ann")
+    perform("host", ["move shell to sill", "set compass to east"])
+    expect receive("ann").lines()
+      == ["* The host puts the shell on the sill.", "* The host sets the compass to east."]
+    expect ask("ann", "look").last() == "ann is here"
+  })
+}
+
+test "a second start is refused, and so is a control for the wrong kind of thing" {
+  with_game(() => {
+    expect send("host", "start") == "no: a game is already running"
+    expect send("host", "break desk") == "no: there's no sensor, dial or pedestal called desk"
+    expect send("host", "lock shutter") == "no: there's no latch called shutter"
+  })
+}
+
+test "only a host hears of a break or a repair" {
+  with_game(() => {
+    expect send("host", "break compass") == "* The compass is broken.\nok"
+    expect send("host", "repair compass") == "* The compass works.\nok"
     expect receive("ann") == ""
   })
 }

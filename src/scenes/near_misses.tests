@@ -35,6 +35,15 @@ test "each host polls the near misses that are new to them, and players aren't t
   })
 }
 
+test "an object on the floor, half of a placement and a lone knock aren't near misses" {
+  with_game(() => {
+    expect send("ann", "put shell on floor") == "* ann puts the shell on the floor.\nok"
+    expect send("ann", "put shell in sill") == "* ann puts the shell on the sill.\nok"
+    expect send("ann", "knock shutter ..x.") == "* ann knocks 1 time on the shutter.\nok"
+    expect ask("host", "misses") == []
+  })
+}
+
 test "each wrong entry of a sequence is one near miss" {
   with_game(() => {
     perform("host", ["bypass gull"])

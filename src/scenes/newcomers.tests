@@ -65,6 +65,18 @@ test "a newcomer's third typo gets a goodbye, whatever came between" {
   })
 }
 
+test "a newcomer's refused commands aren't typos" {
+  with_game(() => {
+    connect("newcomer")
+    expect send("newcomer", "join {"a".repeat(33)}").starts_with("no: a name has 1 to 32")
+    expect send("newcomer", "join ann") == "no: ann is already here"
+    expect send("newcomer", "look") == "no: join first, with: join NAME"
+    expect send("newcomer", "start") == "no: only a host can do that"
+    for _ in 0..2 { expect newcomer_sends("exti\n") == (try_help, false) }
+    perform("newcomer", ["join {"a".repeat(32)}"])
+  })
+}
+
 test "a line that's too long disconnects a stranger, but not a player" {
   with_game(() => {
     longest = "say " + "a".repeat(1_020)

@@ -1,11 +1,26 @@
-// Who has an object when several want it, and when its holder leaves.
+// Looking at things and moving objects, and who has one when several want it or its holder leaves.
 import tasks
 import server/scenarios { close }
 import ./helpers {
-  flood_the_players, join, outcome, perform, receive, send_and_look_away, with_game,
+  ask, flood_the_players, join, outcome, perform, receive, send_and_look_away, with_game,
 }
 
 with scenarios
+
+test "a close look shows a dial's positions, and what's on a pedestal" {
+  with_game(() => {
+    expect ask("ann", "examine compass") == [
+      "compass (a dial, at north)",
+      "A ship's compass, with a bezel that turns.",
+      "Its positions are: north, east, south, west",
+    ]
+    expect ask("ann", "look at mantel") == [
+      "mantel (a pedestal)",
+      "A stone mantel. It's carved: 'I keep the hours.'",
+      "- shell (loose)",
+    ]
+  })
+}
 
 test "of the players who grab an object at once, one gets it" {
   with_game(() => {

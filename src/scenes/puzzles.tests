@@ -1,8 +1,9 @@
 // When a puzzle fires, and whether it counts as solved or bypassed.
 import tasks
 import server/scenarios
+import ../samples { lighthouse_json }
 import ./helpers {
-  ask, join, new_misses, outcome, perform, puzzle_lines, receive, send, sign_in, with_game,
+  ask, join, new_misses, outcome, perform, puzzle_lines, receive, send, send_ok, sign_in, with_game,
 }
 import ./lighthouse { is_chest_open, play_to_the_end, steer }
 
@@ -20,6 +21,23 @@ test "the sample room can be played to the end" {
     expect send("host", "status").count(": solved\n") == 4
     expect outcome("host", "lock exit") == "no: the players have won, so the exit stays open"
   })
+}
+
+test "even knocks solve gull with a tolerance of 50, and are a near miss with 49" {
+  tolerance = each(50, 49)
+  with_game(
+    lighthouse_json.replace(`"x.xxx.x"`, `"x.xxx.x", "tolerance": ` + "{tolerance}"),
+    () => {
+      perform("ann", ["knock shutter xxxxx"])
+      expect puzzle_lines().has("gull: solved") == (tolerance == 50)
+      expect new_misses().join("\n")
+        == if tolerance == 50 {
+          ""
+        } else {
+          "ann on gull: the right number of knocks, but out of time"
+        }
+    },
+  )
 }
 
 test "a puzzle that's solved and bypassed at the same time fires once" {
@@ -120,5 +138,14 @@ test "a placement that a player or a repair completes is solved, even after the 
     perform("ann", ["put lens on lamp"])
     expect puzzle_lines()[2..] == ["time-and-tide: solved", "light: the lamp is broken"]
     expect send("host", "repair lamp").contains("* Puzzle light is solved.")
+  })
+}
+
+test "a placement that the host makes in the dark is solved when the power returns" {
+  with_game(() => {
+    perform("host", ["power off", "move lens to lamp"])
+    expect puzzle_lines().has("light: the power is off")
+    expect send_ok("host", "power on").contains("* Puzzle light is solved.")
+    expect ask("host", "report")[0].starts_with("game 1: escaped at")
   })
 }
