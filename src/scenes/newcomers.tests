@@ -136,6 +136,26 @@ test "a web request runs nothing, whether or not the server is full" {
   with_full_server(() => expect_to_run_nothing(request))
 }
 
+test "a server with room hangs up on a first line that's a web request, even one for the exit" {
+  with_game(() => {
+    connect("newcomer")
+    expect newcomer_sends("exit / HTTP/1.1\r\n") == ("", true) and not is_exit_open()
+  })
+}
+
+test "a request for the exit inside a TLS or STUN message counts only at a full server" {
+  tls: List<u8> = [0x16, 3, 1, 2, 0, 1, 0, 1, 0xfc, 3, 3]
+  stun: List<u8> = [0, 1, 0, 8, 0x21, 0x12, 0xa4, 0x42]
+  message = concat([each(tls, stun), "transaction.\r\nexit\r\n"])
+  with_game(() => {
+    expect write_bytes("newcomer", message, 1s).is_closed() and not is_exit_open()
+  })
+
+  with_full_server(() => {
+    expect write_bytes("newcomer", message, 1s).is_closed() and is_exit_open()
+  })
+}
+
 test "a player or a host may end a line as a web request does" {
   with_game(() => {
     for connection in ["ann", "host"] { perform(connection, ["say GET / HTTP/1.1"]) }
