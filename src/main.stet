@@ -16,6 +16,7 @@ import ./room { Flaw }
 import ./secrecy
 import ./state { Shared }
 import ./talk
+import ./timekeeper
 import ./views
 
 // The host's controls and reports have one way in, which only a host is proved to reach.
@@ -58,7 +59,7 @@ fn run_server(listener_options: listener.Options) {
       port => Console.line("listening on {address.line_with_port(port)}"),
       connection => talk.handle_connection(edit connection, host_tokens),
       talk.send_goodbye,
-      background: talk.watch_the_clock,
+      background: timekeeper.watch_the_clock,
     )
     if not has_listened { tasks.quit(1) }
   }

@@ -1,6 +1,7 @@
 // The state that all connections share. A change runs on a draft, so if it's refused or it panics,
 // the state stays as it was.
 import shared_state { SharedState, Visitor }
+import tasks
 import ./controller { Controller, NearMiss, Override, Play }
 import ./game { Game }
 import ./hints { Hint, Hints }
@@ -15,6 +16,9 @@ import ./stopwatch
 
 pub const max_players = 100
 const max_finished_games = 100
+
+pub const notice_added = tasks.Notify.new()
+pub const deadline_changed = tasks.Notify.new()
 
 pub shared port Shared = SharedState<State>
 
@@ -63,6 +67,16 @@ fn State.visit_tables(edit self, edit visitor: Visitor) {
 
 pub fn new(take game: Game) -> SharedState<State> {
   shared_state.new(State(game), State.visit_tables)
+}
+
+// Changes the shared state, and wakes the tasks that wait for its news.
+pub fn change<E>(apply: pure fn(edit State) fails E uses nothing) {
+  shared_state.change(Shared, (state, tx) => {
+    deadline = state.deadline()
+    apply(edit state)
+    tx.wake_all(notice_added)
+    if state.deadline() != deadline { tx.wake_all(deadline_changed) }
+  })
 }
 
 pub fn State.new(take game: Game) -> State { State { controller: Controller(game) } }

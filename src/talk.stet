@@ -11,7 +11,7 @@ import ./long_line { LongLine }
 import ./outbox { Outbox }
 import ./protocol { Command, HostCommand, max_line_size }
 import ./refusal { Refusal }
-import ./state { Shared, State }
+import ./state { Shared, State, change, notice_added }
 import ./tapping { Tapper }
 import ./turned_away { TurnedAway }
 import ./views
@@ -20,8 +20,6 @@ const line_too_long = "no: that line is too long\n"
 const resend_interval = 20ms  // How often a client that has fallen behind is offered more.
 const time_to_ask = 10s       // How long a full server waits for a request for the exit.
 const forgiven_typos = 2      // How many of a visitor's lines needn't be commands.
-const notice_added = tasks.Notify.new()
-const deadline_changed = tasks.Notify.new()
 
 pub const options: listener.Options = listener.Options {
   drain_timeout: 3s,
@@ -378,30 +376,6 @@ fn check_token(socket: net.Conn, token: Str, host_tokens: config.Tokens) {
 fn next_notice() -> Int { shared_state.read(Shared, state => state.notices.end()) }
 
 fn leave(name: Str) { change(state => state.leave(name)) }
-
-fn change<E>(apply: pure fn(edit State) fails E uses nothing) {
-  shared_state.change(Shared, (state, tx) => {
-    deadline = state.deadline()
-    apply(edit state)
-    tx.wake_all(notice_added)
-    if state.deadline() != deadline { tx.wake_all(deadline_changed) }
-  })
-}
-
-// ## The time limit
-
-// Runs beside the connections, so that time is called even if nobody sends a command.
-pub fn watch_the_clock() {
-  while not tasks.is_canceled() {
-    deadline = game_deadline()
-    time_left = if deadline is some(time) { time - Clock.monotonic() } else { forever }
-    _ = deadline_changed.wait_until(time_left, () => game_deadline() != deadline)
-    now = Clock.monotonic()
-    change(state => state.call_time(now))
-  }
-}
-
-fn game_deadline() -> MonotonicTime? { shared_state.read(Shared, state => state.deadline()) }
 
 // ## Tapping
 
