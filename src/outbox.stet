@@ -72,6 +72,11 @@ pub fn Outbox.send_rest(edit self, edit connection: listener.Connection, notices
   connection.mark_idle()
 }
 
+// For a client that has no outbox, since its session is over or never began.
+pub fn send_briefly(socket: net.Conn, text: Str) {
+  _ = tasks.limit_waits(1s, () => Net.write(socket, text))
+}
+
 // Returns how many bytes are done with. If the client has gone, that's all of them, since the lines
 // that it sent first still have to be read.
 fn write_until(deadline: MonotonicTime, socket: net.Conn, bytes: [u8]) -> Int {

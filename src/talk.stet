@@ -8,23 +8,22 @@ import server/listener
 import ./checklist
 import ./controller { Play }
 import ./long_line { LongLine }
-import ./outbox { Outbox }
+import ./outbox { Outbox, send_briefly }
 import ./protocol { Command, HostCommand, max_line_size }
 import ./refusal { Refusal }
 import ./state { Shared, State, change, notice_added }
 import ./tapping { Tapper }
-import ./turned_away { TurnedAway }
+import ./turned_away
 import ./views
 
 const line_too_long = "no: that line is too long\n"
 const resend_interval = 20ms  // How often a client that has fallen behind is offered more.
-const time_to_ask = 10s       // How long a full server waits for a request for the exit.
 const forgiven_typos = 2      // How many of a visitor's lines needn't be commands.
 
 pub const options: listener.Options = listener.Options {
   drain_timeout: 3s,
   request_read_timeout: 5m,
-  on_end_timeout: time_to_ask + 2s,
+  on_end_timeout: turned_away.time_to_ask + 2s,
   evict_when_full: :any_idle,  // Until the client joins or signs in.
   files_per_connection: 0,
   memory_per_connection: outbox.max_reply_memory,
@@ -186,40 +185,10 @@ fn Session.dismiss(edit self) -> Next {
 
 pub fn send_goodbye(socket: net.Conn, reason: listener.EndReason) {
   match reason {
-    :full => offer_the_exit(socket)
+    :full => turned_away.offer_the_exit(socket)
     :too_long => send_briefly(socket, line_too_long)
     :draining => send_briefly(socket, "* The controller is shutting down. The exit is open.\n")
     :idle | :stopped(_) | :closed | :aborted => {}
-  }
-}
-
-fn send_briefly(socket: net.Conn, text: Str) {
-  _ = tasks.limit_waits(1s, () => Net.write(socket, text))
-}
-
-// A client that has no place on the server may still ask for the exit.
-fn offer_the_exit(socket: net.Conn) {
-  claim read_request returned :refuse or State.open_exit returned _
-
-  send_briefly(socket, "no: the server is full. You can still type: exit\n")
-  if read_request(socket) is :open_exit {
-    change(state => state.open_exit("someone"))
-    send_briefly(socket, "  The exit is open.\nok\n")
-  }
-}
-
-// Its waits are short, so that it doesn't hold up a shutdown.
-fn read_request(socket: net.Conn) -> long_line.Answer {
-  deadline = Clock.monotonic() + time_to_ask
-  var newcomer = TurnedAway()
-  loop {
-    var input = List<u8>()
-    outcome = tasks.limit_waits(250ms, () => Net.read(socket, edit input, max_line_size))
-    if newcomer.add(input) is some(answer) { return answer }
-
-    has_ended =
-      outcome is not :ok(_) | :timed_out or Clock.monotonic() >= deadline or listener.is_stopping()
-    if has_ended { return :refuse }
   }
 }
 
