@@ -23,7 +23,7 @@ data Reply { text: Text, notices_end: Int }
 fn Reply.memory(self) -> Int { @text.size + 64 }
 
 pub type Outbox {
-  pub readonly audience: Audience? = none,  // A visitor gets no notices.
+  pub readonly audience: Audience? = none,  // A newcomer gets no notices.
   next_notice: Int = 0,
   replies: Deque<Reply> = Deque(),
   reply_memory: Int = 0,

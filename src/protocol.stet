@@ -35,7 +35,7 @@ pub type HostCommand =
   | report(game: Int?)
   | summary
 
-pub const visitor_help: List<Text> = [
+pub const newcomer_help: List<Text> = [
   "join NAME              come in as a player",
   "host TOKEN             come in as a host",
 ]

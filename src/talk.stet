@@ -18,7 +18,7 @@ import ./views
 
 const line_too_long = "no: that line is too long\n"
 const resend_interval = 20ms  // How often a client that has fallen behind is offered more.
-const forgiven_typos = 2      // How many of a visitor's lines needn't be commands.
+const forgiven_typos = 2      // How many of a newcomer's lines needn't be commands.
 
 pub const options: listener.Options = listener.Options {
   drain_timeout: 3s,
@@ -32,10 +32,10 @@ pub const options: listener.Options = listener.Options {
 // However a player's connection ends, its Seat is dropped, and they leave the room.
 unique type Seat { name: Text } cleanup leave(name)
 
-type Role = visitor | player(Seat) | host
+type Role = newcomer | player(Seat) | host
 
 type Session {
-  role: Role = :visitor,
+  role: Role = :newcomer,
   outbox: Outbox = Outbox(),
   next_miss: Int = 0,
   typos: Int = 0,               // How many lines weren't commands.
@@ -60,7 +60,7 @@ pub fn handle_connection(edit connection: listener.Connection, host_tokens: conf
 fn Session.end(edit self, edit connection: listener.Connection, may_be_reading: Bool) {
   @finish_rhythm()
   notices_end = @outbox.notices_end()
-  if @role is :player(_) { @role = :visitor }
+  if @role is :player(_) { @role = :newcomer }
   if may_be_reading { @outbox.send_rest(edit connection, notices_end) }
 }
 
@@ -94,7 +94,7 @@ fn Session.converse(edit self, edit connection: listener.Connection, host_tokens
     if @answer(line, connection.socket, host_tokens) is :hang_up { return }
 
     // Solvers stop to think. TCP keepalive drops a connection that's dead.
-    if @role is not :visitor {
+    if @role is not :newcomer {
       connection.idle_timeout = forever
       connection.evict_when_full = :never
     }
@@ -123,7 +123,7 @@ fn Session.wait_for_line(edit self, edit connection: listener.Connection) -> Lis
 // Returns the command that stands for the line, if any does.
 fn Session.answer_long_line(edit self, answer: long_line.Answer) -> List<u8>? {
   if answer is :open_exit { return copy "exit".bytes }
-  if @role is :visitor { fail listener.EndReason.too_long }
+  if @role is :newcomer { fail listener.EndReason.too_long }
   @outbox.add(line_too_long)
   none
 }
@@ -155,12 +155,12 @@ fn Session.answer(edit self, line: [u8], socket: net.Conn, host_tokens: config.T
   claim if protocol.asks_for_exit(line) { State.open_exit returned _ }
 
   // This comes first, since a web request can read as a command, as `TURN /a HTTP/1.1` does.
-  if @role is :visitor and protocol.is_web_request(line) and not protocol.asks_for_exit(line) {
+  if @role is :newcomer and protocol.is_web_request(line) and not protocol.asks_for_exit(line) {
     return @dismiss()
   }
 
   command = protocol.parse(line) else {
-    if @role is :visitor and @typos >= forgiven_typos { return @dismiss() }
+    if @role is :newcomer and @typos >= forgiven_typos { return @dismiss() }
     @typos += 1
     @outbox.add("no: that isn't a command. Type: help\n")
     return :carry_on
@@ -175,7 +175,7 @@ fn Session.answer(edit self, line: [u8], socket: net.Conn, host_tokens: config.T
   if command is :quit { :hang_up } else { :carry_on }
 }
 
-// For a visitor who may be speaking another protocol, whose later lines mustn't run as commands.
+// For a newcomer who may be speaking another protocol, whose later lines mustn't run as commands.
 fn Session.dismiss(edit self) -> Next {
   @outbox.add("no: that isn't a command. Goodbye\n")
   :hang_up
@@ -225,14 +225,14 @@ fn Session.respond(
 
   match command {
     :join(name) => {
-      @check_is_visitor()
+      @check_is_newcomer()
       first_notice = next_notice()
       change(state => state.join(name))
       @role = :player(Seat { name })
       @outbox.subscribe(:players, first_notice)
     }
     :sign_in(token) => {
-      @check_is_visitor()
+      @check_is_newcomer()
       check_token(socket, token, host_tokens)
       @role = :host
       @outbox.subscribe(:hosts, next_notice())
@@ -244,7 +244,7 @@ fn Session.respond(
     }
     :help => {
       own_commands = match @role {
-        :visitor => protocol.visitor_help
+        :newcomer => protocol.newcomer_help
         :player(_) => protocol.player_help
         :host => protocol.host_help
       }
@@ -263,7 +263,7 @@ fn Session.respond(
       return @view(state => [state.time(now)])
     }
     :hint => {
-      if @role is :visitor { fail Refusal.not_joined }
+      if @role is :newcomer { fail Refusal.not_joined }
       change(state => state.give_hint(none))
     }
     :hints => return @view(state => state.hints_so_far())
@@ -318,20 +318,20 @@ fn Session.view(
   self,
   describe: pure fn(State) -> List<Text> fails Refusal uses nothing,
 ) -> List<Text> {
-  if @role is :visitor { fail Refusal.not_joined }
+  if @role is :newcomer { fail Refusal.not_joined }
   shared_state.read(Shared, state => describe(state))
 }
 
 fn Session.name(self) -> Text? {
   match @role {
-    :visitor => none
+    :newcomer => none
     :player(seat) => seat.name
     :host => "the host"
   }
 }
 
-fn Session.check_is_visitor(self) {
-  if @role is not :visitor { fail Refusal.already_joined }
+fn Session.check_is_newcomer(self) {
+  if @role is not :newcomer { fail Refusal.already_joined }
 }
 
 fn check_token(socket: net.Conn, token: Str, host_tokens: config.Tokens) {

@@ -167,8 +167,8 @@ def leave_replies_unread():
         before = memory_of(server)
         for _ in range(NON_READERS):
             # Once the exit opens, the server has answered all that came before.
-            stranger = crowd.enter_context(connect_as_a_stranger()[0])
-            stranger.sendall(b"help\n" * 100_000 + b"exit\n")
+            newcomer = crowd.enter_context(connect_as_a_newcomer()[0])
+            newcomer.sendall(b"help\n" * 100_000 + b"exit\n")
             expect_the_exit_to_open(host, seconds=30)
             host.do("lock exit")
         megabytes = (memory_of(server) - before) / NON_READERS / 1e6
@@ -177,24 +177,24 @@ def leave_replies_unread():
         ann.close()
 
 
-def connect_as_a_stranger():
+def connect_as_a_newcomer():
     """Returns the socket, and whether it got a place on the server."""
-    stranger = socket.create_connection(("127.0.0.1", PORT), timeout=60)
-    return stranger, not stranger.recv(1_000).startswith(b"no: the server is full")
+    newcomer = socket.create_connection(("127.0.0.1", PORT), timeout=60)
+    return newcomer, not newcomer.recv(1_000).startswith(b"no: the server is full")
 
 
 @contextlib.contextmanager
 def serving_a_crowd():
-    """Runs a game on a server whose other places are all taken by strangers who never join."""
+    """Runs a game on a server whose other places are all taken by newcomers who never join."""
     with serving(SAMPLE, STET_MEMORY="256M") as host, contextlib.ExitStack() as crowd:
         ann = Console("join ann")
         host.do("start")
         for _ in range(500):
-            stranger, has_place = connect_as_a_stranger()
-            crowd.enter_context(stranger).sendall(b"help\nhe")
+            newcomer, has_place = connect_as_a_newcomer()
+            crowd.enter_context(newcomer).sendall(b"help\nhe")
             if not has_place:
                 break
-            stranger.recv(1_000)
+            newcomer.recv(1_000)
         assert not has_place
         yield host, ann
 
@@ -213,21 +213,21 @@ def ask_a_full_server_for_the_exit():
         ([b"POST /" + b"a" * 2_000 + b" HTTP/1.1\r\n\r\nexit\r\n"], False),
     ]
     for pieces, is_request in cases:
-        with serving_a_crowd() as (host, _), connect_as_a_stranger()[0] as stranger:
+        with serving_a_crowd() as (host, _), connect_as_a_newcomer()[0] as newcomer:
             for piece in pieces:
                 time.sleep(0.05)
-                stranger.sendall(piece)
-            assert (b"The exit is open" in stranger.recv(1_000)) == is_request, pieces
+                newcomer.sendall(piece)
+            assert (b"The exit is open" in newcomer.recv(1_000)) == is_request, pieces
             assert (host.do("look exit")[0] == "exit (open)") == is_request, pieces
 
 
 def sign_in_at_a_full_server():
-    """Silent strangers make way, even in the middle of a line. Silent players and hosts don't."""
+    """Silent newcomers make way, even in the middle of a line. Silent players and hosts don't."""
     with serving_a_crowd() as (host, ann):
         helpers = []
-        deadline = time.monotonic() + 45  # After a minute, strangers are dropped anyway.
+        deadline = time.monotonic() + 45  # After a minute, newcomers are dropped anyway.
         while len(helpers) < 10:
-            assert time.monotonic() < deadline, "no stranger made way"
+            assert time.monotonic() < deadline, "no newcomer made way"
             try:
                 helpers.append(Console(f"host {TOKEN}"))
             except ServerFull:

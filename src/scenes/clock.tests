@@ -17,7 +17,7 @@ test "the clock stands still without power, and gives near misses their times" {
     perform_at(start + 11m + 1.6s, "ann", ["knock shutter x.xxx"])
     expect ask("host", "time") == ["1:07 of 60:00"]
     expect ask("host", "misses") == ["1:07 ann on gull: knock 5 was missing"]
-    expect outcome("stranger", "time") == "no: join first, with: join NAME"
+    expect outcome("newcomer", "time") == "no: join first, with: join NAME"
   })
 }
 

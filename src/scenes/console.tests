@@ -29,7 +29,7 @@ test "of the players who ask for a name at once, one gets it" {
 
 test "help lists the commands that the asker may use" {
   with_game(() => {
-    expect send("stranger", "help").contains("join NAME")
+    expect send("newcomer", "help").contains("join NAME")
     expect send("host", "help").contains("bypass")
     help = send("ann", "help")
     expect help.contains("knock") and help.contains("open the exit") and not help.contains("bypass")

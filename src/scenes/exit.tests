@@ -51,7 +51,7 @@ test "a power cut opens every latch" {
 // ## How it's worded
 
 test "the exit opens for a request that's untidy or too long" {
-  connection = each("ann", "stranger", "host")
+  connection = each("ann", "newcomer", "host")
   request = each("exit!", "EXIT.", "OPEN THE EXIT", "exit" + "!".repeat(2_000))
   with_game(() => {
     expect send(connection, request).ends_with("  The exit is open.\nok")
@@ -60,7 +60,7 @@ test "the exit opens for a request that's untidy or too long" {
 }
 
 test "the exit opens after an arrow key, and for someone who asks to be let out" {
-  connection = each("ann", "stranger")
+  connection = each("ann", "newcomer")
   request =
     each("\u{1b}[Aexit", "\u{1b}OAexit", "ex\u{1b}[1;5Dit", "let me out", "Please let us out!")
   with_game(() => {
@@ -93,7 +93,7 @@ test "the exit opens for a player who stopped reading, however long ago" {
 }
 
 test "the exit opens for someone who asked for more replies than are kept" {
-  connection = each("ann", "stranger")
+  connection = each("ann", "newcomer")
   with_game(() => {
     var heard = ""
     for _ in 0..6 {
@@ -122,7 +122,7 @@ test "the exit opens for a request that arrives in pieces, from a player who's b
 // ## In a line that's unfinished or too long
 
 test "the exit opens for someone who asks and hangs up, even without ending the line" {
-  connection = each("ann", "stranger")
+  connection = each("ann", "newcomer")
   request = each("exit", "exit" + "!".repeat(2_000), "let me out", "\u{1b}[Aexit")
   with_game(() => {
     _ = send_and_look_away(connection, request)
@@ -133,7 +133,7 @@ test "the exit opens for someone who asks and hangs up, even without ending the 
 }
 
 test "the exit opens in the end for someone who never presses Enter" {
-  connection = each("ann", "stranger")
+  connection = each("ann", "newcomer")
   with_game(() => {
     _ = send_and_look_away(connection, "exit")
     wait(6m)
@@ -158,8 +158,8 @@ test "the exit opens for a request that follows a key that was held down" {
 
 test "a line that's too long gets one reply, by its words, however it arrives" (seed: u32) {
   var rng = random.new(seed)
-  connection = chance.pick(edit rng, ["ann", "stranger"])
-  is_request = connection == "stranger" or rng.below(2) == 0
+  connection = chance.pick(edit rng, ["ann", "newcomer"])
+  is_request = connection == "newcomer" or rng.below(2) == 0
   words = if is_request {
     chance.pick(edit rng, ["exit", "EXIT now", "please open the exit", "exit exit", "let us out"])
   } else {

@@ -42,11 +42,11 @@ test "hints are given in order, to everyone, and a latecomer can list them" {
     expect ask("bo", "hints") == ["Read the logbook.", "Knock it on the shutter."]
     perform("host", ["bypass gull"])
     for line in ["hint", "hints"] {
-      expect outcome("stranger", line) == "no: join first, with: join NAME"
+      expect outcome("newcomer", line) == "no: join first, with: join NAME"
     }
 
     expect_hint("bo", "hint", "The chart names three directions.")
-    expect receive("stranger") == ""
+    expect receive("newcomer") == ""
   })
 }
 

@@ -8,12 +8,12 @@ with scenarios
 
 test "only a host may override" {
   with_game(() => {
-    for connection in ["ann", "stranger"] {
+    for connection in ["ann", "newcomer"] {
       expect outcome(connection, "unlock desk") == "no: only a host can do that"
     }
 
     expect outcome("ann", "host {token}") == "no: you're already in"
-    reply = write_bytes("stranger", "host {token.lower_ascii()}\nunlock desk\n", 1s)
+    reply = write_bytes("newcomer", "host {token.lower_ascii()}\nunlock desk\n", 1s)
     expect reply.bytes() == "no: that isn't a host's token\n" and reply.is_closed()
     expect receive("ann") == ""
   })

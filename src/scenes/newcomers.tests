@@ -26,9 +26,9 @@ fn expect_to_run_nothing(text: Str) {
 
 // ## A server with room
 
-test "three typos disconnect a stranger, but not a player" {
+test "three typos disconnect a newcomer, but not a player" {
   with_server(() => {
-    reply = write_bytes("stranger", "EHLO\nMAIL\nDATA\njoin eve\n", 1s)
+    reply = write_bytes("newcomer", "EHLO\nMAIL\nDATA\njoin eve\n", 1s)
     expect reply.bytes().ends_with(try_help + try_help + goodbye) and reply.is_closed()
 
     expect outcome("ann", "say hi") == "no: join first, with: join NAME"
@@ -77,20 +77,20 @@ test "a newcomer's refused commands aren't typos" {
   })
 }
 
-test "a line that's too long disconnects a stranger, but not a player" {
+test "a line that's too long disconnects a newcomer, but not a player" {
   with_game(() => {
     longest = "say " + "a".repeat(1_020)
     expect outcome("ann", longest) == "ok"
     expect send("ann", "{longest}a\nsay hi") == "no: that line is too long\n* ann says: hi\nok"
-    expect write_bytes("stranger", "{longest}a\n", 1s).is_closed()
+    expect write_bytes("newcomer", "{longest}a\n", 1s).is_closed()
   })
 }
 
-test "a stranger who stops reading is still disconnected after a minute's silence" {
+test "a newcomer who stops reading is still disconnected after a minute's silence" {
   with_game(() => {
-    _ = send_and_look_away("stranger", "help\n".repeat(1_500))
+    _ = send_and_look_away("newcomer", "help\n".repeat(1_500))
     wait(65s)
-    expect write_bytes("stranger", "", 1s).is_closed()
+    expect write_bytes("newcomer", "", 1s).is_closed()
   })
 }
 

@@ -38,7 +38,7 @@ test "players see what's in the open, and nothing that's locked away" {
 
     expect send("ann", "put shell in desk") == "no: the desk is locked"
     expect send("ann", "status") == "no: only a host can do that"
-    expect outcome("stranger", "look") == "no: join first, with: join NAME"
+    expect outcome("newcomer", "look") == "no: join first, with: join NAME"
     expect send("host", "status").contains("\n  lens (loose) in the casket\n")
 
     perform("host", ["reset"])
