@@ -8,6 +8,7 @@ import server/listener
 import ./checklist
 import ./controller { Play }
 import ./long_line { LongLine }
+import ./newcomer { Mistake, Newcomer }
 import ./outbox { Outbox, send_briefly }
 import ./protocol { Command, HostCommand, max_line_size }
 import ./refusal { Refusal }
@@ -18,13 +19,13 @@ import ./views
 
 const line_too_long = "no: that line is too long\n"
 const resend_interval = 20ms  // How often a client that has fallen behind is offered more.
-const forgiven_typos = 2      // How many of a newcomer's lines needn't be commands.
 
 pub const options: listener.Options = listener.Options {
   drain_timeout: 3s,
   request_read_timeout: 5m,
   on_end_timeout: turned_away.time_to_ask + 2s,
-  evict_when_full: :any_idle,  // Until the client joins or signs in.
+  idle_timeout: newcomer.idle_timeout,
+  evict_when_full: newcomer.evict_when_full,
   files_per_connection: 0,
   memory_per_connection: outbox.max_reply_memory,
 }
@@ -32,13 +33,12 @@ pub const options: listener.Options = listener.Options {
 // However a player's connection ends, its Seat is dropped, and they leave the room.
 unique type Seat { name: Text } cleanup leave(name)
 
-type Role = newcomer | player(Seat) | host
+type Role = newcomer(Newcomer) | player(Seat) | host
 
 type Session {
-  role: Role = :newcomer,
+  role: Role = :newcomer(Newcomer()),
   outbox: Outbox = Outbox(),
   next_miss: Int = 0,
-  typos: Int = 0,               // How many lines weren't commands.
   tapper: Tapper? = none,       // While this is set, an empty line is a knock.
   long_line: LongLine? = none,  // While this is set, input is the rest of that line.
 }
@@ -60,7 +60,7 @@ pub fn handle_connection(edit connection: listener.Connection, host_tokens: conf
 fn Session.end(edit self, edit connection: listener.Connection, may_be_reading: Bool) {
   @finish_rhythm()
   notices_end = @outbox.notices_end()
-  if @role is :player(_) { @role = :newcomer }
+  if @role is :player(_) { @role = :newcomer(Newcomer()) }
   if may_be_reading { @outbox.send_rest(edit connection, notices_end) }
 }
 
@@ -94,7 +94,7 @@ fn Session.converse(edit self, edit connection: listener.Connection, host_tokens
     if @answer(line, connection.socket, host_tokens) is :hang_up { return }
 
     // Solvers stop to think. TCP keepalive drops a connection that's dead.
-    if @role is not :newcomer {
+    if @role is not :newcomer(_) {
       connection.idle_timeout = forever
       connection.evict_when_full = :never
     }
@@ -123,7 +123,7 @@ fn Session.wait_for_line(edit self, edit connection: listener.Connection) -> Lis
 // Returns the command that stands for the line, if any does.
 fn Session.answer_long_line(edit self, answer: long_line.Answer) -> List<u8>? {
   if answer is :open_exit { return copy "exit".bytes }
-  if @role is :newcomer { fail listener.EndReason.too_long }
+  if not @forgive(:too_long) { fail listener.EndReason.too_long }
   @outbox.add(line_too_long)
   none
 }
@@ -155,27 +155,29 @@ fn Session.answer(edit self, line: [u8], socket: net.Conn, host_tokens: config.T
   claim if protocol.asks_for_exit(line) { State.open_exit returned _ }
 
   // This comes first, since a web request can read as a command, as `TURN /a HTTP/1.1` does.
-  if @role is :newcomer and protocol.is_web_request(line) and not protocol.asks_for_exit(line) {
-    return @dismiss()
-  }
+  is_web_request = protocol.is_web_request(line) and not protocol.asks_for_exit(line)
+  if is_web_request and not @forgive(:web_request) { return @dismiss() }
 
   command = protocol.parse(line) else {
-    if @role is :newcomer and @typos >= forgiven_typos { return @dismiss() }
-    @typos += 1
+    if not @forgive(:typo) { return @dismiss() }
     @outbox.add("no: that isn't a command. Type: help\n")
     return :carry_on
   }
 
   details = @respond(command, socket, host_tokens) catch refusal {
     @outbox.add("no: {refusal.explanation()}\n")
-    return if refusal is :wrong_token | :too_many_tries { :hang_up } else { :carry_on }
+    return if @forgive(:refused(refusal)) { :carry_on } else { :hang_up }
   }
 
   @outbox.add(details.map(detail => "  {detail}\n").join("") + "ok\n")
   if command is :quit { :hang_up } else { :carry_on }
 }
 
-// For a newcomer who may be speaking another protocol, whose later lines mustn't run as commands.
+// Returns false if the mistake ends the connection.
+fn Session.forgive(edit self, mistake: Mistake) -> Bool {
+  if edit @role is :newcomer(client) { client.forgive(mistake) } else { true }
+}
+
 fn Session.dismiss(edit self) -> Next {
   @outbox.add("no: that isn't a command. Goodbye\n")
   :hang_up
@@ -244,7 +246,7 @@ fn Session.respond(
     }
     :help => {
       own_commands = match @role {
-        :newcomer => protocol.newcomer_help
+        :newcomer(_) => protocol.newcomer_help
         :player(_) => protocol.player_help
         :host => protocol.host_help
       }
@@ -263,7 +265,7 @@ fn Session.respond(
       return @view(state => [state.time(now)])
     }
     :hint => {
-      if @role is :newcomer { fail Refusal.not_joined }
+      if @role is :newcomer(_) { fail Refusal.not_joined }
       change(state => state.give_hint(none))
     }
     :hints => return @view(state => state.hints_so_far())
@@ -318,20 +320,20 @@ fn Session.view(
   self,
   describe: pure fn(State) -> List<Text> fails Refusal uses nothing,
 ) -> List<Text> {
-  if @role is :newcomer { fail Refusal.not_joined }
+  if @role is :newcomer(_) { fail Refusal.not_joined }
   shared_state.read(Shared, state => describe(state))
 }
 
 fn Session.name(self) -> Text? {
   match @role {
-    :newcomer => none
+    :newcomer(_) => none
     :player(seat) => seat.name
     :host => "the host"
   }
 }
 
 fn Session.check_is_newcomer(self) {
-  if @role is not :newcomer { fail Refusal.already_joined }
+  if @role is not :newcomer(_) { fail Refusal.already_joined }
 }
 
 fn check_token(socket: net.Conn, token: Str, host_tokens: config.Tokens) {
