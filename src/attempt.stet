@@ -6,7 +6,7 @@ pub type Attempt {
   pub readonly turns: List<Turn> = [],  // The latest, up to as many as the sequence has.
   pub readonly ready_turns: Int = 0,    // How many in a row have been made with the puzzle ready.
   obstacle: Obstacle? = none,           // What the turn before those met.
-  unreported_turns: Int = 0,            // How many have been made since the last near miss.
+  fresh_turns: Int = 0,                 // How many have been made since any were used up.
 }
   claim @ready_turns >= 0
   claim @obstacle is not none or @ready_turns >= @turns.size
@@ -17,7 +17,7 @@ pub fn Attempt.new() -> Attempt { Attempt {} }
 pub fn Attempt.add(edit self, turn: Turn, obstacle: Obstacle?, sequence_size: Int) {
   @turns.push(turn)
   if @turns.size > sequence_size { _ = @turns.remove(0) }
-  @unreported_turns += 1
+  @fresh_turns += 1
   @ready_turns = if obstacle is none { @ready_turns + 1 } else { 0 }
   if obstacle is not none { @obstacle = obstacle }
 }
@@ -27,6 +27,8 @@ pub fn Attempt.obstacle_within(self, count: Int) -> Obstacle? {
   if @ready_turns >= count { none } else { @obstacle }
 }
 
-pub fn Attempt.mark_reported(edit self) { @unreported_turns = 0 }
+// The turns so far can't be part of another wrong entry, though they still count toward a right
+// one.
+pub fn Attempt.use_up_turns(edit self) { @fresh_turns = 0 }
 
-pub fn Attempt.has_reported_turns(self) -> Bool { @unreported_turns < @turns.size }
+pub fn Attempt.has_used_up_turns(self) -> Bool { @fresh_turns < @turns.size }

@@ -301,19 +301,19 @@ fn Controller.sense(edit self, action: Play) -> List<NearMiss> {
 
   // An action that fires a puzzle wasn't a try at any other. Its turns are used up all the same, or
   // the next turn would make a near miss of them.
-  @mark_reported(misses)
+  @use_up_turns(misses)
   proof pigeonhole(judged.game.fired.keys(), name => name, @game.fired.keys())
   if @game.fired.size == fired_before { misses } else { [] }
 }
 
-fn Controller.mark_reported(edit self, misses: [NearMiss]) {
+fn Controller.use_up_turns(edit self, misses: [NearMiss]) {
   // A near miss changes nothing that decides whether a sequence fires.
   claim @has_same_turns_as(old self)
 
   for miss in misses {
     invariant @has_same_turns_as(old self)
 
-    if edit @attempts.get(miss.puzzle) is some(entered) { entered.mark_reported() }
+    if edit @attempts.get(miss.puzzle) is some(entered) { entered.use_up_turns() }
   }
 }
 
@@ -331,11 +331,13 @@ fn Controller.remember(edit self, turn: Turn) {
     }
 
     :sequence(sequence) = puzzle.solution else continue
-    if not sequence.any(step => step.dial == turn.dial) { continue }
+    if not uses_dial(sequence, turn.dial) { continue }
     met = @obstacle(name)
     @attempts.get_or_insert(name, Attempt()).add(turn, met, sequence.size)
   }
 }
+
+fn uses_dial(sequence: [Turn], dial: Str) -> Bool { sequence.any(turn => turn.dial == dial) }
 
 // An action that doesn't touch the puzzle's props is wrong.
 fn Controller.judge(self, name: Str, action: Play) -> Verdict {
@@ -352,11 +354,11 @@ fn Controller.judge(self, name: Str, action: Play) -> Verdict {
     (:rhythm(rhythm), :knock(sensor, gaps, _)) if sensor == rhythm.sensor => {
       recognition.judge_knocks(rhythm, gaps)
     }
-    (:sequence(sequence), :turn(turn)) if sequence.any(step => step.dial == turn.dial) => {
+    (:sequence(sequence), :turn(turn)) if uses_dial(sequence, turn.dial) => {
       verdict = recognition.judge_turns(sequence, @attempts[name].turns)
 
       // The end of one try and the start of the next aren't a try that anyone made.
-      if verdict is :near(_) and @attempts[name].has_reported_turns() { :wrong } else { verdict }
+      if verdict is :near(_) and @attempts[name].has_used_up_turns() { :wrong } else { verdict }
     }
     (:placement(spots), :put(_, :at(holder))) if spots.any(spot => spot.pedestal == holder) => {
       recognition.judge_placement(spots, @game.layout.places)

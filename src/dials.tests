@@ -56,7 +56,7 @@ test "sequences fire, and their near misses are reported, just as in the model" 
       fired_before = expected.fired
       expect expected.take_step(:play("ann", :turn(turn)))
       misses = props.play("ann", :turn(turn)).map(miss => (miss.puzzle, kind_of(miss.detail)))
-      expected_misses = if expected.has_power { expected.report_misses() } else { [] }
+      expected_misses = if expected.has_power { expected.take_misses() } else { [] }
 
       // A turn that fires a puzzle uses up the turns of its near misses, and reports none.
       expect misses == if expected.fired == fired_before { expected_misses } else { [] }

@@ -10,8 +10,8 @@ pub type Step =
 
 pub data PastTurn {
   turn: Turn,
-  ready: List<Text>,          // The puzzles that were ready as it was made.
-  reported: List<Text> = [],  // The puzzles with a near miss that it was part of.
+  ready: List<Text>,            // The puzzles that were ready as it was made.
+  used_up_by: List<Text> = [],  // The puzzles with a near miss that it was part of.
 }
 
 pub type Miss = not_ready | wrong_order | one_wrong_turn
@@ -171,8 +171,8 @@ fn Model.fire(edit self, name: Str) {
 
 // ## Near misses
 
-// Reports the near misses of sequences that end with the latest turn.
-pub fn Model.report_misses(edit self) -> List<(Text, Miss)> {
+// Returns the near misses of sequences that end with the latest turn, and uses up their turns.
+pub fn Model.take_misses(edit self) -> List<(Text, Miss)> {
   var misses = List<(Text, Miss)>()
   for name, puzzle in @design.puzzles {
     :sequence(sequence) = puzzle.solution else continue
@@ -183,8 +183,8 @@ pub fn Model.report_misses(edit self) -> List<(Text, Miss)> {
 
     latest = own.last_items(sequence.size)
     miss = kind_of_miss(sequence, latest.map(at => @turns[at].turn)) else continue
-    if miss is not :not_ready and latest.any(at => @turns[at].reported.has(name)) { continue }
-    for at in latest { @turns[at].reported.push(name) }
+    if miss is not :not_ready and latest.any(at => @turns[at].used_up_by.has(name)) { continue }
+    for at in latest { @turns[at].used_up_by.push(name) }
     misses.push((name, miss))
   }
 
