@@ -35,6 +35,9 @@ pub type Override =
 // An attempt that came close, or was right and still didn't fire its puzzle.
 pub data NearMiss { puzzle: Text, detail: Text }
 
+// The puzzles that a player's action solves, and those that it nearly does.
+data Findings { solved: List<Text>, misses: List<NearMiss> }
+
 pub type Controller {
   pub readonly game: Game,
   pub readonly dials: Map<Text, Text>,
@@ -95,8 +98,12 @@ pub fn Controller.play(edit self, player: Str, action: Play) -> List<NearMiss> {
   }
 
   if not @game.has_power { return [] }
-  misses = @sense(action)
-  if is_already_there { [] } else { misses }
+  findings = @sense(action)
+  has_fired = @fire_solved(findings.solved)
+
+  // Only a try can be a near miss. An action that fires a puzzle wasn't a try at any other, and
+  // putting an object where it already is tries nothing.
+  if has_fired or is_already_there { [] } else { findings.misses }
 }
 
 // Something that's locked away gets the same answer as something that doesn't exist.
@@ -207,7 +214,7 @@ pub fn Controller.override(edit self, action: Override) {
     :bypass(name) => @game.fire(@puzzle_to_bypass(name), :bypassed)
   }
 
-  @fire_placements(moved_by_host: if action is :move(object, _) { object } else { none })
+  _ = @fire_placements(moved_by_host: if action is :move(object, _) { object } else { none })
 }
 
 fn Controller.forget_attempts(edit self) {
@@ -252,16 +259,21 @@ fn Controller.set_dial(edit self, turn: Turn) {
 
 // ## Puzzles
 
-fn Controller.sense(edit self, action: Play) -> List<NearMiss> {
+// Judges the action for every puzzle. None fires yet, so that one knock can't also solve the
+// puzzle that it arms.
+fn Controller.sense(edit self, action: Play) -> Findings {
   proved require @game.is_running and @game.has_power
-  claim @only_fired_since(old self)
-  claim @has_fired_for(action, old self)
   claim @has_remembered(action, old self)
-  claim if @has_fired_any_since(old self) { result.is_empty() }
+  claim every name, puzzle in @game.design.puzzles {
+    if result.solved.has(name) {
+      @is_due(puzzle) or (old self).is_solved_by(name, puzzle, action)
+    } else {
+      @game.fired.has(name) or not (old self).is_solved_by(name, puzzle, action)
+    }
+  }
 
   if action is :turn(turn) { @remember(turn) }
 
-  // All are judged before any fires, so that one knock can't also solve the puzzle that it arms.
   var solved = List<Text>(), misses = List<NearMiss>()
   for name, _ in @game.design.puzzles {
     invariant every other, puzzle in @game.design.puzzles {
@@ -287,25 +299,35 @@ fn Controller.sense(edit self, action: Play) -> List<NearMiss> {
     }
   }
 
-  fired_before = @game.fired.size
-  spec judged = self
+  @use_up_turns(misses)
+  Findings { solved, misses }
+}
+
+// Also fires the placements that are then due. Returns whether any puzzle fired.
+fn Controller.fire_solved(edit self, solved: [Text]) -> Bool {
+  claim @only_fired_since(old self)
+  claim result == @has_fired_any_since(old self)
+  claim every name, puzzle in @game.design.puzzles {
+    (old @game.fired).has(name) or @is_solved_if(name, solved.has(name) or @is_due(puzzle))
+  }
+
   for at, name in solved {
-    invariant @only_fired_since(judged)
-    invariant every other in solved[..at] { @game.fired.get(other) == :solved }
-    invariant every other, _ in @game.fired { judged.game.fired.has(other) or solved.has(other) }
+    invariant @only_fired_since(old self)
+    invariant every other in solved[..at] {
+      @game.fired.get(other) == :solved and not (old @game.fired).has(other)
+    }
+
+    invariant every other, _ in @game.fired { (old @game.fired).has(other) or solved.has(other) }
 
     @fire_armed(name, :solved)
   }
 
-  @fire_placements(moved_by_host: none)
-
-  // An action that fires a puzzle wasn't a try at any other. Its turns are used up all the same, or
-  // the next turn would make a near miss of them.
-  @use_up_turns(misses)
-  proof pigeonhole(judged.game.fired.keys(), name => name, @game.fired.keys())
-  if @game.fired.size == fired_before { misses } else { [] }
+  has_fired_a_placement = @fire_placements(moved_by_host: none)
+  has_fired_a_placement or not solved.is_empty()
 }
 
+// Even a near miss that `play` goes on to leave out uses up its turns, or the next turn would make
+// another of them.
 fn Controller.use_up_turns(edit self, misses: [NearMiss]) {
   // A near miss changes nothing that decides whether a sequence fires.
   claim @has_same_turns_as(old self)
@@ -368,14 +390,18 @@ fn Controller.judge(self, name: Str, action: Play) -> Verdict {
 }
 
 // Objects stay where they're put, so a placement that's already right fires as soon as it's armed.
-fn Controller.fire_placements(edit self, moved_by_host: Text?) {
+// Returns whether any did.
+fn Controller.fire_placements(edit self, moved_by_host: Text?) -> Bool {
   claim @only_fired_since(old self)
+  claim result == @has_fired_any_since(old self)
   claim every name, puzzle in @game.design.puzzles {
     (old @game.fired).has(name) or @has_fired_if_due(name, puzzle, moved_by_host)
   }
 
+  var has_fired = false
   while @game.design.puzzles.keys().first_where(name => @is_armed(name) and @is_placed(name))
       is some(name) {
+    invariant has_fired == @has_fired_any_since(old self)
     invariant @only_fired_since(old self)
     invariant every other, puzzle in @game.design.puzzles {
       if @game.fired.has(other) and not (old @game.fired).has(other) {
@@ -386,7 +412,10 @@ fn Controller.fire_placements(edit self, moved_by_host: Text?) {
     is_by_host =
       moved_by_host is some(object) and @game.design.puzzles[name].solution.needs().has(object)
     @fire_armed(name, if is_by_host { :bypassed } else { :solved })
+    has_fired = true
   }
+
+  has_fired
 }
 
 fn Controller.is_placed(self, name: Str) -> Bool {
