@@ -10,7 +10,7 @@ pub type Hints {
   pub readonly given: List<Hint> = [],
   counts: Map<Text, Int> = Map(),  // How many of those are each puzzle's.
   // For the puzzles with `hint_every`. Unlike the scorecard's counts, these go on after an escape.
-  near_misses: Map<Text, Int> = Map(),
+  misses_toward_hints: Map<Text, Int> = Map(),
 }
   // Each puzzle's hints come in their listed order, with none skipped, and none comes twice.
   claim every at, hint in @given { hint.index == count_for(@given[..at], hint.puzzle) }
@@ -29,7 +29,7 @@ pub fn Hints.give(edit self, props: Controller, wanted: Text?) -> Hint {
   }
 
   claim if fails { identical(self, old self) }
-  claim identical(@near_misses, old @near_misses)
+  claim identical(@misses_toward_hints, old @misses_toward_hints)
   claim if wanted is some(name) {
     succeeds == (old self).can_give(props, name) and (fails or result.puzzle == name)
   } else {
@@ -49,21 +49,21 @@ pub fn Hints.give(edit self, props: Controller, wanted: Text?) -> Hint {
   hint
 }
 
-// Gives the hints that these bring.
-pub fn Hints.count_near_misses(edit self, props: Controller, misses: [NearMiss]) -> List<Hint> {
+// Counts these toward their puzzles' hints, and gives the hints that they bring.
+pub fn Hints.volunteer_for_misses(edit self, props: Controller, misses: [NearMiss]) -> List<Hint> {
   claim @given == old @given + result
   claim @has_only_volunteered_since(old self, props)
 
   var brought = List<Hint>()
   for miss in misses {
-    if @count_near_miss(props, miss.puzzle) is some(hint) { brought.push(hint) }
+    if @volunteer_for_miss(props, miss.puzzle) is some(hint) { brought.push(hint) }
   }
 
   brought
 }
 
 // Gives the puzzle's next hint at each multiple of its `hint_every`, if a request for it would.
-fn Hints.count_near_miss(edit self, props: Controller, puzzle: Text) -> Hint? {
+fn Hints.volunteer_for_miss(edit self, props: Controller, puzzle: Text) -> Hint? {
   claim if props.game.design.puzzles[puzzle].hint_every is some(number) {
     @misses_of(puzzle) == (old self).misses_of(puzzle) + 1
       and (result is not none)
@@ -79,8 +79,8 @@ fn Hints.count_near_miss(edit self, props: Controller, puzzle: Text) -> Hint? {
   }
 
   interval = try props.game.design.puzzles[puzzle].hint_every
-  @near_misses.get_or_insert(puzzle, 0) += 1
-  if @near_misses[puzzle] % interval != 0 { return none }
+  @misses_toward_hints.get_or_insert(puzzle, 0) += 1
+  if @misses_toward_hints[puzzle] % interval != 0 { return none }
   @give(props, puzzle) catch _ { none }
 }
 
@@ -102,7 +102,7 @@ fn Hints.count(self, puzzle: Str) -> Int { @counts.get(puzzle) else 0 }
 
 spec fn count_for(given: [Hint], puzzle: Str) -> Int { given.count(hint => hint.puzzle == puzzle) }
 
-spec fn Hints.misses_of(self, puzzle: Str) -> Int { @near_misses.get(puzzle) else 0 }
+spec fn Hints.misses_of(self, puzzle: Str) -> Int { @misses_toward_hints.get(puzzle) else 0 }
 
 // The earlier hints are kept, and each later one is for an available puzzle with `hint_every`.
 pub spec fn Hints.has_only_volunteered_since(self, before: Hints, props: Controller) -> Bool {

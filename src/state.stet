@@ -29,9 +29,9 @@ pub type State {
   pub readonly controller: Controller,
   pub readonly players: List<Text> = [],
   pub readonly notices: Journal<Notice> = Journal(),
-  near_misses: Journal<Text> = Journal(),
-  first_miss: Int = 0,           // The number of the latest game's first near miss.
-  scorecard: Scorecard? = none,  // The latest game's.
+  miss_log: Journal<Text> = Journal(),  // The lines that `misses` shows.
+  first_miss: Int = 0,                  // The number of the latest game's first near miss.
+  scorecard: Scorecard? = none,         // The latest game's.
   // The latest game's too. It's frozen so that other changes don't copy it.
   hints: Frozen<Hints> = Frozen.of(Hints()),
   // Entry 0 is game 1.
@@ -61,7 +61,7 @@ spec fn keeps_if_finished(before: Scorecard?, after: Scorecard?) -> Bool {
 
 fn State.visit_tables(edit self, edit visitor: Visitor) {
   @notices.visit(edit visitor)
-  @near_misses.visit(edit visitor)
+  @miss_log.visit(edit visitor)
   @finished_games.visit(edit visitor)
 }
 
@@ -123,7 +123,7 @@ pub fn State.play(edit self, player: Str, action: Play, now: MonotonicTime) {
   edit card = @scorecard else panic("a game has a scorecard")
   for miss in misses {
     card.count_near_miss(miss.puzzle)
-    @near_misses.add(narration.near_miss(miss, player, card.clock.reading(now)))
+    @miss_log.add(narration.near_miss(miss, player, card.clock.reading(now)))
   }
 
   hint_lines = @volunteer_hints(misses)
@@ -147,7 +147,7 @@ pub fn State.override(edit self, action: Override, now: MonotonicTime) {
   if action is :start {
     @scorecard = Scorecard(@finished_games.end() + 1, before.design, @players.size)
     @hints = Frozen.of(Hints())
-    @first_miss = @near_misses.end()
+    @first_miss = @miss_log.end()
   }
 
   @keep_score(now)
@@ -202,7 +202,7 @@ fn State.volunteer_hints(edit self, misses: [NearMiss]) -> List<Line> {
   // Each edit copies the hints, so there's one at most, and none for puzzles without `hint_every`.
   design = @controller.game.design
   if misses.all(miss => design.puzzles[miss.puzzle].hint_every is none) { return [] }
-  brought = @hints.edit_value(so_far => so_far.count_near_misses(@controller, misses))
+  brought = @hints.edit_value(so_far => so_far.volunteer_for_misses(@controller, misses))
   brought.map(hint => @score_hint(hint))
 }
 
@@ -234,17 +234,17 @@ pub fn State.summary(self) -> List<Text> {
 // Returns the latest game's near misses from a number on, and the number to ask for next time.
 pub fn State.misses_from(self, number: Int) -> (List<Text>, Int) {
   wanted = max(number, @first_miss)
-  first_kept = max(wanted, @near_misses.first)
+  first_kept = max(wanted, @miss_log.first)
   var lines = List<Text>()
   if first_kept > wanted {
     lines.push("({first_kept - wanted} earlier ones weren't kept)")
   }
 
-  for each in first_kept..@near_misses.end() {
-    lines.push(@near_misses.get(each) else panic("a journal has no gaps"))
+  for each in first_kept..@miss_log.end() {
+    lines.push(@miss_log.get(each) else panic("a journal has no gaps"))
   }
 
-  (lines, @near_misses.end())
+  (lines, @miss_log.end())
 }
 
 fn State.announce(edit self, lines: List<Line>) {
