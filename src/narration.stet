@@ -1,6 +1,7 @@
 // Puts what happens in the room into words.
 import ./controller { NearMiss, Override, Play }
 import ./game { Game }
+import ./hints { Hint }
 import ./room { Place, Room }
 import ./stopwatch
 
@@ -35,6 +36,8 @@ pub fn play(game: Game, player: Str, action: Play) -> Line {
 pub fn near_miss(miss: NearMiss, player: Str, time: Duration) -> Text {
   "{stopwatch.format(time)} {player} on {miss.puzzle}: {miss.detail}"
 }
+
+pub fn hint(design: Room, given: Hint) -> Line { public("Hint: {given.text(design)}") }
 
 pub fn departure(game: Game, player: Str, dropped: [Text]) -> List<Line> {
   dropped.map(object => in_room(game, "{player} drops the {object}."))

@@ -2,9 +2,10 @@
 // the state stays as it was.
 import shared_state { SharedState, Visitor }
 import tasks
-import ./controller { Controller, NearMiss, Override, Play }
+import ./controller { Controller, Override, Play }
 import ./game { Game }
-import ./hints { Hint, Hints }
+import ./game_record { GameRecord }
+import ./hints { Hints }
 import ./journal { Journal }
 import ./narration { Line, public }
 import ./protocol
@@ -30,10 +31,7 @@ pub type State {
   pub readonly players: List<Text> = [],
   pub readonly notices: Journal<Notice> = Journal(),
   miss_log: Journal<Text> = Journal(),  // The lines that `misses` shows.
-  first_miss: Int = 0,                  // The number of the latest game's first near miss.
-  scorecard: Scorecard? = none,         // The latest game's.
-  // The latest game's too. It's frozen so that other changes don't copy it.
-  hints: Frozen<Hints> = Frozen.of(Hints()),
+  latest_game: GameRecord? = none,
   // Entry 0 is game 1.
   finished_games: Journal<Frozen<Scorecard>> = Journal(max_finished_games),
 }
@@ -45,19 +43,9 @@ pub type State {
   }
   claim every method except [override] { @controller.keeps_fired(old @controller) }
   // Only requests and near misses add to the hints, and only an override forgets them.
-  claim every method except [give_hint, play, volunteer_hints, override] {
-    identical(@hints, old @hints)
-  }
+  claim every method except [give_hint, play, override] { identical(@hints(), (old self).hints()) }
   // A finished game's scorecard stays as it is, until the next game's takes its place.
-  claim every method except [override] { keeps_if_finished(old @scorecard, @scorecard) }
-
-spec fn keeps_if_finished(before: Scorecard?, after: Scorecard?) -> Bool {
-  if before is some(card) and card.outcome is not :running {
-    identical(after, before)
-  } else {
-    true
-  }
-}
+  claim every method except [override] { keeps_if_finished(old @latest_game, @latest_game) }
 
 fn State.visit_tables(edit self, edit visitor: Visitor) {
   @notices.visit(edit visitor)
@@ -86,7 +74,7 @@ pub fn State.join(edit self, name: Str) {
   if @players.has(name) { fail Refusal.name_taken(name) }
   if @players.size >= max_players { fail Refusal.room_full }
   @players.push(name)
-  if edit @scorecard is some(card) { card.count_players(@players.size) }
+  if edit @latest_game is some(record) { record.scorecard.count_players(@players.size) }
   @announce([public("{name} comes in.")])
 }
 
@@ -114,23 +102,28 @@ pub fn State.open_exit(edit self, asker: Str) {
 pub fn State.play(edit self, player: Str, action: Play, now: MonotonicTime) {
   claim succeeds == ((old @controller).refusal(player, action) is none)
   claim if succeeds { @controller.has_fired_for(action, old @controller) }
-  claim @hints.has_only_volunteered_since(old @hints, @controller)
-  claim if @controller.has_fired_any_since(old @controller) { identical(@hints, old @hints) }
-  claim if @controller.has_moved_nothing(action, old @controller) { identical(@hints, old @hints) }
+  claim @hints().has_only_volunteered_since((old self).hints(), @controller)
+  claim if @controller.has_fired_any_since(old @controller) {
+    identical(@hints(), (old self).hints())
+  }
+
+  claim if @controller.has_moved_nothing(action, old @controller) {
+    identical(@hints(), (old self).hints())
+  }
 
   before = @controller.game
   misses = @controller.play(player, action)
-  edit card = @scorecard else panic("a game has a scorecard")
+  edit record = running(edit @latest_game)
   for miss in misses {
-    card.count_near_miss(miss.puzzle)
-    @miss_log.add(narration.near_miss(miss, player, card.clock.reading(now)))
+    record.scorecard.count_near_miss(miss.puzzle)
+    @miss_log.add(narration.near_miss(miss, player, record.scorecard.clock.reading(now)))
   }
 
-  hint_lines = @volunteer_hints(misses)
+  brought = record.volunteer_hints(@controller, misses)
   @keep_score(now)
   after = @controller.game
   lines = [narration.play(after, player, action)] + narration.consequences(before, after)
-  @announce(lines + hint_lines)
+  @announce(lines + brought.map(hint => narration.hint(after.design, hint)))
 }
 
 pub fn State.override(edit self, action: Override, now: MonotonicTime) {
@@ -139,15 +132,14 @@ pub fn State.override(edit self, action: Override, now: MonotonicTime) {
   claim action is :reset or @controller.keeps_fired(old @controller)
   claim @controller.has_locked_only_for(action, old @controller)
   claim if action is :power(false) { succeeds and not @controller.game.layout.locked.has(exit) }
-  claim (succeeds and action is :start) or identical(@hints, old @hints)
-  claim (succeeds and action is :start) or keeps_if_finished(old @scorecard, @scorecard)
+  claim (succeeds and action is :start) or identical(@hints(), (old self).hints())
+  claim (succeeds and action is :start) or keeps_if_finished(old @latest_game, @latest_game)
 
   before = @controller.game
   @controller.override(action)
   if action is :start {
-    @scorecard = Scorecard(@finished_games.end() + 1, before.design, @players.size)
-    @hints = Frozen.of(Hints())
-    @first_miss = @miss_log.end()
+    card = Scorecard(@finished_games.end() + 1, before.design, @players.size)
+    @latest_game = GameRecord(card, first_miss: @miss_log.end())
   }
 
   @keep_score(now)
@@ -155,9 +147,14 @@ pub fn State.override(edit self, action: Override, now: MonotonicTime) {
   @announce(narration.override(after, action) + narration.consequences(before, after))
 }
 
+// For a caller that knows that a game is running.
+fn running(latest_game: GameRecord?) -> edit GameRecord {
+  latest_game else panic("a running game has a record")
+}
+
 fn State.keep_score(edit self, now: MonotonicTime) {
   @call_time(now)  // The timer may be late, and this action may stop the clock.
-  edit card = @scorecard else return
+  edit card = (@latest_game else return).scorecard
   if card.is_finished() { return }
   card.observe(@controller, now)
   if card.is_finished() { @finished_games.add(Frozen.of(card)) }
@@ -165,62 +162,44 @@ fn State.keep_score(edit self, now: MonotonicTime) {
 
 pub fn State.time(self, now: MonotonicTime) -> Text {
   @controller.game.check_running()
-  card = @scorecard else panic("a game has a scorecard")
+  card = running(@latest_game).scorecard
   time = stopwatch.format(card.clock.reading(now))
   if card.time_limit is some(limit) { "{time} of {stopwatch.format(limit)}" } else { time }
 }
 
-pub fn State.deadline(self) -> MonotonicTime? { (try @scorecard).deadline() }
+pub fn State.deadline(self) -> MonotonicTime? { (try @latest_game).scorecard.deadline() }
 
 pub fn State.call_time(edit self, now: MonotonicTime) {
-  edit card = @scorecard else return
-  if card.call_time(now) { @announce([public("Time is up.")]) }
+  edit record = @latest_game else return
+  if record.scorecard.call_time(now) { @announce([public("Time is up.")]) }
 }
 
 pub fn State.give_hint(edit self, puzzle: Text?) {
   claim if succeeds {
-    @hints.given.last() is some(hint)
-      and @hints.given == old @hints.given + [hint]
+    @hints().given.last() is some(hint)
+      and @hints().given == (old self).hints().given + [hint]
       and @controller.is_available(hint.puzzle)
   }
 
   claim if fails {
     every name, _ in @controller.game.design.puzzles {
-      if puzzle is none or puzzle == name { not @hints.can_give(@controller, name) }
+      if puzzle is none or puzzle == name { not @hints().can_give(@controller, name) }
     }
   }
 
-  hint = @hints.edit_value(so_far => so_far.give(@controller, puzzle))
-  line = @score_hint(hint)
-  @announce([line])
-}
-
-// Gives the hints that an action's near misses bring, and returns the lines that tell them.
-fn State.volunteer_hints(edit self, misses: [NearMiss]) -> List<Line> {
-  claim @hints.has_only_volunteered_since(old @hints, @controller)
-
-  // Each edit copies the hints, so there's one at most, and none for puzzles without `hint_every`.
-  design = @controller.game.design
-  if misses.all(miss => design.puzzles[miss.puzzle].hint_every is none) { return [] }
-  brought = @hints.edit_value(so_far => so_far.volunteer_for_misses(@controller, misses))
-  brought.map(hint => @score_hint(hint))
-}
-
-// Puts a hint on the scorecard, and returns the line that tells it.
-fn State.score_hint(edit self, hint: Hint) -> Line {
-  edit card = @scorecard else panic("a game has a scorecard")
-  card.count_hint(hint.puzzle)
-  public("Hint: {hint.text(@controller.game.design)}")
+  @controller.game.check_running()
+  hint = running(edit @latest_game).give_hint(@controller, puzzle)
+  @announce([narration.hint(@controller.game.design, hint)])
 }
 
 pub fn State.hints_so_far(self) -> List<Text> {
   @controller.game.check_running()
-  @hints.given.map(hint => hint.text(@controller.game.design))
+  running(@latest_game).hints.given.map(hint => hint.text(@controller.game.design))
 }
 
 // Reports on the game of that number, or else on the latest.
 pub fn State.report(self, number: Int?, now: MonotonicTime) -> List<Text> {
-  latest = @scorecard else fail Refusal.no_report
+  latest = (@latest_game else fail Refusal.no_report).scorecard
   wanted = number else latest.number
   if wanted == latest.number { return report.of_game(latest, now) }
   if wanted < 1 { fail Refusal.no_report }
@@ -233,7 +212,7 @@ pub fn State.summary(self) -> List<Text> {
 
 // Returns the latest game's near misses from a number on, and the number to ask for next time.
 pub fn State.misses_from(self, number: Int) -> (List<Text>, Int) {
-  wanted = max(number, @first_miss)
+  wanted = max(number, @latest_game?.first_miss else 0)
   first_kept = max(wanted, @miss_log.first)
   var lines = List<Text>()
   if first_kept > wanted {
@@ -255,4 +234,19 @@ fn State.announce(edit self, lines: List<Line>) {
   }
 
   @notices.add(notice)
+}
+
+// ## Terms for claims
+
+// Before the first game, none have been given.
+spec fn State.hints(self) -> Hints {
+  if @latest_game is some(record) { record.hints } else { Hints() }
+}
+
+spec fn keeps_if_finished(before: GameRecord?, after: GameRecord?) -> Bool {
+  if before is some(was) and was.scorecard.outcome is not :running {
+    after is some(record) and identical(record.scorecard, was.scorecard)
+  } else {
+    true
+  }
 }
