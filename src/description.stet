@@ -5,13 +5,13 @@ import ./rhythm
 import ./room { Flaw, Kind, Place, Puzzle, Rhythm, Room, Solution, Spot, Thing, Tolerance, Turn }
 
 type Name = Text where protocol.is_name(it), "must be 1 to 32 of a-z, 0-9 and hyphens"
-type Line = Text where protocol.is_printable(it), "must be one line, with no control characters"
-type Hints = List<Line> where it.size <= 10, "must have at most ten hints"
+type Prose = Text where protocol.is_printable(it), "must be one line, with no control characters"
+type HintTexts = List<Prose> where it.size <= 10, "must have at most ten hints"
 type TimeLimit = Int where 1 <= it <= 86_400, "must be from 1 to 86,400 seconds"
 
 pub data Description is Json {
-  title: Line,
-  intro: Line,
+  title: Prose,
+  intro: Prose,
   time_limit: TimeLimit? = none,
   things: List<ThingEntry>,
   puzzles: List<PuzzleEntry>,
@@ -20,7 +20,7 @@ pub data Description is Json {
 pub data ThingEntry {
   name: Name,
   kind: Kind,
-  text: Line,
+  text: Prose,
   at: Name? = none,
   positions: List<Name> = [],
 }
@@ -33,8 +33,8 @@ pub data PuzzleEntry {
   after: List<Name> = [],
   clues: List<Name> = [],
   opens: List<Name> = [],
-  says: Line? = none,
-  hints: Hints = [],
+  says: Prose? = none,
+  hints: HintTexts = [],
   hint_every: room.HintInterval? = none,
 }
 

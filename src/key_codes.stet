@@ -4,33 +4,33 @@
 const escape: u8 = 0x1b
 
 // How much of a key code has been read.
-type Progress = outside | after_escape | after_bracket | after_o
+type Stage = outside | after_escape | after_bracket | after_o
 
-pub type KeyFilter { progress: Progress = :outside }
+pub type KeyFilter { stage: Stage = :outside }
 
 pub fn KeyFilter.new() -> KeyFilter { KeyFilter {} }
 
 // Returns the next piece of a line without its key codes. What may be the start of one is held
 // back until a later piece settles it.
 pub fn KeyFilter.strip(edit self, piece: [u8]) -> List<u8> {
-  claim if old @progress is :outside and not piece.has(escape) { result == piece }
-  claim result == without_codes(held_back(old @progress) + piece)
+  claim if old @stage is :outside and not piece.has(escape) { result == piece }
+  claim result == without_codes(held_back(old @stage) + piece)
 
   var kept = List<u8>()
   for at, byte in piece {
-    invariant kept + without_codes(held_back(@progress) + piece[at..])
-      == without_codes(held_back(old @progress) + piece)
+    invariant kept + without_codes(held_back(@stage) + piece[at..])
+      == without_codes(held_back(old @stage) + piece)
 
-    match (@progress, byte) {
-      (:after_escape, '[') => @progress = :after_bracket
-      (:after_escape, 'O') => @progress = :after_o
-      (:after_bracket, '@'..='~') | (:after_o, 'A'..='Z' | 'a'..='z') => @progress = :outside
+    match (@stage, byte) {
+      (:after_escape, '[') => @stage = :after_bracket
+      (:after_escape, 'O') => @stage = :after_o
+      (:after_bracket, '@'..='~') | (:after_o, 'A'..='Z' | 'a'..='z') => @stage = :outside
       (:after_bracket, _) => {}
       else => {
-        if @progress is not :outside { kept.push(escape) }
-        if @progress is :after_o { kept.push('O') }
+        if @stage is not :outside { kept.push(escape) }
+        if @stage is :after_o { kept.push('O') }
         if byte != escape { kept.push(byte) }
-        @progress = if byte == escape { :after_escape } else { :outside }
+        @stage = if byte == escape { :after_escape } else { :outside }
       }
     }
   }
@@ -60,8 +60,8 @@ pub spec fn without_codes(line: [u8]) -> [u8] {
   }
 }
 
-spec fn held_back(progress: Progress) -> [u8] {
-  match progress {
+spec fn held_back(stage: Stage) -> [u8] {
+  match stage {
     :outside => []
     :after_escape => [escape]
     :after_bracket => [escape, '[']

@@ -25,9 +25,9 @@ spec fn is_alike(a: Controller, b: Controller, name: Str) -> Bool {
     and a.dials.get(name) == b.dials.get(name)
 }
 
-type Outcome = replied(List<Text>) | refused(Refusal)
+type Response = replied(List<Text>) | refused(Refusal)
 
-fn outcome(reply: fn() -> List<Text> fails Refusal) -> Outcome {
+fn response_of(reply: fn() -> List<Text> fails Refusal) -> Response {
   :replied(reply() catch refusal { return :refused(refusal) })
 }
 
@@ -41,7 +41,7 @@ pub fn looking_tells_nothing(a: Controller, b: Controller, players: [Text]) -> B
   claim result
 
   proof same_sight(a, b)
-  outcome(() => views.look(a, players)) == outcome(() => views.look(b, players))
+  response_of(() => views.look(a, players)) == response_of(() => views.look(b, players))
 }
 
 pub fn examining_tells_nothing(a: Controller, b: Controller, name: Str) -> Bool fails nothing {
@@ -50,7 +50,7 @@ pub fn examining_tells_nothing(a: Controller, b: Controller, name: Str) -> Bool 
 
   proof same_sight(a, b)
   proof same_reach(a, b, name)
-  outcome(() => views.examine(a, name)) == outcome(() => views.examine(b, name))
+  response_of(() => views.examine(a, name)) == response_of(() => views.examine(b, name))
 }
 
 pub fn starting_to_tap_tells_nothing(a: Controller, b: Controller, sensor: Str) -> Bool
