@@ -4,12 +4,13 @@ import ./game { Game }
 import ./room { Turn }
 
 // Returns what the host has to do, in order. It's empty once the room is ready for a game.
-pub fn steps(props: Controller) -> List<Override> {
-  game = props.game
+pub fn steps(controller: Controller) -> List<Override> {
+  game = controller.game
   things = game.design.things
   names = things.keys()
   strays = names.filter(name => game.layout.places[name] != things[name].home)
-  turned = props.dials.keys().filter(dial => props.dials[dial] != things[dial].positions[0])
+  turned =
+    controller.dials.keys().filter(dial => controller.dials[dial] != things[dial].positions[0])
   compartments = names.filter(name => things[name].kind is :compartment)
   ajar = compartments.filter(name => not game.is_locked(name))
 
@@ -23,7 +24,7 @@ pub fn steps(props: Controller) -> List<Override> {
   var list = List<Override>()
   if game.is_running { list.push(:reset) }
   if not game.has_power { list.push(:power(true)) }
-  for prop in props.broken { list.push(:repair(prop)) }
+  for prop in controller.broken { list.push(:repair(prop)) }
   for name in compartments {
     if to_open.has(name) and game.is_locked(name) { list.push(:unlock(name)) }
   }

@@ -45,23 +45,23 @@ fn kind_of(detail: Str) -> Miss {
 
 test "sequences fire, and their near misses are reported, just as in the model" (seed: u32) {
   var rng = random.new(seed)
-  var props = Controller(random_game(edit rng))
-  var expected = Model(props.game.design)
+  var controller = Controller(random_game(edit rng))
+  var expected = Model(controller.game.design)
   for step in 0..120 {
     if step == 0 or rng.below(3) == 0 {
       action = if step == 0 { Override.start } else { random_override(edit rng) }
-      if expected.take_step(:override(action)) { props.override(action) }
+      if expected.take_step(:override(action)) { controller.override(action) }
     } else {
       turn = Turn { dial: pick(edit rng, dials), position: pick(edit rng, positions) }
       fired_before = expected.fired
       expect expected.take_step(:play("ann", :turn(turn)))
-      misses = props.play("ann", :turn(turn)).map(miss => (miss.puzzle, kind_of(miss.detail)))
+      misses = controller.play("ann", :turn(turn)).map(miss => (miss.puzzle, kind_of(miss.detail)))
       expected_misses = if expected.has_power { expected.take_misses() } else { [] }
 
       // A turn that fires a puzzle uses up the turns of its near misses, and reports none.
       expect misses == if expected.fired == fired_before { expected_misses } else { [] }
     }
 
-    expect Set.of(props.game.fired.keys()) == expected.fired
+    expect Set.of(controller.game.fired.keys()) == expected.fired
   }
 }

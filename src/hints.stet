@@ -23,25 +23,27 @@ pub fn Hints.new() -> Hints { Hints {} }
 pub fn Hint.text(self, design: Room) -> Text { design.puzzles[@puzzle].hints[@index] }
 
 // Gives the next hint of the puzzle that's wanted, or else of the first that has one to give.
-pub fn Hints.give(edit self, props: Controller, wanted: Text?) -> Hint {
+pub fn Hints.give(edit self, controller: Controller, wanted: Text?) -> Hint {
   claim if succeeds {
-    props.is_available(result.puzzle) and @given == old @given + [result]
+    controller.is_available(result.puzzle) and @given == old @given + [result]
   }
 
   claim if fails { identical(self, old self) }
   claim identical(@misses_toward_hints, old @misses_toward_hints)
   claim if wanted is some(name) {
-    succeeds == (old self).can_give(props, name) and (fails or result.puzzle == name)
+    succeeds == (old self).can_give(controller, name) and (fails or result.puzzle == name)
   } else {
-    succeeds or every name, _ in props.game.design.puzzles { not (old self).can_give(props, name) }
+    succeeds or every name, _ in controller.game.design.puzzles {
+      not (old self).can_give(controller, name)
+    }
   }
 
-  props.game.check_running()
-  puzzle = wanted else @first_with_a_hint(props)
-  if not props.game.design.puzzles.has(puzzle) { fail Refusal.no_such("puzzle", puzzle) }
-  progress = props.progress(puzzle)
+  controller.game.check_running()
+  puzzle = wanted else @first_with_a_hint(controller)
+  if not controller.game.design.puzzles.has(puzzle) { fail Refusal.no_such("puzzle", puzzle) }
+  progress = controller.progress(puzzle)
   if progress is not :available { fail Refusal.unavailable(puzzle, progress) }
-  if not @has_one_left(props.game.design, puzzle) { fail Refusal.no_hint_left(puzzle) }
+  if not @has_one_left(controller.game.design, puzzle) { fail Refusal.no_hint_left(puzzle) }
 
   hint = Hint { puzzle, index: @count(puzzle) }
   @given.push(hint)
@@ -50,24 +52,28 @@ pub fn Hints.give(edit self, props: Controller, wanted: Text?) -> Hint {
 }
 
 // Counts these toward their puzzles' hints, and gives the hints that they bring.
-pub fn Hints.volunteer_for_misses(edit self, props: Controller, misses: [NearMiss]) -> List<Hint> {
+pub fn Hints.volunteer_for_misses(
+  edit self,
+  controller: Controller,
+  misses: [NearMiss],
+) -> List<Hint> {
   claim @given == old @given + result
-  claim @has_only_volunteered_since(old self, props)
+  claim @has_only_volunteered_since(old self, controller)
 
   var brought = List<Hint>()
   for miss in misses {
-    if @volunteer_for_miss(props, miss.puzzle) is some(hint) { brought.push(hint) }
+    if @volunteer_for_miss(controller, miss.puzzle) is some(hint) { brought.push(hint) }
   }
 
   brought
 }
 
 // Gives the puzzle's next hint at each multiple of its `hint_every`, if a request for it would.
-fn Hints.volunteer_for_miss(edit self, props: Controller, puzzle: Text) -> Hint? {
-  claim if props.game.design.puzzles[puzzle].hint_every is some(number) {
+fn Hints.volunteer_for_miss(edit self, controller: Controller, puzzle: Text) -> Hint? {
+  claim if controller.game.design.puzzles[puzzle].hint_every is some(number) {
     @misses_of(puzzle) == (old self).misses_of(puzzle) + 1
       and (result is not none)
-        == (@misses_of(puzzle) % number == 0 and (old self).can_give(props, puzzle))
+        == (@misses_of(puzzle) % number == 0 and (old self).can_give(controller, puzzle))
   } else {
     result is none
   }
@@ -78,15 +84,17 @@ fn Hints.volunteer_for_miss(edit self, props: Controller, puzzle: Text) -> Hint?
     @given == old @given
   }
 
-  interval = try props.game.design.puzzles[puzzle].hint_every
+  interval = try controller.game.design.puzzles[puzzle].hint_every
   @misses_toward_hints.get_or_insert(puzzle, 0) += 1
   if @misses_toward_hints[puzzle] % interval != 0 { return none }
-  @give(props, puzzle) catch _ { none }
+  @give(controller, puzzle) catch _ { none }
 }
 
-fn Hints.first_with_a_hint(self, props: Controller) -> Text {
-  for name, _ in props.game.design.puzzles {
-    if @has_one_left(props.game.design, name) and props.progress(name) is :available { return name }
+fn Hints.first_with_a_hint(self, controller: Controller) -> Text {
+  for name, _ in controller.game.design.puzzles {
+    if @has_one_left(controller.game.design, name) and controller.progress(name) is :available {
+      return name
+    }
   }
 
   fail Refusal.no_hint
@@ -105,17 +113,17 @@ spec fn count_for(given: [Hint], puzzle: Str) -> Int { given.count(hint => hint.
 spec fn Hints.misses_of(self, puzzle: Str) -> Int { @misses_toward_hints.get(puzzle) else 0 }
 
 // The earlier hints are kept, and each later one is for an available puzzle with `hint_every`.
-pub spec fn Hints.has_only_volunteered_since(self, before: Hints, props: Controller) -> Bool {
+pub spec fn Hints.has_only_volunteered_since(self, before: Hints, controller: Controller) -> Bool {
   @given.size >= before.given.size
     and @given[..before.given.size] == before.given
     and every hint in @given[before.given.size..] {
-      props.is_available(hint.puzzle)
-        and props.game.design.puzzles.get(hint.puzzle)?.hint_every is not none
+      controller.is_available(hint.puzzle)
+        and controller.game.design.puzzles.get(hint.puzzle)?.hint_every is not none
     }
 }
 
-pub spec fn Hints.can_give(self, props: Controller, name: Str) -> Bool {
-  props.is_available(name)
-    and props.game.design.puzzles.get(name) is some(puzzle)
+pub spec fn Hints.can_give(self, controller: Controller, name: Str) -> Bool {
+  controller.is_available(name)
+    and controller.game.design.puzzles.get(name) is some(puzzle)
     and count_for(@given, name) < puzzle.hints.size
 }

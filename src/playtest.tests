@@ -30,51 +30,53 @@ fn random_game(edit rng: Rng) -> Game {
 // ## What has to work from any state
 
 // With power and working props, a player finishes alone once the others have put things down.
-fn expect_playable(take props: Controller) {
-  props.override(:power(true))
-  for prop in props.broken.keys() { props.override(:repair(prop)) }
+fn expect_playable(take controller: Controller) {
+  controller.override(:power(true))
+  for prop in controller.broken.keys() { controller.override(:repair(prop)) }
   for object in objects {
-    if props.game.layout.places[object] is :held(player) and player != "ann" {
-      _ = props.play(copy player, :put(object, :floor))
+    if controller.game.layout.places[object] is :held(player) and player != "ann" {
+      _ = controller.play(copy player, :put(object, :floor))
     }
   }
 
   for _ in puzzles {
     for name in puzzles {
-      if not props.game.fired.has(name) {
-        try_to_solve(edit props, name) catch _ {}
+      if not controller.game.fired.has(name) {
+        try_to_solve(edit controller, name) catch _ {}
       }
     }
   }
 
-  expect props.game.fired.size == puzzles.size and not props.game.is_locked("exit")
+  expect controller.game.fired.size == puzzles.size and not controller.game.is_locked("exit")
 }
 
-fn try_to_solve(edit props: Controller, name: Str) {
-  match copy props.game.design.puzzles[name].solution {
-    :rhythm(rhythm) => _ = props.play("ann", :knock(rhythm.sensor, rhythm.gaps, []))
-    :sequence(turns) => for turn in turns { _ = props.play("ann", :turn(turn)) }
+fn try_to_solve(edit controller: Controller, name: Str) {
+  match copy controller.game.design.puzzles[name].solution {
+    :rhythm(rhythm) => _ = controller.play("ann", :knock(rhythm.sensor, rhythm.gaps, []))
+    :sequence(turns) => for turn in turns { _ = controller.play("ann", :turn(turn)) }
     :placement(spots) => for spot in spots {
-      for other in props.game.things_at(:at(spot.pedestal)) {
-        _ = props.play("ann", :pick_up(other))
+      for other in controller.game.things_at(:at(spot.pedestal)) {
+        _ = controller.play("ann", :pick_up(other))
       }
 
-      _ = props.play("ann", :put(spot.object, :at(spot.pedestal)))
+      _ = controller.play("ann", :put(spot.object, :at(spot.pedestal)))
     }
   }
 }
 
 // The host types each line of the checklist, and gets the room back as it was at the start.
-fn expect_resettable(take props: Controller, fresh: Controller) {
-  for step in checklist.steps(props) {
+fn expect_resettable(take controller: Controller, fresh: Controller) {
+  for step in checklist.steps(controller) {
     some(:for_host(:override(typed))) =
       protocol.parse(protocol.format(step)) else panic("unreadable")
-    props.override(typed)
+    controller.override(typed)
   }
 
-  props.override(:start)
-  expect props.game.layout == fresh.game.layout and props.game.fired.is_empty()
-  expect props.dials == fresh.dials and props.broken.is_empty() and props.game.has_power
+  controller.override(:start)
+  expect controller.game.layout == fresh.game.layout and controller.game.fired.is_empty()
+  expect controller.dials == fresh.dials
+    and controller.broken.is_empty()
+    and controller.game.has_power
 }
 
 // ## The test
@@ -207,11 +209,13 @@ fn Playtest.expect_true_reports(self) {
 }
 
 fn Playtest.expect_model_to_agree(self) {
-  props = @state.controller
-  expect props.game.layout.places == @model.places and props.game.layout.locked == @model.locked
-  expect props.dials == @model.dials and props.broken == @model.broken
-  expect Set.of(props.game.fired.keys()) == @model.fired
-  expect props.game.is_running == @model.is_running and props.game.has_power == @model.has_power
+  controller = @state.controller
+  expect controller.game.layout.places == @model.places
+    and controller.game.layout.locked == @model.locked
+  expect controller.dials == @model.dials and controller.broken == @model.broken
+  expect Set.of(controller.game.fired.keys()) == @model.fired
+  expect controller.game.is_running == @model.is_running
+    and controller.game.has_power == @model.has_power
 }
 
 fn Playtest.expect_true_status(self) {
@@ -276,9 +280,9 @@ test "whatever anyone does, game after game can be finished and the room can be 
       if rng.below(6) == 0 { playtest.ask_for_hint(chance.pick(edit rng, puzzles)) }
       if rng.below(4) == 0 { playtest.take_step(chance.knock_out_of_time(edit rng)) }
       playtest.take_step(random_step(edit rng, playtest.model.design))
-      props = playtest.state.controller
-      if props.game.is_running { expect_playable(props) }
-      expect_resettable(props, playtest.fresh)
+      controller = playtest.state.controller
+      if controller.game.is_running { expect_playable(controller) }
+      expect_resettable(controller, playtest.fresh)
     }
   }
 }

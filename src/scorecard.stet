@@ -38,20 +38,20 @@ pub fn Scorecard.new(number: Int, design: Room, players: Int) -> Scorecard {
 pub fn Scorecard.is_finished(self) -> Bool { @outcome is not :running }
 
 // Takes in the room as an action has just left it.
-pub fn Scorecard.observe(edit self, props: Controller, now: MonotonicTime) {
+pub fn Scorecard.observe(edit self, controller: Controller, now: MonotonicTime) {
   // No time is lost or added. From here on the clock runs just if the game goes on with power, and
   // a puzzle's time runs with it just if the puzzle is available.
   claim @clock.reading(now) == (old @clock).reading(now)
-  claim (@clock.running_since is not none) == (@outcome is :running and props.game.has_power)
+  claim (@clock.running_since is not none) == (@outcome is :running and controller.game.has_power)
   claim every name, tally in @tallies {
     tally.available.reading(now) == (old @tallies)[name].available.reading(now)
       and (tally.available.running_since is not none)
-        == (@outcome is :running and props.is_available(name))
+        == (@outcome is :running and controller.is_available(name))
   }
 
   if @is_finished() { return }
 
-  game = props.game
+  game = controller.game
   outcome = @outcome_of(game, now)
   is_ticking = game.has_power and outcome is :running
   @clock.set_running(is_ticking, now)
@@ -63,11 +63,11 @@ pub fn Scorecard.observe(edit self, props: Controller, now: MonotonicTime) {
         } else {
           each.available.reading(now) == was.available.reading(now)
             and (each.available.running_since is not none)
-              == (is_ticking and props.is_available(other))
+              == (is_ticking and controller.is_available(other))
         }
     }
 
-    tally.available.set_running(is_ticking and props.progress(name) is :available, now)
+    tally.available.set_running(is_ticking and controller.progress(name) is :available, now)
     if tally.firing is none and game.fired.get(name) is some(cause) {
       tally.firing = Firing { cause, time: @clock.reading(now) }
     }

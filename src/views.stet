@@ -6,43 +6,43 @@ import ./room { Kind, Place }
 pub data Seen { name: Text, kind: Kind, place: Place, is_locked: Bool, position: Text? }
 
 // What can be seen without opening anything, with contents indented below their holder.
-pub fn look(props: Controller, players: [Text]) -> List<Text> {
-  game = props.game
+pub fn look(controller: Controller, players: [Text]) -> List<Text> {
+  game = controller.game
   game.check_running()
   var lines: List<Text> = ["{game.design.title}. {game.design.intro}"]
   if not game.has_power { lines.push("The power is off.") }
-  seen = sight(props)
+  seen = sight(controller)
   lines + listing(seen, :floor) + company(seen, players)
 }
 
-pub fn examine(props: Controller, name: Str) -> List<Text> {
-  props.game.check_running()
-  props.check_in_sight(name)
-  thing = props.game.design.things[name]
-  var lines: List<Text> = [see(props, name).summary(), thing.text]
+pub fn examine(controller: Controller, name: Str) -> List<Text> {
+  controller.game.check_running()
+  controller.check_in_sight(name)
+  thing = controller.game.design.things[name]
+  var lines: List<Text> = [see(controller, name).summary(), thing.text]
   if thing.kind is :dial {
     lines.push("Its positions are: {thing.positions.join(", ")}")
   }
 
-  if thing.kind is :compartment | :pedestal { lines.extend(listing(sight(props), :at(name))) }
+  if thing.kind is :compartment | :pedestal { lines.extend(listing(sight(controller), :at(name))) }
   lines
 }
 
 // Listings are made from this alone, so they can't show what's locked away.
-pub fn sight(props: Controller) -> List<Seen> {
-  claim result.size == props.game.reachable().size
-  claim every i, name in props.game.reachable() { result[i] == see(props, name) }
+pub fn sight(controller: Controller) -> List<Seen> {
+  claim result.size == controller.game.reachable().size
+  claim every i, name in controller.game.reachable() { result[i] == see(controller, name) }
 
-  props.game.things_in_reach().map(name => see(props, name))
+  controller.game.things_in_reach().map(name => see(controller, name))
 }
 
-pub fn see(props: Controller, name: Str) -> Seen {
+pub fn see(controller: Controller, name: Str) -> Seen {
   Seen {
     name,
-    kind: props.game.design.things[name].kind,
-    place: props.game.layout.places[name],
-    is_locked: props.game.is_locked(name),
-    position: props.dials.get(name),
+    kind: controller.game.design.things[name].kind,
+    place: controller.game.layout.places[name],
+    is_locked: controller.game.is_locked(name),
+    position: controller.dials.get(name),
   }
 }
 
@@ -85,23 +85,26 @@ fn Seen.summary(self) -> Text {
 }
 
 // For the host: the state of every puzzle and of every thing.
-pub fn status(props: Controller, players: [Text]) -> List<Text> {
-  game = props.game
+pub fn status(controller: Controller, players: [Text]) -> List<Text> {
+  game = controller.game
   var lines: List<Text> = [
     "game: {if game.is_running { "running" } else { "not running" }}",
     "power: {if game.has_power { "on" } else { "off" }}",
     "players: {if players.is_empty() { "none" } else { players.join(", ") }}",
   ]
-  if not props.broken.is_empty() { lines.push("broken: {props.broken.keys().join(", ")}") }
+  if not controller.broken.is_empty() {
+    lines.push("broken: {controller.broken.keys().join(", ")}")
+  }
+
   for name, _ in game.design.puzzles {
-    lines.push("puzzle {name}: {props.progress(name).explanation()}")
+    lines.push("puzzle {name}: {controller.progress(name).explanation()}")
   }
 
   for name, thing in game.design.things {
     place = game.layout.places[name]
     is_placed = thing.kind is :object or place is not :floor
     lines.push(
-      see(props, name).summary()
+      see(controller, name).summary()
         + if is_placed { " " + narration.place(game.design, place) } else { "" }
     )
   }
