@@ -1,4 +1,13 @@
 // Carries out what the players and the host do to the props.
+//
+// Four words say how close a puzzle is to firing:
+// - *Ready*: a game is running with power, its `after` puzzles have fired, and none of its props is
+//   broken. It may have fired already.
+// - *Armed*: it's ready and has yet to fire, so a right answer would fire it.
+// - *Due*: it's a placement that's ready, with each object on its pedestal. If it's also armed, it
+//   fires without waiting for a player.
+// - *Available*: it's armed, and none of its props, objects and clues is locked away. Hints and
+//   reports go by this, but firing doesn't, since players may guess an answer without its clue.
 part firing
 
 import ./attempt { Attempt }

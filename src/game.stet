@@ -92,7 +92,7 @@ pub fn Game.start(edit self) {
   @lock(exit)
 }
 
-// Ends the game, and arms every puzzle for the next one.
+// Ends the game, so that every puzzle can fire again in the next one.
 pub fn Game.reset(edit self) {
   claim not @is_running and @fired.is_empty()
 

@@ -30,7 +30,7 @@ claim never uses checklist.steps except [talk.Session.respond_to_host]
 // Only a command asks for a hint.
 claim never uses state.State.give_hint except [talk.Session.respond]
 
-// Puzzles are fired and rearmed only where a claim says exactly when.
+// Puzzles are fired and reset only where a claim says exactly when.
 claim never uses Game.fire except [Controller.play, Controller.override]
 claim never uses Game.reset except [Controller.override]
 claim never uses Controller.play except [state.State.play]

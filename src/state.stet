@@ -35,7 +35,7 @@ pub type State {
   // Entry 0 is game 1.
   finished_games: Journal<Frozen<Scorecard>> = Journal(max_finished_games),
 }
-  // Only an override locks a latch or rearms a puzzle.
+  // Only an override locks a latch or resets a puzzle.
   claim every method except [override] {
     every latch in @controller.game.layout.locked {
       (old @controller.game.layout.locked).has(latch)
