@@ -1,25 +1,103 @@
 # Escape room prop controller
 
-A TCP server that plays the props of an escape room, so that volunteers can try it before it's
-built. Players knock, turn dials and place objects through a text console, while a host watches,
-polls near misses, bypasses broken props and resets the room.
+This is a TCP server that plays the props of an escape room, so that volunteers can try the room
+before it's built. The designer describes it in a JSON file. Players knock, turn dials and place
+objects through a text console, while a host watches, polls near misses, bypasses broken props and
+resets the room.
+
+## Playing a game
+Build the server, and run it on the sample room. `HOST_TOKENS` gives the host a name and a secret
+token.
 
     stet build
     HOST_TOKENS=gm:choose-a-long-random-token tmp/main --room rooms/lighthouse.json --listen 127.0.0.1:7300
 
-Connect with a line client, such as `nc 127.0.0.1 7300`. The host types:
-
-    host choose-a-long-random-token
-    start
-
-And each player, on a connection of their own:
-
-    join ann
-    look
-    read logbook
-    knock shutter x.xxx.x
-
+Each person connects from a terminal of their own, with a line client such as `nc 127.0.0.1 7300`.
 The connection isn't encrypted, and anyone who can reach the port can join or open the exit.
+
+Below, `>` marks the lines that are typed. First the host signs in and starts a game.
+
+    ok: welcome to The Lighthouse Keeper's Study. Type: join NAME
+    > host choose-a-long-random-token
+    ok
+    > start
+    * The game begins. The keeper is gone, the lamp is dark, and a ship is due at midnight.
+    * The exit locks.
+    ok
+
+Then a player joins. She leaves out a knock at first, but goes on to escape.
+
+    ok: welcome to The Lighthouse Keeper's Study. Type: join NAME
+    > join ann
+    * ann comes in.
+    ok
+    > read logbook
+      logbook (fixed)
+      The last entry: 'The gull raps at my shutter as ever. Rap, a rest, rap rap rap, a rest, rap.'
+    ok
+    > knock shutter x.xxx
+    * ann knocks 4 times on the shutter.
+    ok
+    > knock shutter x.xxx.x
+    * ann knocks 5 times on the shutter.
+    * A gull cries outside.
+    * The desk clicks open.
+    ok
+    > read chart
+      chart (loose)
+      A course in pencil: toward the sunrise, then the pole star, then the sunset.
+    ok
+    > turn compass to east
+    * ann turns the compass to east.
+    ok
+    > turn compass to north
+    * ann turns the compass to north.
+    ok
+    > turn compass to west
+    * ann turns the compass to west.
+    * A ship's bell rings twice.
+    * The chest clicks open.
+    ok
+    > put shell on sill
+    * ann puts the shell on the sill.
+    ok
+    > put hourglass on mantel
+    * ann puts the hourglass on the mantel.
+    * Waves crash, and a clock strikes.
+    * The casket clicks open.
+    ok
+    > put lens on lamp
+    * ann puts the lens on the lamp.
+    * The lamp blazes, and a horn answers from the sea. You've done it!
+    * The exit clicks open.
+    ok
+
+The host hears each of those notices too, and is told as each puzzle is solved. Afterward, the host
+asks what nearly worked, how the game went, and how to reset the room. A script played this game, so
+its times are all 0:00, and yours will be longer.
+
+    > misses
+      0:00 ann on gull: knock 5 was missing
+    ok
+    > report
+      game 1: escaped at 0:00, players 1
+      gull: solved at 0:00, available 0:00, hints 0, near misses 1
+      course: solved at 0:00, available 0:00, hints 0, near misses 0
+      time-and-tide: solved at 0:00, available 0:00, hints 0, near misses 0
+      light: solved at 0:00, available 0:00, hints 0, near misses 0
+    ok
+    > checklist
+      reset
+      move hourglass to chest
+      move lens to casket
+      move shell to mantel
+      set compass to north
+      lock casket
+      lock chest
+      lock desk
+    ok
+
+Once the host has pasted in the checklist's lines, `start` begins the next game.
 
 ## Commands
 A command is one line. Its reply is any number of indented lines, and then `ok` or `no: REASON`. A
@@ -29,15 +107,19 @@ some notices and replies, and is then told so.
 
 A line must end in LF or CR LF. Leaving one unfinished for five minutes ends the connection.
 
+Until someone has joined as a player or signed in as a host, they're a *newcomer*, and can use only
+the commands that are for anyone.
+
 | Who | Command | What it does |
 |-|-|-|
 | anyone | `exit`, `let me out`, `let us out` | Opens the exit. The game goes on |
-| | `join NAME`, `host TOKEN`, `help`, `quit` | |
-| both | `look`, `look THING`, `say MESSAGE` | `examine` and `read` are the same as `look THING` |
+| | `join NAME`, `host TOKEN` | Comes in as a player, or as a host |
+| | `help`, `quit` | Lists the commands, or disconnects |
+| player or host | `look`, `look THING`, `say MESSAGE` | `examine` and `read` are the same as `look THING` |
 | | `time` | Shows the game's clock, as in `12:05`, or with a limit `12:05 of 60:00` |
 | | `hint`, `hints` | Gives a hint, or lists this game's so far |
-| player | `take OBJECT`, `drop OBJECT`, `put OBJECT on PLACE` | Or `in PLACE` |
-| | `turn DIAL to POSITION` | |
+| player | `take OBJECT`, `drop OBJECT`, `put OBJECT on PLACE` | Moves a loose object. `in` is the same as `on` |
+| | `turn DIAL to POSITION` | Turns a dial |
 | | `knock SENSOR x..xx` | An x is a knock, and a dot is a beat's rest |
 | | `knock SENSOR` | Until the next command, Enter is a knock, and a pause of 2 s ends a rhythm |
 | host | `start`, `reset` | Begins or ends a game. `start` is refused until the checklist is empty |
