@@ -205,116 +205,96 @@ A puzzle that has hints may set `hint_every`, a whole number from 1 to 100. With
 every third near miss brings its next hint, as [Playtests](#playtests) describes.
 
 ## What's proved, and what's only tested
-The numbers are those of the rules in NOTES.md. The proofs don't rule out a panic, which would undo
-that command and end its connection.
+`stet prove` checks the proofs, which hold for every room and every input. `stet test --scripts` runs
+the tests, which try only some. The proofs don't rule out a panic, which would undo that command and
+end its connection.
 
-Three jobs that several rules rely on are only tested:
-- Reading a typed line as the right command, apart from the requests for the exit in 1.
-- Making each change in the one room that everyone shares, and telling people truly what changed.
-- Locking the exit at `start`, and carrying out `lock`, `unlock`, `set`, `break` and `repair`.
+Most of the proofs are about what an action does once it reaches the room. The way there and back is
+only tested: reading a typed line as the right command, making the change in the one room that
+everyone shares, and telling people truly what changed. It's also only tested that `start` locks the
+exit, and that `lock`, `unlock`, `set`, `break` and `repair` do what they say.
 
-1. **The exit** (src/protocol.stet, src/talk.stet, src/state.stet, src/game.stet)
-   - *Proved:* Once a line has been read that begins with the word `exit`, in any case and whatever
-     follows, the exit is opened, whoever sent it. The same goes for `let me out` and `let us out`,
-     typed just so. A line that's read whole counts as a request only if it has the words of one of
-     those three, in order, either as sent or without the codes of keys such as the arrows. A
-     host's power cut is never refused, and opens the exit. Nothing is locked while the power is
-     off. Only the host's `lock` and `start` lock anything. The exit isn't locked between games, or
-     once its puzzle has fired.
-   - *Only tested:* That the line gets read, even if its sender has stopped reading or hung up.
-     Recognizing one that has key codes in it, or is too long, unfinished or sent to a full server.
-     The other wordings, such as `open the exit`.
-2. **Relocking** (src/game.stet, src/nesting.stet, src/description.stet)
-   - *Proved:* No compartment is ever locked on a prop, an object or a clue that its puzzle needs,
-     directly or by way of other puzzles. Here and below, a thing is *locked away* if it's inside
-     a locked compartment, however deeply. Each thing is where its `at` says when the server starts,
-     and only loose objects move.
-   - *Only tested:* That a safe lock and a sound room are accepted. Reading the JSON, and each
-     puzzle's answer, `after` and `clues` from its entry.
-3. **Nobody is stranded** (src/game.stet)
-   - *Proved:* As long as a puzzle is left, there's one whose `after` puzzles have all fired, with
-     nothing that it needs locked away. A broken prop, a power cut or a player who won't give up an
-     object can still hold the players up, until the host steps in.
-   - *Only tested:* That a player can really play on to the end.
-4. **Firing** (src/controller.stet, src/firing.stet, src/recognition.stet)
-   - *Proved:* A puzzle is *ready* in a running game with power, if its `after` puzzles have fired
-     and none of its props is broken. A ready puzzle fires on a knock that's within its tolerance,
-     or on the turn that completes its sequence, unless rule 8 forbids it. It also fires when an
-     action leaves its objects in place. In a running game, a bypass fires a puzzle that hasn't
-     fired, ready or not. Nothing else fires one. It's recorded as solved or bypassed just as
-     [Playtests](#playtests) says. Firing releases the puzzle's latches and no others, and can't
-     happen again until a reset. A player's knock, turn or move is refused only if no game is
-     running, or if it couldn't really be done: a thing is missing, locked, locked away, of the wrong
-     kind or in another player's hands, the pedestal is taken, or the dial has no such position.
-   - *Only tested:* Turning live taps into a rhythm. That a puzzle's message is said once, and what
-     `status` says of a puzzle.
-5. **Objects** (src/game.stet, src/state.stet)
-   - *Proved:* Each object has exactly one place, and no two share a pedestal. A move changes the
-     place of one object, and never takes it through a locked door. A player who leaves the room is
-     left holding nothing.
-   - *Only tested:* That a command moves the object that it names to the place that it names, and
-     that a player who disconnects leaves the room.
-6. **The checklist** is only tested.
-7. **Controls and secrets** (src/main.stet, src/talk.stet, src/secrecy.stet)
-   - *Proved:* Only a connection whose token was accepted can override, choose a hint's puzzle, ask
-     for the status, the checklist, near misses or reports, or be subscribed to the hosts' notices.
-     What's locked away makes no difference to what `look` and `look THING` say, or to whether and
-     why a player's knock, turn or move is refused.
-   - *Only tested:* That a player is sent just those replies, that notices and the choice of a hint
-     give nothing away, and checking the token. Nothing checks how long a reply takes, or what a
-     designer writes in a hint. NOTES.md has the sounds that players are meant to hear through a
-     locked door.
-8. **Answers that come too early, or on a broken prop** (src/controller.stet, src/firing.stet)
-   - *Proved:* A sequence fires only if its puzzle was ready as each of its turns was made. A rhythm
-     fires only if its puzzle is ready when it ends. A tapped rhythm comes with a list of the puzzles
-     that hadn't fired at its first knock, and doesn't fire if one of its `after` puzzles is listed.
-   - *Only tested:* Making that list, and dropping the taps that a break, a power cut, a locked door
-     or a new game interrupted.
-9. **Near misses** (src/controller.stet, src/firing.stet)
-   - *Proved:* A right answer fires as in 4 and 8, whatever near misses have been reported.
-   - *Only tested:* Which near misses are reported, and what they say.
-10. **Hints** (src/hints.stet, src/state.stet, src/controller.stet)
-    - *Proved:* A hint is given only while its puzzle is ready and unfired, with nothing that it
-      needs locked away. Each puzzle's hints come in their listed order, with none skipped, and none
-      comes again before the next `start`. A request that reaches the room is refused only if there's
-      no such hint to give.
-    - *Only tested:* That a typed request reaches the room. That `hint` picks the first such puzzle,
-      and `hint PUZZLE` the one that it names. That the text which is heard and listed is that hint's,
-      and that a new game has them all again.
-11. **The clock and reports** (src/scorecard.stet, src/report.stet, src/state.stet)
-    - *Proved:* Once a game is recorded as finished, its report never changes. Recording an action
-      never makes the clock or a puzzle's available time jump. Afterward, the clock runs if the game
-      goes on with power, and a puzzle's time runs if it's also available. Otherwise they're stopped.
-    - *Only tested:* That a running clock keeps true time. That each action is recorded, and with the
-      right outcome and counts. The time limit, the wording, keeping and finding earlier games, and
-      `report all`.
-12. **Hints that nobody asked for** (src/hints.stet, src/state.stet, src/talk.stet, src/main.stet)
-    - *Proved:* A hint comes unasked only on a player's action, and only for a puzzle that has
-      `hint_every`. Counting a near miss gives a hint if the puzzle's count reaches a multiple of that
-      number while it's available with a hint left, and otherwise gives none.
-    - *Only tested:* Reading `hint_every` from the file. That nothing but a near miss brings such a
-      hint, and that each is counted once, for its own puzzle, from zero in each game. That these
-      hints are heard in order, listed and reported.
-13. **What `hint_every` leaves alone** (src/state.stet, src/firing.stet)
-    - *Proved:* Actions are refused and puzzles fire just as 4 and 8 say, whatever `hint_every` is.
-    - *Only tested:* That the near misses are the same with it and without it.
-14. **Actions that aren't tries** (src/controller.stet, src/state.stet)
-    - *Proved:* A player's action that fires a puzzle, or a `put` that leaves every object where it
-      was, is a near miss for no puzzle. It spends no hint, and doesn't count toward one.
-    - *Only tested:* That `misses` and the reports show none for it, that its turns are still used
-      up, and that other actions still have their near misses.
-15. **A newcomer's typos and blank lines** are only tested, and so is hanging up on a web request.
+Below, a thing is *locked away* if it's inside a locked compartment, however deeply. A puzzle *fires*
+when it's solved or bypassed. It's *ready* in a running game with power, if its `after` puzzles have
+fired and none of its props is broken.
 
-src/playtest.tests has three players and a host act at random for three games, in random rooms. It
-compares every action with the plain model in src/model.tests, and after each one it finishes the
-game as a player and resets the room by its checklist. It compares the hints, the time limit and each
-game's report with src/model_notes.tests, and each action with the same one in a room that has no
-`hint_every`. src/dials.tests compares random sequences and their near misses with the first model.
+### The exit opens
+It's proved that the exit opens once the server has read a line that begins with the word `exit`,
+whoever sent it, in upper or lower case and whatever follows. The same goes for `let me out` and
+`let us out`, typed just so. A host's power cut is never refused, and opens every latch. Only the
+host's `lock` and `start` lock anything, and the exit is never locked without power, between games or
+once its puzzle has fired.
 
-The tests in src/scenes run the server on a simulated network. One of them sends the same random
-commands to two rooms that differ in what's locked away, and compares what the players are told.
-Two others send a newcomer's random lines, to a full server and to one with room.
-test/run.py runs the built server with a player who's 12 MB behind, with every connection taken, and
-with 1,000 things, 250 puzzles and 100 players. In that room it waits for the time limit, gives 2,500
-hints and sums up 100 games. In another, each knock is a near miss for 250 puzzles with `hint_every`.
-It also checks that a client's unread replies take less than 1.75 MB.
+It's only tested that the line gets read, even if its sender has made a typo, stopped reading or hung
+up. The other wordings, such as `open the exit`, are only tested too. So are requests that have arrow
+keys in them, are too long or unfinished, or are sent to a full server.
+
+### Nobody is stranded
+It's proved that no compartment is ever locked on a prop, an object or a clue that's needed to open
+it, directly or by way of other puzzles. As long as a puzzle is left, there's one whose `after` puzzles
+have all fired, with nothing that it needs locked away. Each object has exactly one place, no two share
+a pedestal, and none passes through a locked door. A player who leaves the room is left holding
+nothing.
+
+It's only tested that a player can really play on to the end, and that the checklist resets the room.
+The same goes for reading the room's file, accepting a sound room or a safe lock, moving the object
+that a command names, and taking a player who disconnects out of the room. A broken prop, a power cut
+or a player who won't give up an object can still hold the others up, until the host steps in.
+
+### Each puzzle fires once, on the right answer
+It's proved that a puzzle fires at most once between resets, and releases its own latches and no
+others. One that has yet to fire does so in just these cases, whatever near misses came before:
+- Its rhythm is knocked within the tolerance, and it's ready when the rhythm ends. A tapped rhythm
+  doesn't count if an `after` puzzle was noted as unfired at its first knock.
+- A turn completes its sequence, and it was ready for each turn of that sequence.
+- An action leaves it ready, with each of its objects on the right pedestal.
+- The host bypasses it in a running game.
+
+It's also proved that a puzzle is marked solved or bypassed just as [Playtests](#playtests) says. A
+player's knock, turn or move is refused only if no game is running, or if it couldn't really be done,
+as when an object is locked away or in another player's hands. An action that fires a puzzle, or a
+`put` that moves nothing, is never a near miss and never counts toward a hint.
+
+Which other actions are near misses, and how they're worded and listed, is only tested. So is all the
+work of turning live taps into a rhythm, which includes noting what had fired and dropping taps that
+were interrupted. It's only tested that a puzzle's message is said once, and that `status` is true.
+
+### Players can't use the controls or see secrets
+It's proved that only a connection whose token was accepted can use the host's commands, or be
+subscribed to the hosts' notices. What's locked away makes no difference to what `look` and
+`look THING` say, or to whether and why a player's knock, turn or move is refused.
+
+Checking the token is only tested. It's also only tested that a player is sent just those replies, and
+that notices and the choice of a hint give nothing away. Players are meant to hear a latch click or a
+puzzle's message, even from behind a locked door. Nothing checks how long a reply takes, or what a
+designer writes in a hint.
+
+### Hints come in order, for puzzles that can be solved
+It's proved that a hint is given only while its puzzle is ready and unfired, with nothing that it needs
+locked away. Each puzzle's hints come in their listed order, with none skipped or repeated in a game,
+and the room refuses a request only if it has no such hint to give. A hint comes unasked only on a
+player's action, and only for a puzzle that has `hint_every`. When a near miss is counted, it brings a
+hint just if the count reaches a multiple of that number and the puzzle has such a hint to give.
+
+It's only tested that `hint` picks the first suitable puzzle, that `hint PUZZLE` picks the one that it
+names, and that the right text is heard and listed. It's also only tested that nothing but a near miss
+counts, that each counts once for its own puzzle, and that each game begins afresh.
+
+### A finished game's report never changes
+It's proved that once a game is recorded as finished, its report never changes. Recording an action
+never makes the clock or a puzzle's available time jump. Afterward, the clock runs just if the game
+goes on with power, and a puzzle's time runs just if it's also available.
+
+It's only tested that a running clock keeps true time, and that each action is recorded with the right
+outcome and counts. The time limit, the wording of reports, keeping and finding earlier games, and
+`report all` are only tested too.
+
+### How it's tested
+- The tests in src/scenes run the server on a simulated network, and cover its connections too, such
+  as when a newcomer is disconnected. One sends the same random commands to two rooms that differ in
+  what's locked away, and compares what the players are told. Another plays the game on this page.
+- src/playtest.tests has three players and a host act at random, in random rooms. It compares every
+  action, hint and report with a plain model. As it goes, it finishes the game as a player and resets
+  the room by its checklist. src/dials.tests compares random sequences with that model too.
+- test/run.py runs the built server with clients that stop reading, with every connection taken, and
+  with a room of 1,000 things, 250 puzzles and 100 players.
